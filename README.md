@@ -1,0 +1,3 @@
+# census
+
+Counts every connected three- and four-node shape in a network. NOTES.md has the rules.

@@ -1,0 +1,3 @@
+// Counts the small connected shapes in a network.
+
+pub module
