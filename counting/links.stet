@@ -1,0 +1,27 @@
+// Reduces a caller's edges to links: the pairs of different nodes that at least one edge joins.
+
+// An edge between two numbered nodes, as the caller gave it.
+pub type Edge = (u32, u32)
+
+// A link's lower node is in its top 32 bits, and its higher node is in the rest. Sorting links
+// then orders them by both nodes, at the speed of sorting numbers.
+pub type Link = u64
+
+const shift: u64 = 1 << 32
+
+pub fn link_between(a: u32, b: u32) -> Link { u64(min(a, b)) * shift + u64(max(a, b)) }
+
+// Returns a link's lower node, and then its higher one.
+pub fn ends(link: Link) -> Edge { (u32(link / shift), u32(link % shift)) }
+
+// Returns each link once, in order.
+pub fn distinct_links(edges: [Edge]) -> List<Link> {
+  var links = List<Link>()
+  for (a, b) in edges {
+    if a != b { links.push(link_between(a, b)) }
+  }
+
+  links.sort()
+  links.dedup()
+  links
+}
