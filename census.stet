@@ -1,3 +1,90 @@
 // Counts the small connected shapes in a network.
+//
+//     found = census.count_shapes([(1, 2), (2, 3), (3, 1), (3, 4)])
+//     triangles = found.count(:triangle)
+//     for node, profile in found.profiles { Console.print("{node}: {profile.tally(:wedge_end)}") }
 
 pub module
+
+import ./counting/loose { loose_tallies }
+import ./counting/overlaps { exact_tallies }
+import ./counting/ranked { RankedGraph }
+import ./shapes
+
+pub type Shape = shapes.Shape
+pub type Role = shapes.Role
+pub type Profile = shapes.Profile
+
+// Nodes are numbered in 32 bits, so a graph can have at most 4,294,967,295 of them.
+pub data TooManyNodes {}
+
+TooManyNodes is Shown {
+  fn text(self) -> Text { "the graph has more than 4,294,967,295 nodes" }
+}
+
+// The shapes of an undirected graph.
+pub type ShapeCensus<Name: Key + Copy + Owned> {
+  // Each node's profile, in the order that `nodes` and then the edges first name them.
+  pub readonly profiles: Map<Name, Profile>,
+  counts: List<i128>,
+}
+
+// Returns the number of sets of nodes that form this shape.
+pub fn ShapeCensus.count(self, shape: Shape) -> i128 { @counts[Int(shape)] }
+
+// Counts the shapes of an undirected graph, and profiles its nodes. An edge's direction, its
+// repeats and self-loops are ignored. `nodes` is only needed for those that no edge names.
+pub fn count_shapes<Name: Key + Copy + Owned>(
+  edges: [(Name, Name)],
+  nodes: [Name] = [],
+) -> ShapeCensus<Name> fails TooManyNodes {
+  var numbering = Numbering<Name>.new(nodes)
+  numbered = edges.map(((a, b)) => (numbering.number(a), numbering.number(b)))
+  graph = RankedGraph(numbering.size(), numbered)
+  loose = loose_tallies(graph)
+
+  var profiles = Map<Name, Profile>()
+  for name, number in numbering.numbers {
+    rank = graph.ranks[number]
+    profiles[name] = shapes.new_profile(graph.degree(rank), exact_tallies(loose[rank]))
+  }
+
+  counts = shape_counts(profiles)
+  ShapeCensus { profiles, counts }
+}
+
+// Each role gives its own count of its shape. They come from different formulas, so comparing them
+// checks the whole census.
+fn shape_counts<Name: Key + Copy + Owned>(profiles: Map<Name, Profile>) -> List<i128> {
+  var totals = [i128(0); shapes.role_count]
+  for _, profile in profiles {
+    for role in Role.all { totals[Int(role)] += profile.tally(role) }
+  }
+
+  var counts = List.filled(Shape.all.size, i128(0))
+  for role in Role.all { counts[Int(role.shape)] = totals[Int(role)] / role.holders }
+
+  if Role.all.any(role => totals[Int(role)] != counts[Int(role.shape)] * role.holders) {
+    panic("the roles of a shape disagree about its count")
+  }
+
+  counts
+}
+
+// Numbers names from 0, in the order that it first sees them.
+type Numbering<Name: Key + Copy + Owned> { numbers: Map<Name, u32> }
+
+fn Numbering.new(nodes: [Name]) -> Numbering<Name> fails TooManyNodes {
+  var numbering = Numbering<Name> { numbers: Map() }
+  for name in nodes { _ = numbering.number(name) }
+  numbering
+}
+
+fn Numbering.size(self) -> u32 fails TooManyNodes {
+  u32.of(@numbers.size) else fail TooManyNodes {}
+}
+
+fn Numbering.number(edit self, name: Name) -> u32 fails TooManyNodes {
+  next = @size()
+  @numbers.get_or_insert(name, next)
+}
