@@ -52,6 +52,11 @@ pub fn RankedGraph.degree(self, node: Int) -> Size { @neighbors(node).size }
 // Returns a node's neighbors, from the lowest rank to the highest.
 pub inline fn RankedGraph.neighbors(self, node: Int) -> [u32] { @all.row(node) }
 
+// Returns the neighbors that a node outranks, from the lowest rank to the highest.
+pub inline fn RankedGraph.lower_neighbors(self, node: Int) -> [u32] {
+  @neighbors(node)[..@degree(node) - @higher_neighbors(node).size]
+}
+
 // Returns the neighbors that outrank a node, from the lowest rank to the highest.
 pub inline fn RankedGraph.higher_neighbors(self, node: Int) -> [u32] { @higher.row(node) }
 

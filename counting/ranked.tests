@@ -25,6 +25,7 @@ test "the graph has exactly the links of its edges, in order" (given: List<(Node
     }
 
     expect graph.neighbors(node) == neighbors
+    expect graph.lower_neighbors(node) == neighbors.filter(other => other < node)
     expect graph.higher_neighbors(node) == neighbors.filter(other => other > node)
     expect node == 0 or graph.degree(node - 1) <= graph.degree(node)
   }
