@@ -2,7 +2,7 @@
 //
 //     found = census.count_shapes([(1, 2), (2, 3), (3, 1), (3, 4)])
 //     triangles = found.count(:triangle)
-//     for node, profile in found.profiles { Console.print("{node}: {profile.tally(:wedge_end)}") }
+//     for node, profile in found.profiles { Console.print("{node}: {profile.tally(:star_hub)}") }
 
 pub module
 

@@ -4,13 +4,31 @@
 pub table Shape | size: Int {
   wedge         | 3  // Two edges that share a node.
   triangle      | 3
+  path          | 4  // Three edges, end to end.
+  star          | 4  // Three edges that share a node.
+  square        | 4
+  paw           | 4  // A triangle with a tail.
+  diamond       | 4  // A square with one diagonal.
+  clique        | 4  // All six edges.
 }
 
-// A position in a shape. `holders` says how many of the shape's nodes are in that position.
+// A position in a shape. `holders` says how many of the shape's nodes are in that position. The
+// roles are in the order of the usual graphlet orbits, 1 to 14.
 pub table Role    | shape: Shape | holders: Int {
   wedge_end       | :wedge       | 2
   wedge_center    | :wedge       | 1
   triangle_corner | :triangle    | 3
+  path_end        | :path        | 2
+  path_middle     | :path        | 2
+  star_leaf       | :star        | 3
+  star_hub        | :star        | 1
+  square_corner   | :square      | 4
+  paw_tail        | :paw         | 1
+  paw_corner      | :paw         | 2  // A corner of the triangle that the tail doesn't join.
+  paw_hub         | :paw         | 1
+  diamond_tip     | :diamond     | 2
+  diamond_spine   | :diamond     | 2  // An end of the diagonal.
+  clique_member   | :clique      | 4
 }
 
 pub const role_count = Role.all.size

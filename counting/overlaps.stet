@@ -6,11 +6,50 @@
 
 import ../shapes { Role, Tallies, role_count }
 
-// Subtracts what the denser shapes added to each loose tally.
+// Subtracts what the denser shapes added to each loose tally, starting from the densest.
 pub fn exact_tallies(loose: Tallies) -> Tallies {
-  triangle_corner = loose[Int(Role.triangle_corner)]
-  wedge_center = loose[Int(Role.wedge_center)] - triangle_corner
-  wedge_end = loose[Int(Role.wedge_end)] - 2 * triangle_corner
+  clique = loose[Int(Role.clique_member)]
+  spine = loose[Int(Role.diamond_spine)] - 3 * clique
+  tip = loose[Int(Role.diamond_tip)] - 3 * clique
+  paw_hub = loose[Int(Role.paw_hub)] - 2 * spine - 3 * clique
+  paw_corner = loose[Int(Role.paw_corner)] - 2 * tip - 2 * spine - 6 * clique
+  paw_tail = loose[Int(Role.paw_tail)] - 2 * tip - 3 * clique
+  square = loose[Int(Role.square_corner)] - tip - spine - 3 * clique
+  star_hub = loose[Int(Role.star_hub)] - paw_hub - spine - clique
+  star_leaf = loose[Int(Role.star_leaf)] - paw_tail - paw_corner - 2 * tip - spine - 3 * clique
+  path_middle = loose[Int(Role.path_middle)]
+    - 2 * square
+    - paw_corner
+    - 2 * paw_hub
+    - 2 * tip
+    - 4 * spine
+    - 6 * clique
+  path_end = loose[Int(Role.path_end)]
+    - 2 * square
+    - 2 * paw_tail
+    - paw_corner
+    - 4 * tip
+    - 2 * spine
+    - 6 * clique
 
-  [wedge_end, wedge_center, triangle_corner]
+  triangle = loose[Int(Role.triangle_corner)]
+  wedge_center = loose[Int(Role.wedge_center)] - triangle
+  wedge_end = loose[Int(Role.wedge_end)] - 2 * triangle
+
+  [
+    wedge_end,
+    wedge_center,
+    triangle,
+    path_end,
+    path_middle,
+    star_leaf,
+    star_hub,
+    square,
+    paw_tail,
+    paw_corner,
+    paw_hub,
+    tip,
+    spine,
+    clique,
+  ]
 }

@@ -15,7 +15,10 @@ pub fn slow_census(node_count: Int, edges: [(Int, Int)]) -> Model {
   var model = Model { counts: Map(), tallies: Map() }
   for a in 0..node_count {
     for b in 0..a {
-      for c in 0..b { add_set(edit model, linked, [a, b, c]) }
+      for c in 0..b {
+        add_set(edit model, linked, [a, b, c])
+        for d in 0..c { add_set(edit model, linked, [a, b, c, d]) }
+      }
     }
   }
 
@@ -34,6 +37,12 @@ fn shape_with(degrees: [Int]) -> Shape? {
   match degrees {
     [1, 1, 2] => :wedge
     [2, 2, 2] => :triangle
+    [1, 1, 2, 2] => :path
+    [1, 1, 1, 3] => :star
+    [2, 2, 2, 2] => :square
+    [1, 2, 2, 3] => :paw
+    [2, 2, 3, 3] => :diamond
+    [3, 3, 3, 3] => :clique
     else => none
   }
 }
@@ -42,4 +51,15 @@ table role_in(shape: Shape, degree: Int) -> Role {
   :wedge    | 1 => :wedge_end
   :wedge    | _ => :wedge_center
   :triangle | _ => :triangle_corner
+  :path     | 1 => :path_end
+  :path     | _ => :path_middle
+  :star     | 1 => :star_leaf
+  :star     | _ => :star_hub
+  :square   | _ => :square_corner
+  :paw      | 1 => :paw_tail
+  :paw      | 2 => :paw_corner
+  :paw      | _ => :paw_hub
+  :diamond  | 2 => :diamond_tip
+  :diamond  | _ => :diamond_spine
+  :clique   | _ => :clique_member
 }

@@ -22,6 +22,12 @@ test "a triangle with a tail" {
   expect found.count(:triangle) == 1 and found.count(:wedge) == 2
   expect found.profiles["cy"].tally(:wedge_center) == 2
   expect found.profiles["di"].tally(:wedge_end) == 2
+
+  // The paths and the star inside the paw aren't counted as well.
+  expect found.count(:paw) == 1 and found.count(:path) == 0 and found.count(:star) == 0
+  expect found.profiles["ann"].tally(:paw_corner) == 1
+  expect found.profiles["cy"].tally(:paw_hub) == 1
+  expect found.profiles["di"].tally(:paw_tail) == 1
 }
 
 test "an empty graph has no shapes" {
