@@ -44,3 +44,11 @@ pub fn new_profile(degree: Size, tallies: Tallies) -> Profile { Profile { degree
 
 // Returns the number of shapes in which the node holds this role.
 pub fn Profile.tally(self, role: Role) -> i128 { @tallies[Int(role)] }
+
+// Returns the share of the node's pairs of neighbors that are linked to each other, from 0 to 1.
+// A node with fewer than two neighbors scores 0.
+pub fn Profile.clustering(self) -> F64 {
+  linked = Int(@tally(:triangle_corner))
+  unlinked = Int(@tally(:wedge_center))
+  if linked == 0 { 0.0 } else { F64(linked) / F64(linked + unlinked) }
+}

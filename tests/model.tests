@@ -9,6 +9,19 @@ pub fn are_linked(edges: [(Int, Int)], a: Int, b: Int) -> Bool {
   a != b and (edges.has((a, b)) or edges.has((b, a)))
 }
 
+pub fn slow_clustering(node_count: Int, edges: [(Int, Int)], node: Int) -> F64 {
+  var pairs = 0.0, linked = 0.0
+  for a in 0..node_count {
+    for b in 0..a {
+      if not are_linked(edges, node, a) or not are_linked(edges, node, b) { continue }
+      pairs += 1.0
+      if are_linked(edges, a, b) { linked += 1.0 }
+    }
+  }
+
+  if pairs == 0.0 { 0.0 } else { linked / pairs }
+}
+
 // The nodes are 0..node_count.
 pub fn slow_census(node_count: Int, edges: [(Int, Int)]) -> Model {
   linked = List.filled_by(node_count, a => List.filled_by(node_count, b => are_linked(edges, a, b)))

@@ -1,6 +1,6 @@
 import census { Role, Shape }
 import ./graphs { SmallNode, complete_graph, numbers, plain_edges, sample, small_size, subset }
-import ./model { are_linked, slow_census }
+import ./model { are_linked, slow_census, slow_clustering }
 
 fn expect_as_model(node_count: Size, edges: [(Int, Int)]) {
   found = census.count_shapes(edges, numbers(node_count))
@@ -10,6 +10,7 @@ fn expect_as_model(node_count: Size, edges: [(Int, Int)]) {
   expect found.profiles.keys() == numbers(node_count)
   for node, profile in found.profiles {
     expect profile.degree == numbers(node_count).count(other => are_linked(edges, node, other))
+    expect profile.clustering() == slow_clustering(node_count, edges, node)
     for role in Role.all {
       expect profile.tally(role) == (slow.tallies.get((node, role)) else 0)
     }
@@ -28,6 +29,11 @@ test "a triangle with a tail" {
   expect found.profiles["ann"].tally(:paw_corner) == 1
   expect found.profiles["cy"].tally(:paw_hub) == 1
   expect found.profiles["di"].tally(:paw_tail) == 1
+}
+
+test "clustering is the share of a node's pairs of neighbors that are linked" {
+  found = census.count_shapes([(1, 2), (2, 3), (3, 1), (3, 4)], nodes: [5])
+  expect [1, 3, 4, 5].map(node => found.profiles[node].clustering()) == [1.0, 1.0 / 3.0, 0.0, 0.0]
 }
 
 test "an empty graph has no shapes" {
