@@ -9,11 +9,14 @@ pub module
 import ./counting/loose { loose_tallies }
 import ./counting/overlaps { exact_tallies }
 import ./counting/ranked { RankedGraph }
+import ./counting/triads { TriadCounts, triad_counts }
+import ./patterns
 import ./shapes
 
 pub type Shape = shapes.Shape
 pub type Role = shapes.Role
 pub type Profile = shapes.Profile
+pub type Triad = patterns.Triad
 
 // Nodes are numbered in 32 bits, so a graph can have at most 4,294,967,295 of them.
 pub data TooManyNodes {}
@@ -69,6 +72,32 @@ fn shape_counts<Name: Key + Copy + Owned>(profiles: Map<Name, Profile>) -> List<
   }
 
   counts
+}
+
+// The three-node patterns of a directed graph.
+pub type TriadCensus { counts: TriadCounts }
+
+TriadCensus is Equal
+
+// Returns the number of sets of three nodes that form this pattern.
+pub fn TriadCensus.count(self, triad: Triad) -> i128 { @counts[Int(triad)] }
+
+// Counts the patterns of a directed graph, whose arrows go from their first node to their second.
+// Repeats and self-loops are ignored. `nodes` is only needed for those that have no arrow to or
+// from another, which count toward the three patterns that aren't connected.
+pub fn count_triads<Name: Key + Copy + Owned>(
+  arrows: [(Name, Name)],
+  nodes: [Name] = [],
+) -> TriadCensus fails TooManyNodes {
+  var numbering = Numbering<Name>.new(nodes), numbered = List<(u32, u32)>()
+  for (from, to) in arrows {
+    // A self-loop mustn't even add its node, which would change those three counts.
+    if from != to {
+      numbered.push((numbering.number(from), numbering.number(to)))
+    }
+  }
+
+  TriadCensus { counts: triad_counts(numbering.size(), numbered) }
 }
 
 // Numbers names from 0, in the order that it first sees them.

@@ -2,6 +2,7 @@
 // cliques follow from degrees and shared neighbors.
 
 import ../shapes { Role, Tallies, role_count }
+import ./choose { choose_three, choose_two }
 import ./cliques { cliques_by_node }
 import ./ranked { RankedGraph }
 import ./squares { cycles_by_node }
@@ -71,7 +72,3 @@ fn diamond_tips(graph: RankedGraph, common: [u32]) -> List<Int> {
 
   tips
 }
-
-fn choose_two(n: Int) -> i128 { i128(n) * (n - 1) / 2 }
-
-fn choose_three(n: Int) -> i128 { choose_two(n) * (n - 2) / 3 }

@@ -63,6 +63,11 @@ pub inline fn RankedGraph.higher_neighbors(self, node: Int) -> [u32] { @higher.r
 // Links are numbered from 0. The one to a node's i-th higher neighbor is `first_link(node) + i`.
 pub inline fn RankedGraph.first_link(self, node: Int) -> Int { @higher.starts[node] }
 
+// Returns the number of the link between two nodes, which have to be linked.
+pub fn RankedGraph.link_number(self, low: u32, high: u32) -> Int {
+  @first_link(low) + @higher_neighbors(low).partition_point(node => node < high)
+}
+
 // Visits each link with its number, its lower node and its higher node.
 pub inline fn RankedGraph.each_link(self, visit: fn(Int, Int, Int)) {
   for low in 0..@node_count() {

@@ -33,4 +33,5 @@ test "the graph has exactly the links of its edges, in order" (given: List<(Node
   var visited = List<(Int, Int, Int)>()
   graph.each_link((link, low, high) => visited.push((link, low, high)))
   expect visited == expected_links and graph.link_count() == visited.size
+  for (link, low, high) in visited { expect graph.link_number(u32(low), u32(high)) == link }
 }

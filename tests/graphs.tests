@@ -17,6 +17,10 @@ pub fn complete_graph(node_count: Size) -> List<(Int, Int)> {
   numbers(node_count).flat_map(b => numbers(Size(b)).map(a => (a, b)))
 }
 
+pub fn all_arrows(node_count: Size) -> List<(Int, Int)> {
+  complete_graph(node_count).flat_map(((a, b)) => [(a, b), (b, a)])
+}
+
 // Keeps the edges whose bits are set.
 pub fn subset(edges: [(Int, Int)], bits: Int) -> List<(Int, Int)> {
   numbers(edges.size).filter(i => ((bits >> i) & 1) == 1).map(i => edges[i])

@@ -1,7 +1,7 @@
 // A slow census, written from the spec's words. It looks at every set of nodes, and shares no code
 // with the package.
 
-import census { Role, Shape }
+import census { Role, Shape, Triad }
 
 pub data Model { counts: Map<Shape, Int>, tallies: Map<(Int, Role), Int> }
 
@@ -75,4 +75,52 @@ table role_in(shape: Shape, degree: Int) -> Role {
   :diamond  | 2 => :diamond_tip
   :diamond  | _ => :diamond_spine
   :clique   | _ => :clique_member
+}
+
+// One drawing of each pattern, on the nodes 0, 1 and 2.
+fn drawing(triad: Triad) -> List<(Int, Int)> {
+  match triad {
+    :empty => []
+    :lone_arrow => [(0, 1)]
+    :lone_mutual => [(0, 1), (1, 0)]
+    :fan_out => [(1, 0), (1, 2)]
+    :fan_in => [(0, 1), (2, 1)]
+    :chain => [(0, 1), (1, 2)]
+    :mutual_in => [(0, 1), (1, 0), (2, 1)]
+    :mutual_out => [(0, 1), (1, 0), (1, 2)]
+    :feed_forward => [(0, 1), (1, 2), (0, 2)]
+    :cycle => [(0, 1), (1, 2), (2, 0)]
+    :double_mutual => [(0, 1), (1, 0), (1, 2), (2, 1)]
+    :closed_fan_out => [(1, 0), (1, 2), (0, 2), (2, 0)]
+    :closed_fan_in => [(0, 1), (2, 1), (0, 2), (2, 0)]
+    :closed_chain => [(0, 1), (1, 2), (0, 2), (2, 0)]
+    :almost_complete => [(0, 1), (1, 0), (1, 2), (2, 1), (0, 2)]
+    :complete => [(0, 1), (1, 0), (1, 2), (2, 1), (0, 2), (2, 0)]
+  }
+}
+
+const drawings: List<List<(Int, Int)>> = Triad.all.map(triad => drawing(triad).sorted())
+
+// A set of three nodes forms a pattern if, in some order, their arrows are those of its drawing.
+pub fn slow_triads(node_count: Int, arrows: [(Int, Int)]) -> Map<Triad, Int> {
+  var counts = Map<Triad, Int>()
+  for a in 0..node_count {
+    for b in 0..a {
+      for c in 0..b {
+        orders = [[a, b, c], [a, c, b], [b, a, c], [b, c, a], [c, a, b], [c, b, a]]
+        views = orders.map(order => arrows_among(order, arrows))
+        for i, triad in Triad.all {
+          if views.has(drawings[i]) { counts.increment(triad) }
+        }
+      }
+    }
+  }
+
+  counts
+}
+
+// Returns the arrows among these nodes, in order, with each node named by its position.
+fn arrows_among(members: [Int], arrows: [(Int, Int)]) -> List<(Int, Int)> {
+  pairs = [(0, 1), (0, 2), (1, 0), (1, 2), (2, 0), (2, 1)]
+  pairs.filter(((from, to)) => arrows.has((members[from], members[to])))
 }
