@@ -40,6 +40,8 @@ pub type Tallies = [i128; role_count]
 // What the census found about one node.
 pub type Profile { pub readonly degree: Size, tallies: Tallies }
 
+Profile is Equal
+
 pub fn new_profile(degree: Size, tallies: Tallies) -> Profile { Profile { degree, tallies } }
 
 // Returns the number of shapes in which the node holds this role.
