@@ -17,6 +17,7 @@ type Neighborhood {
 }
 
 fn Neighborhood.load(edit self, graph: RankedGraph, members: [u32]) {
+  graph.prefetch_higher_neighbors(members)
   for i, node in members { @positions[node] = u32(i + 1) }
   @pairs.clear()
   for i, node in members {

@@ -1,6 +1,7 @@
 // Works out each node's loose tallies, which overlaps.stet describes. All but those of squares and
 // cliques follow from degrees and shared neighbors.
 
+import parallel
 import ../shapes { Role, Tallies, role_count }
 import ./choose { choose_three, choose_two }
 import ./cliques { cliques_by_node }
@@ -13,6 +14,20 @@ data Basics { degree: Int, triangles: Int, wedge_ends: Int }
 
 // Returns each node's loose tallies, by its rank.
 pub fn loose_tallies(graph: RankedGraph) -> List<Tallies> {
+  // The three searches take about as long as each other, and share only the graph.
+  (from_triangles, (cycles, cliques)) = parallel.both_complete(
+    () => tallies_from_triangles(graph),
+    () => parallel.both_complete(() => cycles_by_node(graph), () => cliques_by_node(graph)),
+  )
+
+  var tallies = from_triangles
+  for node, count in cycles { tallies[node][Int(Role.square_corner)] = count }
+  for node, count in cliques { tallies[node][Int(Role.clique_member)] = count }
+  tallies
+}
+
+// Returns all but the tallies of squares and cliques, which are left at zero.
+fn tallies_from_triangles(graph: RankedGraph) -> List<Tallies> {
   common = shared_neighbors(graph)
   triangles = triangles_by_node(graph, common)
   basics = List.filled_by(graph.node_count(), node => Basics {
@@ -28,8 +43,6 @@ pub fn loose_tallies(graph: RankedGraph) -> List<Tallies> {
   })
 
   for node, count in diamond_tips(graph, common) { tallies[node][Int(Role.diamond_tip)] = count }
-  for node, count in cycles_by_node(graph) { tallies[node][Int(Role.square_corner)] = count }
-  for node, count in cliques_by_node(graph) { tallies[node][Int(Role.clique_member)] = count }
   tallies
 }
 

@@ -22,6 +22,11 @@ fn Rows.new(sizes: [u32]) -> Rows {
 
 inline fn Rows.row(self, node: Int) -> [u32] { @nodes[@starts[node]..@starts[node + 1]] }
 
+// In a large graph, most of the time goes on waiting for rows. This waits for several at once.
+inline fn Rows.prefetch(self, wanted: [u32]) {
+  for node in wanted { @nodes.prefetch(@starts[node]) }
+}
+
 pub type RankedGraph {
   // The rank of each node, by the number that it had in the edges. All else is by rank.
   pub readonly ranks: List<u32>,
@@ -29,9 +34,8 @@ pub type RankedGraph {
   higher: Rows,
 }
 
+// The edges' nodes have to be numbered below `node_count`.
 pub fn RankedGraph.new(node_count: u32, edges: [Edge]) -> RankedGraph {
-  require edges.all(((a, b)) => a < node_count and b < node_count)
-
   var links = distinct_links(edges)
   ranks = rank_by_degree(degrees(node_count, links))
   for edit link in links {
@@ -59,6 +63,11 @@ pub inline fn RankedGraph.lower_neighbors(self, node: Int) -> [u32] {
 
 // Returns the neighbors that outrank a node, from the lowest rank to the highest.
 pub inline fn RankedGraph.higher_neighbors(self, node: Int) -> [u32] { @higher.row(node) }
+
+// These two say that the same lists of each of these nodes will be read soon.
+pub inline fn RankedGraph.prefetch_neighbors(self, nodes: [u32]) { @all.prefetch(nodes) }
+
+pub inline fn RankedGraph.prefetch_higher_neighbors(self, nodes: [u32]) { @higher.prefetch(nodes) }
 
 // Links are numbered from 0. The one to a node's i-th higher neighbor is `first_link(node) + i`.
 pub inline fn RankedGraph.first_link(self, node: Int) -> Int { @higher.starts[node] }

@@ -14,6 +14,7 @@ pub fn cycles_by_node(graph: RankedGraph) -> List<i128> {
     sides = graph.lower_neighbors(top)
     if sides.size < 2 { continue }
 
+    graph.prefetch_neighbors(sides)
     for side in sides {
       for opposite in graph.neighbors(side) {
         if opposite == top { break }

@@ -18,6 +18,9 @@ pub inline fn each_triangle(graph: RankedGraph, visit: fn(Triangle)) {
   var positions = List.filled(graph.node_count(), u32(0))
   for low in 0..graph.node_count() {
     above = graph.higher_neighbors(low)
+    if above.size < 2 { continue }
+
+    graph.prefetch_higher_neighbors(above)
     first = graph.first_link(low)
     for i, node in above { positions[node] = u32(i + 1) }
 
