@@ -1,3 +1,5 @@
+import random
+
 fn complete_edges(node_count: u32) -> List<(u32, u32)> {
   var edges = List<(u32, u32)>()
   for b in 0..node_count {
@@ -17,4 +19,28 @@ test "a clique needs all six of its links" {
 test "in a complete graph, a node makes a clique with any three others" {
   cliques = cliques_by_node(RankedGraph(131, complete_edges(131)))
   expect cliques == List.filled(131, 130 * 129 * 128 / 6)
+}
+
+test "neighborhoods of two words that have gaps agree with a plain search" {
+  node_count = 90
+  var rng = random.new(7)
+  edges = complete_edges(u32(node_count)).filter(_ => rng.below(10) < 9)
+  graph = RankedGraph(u32(node_count), edges)
+  expect graph.higher_neighbors(0).size > 64
+
+  var linked = List.filled(node_count, List.filled(node_count, false))
+  graph.each_link((_, low, high) => { linked[low][high] = true })
+
+  var expected = List.filled(node_count, 0)
+  graph.each_link((_, a, b) => {
+    for c in b + 1..node_count {
+      if not linked[a][c] or not linked[b][c] { continue }
+      for d in c + 1..node_count {
+        if not linked[a][d] or not linked[b][d] or not linked[c][d] { continue }
+        for node in [a, b, c, d] { expected[node] += 1 }
+      }
+    }
+  })
+
+  expect cliques_by_node(graph) == expected
 }

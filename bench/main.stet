@@ -1,0 +1,31 @@
+// Times both censuses on large random graphs.
+
+import census
+import random
+
+// The larger `skew` is, the more of the edges meet at a few hubs. At 1 there are no hubs.
+fn random_edges(node_count: Int, edge_count: Size, skew: F64) -> List<(Int, Int)> {
+  var rng = random.new(1)
+  List.filled_by(edge_count, _ => {
+    (random_node(edit rng, node_count, skew), random_node(edit rng, node_count, skew))
+  })
+}
+
+fn random_node(edit rng: random.Rng, node_count: Int, skew: F64) -> Int {
+  (rng.float().pow(skew) * F64(node_count)).floor().to_int() else panic("the skew is negative")
+}
+
+fn time(title: Str, edges: [(Int, Int)]) {
+  start = Clock.monotonic()
+  triangles = census.count_shapes(edges).count(:triangle)
+  halfway = Clock.monotonic()
+  cycles = census.count_triads(edges).count(:cycle)
+  Console.print("{title}: {triangles} triangles, {cycles} directed cycles")
+  Console.print("  shapes in {halfway - start}, triads in {Clock.monotonic() - halfway}")
+}
+
+fn main() {
+  time("1,000,000 nodes, 10,000,000 edges", random_edges(1_000_000, 10_000_000, 1.0))
+  time("the same, with hubs", random_edges(1_000_000, 10_000_000, 3.0))
+  time("2,000 nodes, half of all pairs linked", random_edges(2_000, 1_400_000, 1.0))
+}
