@@ -29,7 +29,18 @@ TooManyNodes is Shown {
 pub type ShapeCensus<Name: Key + Copy + Owned> {
   // Each node's profile, in the order that `nodes` and then the edges first name them.
   pub readonly profiles: Map<Name, Profile>,
-  counts: List<i128>,
+  counts: ShapeCounts,
+}
+  // A shape's role tallies add up to its count times its size.
+  claim every shape: Shape {
+    Role.all.sum(role => if role.shape == shape { total_tally(@profiles, role) } else { 0 })
+      == @counts[Int(shape)] * shape.size
+  }
+
+type ShapeCounts = [i128; Shape.all.size]
+
+spec fn total_tally<Name: Key + Copy + Owned>(profiles: Map<Name, Profile>, role: Role) -> Int {
+  profiles.values().sum(profile => profile.tally(role))
 }
 
 // Returns the number of sets of nodes that form this shape.
@@ -58,13 +69,13 @@ pub fn count_shapes<Name: Key + Copy + Owned>(
 
 // Each role gives its own count of its shape. They come from different formulas, so comparing them
 // checks the whole census.
-fn shape_counts<Name: Key + Copy + Owned>(profiles: Map<Name, Profile>) -> List<i128> {
-  var totals = [i128(0); shapes.role_count]
-  for _, profile in profiles {
-    for role in Role.all { totals[Int(role)] += profile.tally(role) }
+fn shape_counts<Name: Key + Copy + Owned>(profiles: Map<Name, Profile>) -> ShapeCounts {
+  claim every role: Role {
+    total_tally(profiles, role) == result[Int(role.shape)] * role.holders
   }
 
-  var counts = List.filled(Shape.all.size, i128(0))
+  totals = role_totals(profiles)
+  var counts = [i128(0); Shape.all.size]
   for role in Role.all { counts[Int(role.shape)] = totals[Int(role)] / role.holders }
 
   if Role.all.any(role => totals[Int(role)] != counts[Int(role.shape)] * role.holders) {
@@ -72,6 +83,21 @@ fn shape_counts<Name: Key + Copy + Owned>(profiles: Map<Name, Profile>) -> List<
   }
 
   counts
+}
+
+fn role_totals<Name: Key + Copy + Owned>(profiles: Map<Name, Profile>) -> shapes.Tallies {
+  claim every role: Role { result[Int(role)] == total_tally(profiles, role) }
+
+  var totals = [i128(0); shapes.role_count]
+  for at in 0..profiles.size {
+    invariant every role: Role {
+      totals[Int(role)] == profiles.values()[..at].sum(profile => profile.tally(role))
+    }
+
+    for role in Role.all { totals[Int(role)] += profiles.value_at(at).tally(role) }
+  }
+
+  totals
 }
 
 // The three-node patterns of a directed graph.

@@ -39,6 +39,7 @@ pub type Tallies = [i128; role_count]
 
 // What the census found about one node.
 pub type Profile { pub readonly degree: Size, tallies: Tallies }
+  where tallies.all(tally => tally >= 0)
 
 Profile is Equal
 
@@ -50,6 +51,8 @@ pub fn Profile.tally(self, role: Role) -> i128 { @tallies[Int(role)] }
 // Returns the share of the node's pairs of neighbors that are linked to each other, from 0 to 1.
 // A node with fewer than two neighbors scores 0.
 pub fn Profile.clustering(self) -> F64 {
+  claim 0.0 <= result <= 1.0
+
   linked = Int(@tally(:triangle_corner))
   unlinked = Int(@tally(:wedge_center))
   if linked == 0 { 0.0 } else { F64(linked) / F64(linked + unlinked) }
