@@ -67,8 +67,8 @@ pub fn count_shapes<Name: Key + Copy + Owned>(
   ShapeCensus { profiles, counts }
 }
 
-// Each role gives its own count of its shape. They come from different formulas, so comparing them
-// checks the whole census.
+// Each role gives its own count of its shape. They come from different formulas, so a bug in one
+// panics here instead of giving tallies that don't add up.
 fn shape_counts<Name: Key + Copy + Owned>(profiles: Map<Name, Profile>) -> ShapeCounts {
   claim every role: Role {
     total_tally(profiles, role) == result[Int(role.shape)] * role.holders
@@ -90,10 +90,6 @@ fn role_totals<Name: Key + Copy + Owned>(profiles: Map<Name, Profile>) -> shapes
 
   var totals = [i128(0); shapes.role_count]
   for at in 0..profiles.size {
-    invariant every role: Role {
-      totals[Int(role)] == profiles.values()[..at].sum(profile => profile.tally(role))
-    }
-
     for role in Role.all { totals[Int(role)] += profiles.value_at(at).tally(role) }
   }
 

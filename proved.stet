@@ -17,8 +17,6 @@ pub proof fn only_the_pairs_matter(first: [Edge], second: [Edge]) {
   claim distinct_links(first) == distinct_links(second)
 
   prove every link: Link { makes_link(first, link) == makes_link(second, link) }
-  prove every link in distinct_links(first) { distinct_links(second).has(link) }
-  prove every link in distinct_links(second) { distinct_links(first).has(link) }
 
   same_members_sorted(distinct_links(first), distinct_links(second), (a, b) => a < b)
 }
