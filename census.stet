@@ -26,7 +26,7 @@ TooManyNodes is Shown {
 }
 
 // The shapes of an undirected graph.
-pub type ShapeCensus<Name: Key + Copy + Owned> {
+pub type ShapeCensus<Name: Key + Copy> {
   // Each node's profile, in the order that `nodes` and then the edges first name them.
   pub readonly profiles: Map<Name, Profile>,
   counts: ShapeCounts,
@@ -39,7 +39,7 @@ pub type ShapeCensus<Name: Key + Copy + Owned> {
 
 type ShapeCounts = [i128; Shape.all.size]
 
-spec fn total_tally<Name: Key + Copy + Owned>(profiles: Map<Name, Profile>, role: Role) -> Int {
+spec fn total_tally<Name: Key + Copy>(profiles: Map<Name, Profile>, role: Role) -> Int {
   profiles.values().sum(profile => profile.tally(role))
 }
 
@@ -48,12 +48,13 @@ pub fn ShapeCensus.count(self, shape: Shape) -> i128 { @counts[Int(shape)] }
 
 // Counts the shapes of an undirected graph, and profiles its nodes. An edge's direction, its
 // repeats and self-loops are ignored. `nodes` is only needed for those that no edge names.
-pub fn count_shapes<Name: Key + Copy + Owned>(
+pub fn count_shapes<Name: Key + Copy>(
   edges: [(Name, Name)],
   nodes: [Name] = [],
 ) -> ShapeCensus<Name> fails TooManyNodes {
-  var numbering = Numbering<Name>.new(nodes)
-  numbered = edges.map(((a, b)) => (numbering.number(a), numbering.number(b)))
+  var numbering = Numbering<Name>.new(nodes), numbered = List<(u32, u32)>()
+  for (a, b) in edges { numbered.push((numbering.number(a), numbering.number(b))) }
+
   graph = RankedGraph(numbering.size(), numbered)
   loose = loose_tallies(graph)
 
@@ -69,7 +70,7 @@ pub fn count_shapes<Name: Key + Copy + Owned>(
 
 // Each role gives its own count of its shape. They come from different formulas, so a bug in one
 // panics here instead of giving tallies that don't add up.
-fn shape_counts<Name: Key + Copy + Owned>(profiles: Map<Name, Profile>) -> ShapeCounts {
+fn shape_counts<Name: Key + Copy>(profiles: Map<Name, Profile>) -> ShapeCounts {
   claim every role: Role {
     total_tally(profiles, role) == result[Int(role.shape)] * role.holders
   }
@@ -85,7 +86,7 @@ fn shape_counts<Name: Key + Copy + Owned>(profiles: Map<Name, Profile>) -> Shape
   counts
 }
 
-fn role_totals<Name: Key + Copy + Owned>(profiles: Map<Name, Profile>) -> shapes.Tallies {
+fn role_totals<Name: Key + Copy>(profiles: Map<Name, Profile>) -> shapes.Tallies {
   claim every role: Role { result[Int(role)] == total_tally(profiles, role) }
 
   var totals = [i128(0); shapes.role_count]
@@ -107,10 +108,8 @@ pub fn TriadCensus.count(self, triad: Triad) -> i128 { @counts[Int(triad)] }
 // Counts the patterns of a directed graph, whose arrows go from their first node to their second.
 // Repeats and self-loops are ignored. `nodes` is only needed for those that have no arrow to or
 // from another, which count toward the three patterns that aren't connected.
-pub fn count_triads<Name: Key + Copy + Owned>(
-  arrows: [(Name, Name)],
-  nodes: [Name] = [],
-) -> TriadCensus fails TooManyNodes {
+pub fn count_triads<Name: Key + Copy>(arrows: [(Name, Name)], nodes: [Name] = []) -> TriadCensus
+    fails TooManyNodes {
   var numbering = Numbering<Name>.new(nodes), numbered = List<(u32, u32)>()
   for (from, to) in arrows {
     // A self-loop mustn't even add its node, which would change those three counts.
@@ -123,7 +122,7 @@ pub fn count_triads<Name: Key + Copy + Owned>(
 }
 
 // Numbers names from 0, in the order that it first sees them.
-type Numbering<Name: Key + Copy + Owned> { numbers: Map<Name, u32> }
+type Numbering<Name: Key + Copy> { numbers: Map<Name, u32> }
 
 fn Numbering.new(nodes: [Name]) -> Numbering<Name> fails TooManyNodes {
   var numbering = Numbering<Name> { numbers: Map() }
@@ -136,6 +135,8 @@ fn Numbering.size(self) -> u32 fails TooManyNodes {
 }
 
 fn Numbering.number(edit self, name: Name) -> u32 fails TooManyNodes {
+  from name
+
   next = @size()
   @numbers.get_or_insert(name, next)
 }

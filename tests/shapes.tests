@@ -36,6 +36,17 @@ test "clustering is the share of a node's pairs of neighbors that are linked" {
   expect [1, 3, 4, 5].map(node => found.profiles[node].clustering()) == [1.0, 1.0 / 3.0, 0.0, 0.0]
 }
 
+test "names can be borrowed from the text that lists the edges" {
+  text = "ann bo\nbo cy\ncy ann"
+  edges = text.lines().filter_map(line => {
+    (from, to) = line.cut(' ')
+    (from, try to)
+  })
+
+  expect census.count_shapes(edges).profiles["bo"].clustering() == 1.0
+  expect census.count_triads(edges).count(:cycle) == 1
+}
+
 test "an empty graph has no shapes" {
   found = census.count_shapes(List<(Int, Int)>())
   expect found.profiles.is_empty() and Shape.all.all(shape => found.count(shape) == 0)
