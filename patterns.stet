@@ -16,7 +16,11 @@ pub table tie_with(has_arrow_out: Bool, has_arrow_in: Bool) -> Tie {
 }
 
 // Returns the tie as the other node sees it.
-pub fn Tie.reversed(self) -> Tie { tie_with(@has_arrow_in, @has_arrow_out) }
+pub fn Tie.reversed(self) -> Tie {
+  claim result.has_arrow_out == @has_arrow_in and result.has_arrow_in == @has_arrow_out
+
+  tie_with(@has_arrow_in, @has_arrow_out)
+}
 
 // `code` is the pattern's usual name, from Holland and Leinhardt. Its digits count the pairs that
 // are mutual, one-way and apart.

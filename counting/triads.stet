@@ -35,7 +35,8 @@ fn ties_by_link(graph: RankedGraph, arrows: [Edge]) -> List<Tie> {
   ties
 }
 
-// Counts each pair of a node's links as if their far ends were apart.
+// Counts each pair of a node's links as if their far ends were apart. No link's tie is :apart, so
+// the pairs that have one add nothing.
 fn add_wedges(edit counts: TriadCounts, graph: RankedGraph, ties: [Tie]) {
   var degrees = List.filled(graph.node_count(), [u32(0); 4])
   graph.each_link((link, low, high) => {
