@@ -12,3 +12,8 @@
 4. In a directed graph, each set of three nodes counts once, under the single pattern that its arrows form.
 5. A clustering score is the share of a node's pairs of neighbors that are linked, so it's between 0 and 1.
 6. Counts are exact however large they get. None is rounded, sampled or wrapped around.
+
+## Other rules
+- Profiles come in the order that the nodes are first named, by `nodes` and then by the edges.
+- A node's degree is its number of different neighbors, which doesn't include itself.
+- A node that's listed twice in `nodes` is one node, and an edge may name a node that isn't listed.

@@ -1,3 +1,82 @@
 # census
+A Stet package that counts every connected three- and four-node shape in a network, exactly. It gives each node a tally of the positions that it holds and a clustering score, and gives a directed graph a census of its three-node patterns.
 
-Counts every connected three- and four-node shape in a network. NOTES.md has the rules.
+Add it to your program with `stet add PATH_TO_THIS_FOLDER local/census`, and pass it your edges:
+
+```stet
+import local/census
+
+fn main() {
+  edges = [("ann", "bo"), ("bo", "cy"), ("cy", "ann"), ("cy", "di")]
+
+  found = census.count_shapes(edges)
+  Console.print("{found.count(:triangle)} triangle, {found.count(:paw)} paw")  // 1 triangle, 1 paw
+
+  cy = found.profiles["cy"]
+  Console.print("{cy.tally(:paw_hub)}, {cy.clustering().to_fixed(2)}")  // 1, 0.33
+
+  // The same edges, read as arrows.
+  Console.print("{census.count_triads(edges).count(:cycle)} cycle")  // 1 cycle
+}
+```
+
+demo/main.stet is a longer program, which compares two networks.
+
+| Call | What it gives |
+|-|-|
+| `count_shapes(edges, nodes = [])` | The census of an undirected graph |
+| `.count(shape)` | How many sets of nodes form that shape |
+| `.profiles` | A Map from each node's name to its profile, which has `degree`, `tally(role)` and `clustering()` |
+| `count_triads(arrows, nodes = [])` | The census of a directed graph |
+| `.count(triad)` | How many sets of three nodes form that pattern |
+
+A name can be anything that a Map can have as a key. Repeated edges and self-loops are ignored, so list a node in `nodes` if it has no edge to another. Counts are `i128`s, since one hub of 4 million neighbors has too many stars for an Int. The only failure is `TooManyNodes`, above 4,294,967,295.
+
+## Shapes and roles
+A set of nodes counts once, under the shape that all of its edges form. So a triangle isn't also three wedges. `Shape.all` and `Role.all` list these, and the numbers are the usual graphlet orbits.
+
+| Shape | Its edges | Roles |
+|-|-|-|
+| `wedge` | a-b-c | 1 `wedge_end` (a, c), 2 `wedge_center` (b) |
+| `triangle` | a-b-c-a | 3 `triangle_corner` |
+| `path` | a-b-c-d | 4 `path_end` (a, d), 5 `path_middle` (b, c) |
+| `star` | a-d, b-d, c-d | 6 `star_leaf` (a, b, c), 7 `star_hub` (d) |
+| `square` | a-b-c-d-a | 8 `square_corner` |
+| `paw` | a-b-c-a, c-d | 9 `paw_tail` (d), 10 `paw_corner` (a, b), 11 `paw_hub` (c) |
+| `diamond` | a-b-c-d-a, b-d | 12 `diamond_tip` (a, c), 13 `diamond_spine` (b, d) |
+| `clique` | all six | 14 `clique_member` |
+
+A node's clustering score is the share of its pairs of neighbors that are linked, or 0 if it has no such pairs.
+
+## Directed patterns
+`Triad.all` lists the 16 patterns of the usual triad census. Each has its standard `code`, and `is_connected()` is false for the first three.
+
+| Triad | Code | Its arrows | Triad | Code | Its arrows |
+|-|-|-|-|-|-|
+| `empty` | 003 | none | `feed_forward` | 030T | a→b→c, a→c |
+| `lone_arrow` | 012 | a→b | `cycle` | 030C | a→b→c→a |
+| `lone_mutual` | 102 | a↔b | `double_mutual` | 201 | a↔b↔c |
+| `fan_out` | 021D | a←b→c | `closed_fan_out` | 120D | a←b→c, a↔c |
+| `fan_in` | 021U | a→b←c | `closed_fan_in` | 120U | a→b←c, a↔c |
+| `chain` | 021C | a→b→c | `closed_chain` | 120C | a→b→c, a↔c |
+| `mutual_in` | 111D | a↔b←c | `almost_complete` | 210 | a↔b↔c, a→c |
+| `mutual_out` | 111U | a↔b→c | `complete` | 300 | a↔b↔c↔a |
+
+## Speed
+No four-node shape is listed one by one. Cliques are counted with bit sets, and the rest follow from degrees and shared neighbors. With m edges, that takes O(m√m) time, and at worst O(m²/64) more for the cliques of a dense graph. `count_shapes` uses up to three cores. These times are from bench/main.stet on a four-core machine, where it peaked at 800 MB.
+
+| Random graph | `count_shapes` | `count_triads` |
+|-|-|-|
+| 1 million nodes, 10 million edges | 7 s | 6 s |
+| The same, with large hubs | 11 s | 7 s |
+| 2,000 nodes, half of all pairs linked | 7 s | 3 s |
+
+## What's proved, checked and tested
+**Proved:**
+- Once the nodes are numbered, the edges are reduced to exactly the pairs of different nodes that they join, each once. So their order, their directions, their repeats and self-loops can't change that list. Numbering the nodes, and counting from the list, are only tested.
+- Given the arrows among three nodes, the pattern that's chosen is the one in the table above, however the three are ordered. Counting the patterns is only tested.
+- A clustering score is between 0 and 1.
+
+**Checked on every call** of `count_shapes`, which would panic rather than answer: each shape's role tallies add up to its count times its size, and no tally is negative. In both calls, a sum that overflowed would panic too, and never wrap.
+
+**Only tested:** that the counts, tallies and scores are the right ones, and that renaming nodes doesn't change them. They're compared with a slow census that looks at every set of nodes, on all graphs of five nodes, all directed graphs of four, and larger random ones. Shape counts, pattern counts and some scores are also compared with NetworkX's on a real network, and counts with formulas on graphs of up to 4 million nodes. No test is large enough to reach `TooManyNodes`.
