@@ -1,5 +1,5 @@
 // A slow census, written from the spec's words. It looks at every set of nodes, and shares no code
-// with the package.
+// with the package. It isn't a .tests file, so that the scripts in test/ can use it too.
 
 import census { Role, Shape, Triad }
 
@@ -46,7 +46,7 @@ fn add_set(edit model: Model, linked: [List<Bool>], members: [Int]) {
 }
 
 // In so small a graph, the sorted degrees tell the shapes apart. The rest aren't connected.
-fn shape_with(degrees: [Int]) -> Shape? {
+pub fn shape_with(degrees: [Int]) -> Shape? {
   match degrees {
     [1, 1, 2] => :wedge
     [2, 2, 2] => :triangle
@@ -60,7 +60,7 @@ fn shape_with(degrees: [Int]) -> Shape? {
   }
 }
 
-table role_in(shape: Shape, degree: Int) -> Role {
+pub table role_in(shape: Shape, degree: Int) -> Role {
   :wedge    | 1 => :wedge_end
   :wedge    | _ => :wedge_center
   :triangle | _ => :triangle_corner
