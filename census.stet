@@ -7,6 +7,7 @@
 pub module
 
 import ./counting/loose { loose_tallies }
+import ./counting/numbering { number_nodes }
 import ./counting/overlaps { exact_tallies }
 import ./counting/ranked { RankedGraph }
 import ./counting/triads { TriadCounts, triad_counts }
@@ -52,14 +53,12 @@ pub fn count_shapes<Name: Key + Copy>(
   edges: [(Name, Name)],
   nodes: [Name] = [],
 ) -> ShapeCensus<Name> fails TooManyNodes {
-  var numbering = Numbering<Name>.new(nodes), numbered = List<(u32, u32)>()
-  for (a, b) in edges { numbered.push((numbering.number(a), numbering.number(b))) }
-
-  graph = RankedGraph(numbering.size(), numbered)
+  numbered = number_nodes(edges, nodes, loops_name_nodes: true)
+  graph = RankedGraph(u32(numbered.numbers.size), numbered.edges)
   loose = loose_tallies(graph)
 
   var profiles = Map<Name, Profile>()
-  for name, number in numbering.numbers {
+  for name, number in numbered.numbers {
     rank = graph.ranks[number]
     profiles[name] = shapes.new_profile(graph.degree(rank), exact_tallies(loose[rank]))
   }
@@ -110,33 +109,7 @@ pub fn TriadCensus.count(self, triad: Triad) -> i128 { @counts[Int(triad)] }
 // from another, which count toward the three patterns that aren't connected.
 pub fn count_triads<Name: Key + Copy>(arrows: [(Name, Name)], nodes: [Name] = []) -> TriadCensus
     fails TooManyNodes {
-  var numbering = Numbering<Name>.new(nodes), numbered = List<(u32, u32)>()
-  for (from, to) in arrows {
-    // A self-loop mustn't even add its node, which would change those three counts.
-    if from != to {
-      numbered.push((numbering.number(from), numbering.number(to)))
-    }
-  }
-
-  TriadCensus { counts: triad_counts(numbering.size(), numbered) }
-}
-
-// Numbers names from 0, in the order that it first sees them.
-type Numbering<Name: Key + Copy> { numbers: Map<Name, u32> }
-
-fn Numbering.new(nodes: [Name]) -> Numbering<Name> fails TooManyNodes {
-  var numbering = Numbering<Name> { numbers: Map() }
-  for name in nodes { _ = numbering.number(name) }
-  numbering
-}
-
-fn Numbering.size(self) -> u32 fails TooManyNodes {
-  u32.of(@numbers.size) else fail TooManyNodes {}
-}
-
-fn Numbering.number(edit self, name: Name) -> u32 fails TooManyNodes {
-  from name
-
-  next = @size()
-  @numbers.get_or_insert(name, next)
+  // A self-loop mustn't even add its node, which would change those three counts.
+  numbered = number_nodes(arrows, nodes, loops_name_nodes: false)
+  TriadCensus { counts: triad_counts(u32(numbered.numbers.size), numbered.edges) }
 }

@@ -3,6 +3,14 @@
 // An edge between two numbered nodes, as the caller gave it.
 pub type Edge = (u32, u32)
 
+pub spec fn has_edge(edges: [Edge], from: Int, to: Int) -> Bool {
+  any edge in edges { edge.0 == from and edge.1 == to }
+}
+
+pub spec fn are_below(edges: [Edge], node_count: Int) -> Bool {
+  every edge in edges { edge.0 < node_count and edge.1 < node_count }
+}
+
 // A link's lower node is in its top 32 bits, and its higher node is in the rest. Sorting links
 // then orders them by both nodes, at the speed of sorting numbers.
 pub type Link = u64
