@@ -22,10 +22,8 @@ pub fn number_nodes<Name: Key + Copy>(
   }
 
   claim if succeeds {
-    every a in 0..names.size {
-      every b in 0..names.size {
-        a == b or has_edge(result.edges, a, b) == edges.has((names[a], names[b]))
-      }
+    every a in 0..names.size, b in 0..names.size {
+      a == b or has_edge(result.edges, a, b) == edges.has((names[a], names[b]))
     }
   }
 
