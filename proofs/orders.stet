@@ -1,0 +1,125 @@
+// Sums over nodes in every order, and how they compare with sums over sets and over lists.
+
+import ../definition/sums { over_each, over_pairs, over_triples }
+import ./summing {
+  each_adds, each_scales, pairs_by_member, pairs_with, pairs_with_is, triples_by_member,
+  triples_scale,
+}
+
+// Sums over every a and b below n, or every a, b and c.
+pub spec fn over_grid(n: Int, f: fn(Int, Int) -> Int) -> Int {
+  over_each(n, a => over_each(n, b => f(a, b)))
+}
+
+pub spec fn over_cube(n: Int, f: fn(Int, Int, Int) -> Int) -> Int {
+  over_each(n, a => grid_with(n, a, f))
+}
+
+pub spec fn grid_with(n: Int, a: Int, f: fn(Int, Int, Int) -> Int) -> Int {
+  over_each(n, b => over_each(n, c => f(a, b, c)))
+}
+
+// Works a sum out from the inside.
+pub proof fn cube_by_lines(
+  n: Int,
+  f: fn(Int, Int, Int) -> Int,
+  line: fn(Int, Int) -> Int,
+  plane: fn(Int) -> Int,
+) {
+  require every a in 0..n, b in 0..n { line(a, b) == over_each(n, c => f(a, b, c)) }
+  require every a in 0..n { plane(a) == over_each(n, b => line(a, b)) }
+
+  claim over_cube(n, f) == over_each(n, plane)
+
+  prove every a in 0..n { grid_with(n, a, f) == plane(a) } by {
+    each_scales(n, b => over_each(n, c => f(a, b, c)), 1, b => line(a, b))
+  }
+
+  each_scales(n, a => grid_with(n, a, f), 1, plane)
+}
+
+// Each set of three comes in six orders.
+pub proof fn cube_by_sets(n: Int, f: fn(Int, Int, Int) -> Int, sets: fn(Int, Int, Int) -> Int) {
+  require every a in 0..n, b in 0..n { f(a, a, b) == 0 and f(a, b, a) == 0 and f(b, a, a) == 0 }
+  require every a in 0..n, b in 0..a, c in 0..b {
+    sets(a, b, c) == f(a, b, c) + f(a, c, b) + f(b, a, c) + f(b, c, a) + f(c, a, b) + f(c, b, a)
+  }
+
+  claim over_cube(n, f) == over_triples(n, sets)
+
+  cube_by_pairs(n, f, (a, b, c) => f(a, b, c) + f(a, c, b), sets)
+}
+
+proof fn cube_by_pairs(
+  n: Int,
+  f: fn(Int, Int, Int) -> Int,
+  both: fn(Int, Int, Int) -> Int,
+  sets: fn(Int, Int, Int) -> Int,
+) {
+  require every a in 0..n, b in 0..n { f(a, a, b) == 0 and f(a, b, a) == 0 and f(b, a, a) == 0 }
+  require every a in 0..n, b in 0..n, c in 0..n { both(a, b, c) == f(a, b, c) + f(a, c, b) }
+  require every a in 0..n, b in 0..a, c in 0..b {
+    sets(a, b, c) == both(a, b, c) + both(b, a, c) + both(c, a, b)
+  }
+
+  claim over_cube(n, f) == over_triples(n, sets)
+
+  prove every a in 0..n { grid_with(n, a, f) == pairs_with(n, a, both) } by {
+    pairs_by_member(
+      n,
+      (b, c) => f(a, b, c),
+      b => over_each(n, c => f(a, b, c)),
+      (b, c) => both(a, b, c),
+    )
+    pairs_with_is(n, a, both, (b, c) => both(a, b, c))
+  }
+
+  triples_by_member(n, both, a => grid_with(n, a, f), sets)
+}
+
+// A sum of one term.
+pub proof fn each_at(n: Int, f: fn(Int) -> Int, at: Int) {
+  require every a in 0..n { a == at or f(a) == 0 }
+  decreases n
+
+  claim over_each(n, f) == if 0 <= at < n { f(at) } else { 0 }
+
+  if n > 0 { each_at(n - 1, f, at) }
+}
+
+// A sum over a list of different nodes is one over all the nodes, in which the others add nothing.
+pub proof fn list_as_each(nodes: [u32], f: fn(u32) -> Int, n: Int, g: fn(Int) -> Int) {
+  require nodes.all_distinct(node => node), every node in nodes { node < n and g(node) == f(node) }
+  require every a in 0..n { g(a) == 0 or lists(nodes, a) }
+
+  claim nodes.sum(f) == over_each(n, g)
+
+  list_as_listed(nodes, f, n, g)
+  each_scales(n, a => if lists(nodes, a) { g(a) } else { 0 }, 1, g)
+}
+
+pub spec fn lists(nodes: [u32], node: Int) -> Bool {
+  any listed in nodes { listed == node }
+}
+
+proof fn list_as_listed(nodes: [u32], f: fn(u32) -> Int, n: Int, g: fn(Int) -> Int) {
+  require nodes.all_distinct(node => node), every node in nodes { node < n and g(node) == f(node) }
+  decreases nodes.size
+
+  claim nodes.sum(f) == over_each(n, a => if lists(nodes, a) { g(a) } else { 0 })
+
+  if nodes.last() is some(last) {
+    rest = nodes[..nodes.size - 1]
+    list_as_listed(rest, f, n, g)
+    each_at(n, a => if a == last { g(a) } else { 0 }, last)
+    each_adds(
+      n,
+      a => if lists(nodes, a) { g(a) } else { 0 },
+      a => if lists(rest, a) { g(a) } else { 0 },
+      1,
+      a => if a == last { g(a) } else { 0 },
+    )
+  } else {
+    each_at(n, a => if lists(nodes, a) { g(a) } else { 0 }, -1)
+  }
+}
