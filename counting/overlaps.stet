@@ -4,7 +4,7 @@
 // far easier to compute, but it counts a set of nodes again for each sparser shape inside its own.
 // For example, a triangle holds three loose wedges.
 
-import ../shapes { Role, Tallies, role_count }
+import ../shapes { Role, Tallies }
 
 // Subtracts what the denser shapes added to each loose tally, starting from the densest.
 pub fn exact_tallies(loose: Tallies) -> Tallies {

@@ -3,7 +3,7 @@
 
 import ../patterns { Tie, Triad, tie_with, triad_of }
 import ./choose { choose_three, choose_two }
-import ./links { Edge }
+import ./links { Edge, are_below }
 import ./ranked { RankedGraph }
 import ./triangles { each_triangle }
 
@@ -11,6 +11,8 @@ import ./triangles { each_triangle }
 pub type TriadCounts = [i128; Triad.all.size]
 
 pub fn triad_counts(node_count: u32, arrows: [Edge]) -> TriadCounts {
+  proved require are_below(arrows, node_count)
+
   graph = RankedGraph(node_count, arrows)
   ties = ties_by_link(graph, arrows)
 

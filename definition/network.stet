@@ -7,6 +7,17 @@ import ./sums { over_each, over_pairs, over_quadruples, over_triples }
 // The nodes are 0..size, and `arrows[a][b]` says whether an edge goes from a to b.
 pub spec data Network { arrows: List<List<Bool>> }
 
+pub spec fn network_with(size: Int, has_arrow: fn(Int, Int) -> Bool) -> Network {
+  opaque
+
+  require size >= 0
+
+  claim result.size() == size
+  claim every a in 0..size, b in 0..size { result.has_arrow(a, b) == (a != b and has_arrow(a, b)) }
+
+  Network { arrows: range_list(0, size).map(a => range_list(0, size).map(b => has_arrow(a, b))) }
+}
+
 pub spec fn Network.size(self) -> Int { @arrows.size }
 
 pub spec fn Network.has_node(self, node: Int) -> Bool { 0 <= node < @size() }

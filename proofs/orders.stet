@@ -1,9 +1,8 @@
 // Sums over nodes in every order, and how they compare with sums over sets and over lists.
 
-import ../definition/sums { over_each, over_pairs, over_triples }
+import ../definition/sums { over_each, over_triples }
 import ./summing {
   each_adds, each_scales, pairs_by_member, pairs_with, pairs_with_is, triples_by_member,
-  triples_scale,
 }
 
 // Sums over every a and b below n, or every a, b and c.

@@ -3,8 +3,8 @@
 import ../definition/network { Network }
 import ../definition/sums { over_each, over_pairs, over_triples }
 import ../shapes { Role, Shape }
-import ./orders { cube_by_sets, grid_with, list_as_each, lists, over_cube }
-import ./summing { each_scales, pairs_by_member, pairs_scale, triples_scale }
+import ./orders { cube_by_sets, grid_with, list_as_each, over_cube }
+import ./summing { pairs_by_member, pairs_scale, triples_scale }
 import ./totals { tallies_add_up }
 
 // Whether these are the numbers below n, in some order.

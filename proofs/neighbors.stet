@@ -1,0 +1,95 @@
+// A network's lists of neighbors and the numbers of its links, as a RankedGraph stores them.
+
+import ../definition/network { Network }
+import ../definition/sums { over_each }
+import ./orders { lists }
+
+pub spec fn is_ascending(nodes: [u32]) -> Bool {
+  every j in 0..nodes.size, i in 0..j { nodes[i] < nodes[j] }
+}
+
+// Whether 32 bits are enough for its nodes' numbers.
+pub spec fn is_in_limit(network: Network) -> Bool { network.size() <= u32.max_value() }
+
+// A node's neighbors in from..to, in order.
+pub spec fn neighbors_in(network: Network, node: Int, from: Int, to: Int) -> [u32] {
+  opaque
+
+  require is_in_limit(network)
+  decreases to - from
+
+  claim result.size <= max(to - from, 0) and is_ascending(result)
+  claim every other in result { from <= other < to and network.links(node, other) }
+  claim every other in from..to { not network.links(node, other) or lists(result, other) }
+
+  if to <= from { return [] }
+  before = neighbors_in(network, node, from, to - 1)
+  if network.links(node, to - 1) { before + [u32(to - 1)] } else { before }
+}
+
+pub proof fn neighbors_split(network: Network, node: Int, from: Int, middle: Int, to: Int) {
+  require is_in_limit(network), from <= middle <= to
+  decreases to - middle
+
+  claim neighbors_in(network, node, from, to)
+    == neighbors_in(network, node, from, middle) + neighbors_in(network, node, middle, to)
+
+  unfold neighbors_in(network, node, middle, to)
+  if middle < to {
+    unfold neighbors_in(network, node, from, to)
+    neighbors_split(network, node, from, middle, to - 1)
+  }
+}
+
+pub proof fn neighbors_count(network: Network, node: Int, to: Int) {
+  require is_in_limit(network)
+  decreases to
+
+  claim neighbors_in(network, node, 0, to).size
+    == over_each(to, other => Int(network.links(node, other)))
+
+  unfold neighbors_in(network, node, 0, to)
+  if to > 0 { neighbors_count(network, node, to - 1) }
+}
+
+// Links are numbered in order of their lower node, and then of their higher one.
+pub spec fn links_before(network: Network, low: Int) -> Int {
+  require is_in_limit(network)
+  decreases low
+
+  claim result >= 0
+
+  if low <= 0 { return 0 }
+  links_before(network, low - 1) + neighbors_in(network, low - 1, low - 1, network.size()).size
+}
+
+pub spec fn number_of_link(network: Network, low: Int, high: Int) -> Int {
+  require is_in_limit(network)
+
+  links_before(network, low) + neighbors_in(network, low, low, high).size
+}
+
+pub proof fn link_is_at(network: Network, low: Int, high: Int) {
+  spec row = neighbors_in(network, low, low, network.size())
+  spec at = neighbors_in(network, low, low, high).size
+
+  require is_in_limit(network), low < high, network.links(low, high)
+
+  claim at < row.size and row[at] == high
+  claim number_of_link(network, low, high)
+    < links_before(network, low + 1)
+    <= links_before(network, network.size())
+
+  unfold neighbors_in(network, low, low, high + 1)
+  neighbors_split(network, low, low, high + 1, network.size())
+  links_before_grows(network, low + 1, network.size())
+}
+
+pub proof fn links_before_grows(network: Network, low: Int, high: Int) {
+  require is_in_limit(network), low <= high
+  decreases high - low
+
+  claim links_before(network, low) <= links_before(network, high)
+
+  if low < high { links_before_grows(network, low, high - 1) }
+}
