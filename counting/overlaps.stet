@@ -4,6 +4,8 @@
 // far easier to compute, but it counts a set of nodes again for each sparser shape inside its own.
 // For example, a triangle holds three loose wedges.
 
+import ../definition/network { Network }
+import ../proofs/placements { loose_tally, loose_tally_is, overlap }
 import ../shapes { Role, Tallies }
 
 // Subtracts what the denser shapes added to each loose tally, starting from the densest.
@@ -52,4 +54,20 @@ pub fn exact_tallies(loose: Tallies) -> Tallies {
     spine,
     clique,
   ]
+}
+
+pub spec fn are_loose_tallies(tallies: Tallies, network: Network, node: Int) -> Bool {
+  every role: Role { tallies[Int(role)] == loose_tally(network, node, role) }
+}
+
+pub proof fn loose_tallies_give_exact_ones(loose: Tallies, network: Network, node: Int) {
+  require are_loose_tallies(loose, network, node)
+
+  claim every role: Role { exact_tallies(loose)[Int(role)] == network.tally(node, role) }
+
+  prove every role: Role {
+    loose[Int(role)] == Role.all.sum(exact => overlap(role, exact) * network.tally(node, exact))
+  } by {
+    loose_tally_is(network, node, role)
+  }
 }
