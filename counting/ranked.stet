@@ -10,8 +10,7 @@ import ../proofs/link_lists {
   links_from_below, reranked_links_are_those_of, rows_are_side_by_side, starts_count_links,
 }
 import ../proofs/neighbors {
-  is_in_limit, link_is_at, links_before, neighbors_count, neighbors_in, neighbors_split,
-  number_of_link,
+  link_is_at, links_before, neighbors_count, neighbors_in, neighbors_split, number_of_link,
 }
 import ../proofs/renaming { is_shuffle, renamed }
 import ./links { Edge, Link, are_below, distinct_links, ends, link_between }
@@ -66,14 +65,14 @@ pub type RankedGraph {
   higher: Rows,
   pub readonly network: ProofOnly<Network>,
 }
-  claim is_in_limit(@network) and @ranks.size == @network.size()
+  claim @ranks.size == @network.size()
   claim @all.count() == @ranks.size and @higher.count() == @ranks.size
   claim has_all_rows(@all, @network) and has_higher_rows(@higher, @network)
 
 spec fn has_all_rows(rows: Rows, network: Network) -> Bool {
   opaque
 
-  require is_in_limit(network), rows.count() == network.size()
+  require rows.count() == network.size()
 
   every node in 0..network.size() {
     rows.items(node) == neighbors_in(network, node, 0, network.size())
@@ -83,7 +82,7 @@ spec fn has_all_rows(rows: Rows, network: Network) -> Bool {
 spec fn has_higher_rows(rows: Rows, network: Network) -> Bool {
   opaque
 
-  require is_in_limit(network), rows.count() == network.size()
+  require rows.count() == network.size()
 
   (every node in 0..network.size() {
     rows.items(node) == neighbors_in(network, node, node, network.size())
@@ -92,6 +91,8 @@ spec fn has_higher_rows(rows: Rows, network: Network) -> Bool {
 
 // The network of these edges, with each node numbered by its rank.
 pub spec fn ranked_network(edges: [Edge], ranks: [u32]) -> Network {
+  require ranks.size <= u32.max_value()
+
   network_with(ranks.size, (from, to) => any edge in edges {
     renamed(ranks, edge.0) == from and renamed(ranks, edge.1) == to
   })

@@ -5,12 +5,12 @@ import ../shapes { Role, Shape }
 import ./sums { over_each, over_pairs, over_quadruples, over_triples }
 
 // The nodes are 0..size, and `arrows[a][b]` says whether an edge goes from a to b.
-pub spec data Network { arrows: List<List<Bool>> }
+pub spec data Network { arrows: List<List<Bool>> } where arrows.size <= u32.max_value()
 
 pub spec fn network_with(size: Int, has_arrow: fn(Int, Int) -> Bool) -> Network {
   opaque
 
-  require size >= 0
+  require 0 <= size <= u32.max_value()
 
   claim result.size() == size
   claim every a in 0..size, b in 0..size { result.has_arrow(a, b) == (a != b and has_arrow(a, b)) }

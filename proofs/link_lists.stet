@@ -3,7 +3,7 @@
 import ../counting/links { Edge, Link, are_below, ends, link_between, makes_link }
 import ../counting/ranked { ranked_network, reranked }
 import ../definition/network { Network }
-import ./neighbors { is_ascending, is_in_limit, neighbors_in }
+import ./neighbors { is_ascending, neighbors_in }
 import ./orders { lists }
 import ./renaming { is_shuffle }
 
@@ -17,8 +17,7 @@ pub spec fn has_link(links: [Link], low: Int, high: Int) -> Bool {
 }
 
 pub spec fn are_links_of(links: [Link], network: Network) -> Bool {
-  is_in_limit(network)
-    and are_links(links, network.size())
+  are_links(links, network.size())
     and (every link in links { network.links(ends(link).0, ends(link).1) })
     and every high in 0..network.size(), low in 0..high {
       not network.links(low, high) or has_link(links, low, high)

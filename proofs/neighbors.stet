@@ -8,14 +8,10 @@ pub spec fn is_ascending(nodes: [u32]) -> Bool {
   every j in 0..nodes.size, i in 0..j { nodes[i] < nodes[j] }
 }
 
-// Whether 32 bits are enough for its nodes' numbers.
-pub spec fn is_in_limit(network: Network) -> Bool { network.size() <= u32.max_value() }
-
 // A node's neighbors in from..to, in order.
 pub spec fn neighbors_in(network: Network, node: Int, from: Int, to: Int) -> [u32] {
   opaque
 
-  require is_in_limit(network)
   decreases to - from
 
   claim result.size <= max(to - from, 0) and is_ascending(result)
@@ -28,7 +24,7 @@ pub spec fn neighbors_in(network: Network, node: Int, from: Int, to: Int) -> [u3
 }
 
 pub proof fn neighbors_split(network: Network, node: Int, from: Int, middle: Int, to: Int) {
-  require is_in_limit(network), from <= middle <= to
+  require from <= middle <= to
   decreases to - middle
 
   claim neighbors_in(network, node, from, to)
@@ -42,7 +38,6 @@ pub proof fn neighbors_split(network: Network, node: Int, from: Int, middle: Int
 }
 
 pub proof fn neighbors_count(network: Network, node: Int, to: Int) {
-  require is_in_limit(network)
   decreases to
 
   claim neighbors_in(network, node, 0, to).size
@@ -54,7 +49,6 @@ pub proof fn neighbors_count(network: Network, node: Int, to: Int) {
 
 // Links are numbered in order of their lower node, and then of their higher one.
 pub spec fn links_before(network: Network, low: Int) -> Int {
-  require is_in_limit(network)
   decreases low
 
   claim result >= 0
@@ -64,8 +58,6 @@ pub spec fn links_before(network: Network, low: Int) -> Int {
 }
 
 pub spec fn number_of_link(network: Network, low: Int, high: Int) -> Int {
-  require is_in_limit(network)
-
   links_before(network, low) + neighbors_in(network, low, low, high).size
 }
 
@@ -73,7 +65,7 @@ pub proof fn link_is_at(network: Network, low: Int, high: Int) {
   spec row = neighbors_in(network, low, low, network.size())
   spec at = neighbors_in(network, low, low, high).size
 
-  require is_in_limit(network), low < high, network.links(low, high)
+  require low < high, network.links(low, high)
 
   claim at < row.size and row[at] == high
   claim number_of_link(network, low, high)
@@ -86,7 +78,7 @@ pub proof fn link_is_at(network: Network, low: Int, high: Int) {
 }
 
 pub proof fn links_before_grows(network: Network, low: Int, high: Int) {
-  require is_in_limit(network), low <= high
+  require low <= high
   decreases high - low
 
   claim links_before(network, low) <= links_before(network, high)
