@@ -2,12 +2,16 @@
 // cliques follow from degrees and shared neighbors.
 
 import parallel
+import ../definition/network { Network }
+import ../proofs/triangle_lists { Corners }
 import ../shapes { Role, Tallies, role_count }
 import ./choose { choose_three, choose_two }
 import ./cliques { cliques_by_node }
 import ./ranked { RankedGraph }
 import ./squares { cycles_by_node }
-import ./triangles { each_triangle, shared_neighbors, triangles_by_node }
+import ./triangles {
+  Triangle, TriangleTotals, add_each_triangle, shared_neighbors, triangles_by_node,
+}
 
 // What a node adds to its neighbors' tallies.
 data Basics { degree: Int, triangles: Int, wedge_ends: Int }
@@ -74,14 +78,21 @@ fn add_neighbor(edit tallies: Tallies, degree: Int, neighbor: Basics, common: In
   tallies[Int(Role.diamond_spine)] += choose_two(common)
 }
 
-// A triangle's corner is the tip of a diamond with each other triangle on the opposite side.
 fn diamond_tips(graph: RankedGraph, common: [u32]) -> List<Int> {
-  var tips = List.filled(graph.node_count(), 0)
-  each_triangle(graph, triangle => {
-    tips[triangle.low] += Int(common[triangle.middle_high]) - 1
-    tips[triangle.middle] += Int(common[triangle.low_high]) - 1
-    tips[triangle.high] += Int(common[triangle.low_middle]) - 1
-  })
+  var tips = Tips { common, counts: List.filled(graph.node_count(), 0) }
+  add_each_triangle(graph, edit tips)
+  tips.counts
+}
 
-  tips
+// A triangle's corner is the tip of a diamond with each other triangle on the opposite side.
+type Tips { common: [u32], counts: List<Int> }
+
+Tips is TriangleTotals {
+  inline fn add(edit self, triangle: Triangle) {
+    @counts[triangle.low] += Int(@common[triangle.middle_high]) - 1
+    @counts[triangle.middle] += Int(@common[triangle.low_high]) - 1
+    @counts[triangle.high] += Int(@common[triangle.low_middle]) - 1
+  }
+
+  spec fn adds_up(self, _network: Network, _unvisited: [Corners]) -> Bool { true }
 }

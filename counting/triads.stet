@@ -1,11 +1,13 @@
 // Counts a directed graph's three-node patterns. Only the triangles are listed. The other patterns
 // follow from those and from each node's degrees.
 
+import ../definition/network { Network }
 import ../patterns { Tie, Triad, tie_with, triad_of }
+import ../proofs/triangle_lists { Corners }
 import ./choose { choose_three, choose_two }
 import ./links { Edge, are_below }
 import ./ranked { RankedGraph }
-import ./triangles { each_triangle }
+import ./triangles { Triangle, TriangleTotals, add_each_triangle }
 
 // A count for each pattern, at the pattern's position in its table.
 pub type TriadCounts = [i128; Triad.all.size]
@@ -60,18 +62,12 @@ fn add_wedges(edit counts: TriadCounts, graph: RankedGraph, ties: [Tie]) {
 
 // Counts each triangle, and takes back the three wedges that its corners were counted as.
 fn close_triangles(edit counts: TriadCounts, graph: RankedGraph, ties: [Tie]) {
-  var by_ties = [[[0; 4]; 4]; 4]
-  each_triangle(graph, triangle => {
-    ab = ties[triangle.low_middle]
-    ac = ties[triangle.low_high]
-    bc = ties[triangle.middle_high]
-    by_ties[Int(ab)][Int(ac)][Int(bc)] += 1
-  })
-
+  var triangles = TrianglesByTies { ties }
+  add_each_triangle(graph, edit triangles)
   for ab in Tie.all {
     for ac in Tie.all {
       for bc in Tie.all {
-        found = by_ties[Int(ab)][Int(ac)][Int(bc)]
+        found = triangles.counts[Int(ab)][Int(ac)][Int(bc)]
         counts[Int(triad_of(ab, ac, bc))] += found
         counts[Int(triad_of(:apart, ac, bc))] -= found
         counts[Int(triad_of(ab, :apart, bc))] -= found
@@ -79,6 +75,20 @@ fn close_triangles(edit counts: TriadCounts, graph: RankedGraph, ties: [Tie]) {
       }
     }
   }
+}
+
+// The number of triangles that have each tie from a to b, a to c and b to c, where a < b < c.
+type TrianglesByTies { ties: [Tie], counts: [[[Int; 4]; 4]; 4] = [[[0; 4]; 4]; 4] }
+
+TrianglesByTies is TriangleTotals {
+  inline fn add(edit self, triangle: Triangle) {
+    ab = @ties[triangle.low_middle]
+    ac = @ties[triangle.low_high]
+    bc = @ties[triangle.middle_high]
+    @counts[Int(ab)][Int(ac)][Int(bc)] += 1
+  }
+
+  spec fn adds_up(self, _network: Network, _unvisited: [Corners]) -> Bool { true }
 }
 
 // A link is in a set with each other node. It's alone in all of those that aren't connected.

@@ -1,5 +1,12 @@
 // Finds triangles, and counts each link's shared neighbors.
 
+import ../definition/network { Network }
+import ../proofs/neighbors { link_at, links_before }
+import ../proofs/triangle_lists {
+  Corners, all_sides_are_unvisited, are_shared_neighbors, triangles_at, triangles_from,
+  triangles_need_two_neighbors, triangles_on,
+}
+import ./positions { are_zeros, mark, unmark }
 import ./ranked { RankedGraph }
 
 // Three nodes in order of rank, and the numbers of the links between them.
@@ -12,24 +19,61 @@ pub data Triangle {
   middle_high: Int,
 }
 
-// Visits each triangle once, in O(m sqrt(m)) time for m links.
-pub inline fn each_triangle(graph: RankedGraph, visit: fn(Triangle)) {
-  // Each node's position among the current node's higher neighbors, from 1, or 0 if it isn't one.
+// What a search adds each triangle to.
+pub trait TriangleTotals {
+  add(edit self, triangle: Triangle)
+
+  // Whether the totals would be right once these triangles were added too.
+  spec adds_up(self, network: Network, unvisited: [Corners]) -> Bool
+}
+
+// Adds each triangle once, in O(m sqrt(m)) time for m links.
+pub inline fn add_each_triangle<Totals: TriangleTotals>(graph: RankedGraph, edit totals: Totals) {
+  spec network = graph.network
+
+  proved require totals.adds_up(network, triangles_from(network, 0))
+  claim totals.adds_up(network, [])
+
   var positions = List.filled(graph.node_count(), u32(0))
   for low in 0..graph.node_count() {
+    invariant positions.size == graph.node_count() and are_zeros(positions)
+    invariant totals.adds_up(network, triangles_from(network, low))
+
     above = graph.higher_neighbors(low)
-    if above.size < 2 { continue }
+    if above.size < 2 {
+      proof triangles_need_two_neighbors(network, low)
+      continue
+    }
 
     graph.prefetch_higher_neighbors(above)
     first = graph.first_link(low)
-    for i, node in above { positions[node] = u32(i + 1) }
-
+    mark(edit positions, above)
     for i, middle in above {
+      invariant totals.adds_up(
+        network,
+        triangles_at(network, low, i) + triangles_from(network, low + 1),
+      )
+
+      spec later = triangles_at(network, low, i + 1) + triangles_from(network, low + 1)
       middle_first = graph.first_link(middle)
       for j, high in graph.higher_neighbors(middle) {
+        invariant totals.adds_up(network, triangles_on(network, low, middle, j) + later)
+
         position = positions[high]
+        proof link_at(network, middle, j)
+        prove (position != 0) == network.links(low, high)
         if position == 0 { continue }
-        visit(Triangle {
+        proof {
+          link_at(network, low, i)
+          link_at(network, low, position - 1)
+        }
+
+        prove links_before(network, network.size()) == graph.link_count()
+        spec unvisited = triangles_on(network, low, middle, j) + later
+        prove unvisited.first() == Corners { low, middle, high }
+          and unvisited[1..] == triangles_on(network, low, middle, j + 1) + later
+        prove totals.adds_up(network, unvisited)
+        totals.add(Triangle {
           low,
           middle,
           high,
@@ -37,23 +81,38 @@ pub inline fn each_triangle(graph: RankedGraph, visit: fn(Triangle)) {
           low_high: first + position - 1,
           middle_high: middle_first + j,
         })
+
+        prove totals.adds_up(network, unvisited[1..])
       }
     }
 
-    for node in above { positions[node] = 0 }
+    unmark(edit positions, above)
   }
 }
 
 // Returns the number of neighbors that each link's ends share, by the link's number.
 pub fn shared_neighbors(graph: RankedGraph) -> List<u32> {
-  var counts = List.filled(graph.link_count(), u32(0))
-  each_triangle(graph, triangle => {
-    counts[triangle.low_middle] += 1
-    counts[triangle.low_high] += 1
-    counts[triangle.middle_high] += 1
-  })
+  claim are_shared_neighbors(result, graph.network, [])
 
-  counts
+  var sides = Sides { counts: List.filled(graph.link_count(), u32(0)) }
+  proof all_sides_are_unvisited(sides.counts, graph.network)
+  add_each_triangle(graph, edit sides)
+  sides.counts
+}
+
+// How many triangles each link is a side of.
+type Sides { counts: List<u32> }
+
+Sides is TriangleTotals {
+  inline fn add(edit self, triangle: Triangle) {
+    @counts[triangle.low_middle] += 1
+    @counts[triangle.low_high] += 1
+    @counts[triangle.middle_high] += 1
+  }
+
+  spec fn adds_up(self, network: Network, unvisited: [Corners]) -> Bool {
+    are_shared_neighbors(@counts, network, unvisited)
+  }
 }
 
 // Returns the number of triangles that each node is in, given each link's shared neighbors.

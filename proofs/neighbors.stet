@@ -2,7 +2,7 @@
 
 import ../definition/network { Network }
 import ../definition/sums { over_each }
-import ./orders { lists }
+import ./orders { list_as_each, lists }
 
 pub spec fn is_ascending(nodes: [u32]) -> Bool {
   every j in 0..nodes.size, i in 0..j { nodes[i] < nodes[j] }
@@ -21,6 +21,28 @@ pub spec fn neighbors_in(network: Network, node: Int, from: Int, to: Int) -> [u3
   if to <= from { return [] }
   before = neighbors_in(network, node, from, to - 1)
   if network.links(node, to - 1) { before + [u32(to - 1)] } else { before }
+}
+
+pub inline spec fn neighbors_above(network: Network, node: Int) -> [u32] {
+  neighbors_in(network, node, node, network.size())
+}
+
+// A sum over those is one over all the nodes, in which the others add nothing.
+pub proof fn neighbors_sum(
+  network: Network,
+  node: Int,
+  from: Int,
+  to: Int,
+  f: fn(u32) -> Int,
+  g: fn(Int) -> Int,
+) {
+  require every other in 0..network.size() {
+    g(other) == if from <= other < to and network.links(node, other) { f(u32(other)) } else { 0 }
+  }
+
+  claim neighbors_in(network, node, from, to).sum(f) == over_each(network.size(), g)
+
+  list_as_each(neighbors_in(network, node, from, to), f, network.size(), g)
 }
 
 pub proof fn neighbors_split(network: Network, node: Int, from: Int, middle: Int, to: Int) {
@@ -58,6 +80,10 @@ pub spec fn links_before(network: Network, low: Int) -> Int {
 }
 
 pub spec fn number_of_link(network: Network, low: Int, high: Int) -> Int {
+  opaque
+
+  claim result >= 0
+
   links_before(network, low) + neighbors_in(network, low, low, high).size
 }
 
@@ -67,6 +93,7 @@ pub proof fn link_is_at(network: Network, low: Int, high: Int) {
 
   require low < high, network.links(low, high)
 
+  claim number_of_link(network, low, high) == links_before(network, low) + at
   claim at < row.size and row[at] == high
   claim number_of_link(network, low, high)
     < links_before(network, low + 1)
@@ -84,4 +111,30 @@ pub proof fn links_before_grows(network: Network, low: Int, high: Int) {
   claim links_before(network, low) <= links_before(network, high)
 
   if low < high { links_before_grows(network, low, high - 1) }
+}
+
+pub proof fn link_at(network: Network, low: Int, at: Int) {
+  spec row = neighbors_above(network, low)
+
+  require 0 <= at < row.size
+
+  claim low < row[at] and network.links(low, row[at])
+  claim number_of_link(network, low, row[at])
+    == links_before(network, low) + at
+    < links_before(network, network.size())
+
+  link_is_at(network, low, row[at])
+}
+
+pub proof fn link_numbers_differ(network: Network, a: Int, b: Int, c: Int, d: Int) {
+  require a < b, c < d, network.links(a, b), network.links(c, d)
+
+  about number_of_link(network, a, b), number_of_link(network, c, d)
+
+  claim if number_of_link(network, a, b) == number_of_link(network, c, d) { a == c and b == d }
+
+  link_is_at(network, a, b)
+  link_is_at(network, c, d)
+  if a < c { links_before_grows(network, a + 1, c) }
+  if c < a { links_before_grows(network, c + 1, a) }
 }

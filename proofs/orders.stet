@@ -86,6 +86,44 @@ pub proof fn each_at(n: Int, f: fn(Int) -> Int, at: Int) {
   if n > 0 { each_at(n - 1, f, at) }
 }
 
+// A sum whose terms are all on one line.
+pub proof fn cube_on_line(
+  n: Int,
+  f: fn(Int, Int, Int) -> Int,
+  first: Int,
+  second: Int,
+  g: fn(Int) -> Int,
+) {
+  require 0 <= first < n, 0 <= second < n
+  require every a in 0..n, b in 0..n, c in 0..n {
+    f(a, b, c) == if a == first and b == second { g(c) } else { 0 }
+  }
+
+  claim over_cube(n, f) == over_each(n, g)
+
+  total = over_each(n, g)
+  prove every a in 0..n, b in 0..n {
+    over_each(n, c => f(a, b, c)) == if a == first and b == second { total } else { 0 }
+  } by {
+    each_scales(n, c => f(a, b, c), Int(a == first and b == second), g)
+  }
+
+  prove every a in 0..n {
+    over_each(n, b => if a == first and b == second { total } else { 0 })
+      == if a == first { total } else { 0 }
+  } by {
+    each_at(n, b => if a == first and b == second { total } else { 0 }, second)
+  }
+
+  cube_by_lines(
+    n,
+    f,
+    (a, b) => if a == first and b == second { total } else { 0 },
+    a => if a == first { total } else { 0 },
+  )
+  each_at(n, a => if a == first { total } else { 0 }, first)
+}
+
 // A sum over a list of different nodes is one over all the nodes, in which the others add nothing.
 pub proof fn list_as_each(nodes: [u32], f: fn(u32) -> Int, n: Int, g: fn(Int) -> Int) {
   require nodes.all_distinct(node => node), every node in nodes { node < n and g(node) == f(node) }
