@@ -86,6 +86,23 @@ pub proof fn each_at(n: Int, f: fn(Int) -> Int, at: Int) {
   if n > 0 { each_at(n - 1, f, at) }
 }
 
+// A sum that leaves out up to two of another's terms.
+pub proof fn each_without(n: Int, f: fn(Int) -> Int, g: fn(Int) -> Int, first: Int, second: Int) {
+  require first != second,
+    every a in 0..n {
+      f(a) == if a == first or a == second { 0 } else { g(a) }
+    }
+
+  decreases n
+
+  claim over_each(n, f)
+    == over_each(n, g)
+      - (if 0 <= first < n { g(first) } else { 0 })
+      - (if 0 <= second < n { g(second) } else { 0 })
+
+  if n > 0 { each_without(n - 1, f, g, first, second) }
+}
+
 // A sum whose terms are all on one line.
 pub proof fn cube_on_line(
   n: Int,

@@ -23,6 +23,8 @@ pub spec fn in_common(network: Network, a: Int, b: Int) -> Int {
 pub proof fn in_common_fits(network: Network, a: Int, b: Int) {
   spec n = network.size()
 
+  about in_common(network, a, b)
+
   claim 0 <= in_common(network, a, b) <= network.degree(b) <= n
   claim in_common(network, a, b) == in_common(network, b, a)
 
