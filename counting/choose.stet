@@ -1,5 +1,16 @@
 // The number of ways to pick two or three of n things.
 
-pub fn choose_two(n: Int) -> i128 { i128(n) * (n - 1) / 2 }
+import ../proofs/formulas { pairs_are_whole }
 
-pub fn choose_three(n: Int) -> i128 { choose_two(n) * (n - 2) / 3 }
+pub fn choose_two(n: Int) -> i128 {
+  claim 2 * result == n * (n - 1)
+
+  proof pairs_are_whole(n)
+  i128(n) * (n - 1) / 2
+}
+
+pub fn choose_three(n: Int) -> i128 {
+  claim 6 * result == n * (n - 1) * (n - 2)
+
+  choose_two(n) * (n - 2) / 3
+}

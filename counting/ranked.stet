@@ -5,12 +5,14 @@
 // goes up in rank is short, even if it passes through a hub.
 
 import ../definition/network { Network, network_with }
+import ../definition/sums { over_each }
 import ../proofs/link_lists {
   are_links, are_links_of, far_ends, far_ends_are_few, far_ends_are_neighbors, far_ends_grow,
   links_from_below, reranked_links_are_those_of, rows_are_side_by_side, starts_count_links,
 }
+import ../proofs/link_sums { has_few_links }
 import ../proofs/neighbors {
-  link_is_at, links_before, neighbors_count, neighbors_in, neighbors_split, number_of_link,
+  link_at, link_is_at, links_before, neighbors_count, neighbors_in, neighbors_split, number_of_link,
 }
 import ../proofs/renaming { is_shuffle, renamed }
 import ./links { Edge, Link, are_below, distinct_links, ends, link_between }
@@ -67,6 +69,7 @@ pub type RankedGraph {
 }
   claim @ranks.size == @network.size()
   claim @all.count() == @ranks.size and @higher.count() == @ranks.size
+  claim has_few_links(@network)
   claim has_all_rows(@all, @network) and has_higher_rows(@higher, @network)
 
 spec fn has_all_rows(rows: Rows, network: Network) -> Bool {
@@ -87,6 +90,21 @@ spec fn has_higher_rows(rows: Rows, network: Network) -> Bool {
   (every node in 0..network.size() {
     rows.items(node) == neighbors_in(network, node, node, network.size())
   }) and every node in 0..=network.size() { rows.starts[node] == links_before(network, node) }
+}
+
+proof fn rows_hold_each_degree(rows: Rows, network: Network) {
+  require rows.count() == network.size(), has_all_rows(rows, network)
+
+  claim has_few_links(network)
+
+  prove every count in 0..=network.size() {
+    rows.starts[count] == over_each(count, node => network.degree(node))
+  } by {
+    if count > 0 {
+      neighbors_count(network, count - 1, network.size())
+      prove rows.items(count - 1).size == network.degree(count - 1)
+    }
+  }
 }
 
 // The network of these edges, with each node numbered by its rank.
@@ -111,9 +129,11 @@ pub fn RankedGraph.new(node_count: u32, edges: [Edge]) -> RankedGraph {
   spec network = ranked_network(edges, ranks)
   rerank(edit links, ranks)
   proof reranked_links_are_those_of(edges, ranks, before, links)
+  all = all_rows(node_count, links, proof_only(network))
+  proof rows_hold_each_degree(all, network)
   RankedGraph {
     ranks,
-    all: all_rows(node_count, links, proof_only(network)),
+    all,
     higher: higher_rows(node_count, links, proof_only(network)),
     network: proof_only(network),
   }
@@ -183,8 +203,18 @@ pub fn RankedGraph.link_number(self, low: u32, high: u32) -> Int {
 
 // Visits each link with its number, its lower node and its higher node.
 pub inline fn RankedGraph.each_link(self, visit: fn(Int, Int, Int)) {
+  var link = 0
   for low in 0..@node_count() {
-    for i, high in @higher_neighbors(low) { visit(@first_link(low) + i, low, high) }
+    invariant link == links_before(@network, low)
+
+    for i, high in @higher_neighbors(low) {
+      invariant link == links_before(@network, low) + i
+
+      proof link_at(@network, low, i)
+      prove link == number_of_link(@network, low, high) and link < @link_count()
+      visit(link, low, high)
+      link += 1
+    }
   }
 }
 

@@ -1,9 +1,12 @@
 // Finds triangles, and counts each link's shared neighbors.
 
 import ../definition/network { Network }
+import ../proofs/formulas { sides_at }
+import ../proofs/link_sums { sides_at_ends, sides_by, sides_grow }
 import ../proofs/neighbors { link_at, links_before }
+import ../proofs/placements { loose_tally }
 import ../proofs/triangle_lists {
-  Corners, all_sides_are_unvisited, are_shared_neighbors, triangles_at, triangles_from,
+  Corners, all_sides_are_unvisited, are_shared_neighbors, in_common, triangles_at, triangles_from,
   triangles_need_two_neighbors, triangles_on,
 }
 import ./positions { are_zeros, mark, unmark }
@@ -117,8 +120,36 @@ Sides is TriangleTotals {
 
 // Returns the number of triangles that each node is in, given each link's shared neighbors.
 pub fn triangles_by_node(graph: RankedGraph, common: [u32]) -> List<Int> {
+  spec network = graph.network
+
+  proved require are_shared_neighbors(common, network, [])
+  claim never panics
+  claim result.size == network.size()
+  claim every node, count in result { 2 * count == sides_at(network, node) }
+
   var sides = List.filled(graph.node_count(), 0)
+  prove every node in 0..sides.size {
+    sides_by(network, node, 0) == 0
+      and sides_by(network, node, graph.link_count())
+        == 2 * loose_tally(network, node, :triangle_corner)
+        == sides_at(network, node)
+  } by {
+    sides_at_ends(network, node)
+  }
+
   graph.each_link((link, low, high) => {
+    invariant sides.size == network.size()
+    invariant every node, count in sides { count == sides_by(network, node, link) }
+
+    prove every node in 0..sides.size {
+      sides_by(network, node, link + 1)
+        == sides_by(network, node, link)
+          + (if node == low or node == high { in_common(network, low, high) } else { 0 })
+        <= 1 << 56
+    } by {
+      sides_grow(network, node, low, high)
+    }
+
     sides[low] += common[link]
     sides[high] += common[link]
   })

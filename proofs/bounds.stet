@@ -1,6 +1,8 @@
 // Limits on sums, which show that counts fit in their types.
 
-import ../definition/sums { over_each }
+import ../definition/network { Network }
+import ../definition/sums { over_each, over_pairs, over_triples }
+import ../shapes { Role }
 
 pub proof fn each_at_most(n: Int, f: fn(Int) -> Int, g: fn(Int) -> Int) {
   require every a in 0..n { 0 <= f(a) <= g(a) }
@@ -18,4 +20,51 @@ pub proof fn each_within(n: Int, f: fn(Int) -> Int, most: Int) {
   claim 0 <= over_each(n, f) <= n * most
 
   if n > 0 { each_within(n - 1, f, most) }
+}
+
+pub proof fn pairs_within(n: Int, f: fn(Int, Int) -> Int) {
+  require n >= 0, every a in 0..n, b in 0..a { 0 <= f(a, b) <= 1 }
+  decreases n
+
+  claim 0 <= 2 * over_pairs(n, f) <= n * n
+
+  if n > 0 {
+    pairs_within(n - 1, f)
+    each_within(n - 1, b => f(n - 1, b), 1)
+  }
+}
+
+pub proof fn triples_within(n: Int, f: fn(Int, Int, Int) -> Int) {
+  require n >= 0, every a in 0..n, b in 0..a, c in 0..b { 0 <= f(a, b, c) <= 1 }
+  decreases n
+
+  claim 0 <= 6 * over_triples(n, f) <= n * n * n
+
+  if n > 0 {
+    triples_within(n - 1, f)
+    pairs_within(n - 1, (b, c) => f(n - 1, b, c))
+  }
+}
+
+// With at most 2^32 nodes, there are no more sets of three than this.
+pub const most_triples: i128 = (i128(1) << 96) / 6
+
+pub proof fn few_triples(n: Int, f: fn(Int, Int, Int) -> Int) {
+  require 0 <= n <= u32.max_value(), every a in 0..n, b in 0..a, c in 0..b { 0 <= f(a, b, c) <= 1 }
+
+  claim 0 <= over_triples(n, f) <= most_triples
+
+  triples_within(n, f)
+  prove n * n <= 1 << 64
+  prove n * n * n <= 1 << 96
+}
+
+pub proof fn tally_fits(network: Network, node: Int, role: Role) {
+  spec n = network.size()
+
+  claim 0 <= network.tally(node, role) <= most_triples
+
+  prove n * n <= 1 << 64
+  pairs_within(n, (b, c) => Int(network.role_in_triple(node, b, c) == role))
+  few_triples(n, (b, c, d) => Int(network.role_in_quadruple(node, b, c, d) == role))
 }

@@ -281,7 +281,7 @@ proof fn constant_beyond(
   neighbors_scale(network, b, _ => each, each, other => Int(network.links(b, other)))
 }
 
-proof fn neighbors_scale(
+pub proof fn neighbors_scale(
   network: Network,
   node: Int,
   f: fn(Int) -> Int,
@@ -458,6 +458,8 @@ pub spec fn is_by_neighbor(role: Role) -> Bool {
 
 // What one neighbor adds to the node's loose tally of one of those roles.
 pub spec fn through(network: Network, role: Role, node: Int, neighbor: Int) -> Int {
+  opaque
+
   common = in_common(network, node, neighbor)
   degree = network.degree(neighbor)
   match role {

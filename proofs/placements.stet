@@ -3,6 +3,7 @@
 import ../definition/network { Network }
 import ../definition/sums { over_each, over_pairs, over_triples }
 import ../shapes { Role, role_count }
+import ./bounds { most_triples, tally_fits }
 import ./orders { cube_by_sets, over_cube }
 import ./summing { pairs_add, pairs_by_member, pairs_scale, triples_add, triples_scale }
 
@@ -230,5 +231,18 @@ pub proof fn loose_tally_is(network: Network, node: Int, role: Role) {
   prove every count in 0..=role_count {
     overlaps(network, node, role, count)
       == Role.all[..count].sum(exact => overlap(role, exact) * network.tally(node, exact))
+  }
+}
+
+pub proof fn loose_tally_fits(network: Network, node: Int, role: Role) {
+  claim 0 <= loose_tally(network, node, role) <= 1 << 100
+
+  prove every count in 0..=role_count {
+    0 <= overlaps(network, node, role, count) <= count * 6 * most_triples
+  } by {
+    if count > 0 {
+      tally_fits(network, node, Role.all[count - 1])
+      prove 0 <= overlap(role, Role.all[count - 1]) <= 6
+    }
   }
 }
