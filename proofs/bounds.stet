@@ -13,6 +13,15 @@ pub proof fn each_at_most(n: Int, f: fn(Int) -> Int, g: fn(Int) -> Int) {
   if n > 0 { each_at_most(n - 1, f, g) }
 }
 
+pub proof fn each_grows(count: Int, n: Int, f: fn(Int) -> Int) {
+  require count <= n, every a in 0..n { f(a) >= 0 }
+  decreases n - count
+
+  claim over_each(count, f) <= over_each(n, f)
+
+  if count < n { each_grows(count, n - 1, f) }
+}
+
 pub proof fn each_within(n: Int, f: fn(Int) -> Int, most: Int) {
   require n >= 0, every a in 0..n { 0 <= f(a) <= most }
   decreases n

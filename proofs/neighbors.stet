@@ -59,6 +59,19 @@ pub proof fn neighbors_split(network: Network, node: Int, from: Int, middle: Int
   }
 }
 
+// A node's list of neighbors reaches each of them just after all the lower ones.
+pub proof fn neighbors_up_to(network: Network, node: Int, neighbor: Int) {
+  spec row = neighbors_in(network, node, 0, network.size())
+  spec lower = neighbors_in(network, node, 0, neighbor)
+
+  require network.links(node, neighbor)
+
+  claim lower.size < row.size and row[..lower.size] == lower and row[lower.size] == neighbor
+
+  unfold neighbors_in(network, node, 0, neighbor + 1)
+  neighbors_split(network, node, 0, neighbor + 1, network.size())
+}
+
 pub proof fn neighbors_count(network: Network, node: Int, to: Int) {
   decreases to
 

@@ -1,6 +1,6 @@
 // Sums over nodes in every order, and how they compare with sums over sets and over lists.
 
-import ../definition/sums { over_each, over_triples }
+import ../definition/sums { over_each, over_pairs, over_triples }
 import ./summing {
   each_adds, each_scales, pairs_by_member, pairs_with, pairs_with_is, triples_by_member,
 }
@@ -101,6 +101,21 @@ pub proof fn each_without(n: Int, f: fn(Int) -> Int, g: fn(Int) -> Int, first: I
       - (if 0 <= second < n { g(second) } else { 0 })
 
   if n > 0 { each_without(n - 1, f, g, first, second) }
+}
+
+// Of k things that are chosen, there are k(k - 1) / 2 pairs.
+pub proof fn pairs_of_chosen(n: Int, both: fn(Int, Int) -> Int, chosen: fn(Int) -> Int) {
+  require every a in 0..n { 0 <= chosen(a) <= 1 }
+  require every a in 0..n, b in 0..a { both(a, b) == Int(chosen(a) == 1 and chosen(b) == 1) }
+  decreases n
+
+  claim 2 * over_pairs(n, both) == over_each(n, chosen) * (over_each(n, chosen) - 1)
+
+  if n > 0 {
+    pairs_of_chosen(n - 1, both, chosen)
+    each_scales(n - 1, b => both(n - 1, b), chosen(n - 1), chosen)
+    cases chosen(n - 1) == 1
+  }
 }
 
 // A sum whose terms are all on one line.
