@@ -18,7 +18,7 @@ test "a clique needs all six of its links" {
 // The neighborhoods have every size up to 130, so their rows take one, two and three words.
 test "in a complete graph, a node makes a clique with any three others" {
   cliques = cliques_by_node(RankedGraph(131, complete_edges(131)))
-  expect cliques == List.filled(131, 130 * 129 * 128 / 6)
+  expect cliques == List.filled(131, i128(130 * 129 * 128 / 6))
 }
 
 test "neighborhoods of two words that have gaps agree with a plain search" {
@@ -31,7 +31,7 @@ test "neighborhoods of two words that have gaps agree with a plain search" {
   var linked = List.filled(node_count, List.filled(node_count, false))
   graph.each_link((_, low, high) => { linked[low][high] = true })
 
-  var expected = List.filled(node_count, 0)
+  var expected = List.filled(node_count, i128(0))
   graph.each_link((_, a, b) => {
     for c in b + 1..node_count {
       if not linked[a][c] or not linked[b][c] { continue }
