@@ -7,12 +7,21 @@
 pub module
 
 import ./counting/loose { loose_tallies }
-import ./counting/numbering { number_nodes }
-import ./counting/overlaps { exact_tallies }
+import ./counting/numbering { Numbered, are_numbered, number_nodes }
+import ./counting/overlaps { are_in_range, exact_tallies, loose_tallies_give_exact_ones }
 import ./counting/ranked { RankedGraph }
 import ./counting/triads { TriadCounts, triad_counts }
+import ./definition/names { node_names }
+import ./definition/network { network_of }
+import ./definition/sums { over_each }
 import ./patterns
+import ./proofs/placements { loose_tally_fits }
+import ./proofs/ranks { are_edges_of, ranking_keeps_arrows }
+import ./proofs/renaming { renaming_keeps_degree, renaming_keeps_tally }
+import ./proofs/totals { tallies_add_up }
 import ./shapes
+
+pub type Network = network.Network
 
 pub type Shape = shapes.Shape
 pub type Role = shapes.Role
@@ -53,36 +62,109 @@ pub fn count_shapes<Name: Key + Copy>(
   edges: [(Name, Name)],
   nodes: [Name] = [],
 ) -> ShapeCensus<Name> fails TooManyNodes {
-  numbered = number_nodes(edges, nodes, loops_name_nodes: true)
-  graph = RankedGraph(u32(numbered.numbers.size), numbered.edges)
-  loose = loose_tallies(graph)
+  spec names = node_names(edges, nodes)
 
-  var profiles = Map<Name, Profile>()
-  for name, number in numbered.numbers {
-    rank = graph.ranks[number]
-    profiles[name] = shapes.new_profile(graph.degree(rank), exact_tallies(loose[rank]))
+  claim fails == (names.size > 4_294_967_295)
+  claim if succeeds { result.profiles.keys() == names }
+  claim if succeeds { are_profiles_of(result.profiles, network_of(names, edges)) }
+  claim if succeeds {
+    every shape: Shape { result.count(shape) == network_of(names, edges).count(shape) }
   }
 
-  counts = shape_counts(profiles)
+  numbered = number_nodes(edges, nodes, loops_name_nodes: true)
+  spec network = network_of(names, edges)
+  profiles = profile_nodes(numbered, proof_only(network))
+  counts = shape_counts(profiles, proof_only(network))
   ShapeCensus { profiles, counts }
 }
 
-// Each role gives its own count of its shape. They come from different formulas, so a bug in one
-// panics here instead of giving tallies that don't add up.
-fn shape_counts<Name: Key + Copy>(profiles: Map<Name, Profile>) -> ShapeCounts {
+// Whether the profiles, in order, have what the definition says of each node.
+pub spec fn are_profiles_of<Name: Key + Copy>(
+  profiles: Map<Name, Profile>,
+  network: Network,
+) -> Bool {
+  profiles.size == network.size()
+    and every node in 0..profiles.size { profiles.value_at(node).is_that_of(network, node) }
+}
+
+fn profile_nodes<Name: Key + Copy>(
+  numbered: Numbered<Name>,
+  network: ProofOnly<Network>,
+) -> Map<Name, Profile> {
+  proved require are_numbered(numbered.numbers, numbered.numbers.keys())
+    and numbered.numbers.size == network.size()
+    and are_edges_of(numbered.edges, network)
+  claim result.keys() == numbered.numbers.keys() and are_profiles_of(result, network)
+
+  graph = RankedGraph(u32(numbered.numbers.size), numbered.edges)
+  proof ranking_keeps_arrows(network, numbered.edges, graph.ranks)
+  loose = loose_tallies(graph)
+
+  var profiles = Map<Name, Profile>()
+  for node in 0..numbered.numbers.size {
+    invariant profiles.keys() == numbered.numbers.keys()[..node]
+    invariant every done in 0..node { profiles.value_at(done).is_that_of(network, done) }
+
+    rank = graph.ranks[node]
+    prove are_in_range(loose[rank]) by {
+      prove every role: Role { 0 <= loose[rank][Int(role)] <= 1 << 100 } by {
+        loose_tally_fits(graph.network, rank, role)
+      }
+    }
+
+    proof loose_tallies_give_exact_ones(loose[rank], graph.network, rank)
+    profile = shapes.new_profile(graph.degree(rank), exact_tallies(loose[rank]))
+    proof renaming_keeps_degree(network, graph.network, graph.ranks, node)
+    prove every role: Role { profile.tally(role) == network.tally(node, role) } by {
+      renaming_keeps_tally(network, graph.network, graph.ranks, node, role)
+    }
+
+    prove not profiles.has(numbered.numbers.key_at(node))
+    profiles[numbered.numbers.key_at(node)] = profile
+  }
+
+  profiles
+}
+
+// Each set that forms a shape has the same number of nodes in each role, so any role gives its
+// count.
+fn shape_counts<Name: Key + Copy>(
+  profiles: Map<Name, Profile>,
+  network: ProofOnly<Network>,
+) -> ShapeCounts {
+  proved require are_profiles_of(profiles, network)
+  claim every shape: Shape { result[Int(shape)] == network.count(shape) }
   claim every role: Role {
     total_tally(profiles, role) == result[Int(role.shape)] * role.holders
   }
 
   totals = role_totals(profiles)
-  var counts = [i128(0); Shape.all.size]
-  for role in Role.all { counts[Int(role.shape)] = totals[Int(role)] / role.holders }
-
-  if Role.all.any(role => totals[Int(role)] != counts[Int(role.shape)] * role.holders) {
-    panic("the roles of a shape disagree about its count")
+  prove every role: Role {
+    totals[Int(role)] == role.holders * network.count(role.shape)
+  } by {
+    profiles_add_up(profiles, network, role)
   }
 
+  var counts = [i128(0); Shape.all.size]
+  for role in Role.all { counts[Int(role.shape)] = totals[Int(role)] / role.holders }
   counts
+}
+
+proof fn profiles_add_up<Name: Key + Copy>(
+  profiles: Map<Name, Profile>,
+  network: Network,
+  role: Role,
+) {
+  require are_profiles_of(profiles, network)
+
+  claim total_tally(profiles, role) == role.holders * network.count(role.shape)
+
+  prove every count in 0..=profiles.size {
+    profiles.values()[..count].sum(profile => profile.tally(role))
+      == over_each(count, node => network.tally(node, role))
+  }
+
+  tallies_add_up(network, role)
 }
 
 fn role_totals<Name: Key + Copy>(profiles: Map<Name, Profile>) -> shapes.Tallies {

@@ -16,6 +16,7 @@ import ../proofs/triangle_lists { Corners, are_shared_neighbors, in_common, tria
 import ../shapes { Role, Tallies, role_count }
 import ./choose { choose_three, choose_two }
 import ./cliques { cliques_by_node }
+import ./overlaps { are_loose_tallies }
 import ./ranked { RankedGraph }
 import ./squares { cycles_by_node }
 import ./triangles {
@@ -38,6 +39,9 @@ spec fn Basics.fit(self) -> Bool {
 
 // Returns each node's loose tallies, by its rank.
 pub fn loose_tallies(graph: RankedGraph) -> List<Tallies> {
+  claim result.size == graph.node_count()
+  claim every node, tallies in result { are_loose_tallies(tallies, graph.network, node) }
+
   // The three searches take about as long as each other, and share only the graph.
   (from_triangles, (cycles, cliques)) = parallel.both_complete(
     () => tallies_from_triangles(graph),
@@ -45,8 +49,8 @@ pub fn loose_tallies(graph: RankedGraph) -> List<Tallies> {
   )
 
   var tallies = from_triangles
-  for node, count in cycles { tallies[node][Int(Role.square_corner)] = count }
-  for node, count in cliques { tallies[node][Int(Role.clique_member)] = count }
+  set_role(edit tallies, :square_corner, cycles)
+  set_role(edit tallies, :clique_member, cliques)
   tallies
 }
 

@@ -10,6 +10,9 @@ import ../shapes { Role, Tallies }
 
 // Subtracts what the denser shapes added to each loose tally, starting from the densest.
 pub fn exact_tallies(loose: Tallies) -> Tallies {
+  proved require are_in_range(loose)
+  claim never panics
+
   clique = loose[Int(Role.clique_member)]
   spine = loose[Int(Role.diamond_spine)] - 3 * clique
   tip = loose[Int(Role.diamond_tip)] - 3 * clique
@@ -56,12 +59,16 @@ pub fn exact_tallies(loose: Tallies) -> Tallies {
   ]
 }
 
+pub spec fn are_in_range(tallies: Tallies) -> Bool {
+  every role: Role { 0 <= tallies[Int(role)] <= 1 << 100 }
+}
+
 pub spec fn are_loose_tallies(tallies: Tallies, network: Network, node: Int) -> Bool {
   every role: Role { tallies[Int(role)] == loose_tally(network, node, role) }
 }
 
 pub proof fn loose_tallies_give_exact_ones(loose: Tallies, network: Network, node: Int) {
-  require are_loose_tallies(loose, network, node)
+  require are_loose_tallies(loose, network, node), are_in_range(loose)
 
   claim every role: Role { exact_tallies(loose)[Int(role)] == network.tally(node, role) }
 

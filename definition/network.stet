@@ -18,6 +18,23 @@ pub spec fn network_with(size: Int, has_arrow: fn(Int, Int) -> Bool) -> Network 
   Network { arrows: range_list(0, size).map(a => range_list(0, size).map(b => has_arrow(a, b))) }
 }
 
+// The network of a caller's edges, in which each node is numbered by its position in `names`.
+pub spec fn network_of<Name: Key + Copy>(names: [Name], edges: [(Name, Name)]) -> Network {
+  opaque
+
+  require names.size <= u32.max_value()
+
+  claim result.size() == names.size
+  claim every a in 0..names.size, b in 0..names.size {
+    result.has_arrow(a, b) == (a != b and edges.has((names[a], names[b])))
+  }
+
+  network_with(
+    names.size,
+    (a, b) => names.get(a) is some(from) and names.get(b) is some(to) and edges.has((from, to)),
+  )
+}
+
 pub spec fn Network.size(self) -> Int { @arrows.size }
 
 pub spec fn Network.has_node(self, node: Int) -> Bool { 0 <= node < @size() }
