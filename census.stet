@@ -21,6 +21,8 @@ import ./proofs/renaming { renaming_keeps_degree, renaming_keeps_tally }
 import ./proofs/totals { tallies_add_up }
 import ./shapes
 
+pub type Tie = patterns.Tie
+
 pub type Network = network.Network
 
 pub type Shape = shapes.Shape

@@ -48,6 +48,8 @@ pub fn Triad.is_connected(self) -> Bool { @mutual_pairs + @one_way_pairs >= 2 }
 
 // Returns the pattern of the nodes a, b and c, given the ties from a to b, a to c and b to c.
 pub fn triad_of(ab: Tie, ac: Tie, bc: Tie) -> Triad {
+  claim never panics
+
   ties = [ab, ac, bc]
   mutual_pairs = ties.count(tie => tie is :mutual)
   one_way_pairs = ties.count(tie => tie is :outgoing | :incoming)

@@ -1,6 +1,7 @@
 // What the census means, in the spec's words: look at every set of nodes. None of this is built.
 // The claims in census.stet say that the fast code gives these same numbers.
 
+import ../patterns { Tie, Triad, tie_with, triad_of }
 import ../shapes { Role, Shape }
 import ./sums { over_each, over_pairs, over_quadruples, over_triples }
 
@@ -142,4 +143,27 @@ pub spec fn Network.tally(self, node: Int, role: Role) -> Int {
   } else {
     over_triples(@size(), (b, c, d) => Int(@role_in_quadruple(node, b, c, d) == role))
   }
+}
+
+pub spec fn Network.tie(self, a: Int, b: Int) -> Tie {
+  tie_with(@has_arrow(a, b), @has_arrow(b, a))
+}
+
+// proved.stet shows that `triad_of` chooses the pattern whose drawing the three ties match.
+pub spec fn pattern_of(ab: Tie, ac: Tie, bc: Tie) -> Triad {
+  opaque
+
+  triad_of(ab, ac, bc)
+}
+
+pub spec fn Network.pattern_of_triple(self, a: Int, b: Int, c: Int) -> Triad? {
+  if a == b or a == c or b == c { return none }
+  pattern_of(@tie(a, b), @tie(a, c), @tie(b, c))
+}
+
+// The number of sets of three nodes that form this pattern.
+pub spec fn Network.count_pattern(self, triad: Triad) -> Int {
+  opaque
+
+  over_triples(@size(), (a, b, c) => Int(@pattern_of_triple(a, b, c) == triad))
 }

@@ -68,6 +68,31 @@ pub proof fn few_triples(n: Int, f: fn(Int, Int, Int) -> Int) {
   prove n * n * n <= 1 << 96
 }
 
+// A sum of terms from -3 to 3.
+pub proof fn small_triples(n: Int, f: fn(Int, Int, Int) -> Int) {
+  require 0 <= n <= u32.max_value(), every a in 0..n, b in 0..a, c in 0..b { f(a, b, c).abs() <= 3 }
+  decreases n
+
+  claim over_triples(n, f).abs() <= n * (3 << 64)
+
+  if n > 0 {
+    small_triples(n - 1, f)
+    small_pairs(n - 1, (b, c) => f(n - 1, b, c))
+  }
+}
+
+proof fn small_pairs(n: Int, f: fn(Int, Int) -> Int) {
+  require 0 <= n <= u32.max_value(), every a in 0..n, b in 0..a { f(a, b).abs() <= 3 }
+  decreases n
+
+  claim over_pairs(n, f).abs() <= n * (3 << 32)
+
+  if n > 0 {
+    small_pairs(n - 1, f)
+    prove every count in 0..n { over_each(count, b => f(n - 1, b)).abs() <= 3 * count }
+  }
+}
+
 pub proof fn tally_fits(network: Network, node: Int, role: Role) {
   spec n = network.size()
 
