@@ -11,7 +11,7 @@ import ./counting/numbering { Numbered, are_numbered, number_nodes }
 import ./counting/overlaps { are_in_range, exact_tallies, loose_tallies_give_exact_ones }
 import ./counting/ranked { RankedGraph }
 import ./counting/triads { TriadCounts, triad_counts }
-import ./definition/names { node_names }
+import ./definition/names { directed_node_names, node_names }
 import ./definition/network { network_of }
 import ./definition/sums { over_each }
 import ./patterns
@@ -193,7 +193,18 @@ pub fn TriadCensus.count(self, triad: Triad) -> i128 { @counts[Int(triad)] }
 // from another, which count toward the three patterns that aren't connected.
 pub fn count_triads<Name: Key + Copy>(arrows: [(Name, Name)], nodes: [Name] = []) -> TriadCensus
     fails TooManyNodes {
+  spec names = directed_node_names(arrows, nodes)
+
+  claim fails == (names.size > 4_294_967_295)
+  claim if succeeds {
+    every triad: Triad {
+      result.count(triad) == network_of(names, arrows).count_pattern(triad)
+    }
+  }
+
   // A self-loop mustn't even add its node, which would change those three counts.
   numbered = number_nodes(arrows, nodes, loops_name_nodes: false)
-  TriadCensus { counts: triad_counts(u32(numbered.numbers.size), numbered.edges) }
+  counts =
+    triad_counts(u32(numbered.numbers.size), numbered.edges, proof_only(network_of(names, arrows)))
+  TriadCensus { counts }
 }

@@ -111,9 +111,13 @@ proof fn rows_hold_each_degree(rows: Rows, network: Network) {
 pub spec fn ranked_network(edges: [Edge], ranks: [u32]) -> Network {
   require ranks.size <= u32.max_value()
 
-  network_with(ranks.size, (from, to) => any edge in edges {
+  network_with(ranks.size, (from, to) => has_ranked_edge(edges, ranks, from, to))
+}
+
+pub spec fn has_ranked_edge(edges: [Edge], ranks: [u32], from: Int, to: Int) -> Bool {
+  any edge in edges {
     renamed(ranks, edge.0) == from and renamed(ranks, edge.1) == to
-  })
+  }
 }
 
 pub fn RankedGraph.new(node_count: u32, edges: [Edge]) -> RankedGraph {

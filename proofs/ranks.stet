@@ -3,7 +3,9 @@
 import ../counting/links { Edge, are_below, has_edge }
 import ../counting/ranked { ranked_network }
 import ../definition/network { Network }
-import ./renaming { has_same_links, is_shuffle, renamed }
+import ../patterns { Triad }
+import ./renaming { has_same_links, is_shuffle, renamed, triples_shuffled }
+import ./triples { patterns_ignore_order }
 
 pub spec fn has_same_arrows(before: Network, after: Network, numbers: [u32]) -> Bool {
   n = before.size()
@@ -24,4 +26,31 @@ pub proof fn ranking_keeps_arrows(network: Network, edges: [Edge], ranks: [u32])
 
   claim has_same_arrows(network, ranked_network(edges, ranks), ranks)
   claim has_same_links(network, ranked_network(edges, ranks), ranks)
+}
+
+pub proof fn renaming_keeps_pattern_count(
+  before: Network,
+  after: Network,
+  numbers: [u32],
+  triad: Triad,
+) {
+  spec n = before.size()
+
+  require has_same_arrows(before, after, numbers)
+
+  claim after.count_pattern(triad) == before.count_pattern(triad)
+
+  prove every a in 0..n, b in 0..n, c in 0..n {
+    after.pattern_of_triple(a, b, c) == after.pattern_of_triple(b, a, c)
+      and after.pattern_of_triple(a, b, c) == after.pattern_of_triple(a, c, b)
+  } by {
+    patterns_ignore_order(after.tie(a, b), after.tie(a, c), after.tie(b, c))
+  }
+
+  triples_shuffled(
+    n,
+    numbers,
+    (a, b, c) => Int(after.pattern_of_triple(a, b, c) == triad),
+    (a, b, c) => Int(before.pattern_of_triple(a, b, c) == triad),
+  )
 }
