@@ -18,7 +18,7 @@ import ./patterns
 import ./proofs/placements { loose_tally_fits }
 import ./proofs/ranks { are_edges_of, ranking_keeps_arrows }
 import ./proofs/renaming { renaming_keeps_degree, renaming_keeps_tally }
-import ./proofs/totals { tallies_add_up }
+import ./proofs/totals { tallies_add_up, tallies_give_clustering }
 import ./shapes
 
 pub type Tie = patterns.Tie
@@ -115,12 +115,18 @@ fn profile_nodes<Name: Key + Copy>(
     }
 
     proof loose_tallies_give_exact_ones(loose[rank], graph.network, rank)
+    proof {
+      tallies_give_clustering(graph.network, rank)
+      tallies_give_clustering(network, node)
+    }
+
     profile = shapes.new_profile(graph.degree(rank), exact_tallies(loose[rank]))
     proof renaming_keeps_degree(network, graph.network, graph.ranks, node)
     prove every role: Role { profile.tally(role) == network.tally(node, role) } by {
       renaming_keeps_tally(network, graph.network, graph.ranks, node, role)
     }
 
+    prove profile.is_that_of(network, node)
     prove not profiles.has(numbered.numbers.key_at(node))
     profiles[numbered.numbers.key_at(node)] = profile
   }

@@ -1,6 +1,6 @@
 // The connected shapes, the positions in them, and a node's tally of those positions.
 
-import ./definition/network { Network }
+import ./definition/network { Network, share }
 
 // A set of nodes forms the shape that has all of the edges among them, and no others.
 pub table Shape | size: Int {
@@ -42,25 +42,41 @@ pub type Tallies = [i128; role_count]
 // What the census found about one node.
 pub type Profile { pub readonly degree: Size, tallies: Tallies }
   where tallies.all(tally => tally >= 0)
+  claim are_consistent(@degree, @tallies)
+
+// Each pair of a node's neighbors makes a wedge or a triangle with it.
+pub spec fn are_consistent(degree: Int, tallies: Tallies) -> Bool {
+  pairs = tallies[Int(Role.wedge_center)] + tallies[Int(Role.triangle_corner)]
+  degree <= u32.max_value() and 2 * pairs == degree * (degree - 1)
+}
 
 Profile is Equal
 
-pub fn new_profile(degree: Size, tallies: Tallies) -> Profile { Profile { degree, tallies } }
+pub fn new_profile(degree: Size, tallies: Tallies) -> Profile {
+  proved require are_consistent(degree, tallies)
+
+  Profile { degree, tallies }
+}
 
 // Returns the number of shapes in which the node holds this role.
 pub fn Profile.tally(self, role: Role) -> i128 { @tallies[Int(role)] }
 
 // Whether it has what the definition says of this node.
 pub spec fn Profile.is_that_of(self, network: Network, node: Int) -> Bool {
-  @degree == network.degree(node) and every role: Role { @tally(role) == network.tally(node, role) }
+  @degree == network.degree(node)
+    and identical(@clustering(), network.clustering(node))
+    and every role: Role { @tally(role) == network.tally(node, role) }
 }
 
 // Returns the share of the node's pairs of neighbors that are linked to each other, from 0 to 1.
 // A node with fewer than two neighbors scores 0.
 pub fn Profile.clustering(self) -> F64 {
+  claim never panics
   claim 0.0 <= result <= 1.0
+  claim identical(result, share(@tally(:triangle_corner), @degree * (@degree - 1) / 2))
 
+  prove @degree * (@degree - 1) <= u32.max_value() * u32.max_value()
   linked = Int(@tally(:triangle_corner))
-  unlinked = Int(@tally(:wedge_center))
-  if linked == 0 { 0.0 } else { F64(linked) / F64(linked + unlinked) }
+  pairs = linked + Int(@tally(:wedge_center))
+  if pairs == 0 { 0.0 } else { F64(linked) / F64(pairs) }
 }

@@ -2,6 +2,7 @@
 // The claims in census.stet say that the fast code gives these same numbers.
 
 import ../patterns { Tie, Triad, tie_with, triad_of }
+import ../proofs/totals { neighbor_pairs_fit }
 import ../shapes { Role, Shape }
 import ./sums { over_each, over_pairs, over_quadruples, over_triples }
 
@@ -143,6 +144,24 @@ pub spec fn Network.tally(self, node: Int, role: Role) -> Int {
   } else {
     over_triples(@size(), (b, c, d) => Int(@role_in_quadruple(node, b, c, d) == role))
   }
+}
+
+// The share of a node's pairs of neighbors that are linked.
+pub spec fn Network.clustering(self, node: Int) -> F64 {
+  opaque
+
+  proof neighbor_pairs_fit(self, node)
+
+  share(
+    over_pairs(@size(), (b, c) => Int(@links(node, b) and @links(node, c) and @links(b, c))),
+    over_pairs(@size(), (b, c) => Int(@links(node, b) and @links(node, c))),
+  )
+}
+
+pub spec fn share(part: Int, whole: Int) -> F64 {
+  require 0 <= part < 1 << 63, 0 <= whole < 1 << 63
+
+  if whole == 0 { 0.0 } else { F64(part) / F64(whole) }
 }
 
 pub spec fn Network.tie(self, a: Int, b: Int) -> Tie {

@@ -1,11 +1,13 @@
 // How a network's tallies and counts add up.
 
-import ../definition/network { Network }
-import ../definition/sums { over_each }
+import ../definition/network { Network, share }
+import ../definition/sums { over_each, over_pairs }
 import ../shapes { Role, Shape }
+import ./bounds { each_within, pairs_within }
+import ./orders { pairs_of_chosen }
 import ./summing {
-  pairs_with, pairs_with_is, quadruples_by_member, quadruples_scale, triples_by_member,
-  triples_scale, triples_with, triples_with_is,
+  pairs_add, pairs_scale, pairs_with, pairs_with_is, quadruples_by_member, quadruples_scale,
+  triples_by_member, triples_scale, triples_with, triples_with_is,
 }
 
 // Each set that forms a shape has the same number of nodes in each role.
@@ -121,4 +123,59 @@ proof fn holders_in_quadruple(network: Network, role: Role, a: Int, b: Int, c: I
     network.links(b, c),
     network.links(b, d),
     network.links(c, d)
+}
+
+pub proof fn neighbor_pairs_fit(network: Network, node: Int) {
+  spec n = network.size()
+
+  claim 0
+    <= over_pairs(
+      n,
+      (b, c) => Int(network.links(node, b) and network.links(node, c) and network.links(b, c)),
+    )
+    < 1 << 63
+  claim 0
+    <= over_pairs(n, (b, c) => Int(network.links(node, b) and network.links(node, c)))
+    < 1 << 63
+
+  prove n * n <= u32.max_value() * u32.max_value()
+  pairs_within(
+    n,
+    (b, c) => Int(network.links(node, b) and network.links(node, c) and network.links(b, c)),
+  )
+  pairs_within(n, (b, c) => Int(network.links(node, b) and network.links(node, c)))
+}
+
+// Each pair of a node's neighbors makes a wedge with it, or a triangle if they're linked.
+pub proof fn tallies_give_clustering(network: Network, node: Int) {
+  spec n = network.size()
+  spec degree = network.degree(node)
+  spec linked = network.tally(node, :triangle_corner)
+  spec pairs = linked + network.tally(node, :wedge_center)
+
+  claim 0 <= degree <= n and 2 * pairs == degree * (degree - 1)
+  claim 0 <= linked < 1 << 63 and 0 <= pairs < 1 << 63
+  claim identical(network.clustering(node), share(linked, pairs))
+
+  (corner, center) = (Role.triangle_corner, Role.wedge_center)
+  neighbor_pairs_fit(network, node)
+  each_within(n, other => Int(network.links(node, other)), 1)
+  pairs_of_chosen(
+    n,
+    (b, c) => Int(network.links(node, b) and network.links(node, c)),
+    other => Int(network.links(node, other)),
+  )
+  pairs_scale(
+    n,
+    (b, c) => Int(network.links(node, b) and network.links(node, c) and network.links(b, c)),
+    1,
+    (b, c) => Int(network.role_in_triple(node, b, c) == corner),
+  )
+  pairs_add(
+    n,
+    (b, c) => Int(network.links(node, b) and network.links(node, c)),
+    (b, c) => Int(network.role_in_triple(node, b, c) == corner),
+    1,
+    (b, c) => Int(network.role_in_triple(node, b, c) == center),
+  )
 }
