@@ -15,6 +15,7 @@ import ./definition/names { directed_node_names, node_names }
 import ./definition/network { network_of }
 import ./definition/sums { over_each }
 import ./patterns
+import ./proofs/bounds { most_triples, tally_fits }
 import ./proofs/placements { loose_tally_fits }
 import ./proofs/ranks { are_edges_of, ranking_keeps_arrows }
 import ./proofs/renaming { renaming_keeps_degree, renaming_keeps_tally }
@@ -66,6 +67,8 @@ pub fn count_shapes<Name: Key + Copy>(
 ) -> ShapeCensus<Name> fails TooManyNodes {
   spec names = node_names(edges, nodes)
 
+  claim never panics
+  claim terminates
   claim fails == (names.size > 4_294_967_295)
   claim if succeeds { result.profiles.keys() == names }
   claim if succeeds { are_profiles_of(result.profiles, network_of(names, edges)) }
@@ -96,6 +99,7 @@ fn profile_nodes<Name: Key + Copy>(
   proved require are_numbered(numbered.numbers, numbered.numbers.keys())
     and numbered.numbers.size == network.size()
     and are_edges_of(numbered.edges, network)
+  claim never panics
   claim result.keys() == numbered.numbers.keys() and are_profiles_of(result, network)
 
   graph = RankedGraph(u32(numbered.numbers.size), numbered.edges)
@@ -120,6 +124,10 @@ fn profile_nodes<Name: Key + Copy>(
       tallies_give_clustering(network, node)
     }
 
+    prove every role: Role { graph.network.tally(rank, role) >= 0 } by {
+      tally_fits(graph.network, rank, role)
+    }
+
     profile = shapes.new_profile(graph.degree(rank), exact_tallies(loose[rank]))
     proof renaming_keeps_degree(network, graph.network, graph.ranks, node)
     prove every role: Role { profile.tally(role) == network.tally(node, role) } by {
@@ -141,9 +149,16 @@ fn shape_counts<Name: Key + Copy>(
   network: ProofOnly<Network>,
 ) -> ShapeCounts {
   proved require are_profiles_of(profiles, network)
+  claim never panics
   claim every shape: Shape { result[Int(shape)] == network.count(shape) }
   claim every role: Role {
     total_tally(profiles, role) == result[Int(role.shape)] * role.holders
+  }
+
+  prove every node in 0..profiles.size, role: Role {
+    profiles.value_at(node).tally(role) <= most_triples
+  } by {
+    tally_fits(network, node, role)
   }
 
   totals = role_totals(profiles)
@@ -176,14 +191,54 @@ proof fn profiles_add_up<Name: Key + Copy>(
 }
 
 fn role_totals<Name: Key + Copy>(profiles: Map<Name, Profile>) -> shapes.Tallies {
+  proved require every at in 0..profiles.size, role: Role {
+    profiles.value_at(at).tally(role) <= most_triples
+  }
+
+  claim never panics
   claim every role: Role { result[Int(role)] == total_tally(profiles, role) }
 
   var totals = [i128(0); shapes.role_count]
   for at in 0..profiles.size {
-    for role in Role.all { totals[Int(role)] += profiles.value_at(at).tally(role) }
+    invariant every role: Role {
+      totals[Int(role)] == tally_before(profiles, at, role)
+        and 0 <= totals[Int(role)] <= at * most_triples
+    }
+
+    add_tallies(edit totals, profiles.value_at(at))
   }
 
   totals
+}
+
+spec fn tally_before<Name: Key + Copy>(
+  profiles: Map<Name, Profile>,
+  count: Int,
+  role: Role,
+) -> Int {
+  require 0 <= count <= profiles.size
+
+  profiles.values()[..count].sum(profile => profile.tally(role))
+}
+
+fn add_tallies(edit totals: shapes.Tallies, profile: Profile) {
+  proved require every role: Role {
+    0 <= totals[Int(role)] <= 1 << 126 and profile.tally(role) <= most_triples
+  }
+
+  claim never panics
+  claim every role: Role {
+    totals[Int(role)] == (old totals)[Int(role)] + profile.tally(role)
+  }
+
+  for at, role in Role.all {
+    invariant every each: Role {
+      totals[Int(each)]
+        == (old totals)[Int(each)] + if Int(each) < at { profile.tally(each) } else { 0 }
+    }
+
+    totals[Int(role)] += profile.tally(role)
+  }
 }
 
 // The three-node patterns of a directed graph.
@@ -201,6 +256,8 @@ pub fn count_triads<Name: Key + Copy>(arrows: [(Name, Name)], nodes: [Name] = []
     fails TooManyNodes {
   spec names = directed_node_names(arrows, nodes)
 
+  claim never panics
+  claim terminates
   claim fails == (names.size > 4_294_967_295)
   claim if succeeds {
     every triad: Triad {

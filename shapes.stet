@@ -53,7 +53,8 @@ pub spec fn are_consistent(degree: Int, tallies: Tallies) -> Bool {
 Profile is Equal
 
 pub fn new_profile(degree: Size, tallies: Tallies) -> Profile {
-  proved require are_consistent(degree, tallies)
+  proved require are_consistent(degree, tallies) and every role: Role { tallies[Int(role)] >= 0 }
+  claim never panics
 
   Profile { degree, tallies }
 }

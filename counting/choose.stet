@@ -10,6 +10,8 @@ pub fn choose_two(n: Int) -> i128 {
 }
 
 pub fn choose_three(n: Int) -> i128 {
+  proved require 0 <= n <= u32.max_value()
+  claim never panics
   claim 6 * result == n * (n - 1) * (n - 2)
 
   choose_two(n) * (n - 2) / 3

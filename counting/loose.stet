@@ -39,6 +39,7 @@ spec fn Basics.fit(self) -> Bool {
 
 // Returns each node's loose tallies, by its rank.
 pub fn loose_tallies(graph: RankedGraph) -> List<Tallies> {
+  claim never panics
   claim result.size == graph.node_count()
   claim every node, tallies in result { are_loose_tallies(tallies, graph.network, node) }
 
@@ -58,6 +59,7 @@ pub fn loose_tallies(graph: RankedGraph) -> List<Tallies> {
 fn tallies_from_triangles(graph: RankedGraph) -> List<Tallies> {
   spec network = graph.network
 
+  claim never panics
   claim result.size == network.size()
   claim every node in 0..result.size, role: Role {
     role is :square_corner | :clique_member
@@ -147,8 +149,7 @@ fn basics_by_node(graph: RankedGraph, common: [u32]) -> List<Basics> {
 fn wedge_ends(graph: RankedGraph, node: Int) -> Int {
   spec network = graph.network
 
-  require 0 <= node < graph.node_count()
-
+  proved require network.has_node(node)
   claim never panics
   claim result == wedges_from(network, node) and 0 <= result <= 1 << 56
 
@@ -167,6 +168,8 @@ fn wedge_ends(graph: RankedGraph, node: Int) -> Int {
 
 // Returns the tallies that need nothing more from the node's neighbors, and zeros for the rest.
 fn from_own_counts(node: Basics) -> Tallies {
+  proved require node.fit()
+  claim never panics
   claim every role: Role {
     symmetries(role) * result[Int(role)] == own_placements(node, role)
   }
@@ -213,6 +216,7 @@ fn diamond_tips(graph: RankedGraph, common: [u32]) -> List<i128> {
   spec network = graph.network
 
   proved require are_shared_neighbors(common, network, [])
+  claim never panics
   claim result.size == network.size()
   claim every node, count in result { count == loose_tally(network, node, :diamond_tip) }
 
@@ -234,6 +238,10 @@ fn diamond_tips(graph: RankedGraph, common: [u32]) -> List<i128> {
 // A triangle's corner is the tip of a diamond with each other triangle on the opposite side.
 type Tips { common: [u32], counts: List<i128> }
 
+spec fn Tips.has_room_at(self, node: Int, link: Int) -> Bool {
+  0 <= link < @common.size and 0 <= node < @counts.size and 0 <= @counts[node] <= 1 << 100
+}
+
 Tips is TriangleTotals {
   inline fn add(edit self, triangle: Triangle) {
     @counts[triangle.low] += Int(@common[triangle.middle_high]) - 1
@@ -241,14 +249,21 @@ Tips is TriangleTotals {
     @counts[triangle.high] += Int(@common[triangle.low_middle]) - 1
   }
 
+  spec fn has_room(self, triangle: Triangle) -> Bool {
+    @has_room_at(triangle.low, triangle.middle_high)
+      and @has_room_at(triangle.middle, triangle.low_high)
+      and @has_room_at(triangle.high, triangle.low_middle)
+  }
+
   spec fn adds_up(self, network: Network, unvisited: [Corners]) -> Bool {
     are_shared_neighbors(@common, network, [])
       and do_triangles_share_neighbors(network)
       and @counts.size == network.size()
       and every node, count in @counts {
-        count + tips_among(network, node, unvisited)
-          == loose_tally(network, node, :diamond_tip)
-          <= 1 << 100
+        count >= 0
+          and count + tips_among(network, node, unvisited)
+            == loose_tally(network, node, :diamond_tip)
+            <= 1 << 100
       }
   }
 }

@@ -152,6 +152,8 @@ pub fn RankedGraph.link_count(self) -> Size {
 }
 
 pub fn RankedGraph.degree(self, node: Int) -> Size {
+  proved require @network.has_node(node)
+  claim never panics
   claim result == @network.degree(node)
 
   proof neighbors_count(@network, node, @network.size())
@@ -160,6 +162,8 @@ pub fn RankedGraph.degree(self, node: Int) -> Size {
 
 // Returns a node's neighbors, from the lowest rank to the highest.
 pub inline fn RankedGraph.neighbors(self, node: Int) -> [u32] {
+  proved require @network.has_node(node)
+  claim never panics
   claim result == neighbors_in(@network, node, 0, @network.size())
 
   @all.row(node)
@@ -167,8 +171,7 @@ pub inline fn RankedGraph.neighbors(self, node: Int) -> [u32] {
 
 // Returns the neighbors that a node outranks, from the lowest rank to the highest.
 pub inline fn RankedGraph.lower_neighbors(self, node: Int) -> [u32] {
-  require 0 <= node < @node_count()
-
+  proved require @network.has_node(node)
   claim never panics
   claim result == neighbors_in(@network, node, 0, node)
 
@@ -178,18 +181,32 @@ pub inline fn RankedGraph.lower_neighbors(self, node: Int) -> [u32] {
 
 // Returns the neighbors that outrank a node, from the lowest rank to the highest.
 pub inline fn RankedGraph.higher_neighbors(self, node: Int) -> [u32] {
+  proved require @network.has_node(node)
+  claim never panics
   claim result == neighbors_in(@network, node, node, @network.size())
 
   @higher.row(node)
 }
 
 // These two say that the same lists of each of these nodes will be read soon.
-pub inline fn RankedGraph.prefetch_neighbors(self, nodes: [u32]) { @all.prefetch(nodes) }
+pub inline fn RankedGraph.prefetch_neighbors(self, nodes: [u32]) {
+  proved require every node in nodes { @network.has_node(node) }
+  claim never panics
 
-pub inline fn RankedGraph.prefetch_higher_neighbors(self, nodes: [u32]) { @higher.prefetch(nodes) }
+  @all.prefetch(nodes)
+}
+
+pub inline fn RankedGraph.prefetch_higher_neighbors(self, nodes: [u32]) {
+  proved require every node in nodes { @network.has_node(node) }
+  claim never panics
+
+  @higher.prefetch(nodes)
+}
 
 // Links are numbered from 0. The one to a node's i-th higher neighbor is `first_link(node) + i`.
 pub inline fn RankedGraph.first_link(self, node: Int) -> Int {
+  proved require @network.has_node(node)
+  claim never panics
   claim result == links_before(@network, node)
 
   @higher.starts[node]
@@ -197,11 +214,11 @@ pub inline fn RankedGraph.first_link(self, node: Int) -> Int {
 
 // Returns the number of the link between two nodes, which have to be linked.
 pub fn RankedGraph.link_number(self, low: u32, high: u32) -> Int {
-  claim if low < high and @network.links(low, high) {
-    result == number_of_link(@network, low, high)
-  }
+  proved require low < high and @network.links(low, high)
+  claim never panics
+  claim result == number_of_link(@network, low, high)
 
-  proof if low < high and @network.links(low, high) { link_is_at(@network, low, high) }
+  proof link_is_at(@network, low, high)
   @first_link(low) + @higher_neighbors(low).partition_point(node => node < high)
 }
 

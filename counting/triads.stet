@@ -28,6 +28,7 @@ pub type TriadCounts = [i128; Triad.all.size]
 
 pub fn triad_counts(node_count: u32, arrows: [Edge], network: ProofOnly<Network>) -> TriadCounts {
   proved require network.size() == node_count and are_edges_of(arrows, network)
+  claim never panics
   claim every triad: Triad { result[Int(triad)] == network.count_pattern(triad) }
 
   graph = RankedGraph(node_count, arrows)
@@ -219,6 +220,7 @@ fn close_triangles(edit counts: TriadCounts, graph: RankedGraph, ties: [Tie]) {
 
   proved require are_ties(ties, network)
     and every triad: Triad { counts[Int(triad)] == wedges_before(network, triad, 16) }
+  claim never panics
   claim every triad: Triad {
     not triad.is_connected() or counts[Int(triad)] == network.count_pattern(triad)
   }
@@ -306,6 +308,7 @@ fn add_to(edit counts: TriadCounts, ab: Tie, ac: Tie, bc: Tie, amount: i128) {
 // Returns the number of triangles that have each set of ties, by its key.
 fn triangles_by_ties(graph: RankedGraph, ties: [Tie]) -> [i128; 64] {
   proved require are_ties(ties, graph.network)
+  claim never panics
   claim every key, count in result { count == triangles_with_key(graph.network, key) }
 
   var triangles = TrianglesByTies { ties }
@@ -332,6 +335,12 @@ TrianglesByTies is TriangleTotals {
     ac = @ties[triangle.low_high]
     bc = @ties[triangle.middle_high]
     @counts[key_for(ab, ac, bc)] += 1
+  }
+
+  spec fn has_room(self, triangle: Triangle) -> Bool {
+    links = [triangle.low_middle, triangle.low_high, triangle.middle_high]
+    (every link in links { 0 <= link < @ties.size })
+      and every count in @counts { count <= most_triples }
   }
 
   spec fn adds_up(self, network: Network, unvisited: [Corners]) -> Bool {

@@ -26,6 +26,9 @@ pub data Triangle {
 pub trait TriangleTotals {
   add(edit self, triangle: Triangle)
 
+  // Whether `add` can take this triangle, with no index out of range and no overflow.
+  spec has_room(self, triangle: Triangle) -> Bool
+
   // Whether the totals would be right once these triangles were added too.
   spec adds_up(self, network: Network, unvisited: [Corners]) -> Bool
 }
@@ -35,6 +38,7 @@ pub inline fn add_each_triangle<Totals: TriangleTotals>(graph: RankedGraph, edit
   spec network = graph.network
 
   proved require totals.adds_up(network, triangles_from(network, 0))
+  claim never panics
   claim totals.adds_up(network, [])
 
   var positions = List.filled(graph.node_count(), u32(0))
@@ -76,14 +80,17 @@ pub inline fn add_each_triangle<Totals: TriangleTotals>(graph: RankedGraph, edit
         prove unvisited.first() == Corners { low, middle, high }
           and unvisited[1..] == triangles_on(network, low, middle, j + 1) + later
         prove totals.adds_up(network, unvisited)
-        totals.add(Triangle {
+        triangle = Triangle {
           low,
           middle,
           high,
           low_middle: first + i,
           low_high: first + position - 1,
           middle_high: middle_first + j,
-        })
+        }
+
+        prove totals.has_room(triangle)
+        totals.add(triangle)
 
         prove totals.adds_up(network, unvisited[1..])
       }
@@ -95,6 +102,7 @@ pub inline fn add_each_triangle<Totals: TriangleTotals>(graph: RankedGraph, edit
 
 // Returns the number of neighbors that each link's ends share, by the link's number.
 pub fn shared_neighbors(graph: RankedGraph) -> List<u32> {
+  claim never panics
   claim are_shared_neighbors(result, graph.network, [])
 
   var sides = Sides { counts: List.filled(graph.link_count(), u32(0)) }
@@ -106,11 +114,20 @@ pub fn shared_neighbors(graph: RankedGraph) -> List<u32> {
 // How many triangles each link is a side of.
 type Sides { counts: List<u32> }
 
+spec fn Sides.has_room_at(self, link: Int) -> Bool {
+  0 <= link < @counts.size and @counts[link] < u32.max_value()
+}
+
 Sides is TriangleTotals {
   inline fn add(edit self, triangle: Triangle) {
     @counts[triangle.low_middle] += 1
     @counts[triangle.low_high] += 1
     @counts[triangle.middle_high] += 1
+  }
+
+  spec fn has_room(self, triangle: Triangle) -> Bool {
+    (a, b, c) = (triangle.low_middle, triangle.low_high, triangle.middle_high)
+    a != b and a != c and b != c and @has_room_at(a) and @has_room_at(b) and @has_room_at(c)
   }
 
   spec fn adds_up(self, network: Network, unvisited: [Corners]) -> Bool {
