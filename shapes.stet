@@ -1,6 +1,6 @@
 // The connected shapes, the positions in them, and a node's tally of those positions.
 
-import ./definition/network { Network, share }
+import ./definition/network { share }
 
 // A set of nodes forms the shape that has all of the edges among them, and no others.
 pub table Shape | size: Int {
@@ -61,13 +61,6 @@ pub fn new_profile(degree: Size, tallies: Tallies) -> Profile {
 
 // Returns the number of shapes in which the node holds this role.
 pub fn Profile.tally(self, role: Role) -> i128 { @tallies[Int(role)] }
-
-// Whether it has what the definition says of this node.
-pub spec fn Profile.is_that_of(self, network: Network, node: Int) -> Bool {
-  @degree == network.degree(node)
-    and identical(@clustering(), network.clustering(node))
-    and every role: Role { @tally(role) == network.tally(node, role) }
-}
 
 // Returns the share of the node's pairs of neighbors that are linked to each other, from 0 to 1.
 // A node with fewer than two neighbors scores 0.
