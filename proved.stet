@@ -1,7 +1,141 @@
 // Laws about the package that take more than one call to state. Nothing imports this file.
 
+import ./census
 import ./counting/links { Edge, Link, distinct_links, makes_link }
+import ./definition/names { directed_node_names, node_names }
+import ./definition/network { network_of }
 import ./patterns { Tie, Triad, triad_of }
+import ./proofs/ranks { order_of_nodes_is_ignored }
+import ./proofs/renaming {
+  linked_nodes_are_enough, positions_in, renaming_keeps_count, renaming_keeps_degree,
+  renaming_keeps_tally,
+}
+import ./shapes { Profile, Role, Shape }
+
+// Whether the list has different nodes of a graph, and among them all that have an edge to another.
+spec fn has_linked_nodes<Name: Key + Copy>(
+  listed: [Name],
+  edges: [(Name, Name)],
+  nodes: [Name],
+) -> Bool {
+  listed.all_distinct(name => name)
+    and (every name in listed { node_names(edges, nodes).has(name) })
+    and every (a, b) in edges { a == b or listed.has(a) and listed.has(b) }
+}
+
+spec fn joins<Name: Key + Copy>(edges: [(Name, Name)], a: Name, b: Name) -> Bool {
+  edges.has((a, b)) or edges.has((b, a))
+}
+
+// Two graphs have the same counts and profiles if they join the same pairs of different nodes,
+// where `names[i]` in the first is `new_names[i]` in the second. So their edges may differ in
+// order, direction, repeats and self-loops, even on nodes that only one of them has.
+pub proof fn only_the_links_matter(
+  edges: [(Int, Int)],
+  nodes: [Int],
+  names: [Int],
+  new_edges: [(Text, Text)],
+  new_nodes: [Text],
+  new_names: [Text],
+) {
+  require names.size == new_names.size and names.size <= u32.max_value()
+  require has_linked_nodes(names, edges, nodes), has_linked_nodes(new_names, new_edges, new_nodes)
+  require every a in 0..names.size, b in 0..a {
+    joins(edges, names[a], names[b]) == joins(new_edges, new_names[a], new_names[b])
+  }
+
+  claim if census.count_shapes(edges, nodes) returns before
+      and census.count_shapes(new_edges, new_nodes) returns after {
+    (every shape: Shape { before.count(shape) == after.count(shape) })
+      and every at in 0..names.size {
+        are_alike(before.profiles.get(names[at]), after.profiles.get(new_names[at]))
+      }
+  }
+
+  (all, new_all) = (node_names(edges, nodes), node_names(new_edges, new_nodes))
+  if all.size <= u32.max_value() and new_all.size <= u32.max_value() {
+    core = network_of(names, edges)
+    (network, numbers) = (network_of(all, edges), positions_in(all, names))
+    (new_network, new_numbers) = (network_of(new_all, new_edges), positions_in(new_all, new_names))
+    linked_nodes_are_enough(core, all, edges, names)
+    linked_nodes_are_enough(core, new_all, new_edges, new_names)
+    prove every shape: Shape { network.count(shape) == new_network.count(shape) } by {
+      renaming_keeps_count(core, network, numbers, shape)
+      renaming_keeps_count(core, new_network, new_numbers, shape)
+    }
+
+    prove every at in 0..names.size {
+      network.degree(numbers[at]) == new_network.degree(new_numbers[at])
+    } by {
+      renaming_keeps_degree(core, network, numbers, at)
+      renaming_keeps_degree(core, new_network, new_numbers, at)
+    }
+
+    prove every at in 0..names.size, role: Role {
+      network.tally(numbers[at], role) == new_network.tally(new_numbers[at], role)
+    } by {
+      renaming_keeps_tally(core, network, numbers, at, role)
+      renaming_keeps_tally(core, new_network, new_numbers, at, role)
+    }
+
+    prove if census.count_shapes(edges, nodes) returns before {
+      every at in 0..names.size {
+        before.profiles.get(names[at]) == before.profiles.value_at(numbers[at])
+      }
+    }
+
+    prove if census.count_shapes(new_edges, new_nodes) returns after {
+      every at in 0..names.size {
+        after.profiles.get(new_names[at]) == after.profiles.value_at(new_numbers[at])
+      }
+    }
+  }
+}
+
+spec fn are_alike(first: Profile?, second: Profile?) -> Bool {
+  first is some(a)
+    and second is some(b)
+    and a.degree == b.degree
+    and every role: Role { a.tally(role) == b.tally(role) }
+}
+
+// The same for two directed graphs. Here `names` and `new_names` have all of their nodes, which
+// leaves out any name that's only in self-loops.
+pub proof fn only_the_arrows_matter(
+  arrows: [(Int, Int)],
+  nodes: [Int],
+  names: [Int],
+  new_arrows: [(Text, Text)],
+  new_nodes: [Text],
+  new_names: [Text],
+) {
+  require names.size == new_names.size and names.size <= u32.max_value()
+  require is_permutation(names, directed_node_names(arrows, nodes)),
+    is_permutation(new_names, directed_node_names(new_arrows, new_nodes))
+  require every a in 0..names.size, b in 0..names.size {
+    a == b or arrows.has((names[a], names[b])) == new_arrows.has((new_names[a], new_names[b]))
+  }
+
+  claim if census.count_triads(arrows, nodes) returns before
+      and census.count_triads(new_arrows, new_nodes) returns after {
+    every triad: Triad { before.count(triad) == after.count(triad) }
+  }
+
+  core = network_of(names, arrows)
+  prove every triad: Triad {
+    network_of(directed_node_names(arrows, nodes), arrows).count_pattern(triad)
+      == network_of(directed_node_names(new_arrows, new_nodes), new_arrows).count_pattern(triad)
+  } by {
+    order_of_nodes_is_ignored(core, directed_node_names(arrows, nodes), arrows, names, triad)
+    order_of_nodes_is_ignored(
+      core,
+      directed_node_names(new_arrows, new_nodes),
+      new_arrows,
+      new_names,
+      triad,
+    )
+  }
+}
 
 // Whether each of these edges is a self-loop, or is among the others in one direction or the other.
 pub spec fn adds_nothing(edges: [Edge], others: [Edge]) -> Bool {

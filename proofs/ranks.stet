@@ -2,9 +2,11 @@
 
 import ../counting/links { Edge, are_below, has_edge }
 import ../counting/ranked { ranked_network }
-import ../definition/network { Network }
+import ../definition/network { Network, network_of }
 import ../patterns { Triad }
-import ./renaming { has_same_links, is_shuffle, renamed, triples_shuffled }
+import ./renaming {
+  has_same_links, is_shuffle, positions_in, renamed, shuffle_has_each_number, triples_renamed,
+}
 import ./triples { patterns_ignore_order }
 
 pub spec fn has_same_arrows(before: Network, after: Network, numbers: [u32]) -> Bool {
@@ -26,6 +28,8 @@ pub proof fn ranking_keeps_arrows(network: Network, edges: [Edge], ranks: [u32])
 
   claim has_same_arrows(network, ranked_network(edges, ranks), ranks)
   claim has_same_links(network, ranked_network(edges, ranks), ranks)
+
+  shuffle_has_each_number(ranks, network.size())
 }
 
 pub proof fn renaming_keeps_pattern_count(
@@ -47,10 +51,35 @@ pub proof fn renaming_keeps_pattern_count(
     patterns_ignore_order(after.tie(a, b), after.tie(a, c), after.tie(b, c))
   }
 
-  triples_shuffled(
+  shuffle_has_each_number(numbers, n)
+  triples_renamed(
+    n,
     n,
     numbers,
     (a, b, c) => Int(after.pattern_of_triple(a, b, c) == triad),
     (a, b, c) => Int(before.pattern_of_triple(a, b, c) == triad),
   )
+}
+
+pub proof fn order_of_nodes_is_ignored<Name: Key + Copy>(
+  core: Network,
+  names: [Name],
+  arrows: [(Name, Name)],
+  listed: [Name],
+  triad: Triad,
+) {
+  require names.size <= u32.max_value(),
+    names.all_distinct(name => name),
+    is_permutation(listed, names),
+    core.size() == listed.size
+  require every a in 0..listed.size, b in 0..listed.size {
+    core.has_arrow(a, b) == (a != b and arrows.has((listed[a], listed[b])))
+  }
+
+  claim network_of(names, arrows).count_pattern(triad) == core.count_pattern(triad)
+
+  permutation_distinct(listed, names, name => name)
+  prove listed.size == names.size and every name in listed { names.has(name) }
+  prove is_shuffle(positions_in(names, listed), names.size)
+  renaming_keeps_pattern_count(core, network_of(names, arrows), positions_in(names, listed), triad)
 }

@@ -1,27 +1,44 @@
 // Giving a network's nodes other numbers changes none of its counts.
 
-import ../definition/network { Network }
+import ../definition/network { Network, network_of }
 import ../definition/sums { over_each, over_pairs, over_triples }
 import ../shapes { Role, Shape }
-import ./orders { cube_by_sets, grid_with, list_as_each, over_cube }
+import ./orders { cube_by_sets, each_at, grid_with, list_as_each, lists, over_cube }
 import ./summing { pairs_by_member, pairs_scale, triples_scale }
 import ./totals { tallies_add_up }
 
-// Whether these are the numbers below n, in some order.
-pub spec fn is_shuffle(numbers: [u32], n: Int) -> Bool {
+// Whether these are n different numbers below m.
+pub spec fn is_choice(numbers: [u32], n: Int, m: Int) -> Bool {
   numbers.size == n
     and numbers.all_distinct(number => number)
-    and every number in numbers { number < n }
+    and every number in numbers { number < m }
+}
+
+// Whether these are the numbers below n, in some order.
+pub spec fn is_shuffle(numbers: [u32], n: Int) -> Bool { is_choice(numbers, n, n) }
+
+pub proof fn shuffle_has_each_number(numbers: [u32], n: Int) {
+  require is_shuffle(numbers, n)
+
+  claim every number in 0..n { lists(numbers, number) }
+
+  pigeonhole_in_range(numbers, number => number, 0, n)
 }
 
 pub spec fn renamed(numbers: [u32], node: Int) -> Int { numbers.get(node) else 0 }
 
-// Whether `after` has the same links as `before`, once each node has its new number.
+// Whether `after` has the same links as `before`, once each node has its new number. It may also
+// have nodes that have no links.
 pub spec fn has_same_links(before: Network, after: Network, numbers: [u32]) -> Bool {
-  spec n = before.size()
-  after.size() == n and is_shuffle(numbers, n) and every a in 0..n, b in 0..n {
-    after.links(renamed(numbers, a), renamed(numbers, b)) == before.links(a, b)
-  }
+  n = before.size()
+  m = after.size()
+  is_choice(numbers, n, m)
+    and (every a in 0..n, b in 0..n {
+      after.links(renamed(numbers, a), renamed(numbers, b)) == before.links(a, b)
+    })
+    and every a in 0..m, b in 0..m {
+      not after.links(a, b) or lists(numbers, a) and lists(numbers, b)
+    }
 }
 
 pub proof fn renaming_keeps_degree(before: Network, after: Network, numbers: [u32], node: Int) {
@@ -30,8 +47,9 @@ pub proof fn renaming_keeps_degree(before: Network, after: Network, numbers: [u3
   claim after.degree(renamed(numbers, node)) == before.degree(node)
 
   new = renamed(numbers, node)
-  each_shuffled(
+  each_renamed(
     before.size(),
+    after.size(),
     numbers,
     b => Int(after.links(new, b)),
     b => Int(before.links(node, b)),
@@ -46,6 +64,7 @@ pub proof fn renaming_keeps_tally(
   role: Role,
 ) {
   spec n = before.size()
+  spec m = after.size()
 
   require has_same_links(before, after, numbers), before.has_node(node)
 
@@ -53,8 +72,9 @@ pub proof fn renaming_keeps_tally(
 
   new = renamed(numbers, node)
   if role.shape.size == 3 {
-    pairs_shuffled(
+    pairs_renamed(
       n,
+      m,
       numbers,
       (b, c) => Int(after.role_in_triple(new, b, c) == role),
       (b, c) => Int(before.role_in_triple(node, b, c) == role),
@@ -65,8 +85,13 @@ pub proof fn renaming_keeps_tally(
         == before.role_in_quadruple(node, b, c, d)
     }
 
-    triples_shuffled(
+    prove every b in 0..m, c in 0..m, d in 0..m {
+      lists(numbers, b) or after.role_in_quadruple(new, b, c, d) is none
+    }
+
+    triples_renamed(
       n,
+      m,
       numbers,
       (b, c, d) => Int(after.role_in_quadruple(new, b, c, d) == role),
       (b, c, d) => Int(before.role_in_quadruple(node, b, c, d) == role),
@@ -76,6 +101,7 @@ pub proof fn renaming_keeps_tally(
 
 pub proof fn renaming_keeps_count(before: Network, after: Network, numbers: [u32], shape: Shape) {
   spec n = before.size()
+  spec m = after.size()
 
   require has_same_links(before, after, numbers)
 
@@ -88,12 +114,34 @@ pub proof fn renaming_keeps_count(before: Network, after: Network, numbers: [u32
     renaming_keeps_tally(before, after, numbers, node, role)
   }
 
-  each_shuffled(n, numbers, node => after.tally(node, role), node => before.tally(node, role))
+  prove every node in 0..m {
+    if not lists(numbers, node) { after.tally(node, role) == 0 }
+  } by {
+    lone_node_has_no_role(after, node, role)
+  }
+
+  each_renamed(n, m, numbers, node => after.tally(node, role), node => before.tally(node, role))
   tallies_add_up(before, role)
   tallies_add_up(after, role)
 }
 
-pub spec fn a_role_in(shape: Shape) -> Role {
+proof fn lone_node_has_no_role(network: Network, node: Int, role: Role) {
+  spec n = network.size()
+
+  require every other in 0..n { not network.links(node, other) }
+
+  claim network.tally(node, role) == 0
+
+  pairs_scale(n, (b, c) => Int(network.role_in_triple(node, b, c) == role), 0, (_, _) => 0)
+  triples_scale(
+    n,
+    (b, c, d) => Int(network.role_in_quadruple(node, b, c, d) == role),
+    0,
+    (_, _, _) => 0,
+  )
+}
+
+spec fn a_role_in(shape: Shape) -> Role {
   claim result.shape == shape
 
   match shape {
@@ -108,31 +156,48 @@ pub spec fn a_role_in(shape: Shape) -> Role {
   }
 }
 
-pub proof fn each_shuffled(n: Int, numbers: [u32], f: fn(Int) -> Int, g: fn(Int) -> Int) {
-  require is_shuffle(numbers, n), every a in 0..n { g(a) == f(renamed(numbers, a)) }
+// These compare a sum of g, over n nodes, with one of f over m, in which those have new numbers and
+// any others add nothing.
+proof fn each_renamed(n: Int, m: Int, numbers: [u32], f: fn(Int) -> Int, g: fn(Int) -> Int) {
+  require is_choice(numbers, n, m), every a in 0..n { g(a) == f(renamed(numbers, a)) }
+  require every a in 0..m { lists(numbers, a) or f(a) == 0 }
 
-  claim over_each(n, f) == over_each(n, g)
+  claim over_each(m, f) == over_each(n, g)
 
-  pigeonhole_in_range(numbers, number => number, 0, n)
-  list_as_each(numbers, number => f(number), n, f)
+  list_as_each(numbers, number => f(number), m, f)
   prove every k in 0..=n { numbers[..k].sum(number => f(number)) == over_each(k, g) }
 }
 
-proof fn pairs_shuffled(n: Int, numbers: [u32], f: fn(Int, Int) -> Int, g: fn(Int, Int) -> Int) {
-  require is_shuffle(numbers, n)
-  require every a in 0..n, b in 0..n { f(a, a) == 0 and f(a, b) == f(b, a) }
-  require every a in 0..n, b in 0..n { g(a, b) == f(renamed(numbers, a), renamed(numbers, b)) }
-
-  claim over_pairs(n, f) == over_pairs(n, g)
-
-  prove every a in 0..n {
-    over_each(n, b => f(renamed(numbers, a), b)) == over_each(n, b => g(a, b))
-  } by {
-    each_shuffled(n, numbers, b => f(renamed(numbers, a), b), b => g(a, b))
+proof fn pairs_renamed(
+  n: Int,
+  m: Int,
+  numbers: [u32],
+  f: fn(Int, Int) -> Int,
+  g: fn(Int, Int) -> Int,
+) {
+  require is_choice(numbers, n, m)
+  require every a in 0..m, b in 0..m {
+    f(a, a) == 0 and f(a, b) == f(b, a) and (lists(numbers, a) or f(a, b) == 0)
   }
 
-  each_shuffled(n, numbers, a => over_each(n, b => f(a, b)), a => over_each(n, b => g(a, b)))
-  pairs_in_both_orders(n, f)
+  require every a in 0..n, b in 0..n { g(a, b) == f(renamed(numbers, a), renamed(numbers, b)) }
+
+  claim over_pairs(m, f) == over_pairs(n, g)
+
+  prove every a in 0..n {
+    over_each(m, b => f(renamed(numbers, a), b)) == over_each(n, b => g(a, b))
+  } by {
+    each_renamed(n, m, numbers, b => f(renamed(numbers, a), b), b => g(a, b))
+  }
+
+  prove every a in 0..m {
+    if not lists(numbers, a) { over_each(m, b => f(a, b)) == 0 }
+  } by {
+    each_at(m, b => f(a, b), -1)
+  }
+
+  each_renamed(n, m, numbers, a => over_each(m, b => f(a, b)), a => over_each(n, b => g(a, b)))
+  pairs_in_both_orders(m, f)
   pairs_in_both_orders(n, g)
 }
 
@@ -145,57 +210,87 @@ proof fn pairs_in_both_orders(n: Int, f: fn(Int, Int) -> Int) {
   pairs_scale(n, (a, b) => 2 * f(a, b), 2, f)
 }
 
-pub proof fn triples_shuffled(
+pub proof fn triples_renamed(
   n: Int,
+  m: Int,
   numbers: [u32],
   f: fn(Int, Int, Int) -> Int,
   g: fn(Int, Int, Int) -> Int,
 ) {
-  require is_shuffle(numbers, n)
-  require every a in 0..n, b in 0..n, c in 0..n {
+  require is_choice(numbers, n, m)
+  require every a in 0..m, b in 0..m, c in 0..m {
     f(a, a, b) == 0 and f(a, b, c) == f(b, a, c) and f(a, b, c) == f(a, c, b)
   }
 
+  require every a in 0..m, b in 0..m, c in 0..m { lists(numbers, a) or f(a, b, c) == 0 }
   require every a in 0..n, b in 0..n, c in 0..n {
     g(a, b, c) == f(renamed(numbers, a), renamed(numbers, b), renamed(numbers, c))
   }
 
-  claim over_triples(n, f) == over_triples(n, g)
+  claim over_triples(m, f) == over_triples(n, g)
 
-  prove every a in 0..n { grid_with(n, renamed(numbers, a), f) == grid_with(n, a, g) } by {
-    grids_shuffled(n, numbers, renamed(numbers, a), f, a, g)
+  prove every a in 0..m, b in 0..m, c in 0..m {
+    f(a, b, c) == 0 or lists(numbers, a) and lists(numbers, b) and lists(numbers, c)
+  } by {
+    prove f(a, b, c) == f(b, a, c) and f(a, b, c) == f(a, c, b) == f(c, a, b)
   }
 
-  each_shuffled(n, numbers, a => grid_with(n, a, f), a => grid_with(n, a, g))
-  triples_in_all_orders(n, f)
+  prove every a in 0..n { grid_with(m, renamed(numbers, a), f) == grid_with(n, a, g) } by {
+    grids_renamed(n, m, numbers, renamed(numbers, a), f, a, g)
+  }
+
+  prove every a in 0..m {
+    if not lists(numbers, a) { grid_with(m, a, f) == 0 }
+  } by {
+    prove every b in 0..m { over_each(m, c => f(a, b, c)) == 0 } by {
+      each_at(m, c => f(a, b, c), -1)
+    }
+
+    each_at(m, b => over_each(m, c => f(a, b, c)), -1)
+  }
+
+  each_renamed(n, m, numbers, a => grid_with(m, a, f), a => grid_with(n, a, g))
+  triples_in_all_orders(m, f)
   triples_in_all_orders(n, g)
 }
 
-proof fn grids_shuffled(
+proof fn grids_renamed(
   n: Int,
+  m: Int,
   numbers: [u32],
   new: Int,
   f: fn(Int, Int, Int) -> Int,
   a: Int,
   g: fn(Int, Int, Int) -> Int,
 ) {
-  require is_shuffle(numbers, n)
+  require is_choice(numbers, n, m)
   require every b in 0..n, c in 0..n {
     g(a, b, c) == f(new, renamed(numbers, b), renamed(numbers, c))
   }
 
-  claim grid_with(n, new, f) == grid_with(n, a, g)
-
-  prove every b in 0..n {
-    over_each(n, c => f(new, renamed(numbers, b), c)) == over_each(n, c => g(a, b, c))
-  } by {
-    each_shuffled(n, numbers, c => f(new, renamed(numbers, b), c), c => g(a, b, c))
+  require every b in 0..m, c in 0..m {
+    f(new, b, c) == 0 or lists(numbers, b) and lists(numbers, c)
   }
 
-  each_shuffled(
+  claim grid_with(m, new, f) == grid_with(n, a, g)
+
+  prove every b in 0..n {
+    over_each(m, c => f(new, renamed(numbers, b), c)) == over_each(n, c => g(a, b, c))
+  } by {
+    each_renamed(n, m, numbers, c => f(new, renamed(numbers, b), c), c => g(a, b, c))
+  }
+
+  prove every b in 0..m {
+    if not lists(numbers, b) { over_each(m, c => f(new, b, c)) == 0 }
+  } by {
+    each_at(m, c => f(new, b, c), -1)
+  }
+
+  each_renamed(
     n,
+    m,
     numbers,
-    b => over_each(n, c => f(new, b, c)),
+    b => over_each(m, c => f(new, b, c)),
     b => over_each(n, c => g(a, b, c)),
   )
 }
@@ -209,4 +304,42 @@ proof fn triples_in_all_orders(n: Int, f: fn(Int, Int, Int) -> Int) {
 
   cube_by_sets(n, f, (a, b, c) => 6 * f(a, b, c))
   triples_scale(n, (a, b, c) => 6 * f(a, b, c), 6, f)
+}
+
+// Where each of the listed names is among all the names.
+pub spec fn positions_in<Name: Key + Copy>(names: [Name], listed: [Name]) -> [u32] {
+  opaque
+
+  require names.size <= u32.max_value(), every name in listed { names.has(name) }
+
+  claim result.size == listed.size
+  claim every at, position in result { position < names.size and names[position] == listed[at] }
+
+  last = listed.last() else return []
+  positions_in(names, listed[..listed.size - 1]) + [u32(names.find(last) else 0)]
+}
+
+// A network needs only those of its nodes that have links.
+pub proof fn linked_nodes_are_enough<Name: Key + Copy>(
+  core: Network,
+  names: [Name],
+  edges: [(Name, Name)],
+  listed: [Name],
+) {
+  require names.size <= u32.max_value(),
+    names.all_distinct(name => name),
+    listed.all_distinct(name => name)
+  require every name in listed { names.has(name) }
+  require every (a, b) in edges { a == b or listed.has(a) and listed.has(b) }
+  require core.size() == listed.size
+  require every a in 0..listed.size, b in 0..listed.size {
+    core.links(a, b)
+      == (a != b and (edges.has((listed[a], listed[b])) or edges.has((listed[b], listed[a]))))
+  }
+
+  claim has_same_links(core, network_of(names, edges), positions_in(names, listed))
+
+  numbers = positions_in(names, listed)
+  prove numbers.all_distinct(number => number)
+  prove every at, name in names { not listed.has(name) or lists(numbers, at) }
 }
