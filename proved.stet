@@ -3,13 +3,14 @@
 import ./census
 import ./counting/links { Edge, Link, distinct_links, makes_link }
 import ./definition/names { directed_node_names, node_names }
-import ./definition/network { network_of }
-import ./patterns { Tie, Triad, triad_of }
+import ./definition/network { Network, network_of }
+import ./patterns { Tie, Triad, tie_with, triad_of }
 import ./proofs/ranks { order_of_nodes_is_ignored }
 import ./proofs/renaming {
   linked_nodes_are_enough, positions_in, renaming_keeps_count, renaming_keeps_degree,
   renaming_keeps_tally,
 }
+import ./proofs/unconnected { patterns_add_up }
 import ./shapes { Profile, Role, Shape }
 
 // Whether the list has different nodes of a graph, and among them all that have an edge to another.
@@ -195,4 +196,120 @@ pub proof fn the_pattern_is_the_one_drawn(ab: Tie, ac: Tie, bc: Tie, triad: Tria
       or drawn == (bc, ba, ca)
       or drawn == (ca, cb, ab)
       or drawn == (cb, ca, ba))
+}
+
+// Each tie is the one that has those arrows.
+claim every out: Bool, back: Bool {
+  tie_with(out, back).has_arrow_out == out and tie_with(out, back).has_arrow_in == back
+}
+
+// No set of three nodes is lost or counted twice in a directed graph.
+pub proof fn pattern_counts_add_up(arrows: [(Int, Int)], nodes: [Int]) {
+  spec n = directed_node_names(arrows, nodes).size
+
+  claim if census.count_triads(arrows, nodes) returns found {
+    Triad.all.all(triad => found.count(triad) >= 0)
+      and 6 * Triad.all.sum(triad => found.count(triad)) == n * (n - 1) * (n - 2)
+  }
+
+  if n <= u32.max_value() {
+    patterns_add_up(network_of(directed_node_names(arrows, nodes), arrows))
+  }
+}
+
+// The links in one drawing of each role's shape, in which the node 0 has that role.
+table role_drawing(role: Role) -> List<(Int, Int)> {
+  :wedge_end       => [(0, 1), (1, 2)]
+  :wedge_center    => [(0, 1), (0, 2)]
+  :triangle_corner => [(0, 1), (0, 2), (1, 2)]
+  :path_end        => [(0, 1), (1, 2), (2, 3)]
+  :path_middle     => [(0, 1), (0, 2), (2, 3)]
+  :star_leaf       => [(0, 1), (1, 2), (1, 3)]
+  :star_hub        => [(0, 1), (0, 2), (0, 3)]
+  :square_corner   => [(0, 1), (0, 3), (1, 2), (2, 3)]
+  :paw_tail        => [(0, 1), (1, 2), (1, 3), (2, 3)]
+  :paw_corner      => [(0, 1), (0, 2), (1, 2), (2, 3)]
+  :paw_hub         => [(0, 1), (0, 2), (0, 3), (1, 2)]
+  :diamond_tip     => [(0, 1), (0, 3), (1, 2), (1, 3), (2, 3)]
+  :diamond_spine   => [(0, 1), (0, 2), (0, 3), (1, 2), (2, 3)]
+  :clique_member   => [(0, 1), (0, 2), (0, 3), (1, 2), (1, 3), (2, 3)]
+}
+
+spec fn are_three_as_drawn(network: Network, role: Role, a: Int, b: Int, c: Int) -> Bool {
+  drawn = role_drawing(role)
+  network.links(a, b) == drawn.has((0, 1))
+    and network.links(a, c) == drawn.has((0, 2))
+    and network.links(b, c) == drawn.has((1, 2))
+}
+
+spec fn are_four_as_drawn(network: Network, role: Role, a: Int, b: Int, c: Int, d: Int) -> Bool {
+  drawn = role_drawing(role)
+  are_three_as_drawn(network, role, a, b, c)
+    and network.links(a, d) == drawn.has((0, 3))
+    and network.links(b, d) == drawn.has((1, 3))
+    and network.links(c, d) == drawn.has((2, 3))
+}
+
+// The definition tells shapes and roles apart by degrees. That gives a node a role exactly when,
+// with the others in some order, the links are those of its drawing.
+pub proof fn the_role_among_three_is_the_one_drawn(
+  network: Network,
+  role: Role,
+  a: Int,
+  b: Int,
+  c: Int,
+) {
+  require a != b, a != c, b != c
+
+  claim (network.role_in_triple(a, b, c) == role)
+    == (role.shape.size == 3
+      and (are_three_as_drawn(network, role, a, b, c)
+        or are_three_as_drawn(network, role, a, c, b)))
+
+  cases role
+}
+
+pub proof fn the_role_among_four_is_the_one_drawn(
+  network: Network,
+  role: Role,
+  a: Int,
+  b: Int,
+  c: Int,
+  d: Int,
+) {
+  require a != b, a != c, a != d, b != c, b != d, c != d
+
+  claim (network.role_in_quadruple(a, b, c, d) == role)
+    == (role.shape.size == 4
+      and (are_four_as_drawn(network, role, a, b, c, d)
+        or are_four_as_drawn(network, role, a, b, d, c)
+        or are_four_as_drawn(network, role, a, c, b, d)
+        or are_four_as_drawn(network, role, a, c, d, b)
+        or are_four_as_drawn(network, role, a, d, b, c)
+        or are_four_as_drawn(network, role, a, d, c, b)))
+
+  cases role
+}
+
+// A set has a shape exactly when it's connected, which is when no way of splitting it in two leaves
+// the parts unlinked.
+pub proof fn just_the_connected_sets_have_shapes(network: Network, a: Int, b: Int, c: Int, d: Int) {
+  spec ab = network.links(a, b)
+  spec ac = network.links(a, c)
+  spec ad = network.links(a, d)
+  spec bc = network.links(b, c)
+  spec bd = network.links(b, d)
+  spec cd = network.links(c, d)
+
+  require a != b, a != c, a != d, b != c, b != d, c != d
+
+  claim (network.shape_of_triple(a, b, c) is not none) == ((ab or ac) and (ab or bc) and (ac or bc))
+  claim (network.shape_of_quadruple(a, b, c, d) is not none)
+    == ((ab or ac or ad)
+      and (ab or bc or bd)
+      and (ac or bc or cd)
+      and (ad or bd or cd)
+      and (ac or ad or bc or bd)
+      and (ab or ad or bc or cd)
+      and (ab or ac or bd or cd))
 }

@@ -182,6 +182,31 @@ pub proof fn every_set_has_a_pattern(network: Network) {
   )
 }
 
+pub proof fn patterns_add_up(network: Network) {
+  spec n = network.size()
+
+  claim every triad: Triad { network.count_pattern(triad) >= 0 }
+  claim 6 * Triad.all.sum(triad => network.count_pattern(triad)) == n * (n - 1) * (n - 2)
+
+  prove every triad: Triad { network.count_pattern(triad) >= 0 } by {
+    connected_grow(network, :sets, triad)
+  }
+
+  connected_at_ends(network, :sets)
+  prove every count in 0..=16 {
+    connected_before(network, :sets, count)
+      == Triad.all[..count].sum(triad => if triad.is_connected() {
+        network.count_pattern(triad)
+      } else {
+        0
+      })
+  } by {
+    if count > 0 { connected_grow(network, :sets, Triad.all[count - 1]) }
+  }
+
+  every_set_has_a_pattern(network)
+}
+
 proof fn count_triples(n: Int, one: fn(Int, Int, Int) -> Int) {
   require n >= 0, every a in 0..n, b in 0..a, c in 0..b { one(a, b, c) == 1 }
   decreases n
