@@ -265,8 +265,6 @@ pub proof fn the_role_among_three_is_the_one_drawn(
     == (role.shape.size == 3
       and (are_three_as_drawn(network, role, a, b, c)
         or are_three_as_drawn(network, role, a, c, b)))
-
-  cases role
 }
 
 pub proof fn the_role_among_four_is_the_one_drawn(
@@ -287,8 +285,6 @@ pub proof fn the_role_among_four_is_the_one_drawn(
         or are_four_as_drawn(network, role, a, c, d, b)
         or are_four_as_drawn(network, role, a, d, b, c)
         or are_four_as_drawn(network, role, a, d, c, b)))
-
-  cases role
 }
 
 // A set has a shape exactly when it's connected, which is when no way of splitting it in two leaves

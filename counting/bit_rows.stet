@@ -16,7 +16,6 @@ pub inline fn clear_bits(edit bits: List<u64>, rows: Size, width: Size) {
 
   bits.clear()
   bits.grow_to(rows * width, 0)
-  proof zero_has_no_bits()
 }
 
 pub inline fn set_bit(edit bits: [u64], rows: Size, width: Size, row: u32, column: u32) {
@@ -26,22 +25,8 @@ pub inline fn set_bit(edit bits: [u64], rows: Size, width: Size, row: u32, colum
     bit_at(bits, width, r, c) == (bit_at(old bits, width, r, c) or r == row and c == column)
   }
 
-  proof word_is_in_table(rows, width, row, column / 64)
   at = Int(row) * width + column / 64
-  spec before = bits[at]
   bits[at] |= u64(1) << (column % 64)
-  proof set_bit_if(before, column % 64, true)
-  prove every r in 0..rows, c in 0..64 * width {
-    bit_at(bits, width, r, c) == (bit_at(old bits, width, r, c) or r == row and c == column)
-  } by {
-    word_is_in_table(rows, width, r, c / 64)
-    prove (r * width + c / 64 == at) == (r == row and c / 64 == column / 64) by {
-      cases r < row, r > row
-    }
-
-    unfold bit_at(bits, width, r, c)
-    unfold bit_at(old bits, width, r, c)
-  }
 }
 
 // Returns the number of columns in which both rows have their bits set.
@@ -50,7 +35,6 @@ pub inline fn count_in_both(bits: [u64], rows: Size, width: Size, a: u32, b: u32
   claim never panics
   claim result == set_in_both(bits, width, a, b, 64 * width)
 
-  prove (a + 1) * width <= bits.size and (b + 1) * width <= bits.size
   row_a = bits[Int(a) * width..][..width]
   row_b = bits[Int(b) * width..][..width]
   var count = 0
@@ -87,16 +71,5 @@ proof fn word_adds_its_bits(
   claim set_in_both(bits, width, a, b, 64 * k + count)
     == set_in_both(bits, width, a, b, 64 * k) + count_ones(x & y, count)
 
-  if count > 0 {
-    word_adds_its_bits(bits, width, a, b, k, x, y, count - 1)
-    unfold bit_at(bits, width, a, 64 * k + count - 1)
-    unfold bit_at(bits, width, b, 64 * k + count - 1)
-    prove Int(((x & y) >> (count - 1)) & 1) == Int(has_bit(x, count - 1) and has_bit(y, count - 1))
-  }
-}
-
-proof fn word_is_in_table(rows: Int, width: Int, row: Int, word: Int) {
-  require 0 <= row < rows, 0 <= word < width
-
-  claim 0 <= row * width <= row * width + word < rows * width
+  if count > 0 { word_adds_its_bits(bits, width, a, b, k, x, y, count - 1) }
 }

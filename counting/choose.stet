@@ -1,11 +1,8 @@
 // The number of ways to pick two or three of n things.
 
-import ../proofs/formulas { pairs_are_whole }
-
 pub fn choose_two(n: Int) -> i128 {
   claim 2 * result == n * (n - 1)
 
-  proof pairs_are_whole(n)
   i128(n) * (n - 1) / 2
 }
 

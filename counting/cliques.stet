@@ -3,7 +3,6 @@
 // them at a time.
 
 import ../definition/network { Network }
-import ../definition/sums { over_each }
 import ../proofs/formulas { sides_at }
 import ../proofs/neighborhoods {
   are_pairs_of, cliques_are_loose_cliques, cliques_below, cliques_by_member, cliques_fit,
@@ -103,15 +102,10 @@ inline fn find_pairs(
           and (a < i or lists(row[..j], members[b]))
       }
 
-      invariant every a in 0..i, b in a + 1..members.size {
-        not network.links(members[a], members[b]) or has_edge(pairs, a, b)
-      }
-
       invariant every b in i + 1..members.size {
         not lists(row[..j], members[b]) or has_edge(pairs, i, b)
       }
 
-      prove node < other and not lists(row[..j], other)
       position = positions[other]
       if position != 0 { pairs.push((u32(i), position - 1)) }
     }
@@ -133,7 +127,6 @@ inline fn fill_bits(
 
   clear_bits(edit bits, size, width)
   for at, (a, b) in pairs {
-    invariant bits.size == size * width
     invariant every row in 0..size, column in 0..64 * width {
       bit_at(bits, width, row, column) == has_pair(pairs[..at], row, column)
     }
@@ -154,10 +147,10 @@ simd fn Neighborhood.add_triangles(self, edit doubled: [Int], inner: ProofOnly<N
     sides_on(inner, @pairs[..0], node) == 0
       and sides_on(inner, @pairs, node) == sides_at(inner, node)
   } by {
+    // The sum starts with no pairs, and ends with all of the links.
     sides_on_none_or_all(inner, @pairs, node)
   }
 
-  prove @size * @size <= 64 * @bits.size
   for at, (a, b) in @pairs {
     invariant every node, count in doubled { count == sides_on(inner, @pairs[..at], node) }
 
@@ -187,9 +180,6 @@ proof fn bits_in_both_are_in_common(bits: [u64], width: Int, inner: Network, a: 
     1,
     c => Int(inner.links(a, c) and inner.links(b, c)),
   )
-  prove every count in inner.size()..=64 * width {
-    over_each(count, c => Int(inner.links(a, c) and inner.links(b, c))) == in_common(inner, a, b)
-  }
 }
 
 // Returns the number of four-node cliques that each node is in.
@@ -203,7 +193,6 @@ pub fn cliques_by_node(graph: RankedGraph) -> List<i128> {
   var cliques = List.filled(graph.node_count(), i128(0)), doubled = List<Int>()
   var around = Neighborhood { positions: List.filled(graph.node_count(), u32(0)) }
   for low in 0..graph.node_count() {
-    invariant around.positions.size == network.size() and are_zeros(around.positions)
     invariant cliques.size == network.size()
       and every node, count in cliques { count == cliques_below(network, node, low) }
 
@@ -267,7 +256,6 @@ inline fn add_cliques(graph: RankedGraph, low: Int, doubled: [Int], edit cliques
           + if lists(members[..i], other) { cliques_with(network, low, other) } else { 0 }
     }
 
-    prove not lists(members[..i], node)
     cliques[node] += doubled[i] / 2
     total += doubled[i]
   }

@@ -76,7 +76,6 @@ fn tallies_from_triangles(graph: RankedGraph) -> List<Tallies> {
   }
 
   graph.each_link((link, low, high) => {
-    invariant tallies.size == network.size()
     invariant every node in 0..tallies.size, role: Role {
       tallies[node][Int(role)] == partial_tally(network, role, node, link)
     }
@@ -89,11 +88,6 @@ fn tallies_from_triangles(graph: RankedGraph) -> List<Tallies> {
 
     prove every role: Role {
       grows_by_link(network, role, low, low, high) and grows_by_link(network, role, high, low, high)
-    }
-
-    prove every role: Role {
-      not is_by_neighbor(role)
-        or is_partial_sum(tallies[low][Int(role)]) and is_partial_sum(tallies[high][Int(role)])
     }
 
     add_neighbor(edit tallies[low], basics[low].degree, basics[high], common[link])
@@ -159,7 +153,6 @@ fn wedge_ends(graph: RankedGraph, node: Int) -> Int {
   for at, neighbor in graph.neighbors(node) {
     invariant count == wedges_through(network, graph.neighbors(node)[..at])
 
-    prove wedges_through(network, graph.neighbors(node)[..at + 1]) <= wedges_from(network, node)
     count += graph.degree(neighbor) - 1
   }
 

@@ -70,7 +70,9 @@ pub spec fn are_loose_tallies(tallies: Tallies, network: Network, node: Int) -> 
 pub proof fn loose_tallies_give_exact_ones(loose: Tallies, network: Network, node: Int) {
   require are_loose_tallies(loose, network, node), are_in_range(loose)
 
-  claim every role: Role { exact_tallies(loose)[Int(role)] == network.tally(node, role) }
+  claim every role: Role { exact_tallies(loose)[Int(role)] == network.tally(node, role) } by {
+    cases role
+  }
 
   prove every role: Role {
     loose[Int(role)] == Role.all.sum(exact => overlap(role, exact) * network.tally(node, exact))

@@ -20,11 +20,7 @@ pub inline fn mark(edit positions: [u32], members: [u32]) {
   claim never panics
   claim are_positions(positions, members)
 
-  for at, node in members {
-    invariant are_positions(positions, members[..at])
-
-    positions[node] = u32(at + 1)
-  }
+  for at, node in members { positions[node] = u32(at + 1) }
 }
 
 pub inline fn unmark(edit positions: [u32], members: [u32]) {
@@ -32,11 +28,5 @@ pub inline fn unmark(edit positions: [u32], members: [u32]) {
   claim never panics
   claim are_zeros(positions)
 
-  for at, node in members {
-    invariant every other, position in positions {
-      position == 0 or at < position <= members.size and members[position - 1] == other
-    }
-
-    positions[node] = 0
-  }
+  for node in members { positions[node] = 0 }
 }

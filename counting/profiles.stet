@@ -2,7 +2,6 @@
 
 import ../definition/answers { are_profiles_of, is_profile_of }
 import ../definition/network { Network }
-import ../definition/sums { over_each }
 import ../proofs/bounds { most_triples, tally_fits }
 import ../proofs/placements { loose_tally_fits }
 import ../proofs/ranks { are_edges_of, ranking_keeps_arrows }
@@ -121,11 +120,6 @@ proof fn profiles_add_up<Name: Key + Copy>(
 
   claim total_tally(profiles, role) == role.holders * network.count(role.shape)
 
-  prove every count in 0..=profiles.size {
-    profiles.values()[..count].sum(profile => profile.tally(role))
-      == over_each(count, node => network.tally(node, role))
-  }
-
   tallies_add_up(network, role)
 }
 
@@ -170,12 +164,5 @@ fn add_tallies(edit totals: Tallies, profile: Profile) {
     totals[Int(role)] == (old totals)[Int(role)] + profile.tally(role)
   }
 
-  for at, role in Role.all {
-    invariant every each: Role {
-      totals[Int(each)]
-        == (old totals)[Int(each)] + if Int(each) < at { profile.tally(each) } else { 0 }
-    }
-
-    totals[Int(role)] += profile.tally(role)
-  }
+  for role in Role.all { totals[Int(role)] += profile.tally(role) }
 }

@@ -43,8 +43,6 @@ fn Rows.new(sizes: [u32]) -> Rows {
       and starts[0] == 0
       and starts[at] == total
       and total == sizes[..at].sum()
-    invariant every j in 0..starts.size, i in 0..j { starts[i] <= starts[j] }
-    invariant every node in 0..at { starts[node + 1] == starts[node] + sizes[node] }
 
     total += size
     starts.push(total)
@@ -100,10 +98,7 @@ proof fn rows_hold_each_degree(rows: Rows, network: Network) {
   prove every count in 0..=network.size() {
     rows.starts[count] == over_each(count, node => network.degree(node))
   } by {
-    if count > 0 {
-      neighbors_count(network, count - 1, network.size())
-      prove rows.items(count - 1).size == network.degree(count - 1)
-    }
+    if count > 0 { neighbors_count(network, count - 1, network.size()) }
   }
 }
 
@@ -127,7 +122,6 @@ pub fn RankedGraph.new(node_count: u32, edges: [Edge]) -> RankedGraph {
   claim identical(result.network, ranked_network(edges, result.ranks))
 
   var links = distinct_links(edges)
-  prove are_links(links, node_count)
   ranks = rank_by_degree(degrees(node_count, links))
   spec before = links
   spec network = ranked_network(edges, ranks)
@@ -247,7 +241,6 @@ fn degrees(node_count: u32, links: [Link]) -> List<u32> {
 
   var counts = List.filled(node_count, u32(0))
   for at, link in links {
-    invariant counts.size == node_count and counts.sum() == 2 * at
     invariant every node in 0..node_count { counts[node] == far_ends(links, at, node, true).size }
 
     (low, high) = ends(link)
@@ -267,8 +260,6 @@ fn rank_by_degree(degree_of: [u32]) -> List<u32> {
 
   var order = List.filled_by(degree_of.size, node => u32(node))
   order.sort_by_int(node => degree_of[node])
-  prove is_shuffle(order, degree_of.size)
-  proof pigeonhole_in_range(order, node => node, 0, order.size)
 
   var ranks = List.filled(order.size, u32(0))
   for rank, node in order {
@@ -295,8 +286,6 @@ fn rerank(edit links: List<Link>, ranks: [u32]) {
   for edit link in links { link = reranked(link, ranks) }
   prove links.size == before.size
     and every at in 0..links.size { links[at] == reranked(before[at], ranks) }
-  prove links.all_distinct(link => link)
-  prove every link in links { ends(link).0 < ends(link).1 < ranks.size }
   links.sort()
 }
 
@@ -314,7 +303,6 @@ fn all_rows(node_count: u32, links: [Link], network: ProofOnly<Network>) -> Rows
   Rows { starts, nodes: zeros } = take Rows(degrees(node_count, links))
   var nodes = zeros, next = copy starts
   for at, link in links {
-    invariant nodes.size == starts[node_count] and next.size == starts.size
     invariant every node in 0..node_count { starts[node] <= next[node] <= starts[node + 1] }
     invariant every node in 0..node_count {
       nodes[starts[node]..next[node]] == far_ends(links, at, node, true)
@@ -323,7 +311,6 @@ fn all_rows(node_count: u32, links: [Link], network: ProofOnly<Network>) -> Rows
     (low, high) = ends(link)
     proof far_ends_grow(links, at + 1, low, true)
     proof far_ends_grow(links, at + 1, high, true)
-    prove next[low] < starts[low + 1] and next[high] < starts[high + 1]
     nodes[next[low]] = high
     nodes[next[high]] = low
     next[low] += 1
@@ -347,7 +334,6 @@ fn higher_rows(node_count: u32, links: [Link], network: ProofOnly<Network>) -> R
 
   var sizes = List.filled(node_count, u32(0))
   for at, link in links {
-    invariant sizes.size == node_count and sizes.sum() == at
     invariant every node in 0..node_count { sizes[node] == far_ends(links, at, node, false).size }
 
     proof far_ends_are_few(links, at + 1, ends(link).0, false, node_count)
@@ -361,7 +347,6 @@ fn higher_rows(node_count: u32, links: [Link], network: ProofOnly<Network>) -> R
     far_ends_are_neighbors(links, network, node, false)
   }
 
-  prove every node in 0..=node_count { rows.starts[node] == links_before(network, node) }
   prove every node in 0..=node_count {
     rows.starts[node] == links_from_below(links, links.size, node)
   } by {
@@ -370,7 +355,6 @@ fn higher_rows(node_count: u32, links: [Link], network: ProofOnly<Network>) -> R
 
   proof rows_are_side_by_side(links, links.size, node_count, node_count)
   for at, link in links { rows.nodes[at] = ends(link).1 }
-  prove every at in 0..links.size { rows.nodes[at] == ends(links[at]).1 }
   prove every node in 0..node_count {
     rows.items(node) == far_ends(links, links.size, node, false)
   } by {

@@ -26,7 +26,7 @@ pub fn cycles_by_node(graph: RankedGraph) -> List<i128> {
   // For each opposite node, the neighbors below `top` that the two share.
   var common = List.filled(graph.node_count(), u32(0)), opposites = List<u32>()
   for top in 0..graph.node_count() {
-    invariant cycles.size == network.size() and common.size == network.size()
+    // Each pass leaves the scratch space as it found it.
     invariant are_zeros(common) and opposites.is_empty()
     invariant every node, count in cycles { count == cycles_below(network, node, top) }
 
@@ -79,9 +79,6 @@ inline fn count_routes(
   sides = graph.lower_neighbors(top)
   for i, side in sides {
     invariant are_those_counted(opposites, common)
-    invariant every node, count in common {
-      count == if node < top { routes_among(network, sides[..i], node) } else { 0 }
-    }
 
     spec lower = neighbors_in(network, side, 0, top)
     proof neighbors_up_to(network, side, top)
@@ -110,8 +107,6 @@ inline fn count_routes(
           0
         }
     }
-
-    prove sides[..i + 1][..i] == sides[..i]
   }
 
   prove every node in 0..top { common[node] == routes(network, top, node) } by {
@@ -138,7 +133,6 @@ inline fn add_to_sides(graph: RankedGraph, top: Int, common: [u32], edit cycles:
           + if lists(sides[..i], node) { cycles_as_side(network, top, node) } else { 0 }
     }
 
-    prove not lists(sides[..i], side)
     cycles[side] += partners(graph, top, side, common)
   }
 }
@@ -162,9 +156,7 @@ inline fn partners(graph: RankedGraph, top: Int, side: Int, common: [u32]) -> In
     invariant j <= lower.size and count == other_routes(network, top, lower[..j])
 
     if opposite == top { break }
-    prove j < lower.size and lower[j] == opposite
     proof side_has_a_route(network, top, side, opposite)
-    prove other_routes(network, top, lower[..j + 1]) <= other_routes(network, top, lower)
     count += Int(common[opposite]) - 1
   }
 
@@ -210,14 +202,11 @@ inline fn add_to_ends(
     count = u64(replace(edit common[opposite], 0))
     if count < 2 { continue }
     pairs = count * (count - 1) / 2
-    prove pairs == route_pairs(network, top, opposite)
     cycles[top] += pairs
     cycles[opposite] += pairs
   }
 
   prove every node, count in cycles {
     count == (old cycles)[node] + cycles_as_end(network, top, node)
-  } by {
-    unfold cycles_as_end(network, top, node)
   }
 }

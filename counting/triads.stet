@@ -6,13 +6,13 @@ import ../patterns { Tie, Triad, tie_with, triad_of }
 import ../proofs/bounds { most_triples }
 import ../proofs/link_sums { is_partial_sum }
 import ../proofs/neighbors { link_is_at, number_of_link }
-import ../proofs/ranks { are_edges_of, ranking_keeps_arrows, renaming_keeps_pattern_count }
+import ../proofs/ranks { are_edges_of, renaming_keeps_pattern_count }
 import ../proofs/renaming { is_shuffle }
 import ../proofs/triangle_lists { Corners, triangles_from }
 import ../proofs/triples {
   are_ties, connected_patterns_are_counted, count_with_key, do_ties_grow, keyed_triangles_by_set,
-  pairs_below, partial_counts_fit, tie_count, ties_at_ends, ties_by, ties_grow, triangle_key,
-  triangles_before, triangles_grow, triangles_with_key, wedges_before, wedges_grow, wedges_stay,
+  pairs_below, partial_counts_fit, tie_count, ties_by, ties_grow, triangle_key, triangles_before,
+  triangles_grow, triangles_with_key, wedges_before, wedges_grow, wedges_stay,
 }
 import ../proofs/unconnected {
   Measure, connected_at_ends, connected_before, connected_grow, every_set_has_a_pattern,
@@ -37,7 +37,6 @@ pub fn triad_counts(node_count: u32, arrows: [Edge], network: ProofOnly<Network>
   var counts = count_wedges(graph, ties)
   close_triangles(edit counts, graph, ties)
   add_unconnected(edit counts, graph, ties)
-  proof ranking_keeps_arrows(network, arrows, graph.ranks)
   prove every triad: Triad { counts[Int(triad)] == network.count_pattern(triad) } by {
     renaming_keeps_pattern_count(network, graph.network, graph.ranks, triad)
   }
@@ -57,9 +56,6 @@ fn ties_by_link(graph: RankedGraph, arrows: [Edge]) -> List<Tie> {
   claim are_ties(result, network)
 
   var ties = List.filled(graph.link_count(), Tie.apart)
-  prove every a in 0..n, b in 0..n {
-    network.has_arrow(a, b) == (a != b and has_ranked_edge(arrows, graph.ranks, a, b))
-  }
 
   prove every high in 0..n, low in 0..high {
     if network.links(low, high) { number_of_link(network, low, high) < ties.size }
@@ -68,7 +64,6 @@ fn ties_by_link(graph: RankedGraph, arrows: [Edge]) -> List<Tie> {
   }
 
   for at, (source, target) in arrows {
-    invariant ties.size == graph.link_count()
     invariant every high in 0..n, low in 0..high {
       if network.links(low, high) {
         ties[number_of_link(network, low, high)] == tie_with(
@@ -84,10 +79,6 @@ fn ties_by_link(graph: RankedGraph, arrows: [Edge]) -> List<Tie> {
     prove from != to
       and has_ranked_edge(arrows, graph.ranks, from, to)
       and network.has_arrow(from, to)
-    prove every a in 0..n, b in 0..n {
-      has_ranked_edge(arrows[..at + 1], graph.ranks, a, b)
-        == (has_ranked_edge(arrows[..at], graph.ranks, a, b) or a == from and b == to)
-    }
 
     edit tie = ties[graph.link_number(min(from, to), max(from, to))]
     tie = tie_with(tie.has_arrow_out or from < to, tie.has_arrow_in or from > to)
@@ -112,17 +103,13 @@ fn count_wedges(graph: RankedGraph, ties: [Tie]) -> TriadCounts {
   }
 
   for i, first in Tie.all {
-    invariant every triad: Triad { counts[Int(triad)] == wedges_before(network, triad, 4 * i) }
-
     for j, second in Tie.all[..i + 1] {
       invariant every triad: Triad {
         counts[Int(triad)] == wedges_before(network, triad, 4 * i + j)
       }
 
-      prove Int(first) == i and Int(second) == j
       pairs = count_pairs(degrees, first, second, graph.network)
       wedge = triad_of(first, second, :apart)
-      prove wedge == pattern_of(first, second, :apart)
       prove every triad: Triad {
         wedges_before(network, triad, 4 * i + j + 1)
           == counts[Int(triad)] + if triad == wedge { pairs } else { 0 }
@@ -164,12 +151,9 @@ fn degrees_by_tie(graph: RankedGraph, ties: [Tie]) -> List<TieDegrees> {
   prove every node in 0..degrees.size, tie: Tie {
     ties_by(network, node, tie, 0) == 0
       and ties_by(network, node, tie, graph.link_count()) == tie_count(network, node, tie)
-  } by {
-    ties_at_ends(network, node, tie)
   }
 
   graph.each_link((link, low, high) => {
-    invariant degrees.size == network.size()
     invariant every node in 0..degrees.size, tie: Tie {
       degrees[node][Int(tie)] == ties_by(network, node, tie, link)
     }
@@ -202,12 +186,8 @@ fn count_pairs(
   claim result == pairs_below(network, network.size(), first, second)
 
   var pairs = i128(0)
-  for node, degree in degrees {
-    invariant pairs == pairs_below(network, node, first, second) and 0 <= pairs <= node * (1 << 64)
-
+  for degree in degrees {
     count = degree[Int(first)]
-    prove count == tie_count(network, node, first)
-      and degree[Int(second)] == tie_count(network, node, second)
     pairs += if first == second { choose_two(count) } else { i128(count) * degree[Int(second)] }
   }
 
@@ -234,12 +214,9 @@ fn close_triangles(edit counts: TriadCounts, graph: RankedGraph, ties: [Tie]) {
     invariant are_closed_before(counts, network, 16 * i)
 
     for j, ac in Tie.all {
-      invariant are_closed_before(counts, network, 16 * i + 4 * j)
-
       for k, bc in Tie.all {
         invariant are_closed_before(counts, network, 16 * i + 4 * j + k)
 
-        prove triangle_key(ab, ac, bc) == 16 * i + 4 * j + k
         add_closed(edit counts, ab, ac, bc, by_ties[key_for(ab, ac, bc)], graph.network)
       }
     }

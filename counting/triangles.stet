@@ -155,7 +155,6 @@ pub fn triangles_by_node(graph: RankedGraph, common: [u32]) -> List<Int> {
   }
 
   graph.each_link((link, low, high) => {
-    invariant sides.size == network.size()
     invariant every node, count in sides { count == sides_by(network, node, link) }
 
     prove every node in 0..sides.size {

@@ -64,8 +64,6 @@ pub proof fn few_triples(n: Int, f: fn(Int, Int, Int) -> Int) {
   claim 0 <= over_triples(n, f) <= most_triples
 
   triples_within(n, f)
-  prove n * n <= 1 << 64
-  prove n * n * n <= 1 << 96
 }
 
 // A sum of terms from -3 to 3.
@@ -98,7 +96,6 @@ pub proof fn tally_fits(network: Network, node: Int, role: Role) {
 
   claim 0 <= network.tally(node, role) <= most_triples
 
-  prove n * n <= 1 << 64
   pairs_within(n, (b, c) => Int(network.role_in_triple(node, b, c) == role))
   few_triples(n, (b, c, d) => Int(network.role_in_quadruple(node, b, c, d) == role))
 }

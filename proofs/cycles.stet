@@ -7,12 +7,11 @@ import ./bounds { each_at_most, each_grows, few_triples }
 import ./link_sums { has_few_links }
 import ./neighbors { neighbors_in }
 import ./orders { cube_by_sets, each_at, each_without, list_as_each, lists, pairs_of_chosen }
-import ./placements { fits_four, loose_tally, placements, placements_give_loose_tally }
+import ./placements { fits_four, loose_tally, placements_give_loose_tally }
 import ./summing {
   pairs_add, pairs_by_member, pairs_scale, pairs_with, pairs_with_is, triples_add,
   triples_by_member, triples_grow, triples_scale,
 }
-import ./triangle_lists { in_common_fits }
 
 // The neighbors below `top` that it shares with `opposite`.
 pub spec fn routes(network: Network, top: Int, opposite: Int) -> Int {
@@ -93,15 +92,6 @@ pub proof fn one_side_makes_no_cycle(network: Network, top: Int, node: Int) {
   prove every opposite in 0..top { 0 <= routes(network, top, opposite) <= 1 } by {
     routes_by_side(network, top, opposite)
   }
-
-  routes_by_side(network, top, node)
-  each_at(top, opposite => route_pairs(network, top, opposite), -1)
-  sum_bounds(
-    neighbors_in(network, node, 0, top),
-    opposite => max(routes(network, top, opposite) - 1, 0),
-    0,
-    0,
-  )
 }
 
 pub proof fn side_has_a_route(network: Network, top: Int, side: Int, opposite: Int) {
@@ -109,18 +99,11 @@ pub proof fn side_has_a_route(network: Network, top: Int, side: Int, opposite: I
 
   claim 1 <= routes(network, top, opposite) <= network.degree(opposite)
 
-  each_at(top, other => Int(other == side), side)
-  each_at_most(
-    top,
-    other => Int(other == side),
-    other => Int(network.links(top, other) and network.links(other, opposite)),
-  )
   each_at_most(
     top,
     other => Int(network.links(top, other) and network.links(other, opposite)),
     other => Int(network.links(opposite, other)),
   )
-  each_grows(top, network.size(), other => Int(network.links(opposite, other)))
 }
 
 pub proof fn cycles_as_side_fit(network: Network, top: Int, node: Int) {
@@ -132,9 +115,7 @@ pub proof fn cycles_as_side_fit(network: Network, top: Int, node: Int) {
 
   if node < top and network.links(top, node) {
     side_sum(network, top, node)
-    prove every other in 0..n { 0 <= network.degree(other) } by {
-      in_common_fits(network, other, other)
-    }
+    prove every other in 0..n { 0 <= network.degree(other) }
 
     prove every other in 0..top {
       if network.links(node, other) { 1 <= routes(network, top, other) <= network.degree(other) }
@@ -148,7 +129,6 @@ pub proof fn cycles_as_side_fit(network: Network, top: Int, node: Int) {
       other => network.degree(other),
     )
     each_grows(top, n, other => network.degree(other))
-    unfold has_few_links(network)
   }
 }
 
@@ -161,12 +141,6 @@ proof fn side_sum(network: Network, top: Int, node: Int) {
     } else {
       0
     })
-
-  prove every other in 0..top {
-    if network.links(node, other) { routes(network, top, other) >= 1 }
-  } by {
-    side_has_a_route(network, top, node, other)
-  }
 
   list_as_each(
     neighbors_in(network, node, 0, top),
@@ -204,7 +178,6 @@ pub proof fn cycles_are_loose_squares(network: Network, node: Int) {
   role = Role.square_corner
   cycles_by_set(network, node, n)
   placements_give_loose_tally(network, node, role)
-  unfold placements(network, node, role)
   cube_by_sets(
     n,
     (b, c, d) => Int(fits_four(network, role, node, b, c, d)),
@@ -262,8 +235,6 @@ proof fn cycles_by_set(network: Network, node: Int, count: Int) {
       (b, c, d) => cycles_on(network, node, b, c, d),
       (c, d) => cycles_on(network, node, top, c, d),
     )
-    unfold cycles_as_side(network, top, node)
-    unfold cycles_as_end(network, top, node)
     if node < top { cycles_to_top(network, node, top) }
     if node == top {
       pairs_scale(top, (c, d) => cycles_on(network, node, top, c, d), 0, (_, _) => 0)
@@ -290,7 +261,6 @@ proof fn cycles_from_top(network: Network, node: Int, opposite_first: fn(Int, In
       (b, d) => is_cycle(network, top, b, opposite, d),
       side => Int(network.links(top, side) and network.links(side, opposite)),
     )
-    unfold routes(network, top, opposite)
   }
 
   triples_by_member(
@@ -319,7 +289,6 @@ proof fn cycles_to_top(network: Network, node: Int, top: Int) {
     (c, d) => is_cycle(network, node, c, top, d),
     side => Int(network.links(top, side) and network.links(side, node)),
   )
-  unfold routes(network, top, node)
   if network.links(top, node) {
     side_sum(network, top, node)
     prove every other in 0..top {
@@ -334,7 +303,6 @@ proof fn cycles_to_top(network: Network, node: Int, top: Int) {
           node,
           -1,
         )
-        unfold routes(network, top, other)
       } else {
         each_at(top, side => is_cycle(network, node, top, side, other), -1)
       }

@@ -4,7 +4,6 @@
 import ../definition/network { Network }
 import ../definition/sums { over_each }
 import ../shapes { Role }
-import ./bounds { each_at_most }
 import ./orders { cube_by_lines, cube_by_sets, each_at, each_without }
 import ./placements {
   fits_four, fits_three, loose_tally, placements, placements_give_loose_tally, symmetries,
@@ -98,6 +97,7 @@ proof fn count_last_choices(network: Network, role: Role, node: Int, b: Int, c: 
     and (role == :star_hub or network.links(b, c))
     and (role is :path_end | :path_middle | :star_leaf | :paw_tail or network.links(node, c))
   if not fits_so_far {
+    // The first three nodes already fail to fit, so every term is 0.
     each_at(n, d => Int(fits_four(network, role, node, b, c, d)), -1)
   } else if role is :paw_tail | :diamond_tip | :diamond_spine {
     (other, taken) = if role == :diamond_spine { (node, c) } else { (c, node) }
@@ -108,7 +108,6 @@ proof fn count_last_choices(network: Network, role: Role, node: Int, b: Int, c: 
       taken,
       -1,
     )
-    unfold in_common(network, b, other)
   } else {
     (hub, first, second) = match role {
       :path_end => (c, node, b)
@@ -148,8 +147,8 @@ proof fn count_placements_by(network: Network, role: Role, node: Int, b: Int) {
       }
     }
 
-  unfold placements_by(network, role, node, b)
   if not network.links(node, b) {
+    // Every placement starts with a link to b.
     each_at(n, c => last_choices(network, role, node, b, c), -1)
   } else if role == :path_end {
     sum_beyond(
@@ -160,7 +159,6 @@ proof fn count_placements_by(network: Network, role: Role, node: Int, b: Int) {
       1,
       c => last_choices(network, role, node, b, c),
     )
-    unfold wedges_from(network, b)
   } else if role == :paw_tail {
     sum_beyond(
       network,
@@ -170,7 +168,6 @@ proof fn count_placements_by(network: Network, role: Role, node: Int, b: Int) {
       1,
       c => last_choices(network, role, node, b, c),
     )
-    unfold sides_at(network, b)
   } else if role == :path_middle {
     constant_beyond(
       network,
@@ -211,7 +208,6 @@ proof fn count_placements_by(network: Network, role: Role, node: Int, b: Int) {
       each,
       c => Int(network.links(node, c) and network.links(b, c)),
     )
-    unfold in_common(network, node, b)
   }
 }
 
@@ -252,7 +248,6 @@ proof fn sum_beyond(
     -k,
     c => Int(network.links(node, c) and network.links(b, c)),
   )
-  unfold in_common(network, node, b)
 }
 
 proof fn constant_beyond(
@@ -304,12 +299,10 @@ pub proof fn loose_tallies_of_three(network: Network, node: Int) {
   claim 2 * loose_tally(network, node, :triangle_corner) == sides_at(network, node)
 
   placements_of_three(network, node, :wedge_end, other => network.degree(other) - 1)
-  unfold wedges_from(network, node)
   others = network.degree(node) - 1
   placements_of_three(network, node, :wedge_center, _ => others)
   neighbors_scale(network, node, _ => others, others, other => Int(network.links(node, other)))
   placements_of_three(network, node, :triangle_corner, other => in_common(network, node, other))
-  unfold sides_at(network, node)
 }
 
 proof fn placements_of_three(network: Network, node: Int, role: Role, f: fn(Int) -> Int) {
@@ -332,15 +325,7 @@ proof fn placements_of_three(network: Network, node: Int, role: Role, f: fn(Int)
   } by {
     if not network.links(node, b) {
       each_at(n, c => Int(fits_three(network, role, node, b, c)), -1)
-    } else if role == :triangle_corner {
-      each_scales(
-        n,
-        c => Int(fits_three(network, role, node, b, c)),
-        1,
-        c => Int(network.links(node, c) and network.links(b, c)),
-      )
-      unfold in_common(network, node, b)
-    } else {
+    } else if role != :triangle_corner {
       (hub, taken) = if role == :wedge_end { (b, node) } else { (node, b) }
       each_without(
         n,
@@ -360,7 +345,6 @@ proof fn placements_of_three(network: Network, node: Int, role: Role, f: fn(Int)
     b => over_each(n, c => Int(fits_three(network, role, node, b, c))),
   )
   placements_give_loose_tally(network, node, role)
-  unfold placements(network, node, role)
 }
 
 // These three need nothing from each neighbor.
@@ -405,8 +389,6 @@ pub proof fn own_loose_tally(network: Network, node: Int, role: Role) {
     other => network.degree(other) - 1,
     other => in_common(network, node, other),
   )
-  unfold wedges_from(network, node)
-  unfold sides_at(network, node)
 }
 
 proof fn sum_of_own_counts(
@@ -488,23 +470,8 @@ pub proof fn loose_tally_by_neighbor(network: Network, node: Int, role: Role) {
   } by {
     count_placements_by(network, role, node, b)
     loose_tallies_of_three(network, b)
-    pairs_are_whole(network.degree(b) - 1)
-    pairs_are_whole(in_common(network, node, b))
   }
-
-  sum_of_own_counts(
-    network,
-    node,
-    0,
-    symmetries(role),
-    0,
-    b => placements_by(network, role, node, b),
-    b => through(network, role, node, b),
-    _ => 0,
-  )
 }
-
-pub proof fn pairs_are_whole(n: Int) { claim n * (n - 1) / 2 * 2 == n * (n - 1) }
 
 // The diamonds that a triangle makes with the others on the side that's opposite this node.
 pub spec fn tips_from(network: Network, node: Int, corners: Corners) -> Int {
@@ -534,29 +501,6 @@ pub proof fn loose_tips_by_triangle(network: Network, node: Int) {
   placements_give_loose_tally(network, node, role)
   placements_by_neighbor(network, node, role)
   total = placements(network, node, role)
-  prove every a in 0..n, b in 0..n {
-    over_each(n, c => tip_term(network, node, a, b, c))
-      == if a == node { placements_by(network, role, node, b) } else { 0 }
-  } by {
-    each_scales(
-      n,
-      c => tip_term(network, node, a, b, c),
-      Int(a == node),
-      c => last_choices(network, role, node, b, c),
-    )
-  }
-
-  prove every a in 0..n {
-    over_each(n, b => if a == node { placements_by(network, role, node, b) } else { 0 })
-      == if a == node { total } else { 0 }
-  } by {
-    each_scales(
-      n,
-      b => if a == node { placements_by(network, role, node, b) } else { 0 },
-      Int(a == node),
-      b => placements_by(network, role, node, b),
-    )
-  }
 
   cube_by_lines(
     n,
@@ -605,15 +549,5 @@ pub spec fn do_triangles_share_neighbors(network: Network) -> Bool {
 }
 
 pub proof fn triangles_share_neighbors(network: Network) {
-  spec n = network.size()
-
   claim do_triangles_share_neighbors(network)
-
-  prove every a in 0..n, b in 0..n, shared in 0..n {
-    if network.links(a, shared) and network.links(b, shared) { in_common(network, a, b) >= 1 }
-  } by {
-    each_at(n, c => Int(c == shared), shared)
-    each_at_most(n, c => Int(c == shared), c => Int(network.links(a, c) and network.links(b, c)))
-    unfold in_common(network, a, b)
-  }
 }

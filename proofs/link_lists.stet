@@ -93,7 +93,6 @@ pub proof fn far_ends_are_few(
 
   claim far_ends(links, count, node, both_ways).size <= node_count
 
-  far_ends_are_linked(links, count, node, both_ways, node_count)
   pigeonhole_in_range(far_ends(links, count, node, both_ways), other => other, 0, node_count)
 }
 
@@ -107,12 +106,8 @@ pub proof fn far_ends_are_neighbors(links: [Link], network: Network, node: Int, 
 
   far_ends_are_linked(links, links.size, node, both_ways, network.size())
   prove every other in found { network.links(node, other) and lists(wanted, other) }
-  prove every other in wanted {
-    has_link(links, node, other) or both_ways and has_link(links, other, node)
-  }
 
   prove every other in wanted { lists(found, other) }
-  same_members_sorted(found, wanted, (a, b) => a < b)
 }
 
 // How many of the first `count` links have a lower end that's below this node.
@@ -185,14 +180,8 @@ pub proof fn reranked_links_are_those_of(
 
   network = ranked_network(edges, ranks)
   prove every link in before { network.links(ranks[ends(link).0], ranks[ends(link).1]) }
-  prove every link in after { network.links(ends(link).0, ends(link).1) }
   prove every edge in edges { edge.0 == edge.1 or before.has(link_between(edge.0, edge.1)) }
   prove every edge in edges {
     edge.0 == edge.1 or after.has(link_between(ranks[edge.0], ranks[edge.1]))
-  }
-
-  prove every edge in edges {
-    edge.0 == edge.1
-      or has_link(after, min(ranks[edge.0], ranks[edge.1]), max(ranks[edge.0], ranks[edge.1]))
   }
 }

@@ -5,13 +5,12 @@ import ../definition/sums { over_each }
 import ../shapes { Role }
 import ./bounds { each_at_most }
 import ./formulas {
-  is_by_neighbor, loose_tallies_of_three, loose_tally_by_neighbor, neighbors_scale, over_neighbors,
-  sides_at, through, tips_from, triangles_share_neighbors, wedges_from,
+  is_by_neighbor, loose_tallies_of_three, loose_tally_by_neighbor, over_neighbors, sides_at,
+  through, tips_from, wedges_from,
 }
 import ./neighbors { link_is_at, links_before, neighbors_in, neighbors_sum, number_of_link }
-import ./orders { each_at, each_without }
+import ./orders { each_without }
 import ./placements { loose_tally }
-import ./summing { each_scales }
 import ./triangle_lists { Corners, in_common, in_common_fits }
 
 // The sum over the neighbors that the node reaches by one of the first `count` links.
@@ -35,21 +34,12 @@ pub proof fn over_no_or_all_links(network: Network, node: Int, f: fn(Int) -> Int
   claim over_links(network, node, 0, f) == 0
   claim over_links(network, node, links_before(network, n), f) == over_neighbors(network, node, f)
 
-  zero = 0
-  each_at(n, other => if is_reached(network, node, zero, other) { f(other) } else { 0 }, -1)
   count = links_before(network, n)
   prove every other in 0..n {
     if network.links(node, other) { is_reached(network, node, count, other) }
   } by {
     link_is_at(network, min(node, other), max(node, other))
   }
-
-  each_scales(
-    n,
-    other => if is_reached(network, node, count, other) { f(other) } else { 0 },
-    1,
-    other => if network.links(node, other) { f(other) } else { 0 },
-  )
 }
 
 pub proof fn over_one_more_link(
@@ -84,12 +74,6 @@ pub proof fn over_links_at_most(network: Network, node: Int, count: Int, f: fn(I
   require every other in 0..network.size() { f(other) >= 0 }
 
   claim 0 <= over_links(network, node, count, f) <= over_neighbors(network, node, f)
-
-  each_at_most(
-    network.size(),
-    other => if is_reached(network, node, count, other) { f(other) } else { 0 },
-    other => if network.links(node, other) { f(other) } else { 0 },
-  )
 }
 
 // Whether the network's lists of neighbors would fit in memory.
@@ -107,27 +91,6 @@ pub proof fn node_counts_fit(network: Network, node: Int) {
   claim 0 <= network.degree(node) <= n
   claim 0 <= wedges_from(network, node) <= 1 << 56 and 0 <= sides_at(network, node) <= 1 << 56
 
-  triangles_share_neighbors(network)
-  prove every other in 0..n { network.degree(other) >= Int(network.links(node, other)) } by {
-    in_common_fits(network, other, other)
-    prove if network.links(node, other) { in_common(network, other, other) >= 1 }
-  }
-
-  in_common_fits(network, node, node)
-  neighbors_scale(
-    network,
-    node,
-    other => network.degree(other) - 1,
-    1,
-    other => if network.links(node, other) { network.degree(other) - 1 } else { 0 },
-  )
-  neighbors_scale(
-    network,
-    node,
-    other => in_common(network, node, other),
-    1,
-    other => if network.links(node, other) { in_common(network, node, other) } else { 0 },
-  )
   each_at_most(
     n,
     other => if network.links(node, other) { network.degree(other) - 1 } else { 0 },
@@ -138,9 +101,6 @@ pub proof fn node_counts_fit(network: Network, node: Int) {
     other => if network.links(node, other) { in_common(network, node, other) } else { 0 },
     other => network.degree(other),
   )
-  unfold wedges_from(network, node)
-  unfold sides_at(network, node)
-  unfold has_few_links(network)
 }
 
 pub spec fn wedges_through(network: Network, neighbors: [u32]) -> Int {
@@ -153,26 +113,12 @@ pub proof fn wedges_by_neighbor(network: Network, node: Int) {
   claim every other in row { network.degree(other) >= 1 }
   claim wedges_through(network, row) == wedges_from(network, node)
 
-  triangles_share_neighbors(network)
-  prove every other in 0..network.size() {
-    if network.links(node, other) { network.degree(other) >= 1 }
-  } by {
-    prove in_common(network, other, other) >= 1
-  }
-
   neighbors_sum(
     network,
     node,
     0,
     network.size(),
     other => max(network.degree(other) - 1, 0),
-    other => if network.links(node, other) { network.degree(other) - 1 } else { 0 },
-  )
-  neighbors_scale(
-    network,
-    node,
-    other => network.degree(other) - 1,
-    1,
     other => if network.links(node, other) { network.degree(other) - 1 } else { 0 },
   )
 }

@@ -8,7 +8,7 @@ import ./bounds { each_within, few_triples, pairs_within }
 import ./formulas { neighbors_scale, sides_at }
 import ./neighbors { neighbors_above }
 import ./orders { cube_by_sets, each_at, each_without, list_as_each, lists }
-import ./placements { fits_four, loose_tally, placements, placements_give_loose_tally }
+import ./placements { fits_four, loose_tally, placements_give_loose_tally }
 import ./renaming { renamed }
 import ./summing {
   pairs_by_member, pairs_scale, pairs_with, pairs_with_is, triples_add, triples_by_member,
@@ -35,8 +35,6 @@ pub proof fn network_is_among(network: Network, members: [u32]) {
   require members.size <= u32.max_value()
 
   claim is_among(network_among(network, members), network, members)
-
-  unfold network_among(network, members)
 }
 
 spec fn is_clique(network: Network, a: Int, b: Int, c: Int, d: Int) -> Bool {
@@ -104,11 +102,9 @@ proof fn cliques_by_lowest(network: Network, node: Int, over: fn(Int, Int, Int) 
     1,
     (b, c, d) => clique_over(network, node, b, c, d),
   )
-  unfold cliques_over(network, node)
 
   role = Role.clique_member
   placements_give_loose_tally(network, node, role)
-  unfold placements(network, node, role)
   cube_by_sets(
     n,
     (b, c, d) => Int(fits_four(network, role, node, b, c, d)),
@@ -130,14 +126,12 @@ pub proof fn cliques_fit(network: Network, node: Int, low: Int) {
   claim 0 <= cliques_below(network, node, low) <= 1 << 100
     and 0 <= cliques_over(network, low) <= 1 << 100
 
-  prove n * n <= 1 << 64
   prove every other in 0..low { 0 <= cliques_with(network, other, node) <= 1 << 64 } by {
     pairs_within(n, (c, d) => clique_over(network, other, node, c, d))
   }
 
   each_within(low, other => cliques_with(network, other, node), 1 << 64)
   few_triples(n, (b, c, d) => clique_over(network, node, b, c, d))
-  few_triples(n, (b, c, d) => clique_over(network, low, b, c, d))
 }
 
 pub proof fn only_members_are_in_cliques(network: Network, low: Int, node: Int) {
@@ -148,11 +142,6 @@ pub proof fn only_members_are_in_cliques(network: Network, low: Int, node: Int) 
   claim cliques_with(network, low, node) == 0
 
   n = network.size()
-  prove every c in 0..n, d in 0..c { clique_over(network, low, node, c, d) == 0 } by {
-    prove if clique_over(network, low, node, c, d) != 0 {
-      lists(members, node) and lists(members, c) and lists(members, d)
-    }
-  }
 
   pairs_scale(n, (c, d) => clique_over(network, low, node, c, d), 0, (_, _) => 0)
 }
@@ -219,9 +208,6 @@ pub proof fn few_members_make_no_clique(network: Network, low: Int, node: Int) {
   claim cliques_below(network, node, low + 1) == cliques_below(network, node, low)
 
   only_members_are_in_cliques(network, low, node)
-  prove every member in members { cliques_with(network, low, member) == 0 } by {
-    only_members_are_in_cliques(network, low, member)
-  }
 
   cliques_by_member(network, low)
 }
@@ -247,16 +233,9 @@ pub proof fn inner_triangles_are_cliques(network: Network, low: Int, inner: Netw
         k => Int(inner.links(at, k) and inner.links(other, k)),
         d => clique_over(network, low, node, c, d),
       )
-      unfold in_common(inner, at, other)
     } else {
       no_last_members(network, low, node, members[other])
     }
-  }
-
-  prove every c in 0..n {
-    low <= c and network.links(low, c) or last_members(network, low, node, c) == 0
-  } by {
-    no_last_members(network, low, node, c)
   }
 
   members_sum(
@@ -265,14 +244,6 @@ pub proof fn inner_triangles_are_cliques(network: Network, low: Int, inner: Netw
     other => if inner.links(at, other) { in_common(inner, at, other) } else { 0 },
     c => last_members(network, low, node, c),
   )
-  neighbors_scale(
-    inner,
-    at,
-    other => in_common(inner, at, other),
-    1,
-    other => if inner.links(at, other) { in_common(inner, at, other) } else { 0 },
-  )
-  unfold sides_at(inner, at)
   pairs_by_member(
     n,
     (c, d) => clique_over(network, low, node, c, d),
@@ -294,10 +265,6 @@ spec fn last_members(network: Network, low: Int, node: Int, c: Int) -> Int {
 proof fn no_last_members(network: Network, low: Int, node: Int, c: Int) {
   claim low < c and network.links(low, c) and network.links(node, c)
     or last_members(network, low, node, c) == 0
-
-  if not (low < c and network.links(low, c) and network.links(node, c)) {
-    each_at(network.size(), d => clique_over(network, low, node, c, d), -1)
-  }
 }
 
 // A sum over the positions of a node's higher neighbors is one over the nodes themselves.
@@ -360,11 +327,7 @@ pub proof fn sides_on_one_more(inner: Network, pairs: [(u32, u32)], at: Int, nod
   (a, b) = pairs[at]
   before = pairs[..at]
   after = pairs[..at + 1]
-  prove not has_pair(before, a, b)
   added = if node == a { Int(b) } else if node == b { Int(a) } else { -1 }
-  prove every other in 0..inner.size() {
-    has_pair(after, node, other) == (has_pair(before, node, other) or other == added)
-  }
 
   each_without(
     inner.size(),
@@ -399,5 +362,4 @@ pub proof fn sides_on_none_or_all(inner: Network, pairs: [(u32, u32)], node: Int
     1,
     other => if has_pair(pairs, node, other) { in_common(inner, node, other) } else { 0 },
   )
-  unfold sides_at(inner, node)
 }

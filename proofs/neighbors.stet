@@ -52,11 +52,7 @@ pub proof fn neighbors_split(network: Network, node: Int, from: Int, middle: Int
   claim neighbors_in(network, node, from, to)
     == neighbors_in(network, node, from, middle) + neighbors_in(network, node, middle, to)
 
-  unfold neighbors_in(network, node, middle, to)
-  if middle < to {
-    unfold neighbors_in(network, node, from, to)
-    neighbors_split(network, node, from, middle, to - 1)
-  }
+  if middle < to { neighbors_split(network, node, from, middle, to - 1) }
 }
 
 // A node's list of neighbors reaches each of them just after all the lower ones.
@@ -68,7 +64,6 @@ pub proof fn neighbors_up_to(network: Network, node: Int, neighbor: Int) {
 
   claim lower.size < row.size and row[..lower.size] == lower and row[lower.size] == neighbor
 
-  unfold neighbors_in(network, node, 0, neighbor + 1)
   neighbors_split(network, node, 0, neighbor + 1, network.size())
 }
 
@@ -78,7 +73,6 @@ pub proof fn neighbors_count(network: Network, node: Int, to: Int) {
   claim neighbors_in(network, node, 0, to).size
     == over_each(to, other => Int(network.links(node, other)))
 
-  unfold neighbors_in(network, node, 0, to)
   if to > 0 { neighbors_count(network, node, to - 1) }
 }
 
@@ -112,9 +106,7 @@ pub proof fn link_is_at(network: Network, low: Int, high: Int) {
     < links_before(network, low + 1)
     <= links_before(network, network.size())
 
-  unfold neighbors_in(network, low, low, high + 1)
   neighbors_split(network, low, low, high + 1, network.size())
-  links_before_grows(network, low + 1, network.size())
 }
 
 pub proof fn links_before_grows(network: Network, low: Int, high: Int) {
@@ -148,6 +140,5 @@ pub proof fn link_numbers_differ(network: Network, a: Int, b: Int, c: Int, d: In
 
   link_is_at(network, a, b)
   link_is_at(network, c, d)
-  if a < c { links_before_grows(network, a + 1, c) }
   if c < a { links_before_grows(network, c + 1, a) }
 }

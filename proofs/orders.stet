@@ -1,15 +1,9 @@
 // Sums over nodes in every order, and how they compare with sums over sets and over lists.
 
 import ../definition/sums { over_each, over_pairs, over_triples }
-import ./summing {
-  each_adds, each_scales, pairs_by_member, pairs_with, pairs_with_is, triples_by_member,
-}
+import ./summing { each_adds, each_scales, pairs_by_member, pairs_with, triples_by_member }
 
-// Sums over every a and b below n, or every a, b and c.
-pub spec fn over_grid(n: Int, f: fn(Int, Int) -> Int) -> Int {
-  over_each(n, a => over_each(n, b => f(a, b)))
-}
-
+// Sums over every a, b and c below n.
 pub spec fn over_cube(n: Int, f: fn(Int, Int, Int) -> Int) -> Int {
   over_each(n, a => grid_with(n, a, f))
 }
@@ -30,11 +24,7 @@ pub proof fn cube_by_lines(
 
   claim over_cube(n, f) == over_each(n, plane)
 
-  prove every a in 0..n { grid_with(n, a, f) == plane(a) } by {
-    each_scales(n, b => over_each(n, c => f(a, b, c)), 1, b => line(a, b))
-  }
-
-  each_scales(n, a => grid_with(n, a, f), 1, plane)
+  prove every a in 0..n { grid_with(n, a, f) == plane(a) }
 }
 
 // Each set of three comes in six orders.
@@ -70,7 +60,6 @@ proof fn cube_by_pairs(
       b => over_each(n, c => f(a, b, c)),
       (b, c) => both(a, b, c),
     )
-    pairs_with_is(n, a, both, (b, c) => both(a, b, c))
   }
 
   triples_by_member(n, both, a => grid_with(n, a, f), sets)
@@ -114,7 +103,6 @@ pub proof fn pairs_of_chosen(n: Int, both: fn(Int, Int) -> Int, chosen: fn(Int) 
   if n > 0 {
     pairs_of_chosen(n - 1, both, chosen)
     each_scales(n - 1, b => both(n - 1, b), chosen(n - 1), chosen)
-    cases chosen(n - 1) == 1
   }
 }
 
@@ -134,11 +122,6 @@ pub proof fn cube_on_line(
   claim over_cube(n, f) == over_each(n, g)
 
   total = over_each(n, g)
-  prove every a in 0..n, b in 0..n {
-    over_each(n, c => f(a, b, c)) == if a == first and b == second { total } else { 0 }
-  } by {
-    each_scales(n, c => f(a, b, c), Int(a == first and b == second), g)
-  }
 
   prove every a in 0..n {
     over_each(n, b => if a == first and b == second { total } else { 0 })
@@ -188,7 +171,5 @@ proof fn list_as_listed(nodes: [u32], f: fn(u32) -> Int, n: Int, g: fn(Int) -> I
       1,
       a => if a == last { g(a) } else { 0 },
     )
-  } else {
-    each_at(n, a => if lists(nodes, a) { g(a) } else { 0 }, -1)
   }
 }

@@ -162,13 +162,6 @@ spec fn orders_that_fit(network: Network, role: Role, node: Int, b: Int, c: Int,
 proof fn orders_give_overlap(network: Network, role: Role, node: Int, b: Int, c: Int, d: Int) {
   claim orders_that_fit(network, role, node, b, c, d)
     == symmetries(role) * weight(role, network.role_in_quadruple(node, b, c, d), role_count)
-
-  cases network.links(node, b),
-    network.links(node, c),
-    network.links(node, d),
-    network.links(b, c),
-    network.links(b, d),
-    network.links(c, d)
 }
 
 proof fn overlaps_by_set(network: Network, node: Int, role: Role, count: Int) {
@@ -202,7 +195,6 @@ proof fn overlaps_by_set(network: Network, node: Int, role: Role, count: Int) {
     exact = Role.all[before]
     overlaps_by_set(network, node, role, before)
     prove role.shape.size == exact.shape.size or overlap(role, exact) == 0
-    unfold network.tally(node, exact)
     if role.shape.size == 3 {
       pairs_add(
         n,
@@ -227,11 +219,6 @@ proof fn overlaps_by_set(network: Network, node: Int, role: Role, count: Int) {
 pub proof fn loose_tally_is(network: Network, node: Int, role: Role) {
   claim loose_tally(network, node, role)
     == Role.all.sum(exact => overlap(role, exact) * network.tally(node, exact))
-
-  prove every count in 0..=role_count {
-    overlaps(network, node, role, count)
-      == Role.all[..count].sum(exact => overlap(role, exact) * network.tally(node, exact))
-  }
 }
 
 pub proof fn loose_tally_fits(network: Network, node: Int, role: Role) {
@@ -240,9 +227,6 @@ pub proof fn loose_tally_fits(network: Network, node: Int, role: Role) {
   prove every count in 0..=role_count {
     0 <= overlaps(network, node, role, count) <= count * 6 * most_triples
   } by {
-    if count > 0 {
-      tally_fits(network, node, Role.all[count - 1])
-      prove 0 <= overlap(role, Role.all[count - 1]) <= 6
-    }
+    if count > 0 { tally_fits(network, node, Role.all[count - 1]) }
   }
 }

@@ -28,8 +28,6 @@ pub proof fn ranking_keeps_arrows(network: Network, edges: [Edge], ranks: [u32])
 
   claim has_same_arrows(network, ranked_network(edges, ranks), ranks)
   claim has_same_links(network, ranked_network(edges, ranks), ranks)
-
-  shuffle_has_each_number(ranks, network.size())
 }
 
 pub proof fn renaming_keeps_pattern_count(
@@ -79,7 +77,5 @@ pub proof fn order_of_nodes_is_ignored<Name: Key + Copy>(
   claim network_of(names, arrows).count_pattern(triad) == core.count_pattern(triad)
 
   permutation_distinct(listed, names, name => name)
-  prove listed.size == names.size and every name in listed { names.has(name) }
-  prove is_shuffle(positions_in(names, listed), names.size)
   renaming_keeps_pattern_count(core, network_of(names, arrows), positions_in(names, listed), triad)
 }

@@ -85,10 +85,6 @@ pub proof fn renaming_keeps_tally(
         == before.role_in_quadruple(node, b, c, d)
     }
 
-    prove every b in 0..m, c in 0..m, d in 0..m {
-      lists(numbers, b) or after.role_in_quadruple(new, b, c, d) is none
-    }
-
     triples_renamed(
       n,
       m,
@@ -197,7 +193,6 @@ proof fn pairs_renamed(
   }
 
   each_renamed(n, m, numbers, a => over_each(m, b => f(a, b)), a => over_each(n, b => g(a, b)))
-  pairs_in_both_orders(m, f)
   pairs_in_both_orders(n, g)
 }
 
@@ -229,12 +224,6 @@ pub proof fn triples_renamed(
 
   claim over_triples(m, f) == over_triples(n, g)
 
-  prove every a in 0..m, b in 0..m, c in 0..m {
-    f(a, b, c) == 0 or lists(numbers, a) and lists(numbers, b) and lists(numbers, c)
-  } by {
-    prove f(a, b, c) == f(b, a, c) and f(a, b, c) == f(a, c, b) == f(c, a, b)
-  }
-
   prove every a in 0..n { grid_with(m, renamed(numbers, a), f) == grid_with(n, a, g) } by {
     grids_renamed(n, m, numbers, renamed(numbers, a), f, a, g)
   }
@@ -245,12 +234,9 @@ pub proof fn triples_renamed(
     prove every b in 0..m { over_each(m, c => f(a, b, c)) == 0 } by {
       each_at(m, c => f(a, b, c), -1)
     }
-
-    each_at(m, b => over_each(m, c => f(a, b, c)), -1)
   }
 
   each_renamed(n, m, numbers, a => grid_with(m, a, f), a => grid_with(n, a, g))
-  triples_in_all_orders(m, f)
   triples_in_all_orders(n, g)
 }
 
@@ -340,6 +326,5 @@ pub proof fn linked_nodes_are_enough<Name: Key + Copy>(
   claim has_same_links(core, network_of(names, edges), positions_in(names, listed))
 
   numbers = positions_in(names, listed)
-  prove numbers.all_distinct(number => number)
   prove every at, name in names { not listed.has(name) or lists(numbers, at) }
 }

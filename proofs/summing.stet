@@ -64,8 +64,6 @@ pub proof fn each_scales(n: Int, f: fn(Int) -> Int, k: Int, g: fn(Int) -> Int) {
   require every a in 0..n { f(a) == k * g(a) }
 
   claim over_each(n, f) == k * over_each(n, g)
-
-  each_adds(n, f, g, k - 1, g)
 }
 
 pub proof fn pairs_scale(n: Int, f: fn(Int, Int) -> Int, k: Int, g: fn(Int, Int) -> Int) {
@@ -120,8 +118,6 @@ pub proof fn pairs_with_is(n: Int, a: Int, f: fn(Int, Int, Int) -> Int, g: fn(In
   require every b in 0..n, c in 0..b { f(a, b, c) == g(b, c) }
 
   claim pairs_with(n, a, f) == over_pairs(n, g)
-
-  pairs_scale(n, (b, c) => f(a, b, c), 1, g)
 }
 
 pub proof fn triples_with_is(
@@ -184,7 +180,6 @@ pub proof fn triples_by_member(
 
   claim over_each(n, nodes) == over_triples(n, sets)
 
-  each_scales(n, nodes, 1, a => pairs_with(n, a, f))
   triples_by_last_member(n, f, sets)
 }
 
@@ -206,9 +201,6 @@ proof fn triples_by_last_member(
   if n > 0 {
     m = n - 1
     triples_by_last_member(m, f, sets)
-    prove every a in 0..n {
-      pairs_with(n, a, f) == pairs_with(m, a, f) + over_each(m, c => f(a, m, c))
-    }
 
     each_adds(
       m,
@@ -251,7 +243,6 @@ pub proof fn quadruples_by_member(
 
   claim over_each(n, nodes) == over_quadruples(n, sets)
 
-  each_scales(n, nodes, 1, a => triples_with(n, a, f))
   quadruples_by_last_member(n, f, sets)
 }
 

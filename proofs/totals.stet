@@ -116,13 +116,6 @@ proof fn holders_in_quadruple(network: Network, role: Role, a: Int, b: Int, c: I
       + Int(network.role_in_quadruple(c, a, b, d) == role)
       + Int(network.role_in_quadruple(d, a, b, c) == role)
     == if network.shape_of_quadruple(a, b, c, d) == role.shape { role.holders } else { 0 }
-
-  cases network.links(a, b),
-    network.links(a, c),
-    network.links(a, d),
-    network.links(b, c),
-    network.links(b, d),
-    network.links(c, d)
 }
 
 pub proof fn neighbor_pairs_fit(network: Network, node: Int) {
@@ -138,7 +131,6 @@ pub proof fn neighbor_pairs_fit(network: Network, node: Int) {
     <= over_pairs(n, (b, c) => Int(network.links(node, b) and network.links(node, c)))
     < 1 << 63
 
-  prove n * n <= u32.max_value() * u32.max_value()
   pairs_within(
     n,
     (b, c) => Int(network.links(node, b) and network.links(node, c) and network.links(b, c)),

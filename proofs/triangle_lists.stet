@@ -2,10 +2,8 @@
 
 import ../definition/network { Network }
 import ../definition/sums { over_each, over_triples }
-import ./bounds { each_at_most, each_within }
 import ./neighbors { link_is_at, links_before, neighbors_above, neighbors_sum, number_of_link }
-import ./orders { cube_by_lines, cube_by_sets, cube_on_line, each_at }
-import ./summing { each_scales }
+import ./orders { cube_by_lines, cube_by_sets, cube_on_line }
 
 pub spec data Corners { low: Int, middle: Int, high: Int }
 
@@ -27,20 +25,6 @@ pub proof fn in_common_fits(network: Network, a: Int, b: Int) {
 
   claim 0 <= in_common(network, a, b) <= network.degree(b) <= n
   claim in_common(network, a, b) == in_common(network, b, a)
-
-  each_within(n, c => Int(network.links(a, c) and network.links(b, c)), 1)
-  each_within(n, c => Int(network.links(b, c)), 1)
-  each_at_most(
-    n,
-    c => Int(network.links(a, c) and network.links(b, c)),
-    c => Int(network.links(b, c)),
-  )
-  each_scales(
-    n,
-    c => Int(network.links(a, c) and network.links(b, c)),
-    1,
-    c => Int(network.links(b, c) and network.links(a, c)),
-  )
 }
 
 // The triangles whose lowest node is `low` or above.
@@ -76,7 +60,6 @@ pub proof fn triangles_need_two_neighbors(network: Network, low: Int) {
   claim triangles_at(network, low, 0) == []
 
   if neighbors_above(network, low).get(0) is some(middle) {
-    prove every high in neighbors_above(network, middle) { not network.links(low, high) }
     no_triangles_on(network, low, middle, 0)
   }
 }
@@ -153,8 +136,6 @@ proof fn triangles_by_order(
         high => if network.links(low, high) { f(Corners { low, middle, high }) } else { 0 },
         high => term(low, middle, high),
       )
-    } else {
-      each_at(n, high => term(low, middle, high), -1)
     }
   }
 
@@ -300,7 +281,6 @@ pub proof fn all_sides_are_unvisited(counts: [u32], network: Network) {
     }
   } by {
     triangles_with_side(network, low, high)
-    in_common_fits(network, low, high)
     link_is_at(network, low, high)
   }
 }

@@ -3,8 +3,7 @@
 import ../definition/network { Network, pattern_of }
 import ../definition/sums { over_each, over_pairs, over_triples }
 import ../patterns { Tie, Triad }
-import ./bounds { each_within, few_triples, most_triples, small_triples }
-import ./formulas { neighbors_scale }
+import ./bounds { few_triples, most_triples, small_triples }
 import ./link_sums {
   is_partial_sum, over_links, over_links_at_most, over_no_or_all_links, over_one_more_link,
 }
@@ -44,18 +43,6 @@ pub proof fn ties_at_ends(network: Network, node: Int, tie: Tie) {
   claim 0 <= tie_count(network, node, tie) <= network.size()
 
   over_no_or_all_links(network, node, other => Int(network.tie(node, other) == tie))
-  neighbors_scale(
-    network,
-    node,
-    other => Int(network.tie(node, other) == tie),
-    1,
-    other => Int(network.links(node, other) and network.tie(node, other) == tie),
-  )
-  each_within(
-    network.size(),
-    other => Int(network.links(node, other) and network.tie(node, other) == tie),
-    1,
-  )
 }
 
 pub spec fn do_ties_grow(network: Network, node: Int, tie: Tie, low: Int, high: Int) -> Bool {
@@ -140,8 +127,6 @@ proof fn pairs_of_ties(network: Network, node: Int, tie: Tie, second: Tie) {
   claim pairs_at(network, node, tie, second)
     == over_pairs(n, (b, c) => has_ties(network, tie, second, node, b, c))
 
-  unfold tie_count(network, node, tie)
-  unfold tie_count(network, node, second)
   if tie == second {
     pairs_of_chosen(
       n,
@@ -180,8 +165,6 @@ proof fn pairs_of_two_kinds(
     } else {
       each_scales(n - 1, b => mixed(n - 1, b), g(n - 1), f)
     }
-
-    cases f(n - 1) == 1, g(n - 1) == 1
   }
 }
 
@@ -231,7 +214,6 @@ pub proof fn wedges_grow(network: Network, triad: Triad, first: Tie, second: Tie
   key = at
   next = at + 1
   pairs_by_set(network, first, second, (a, b, c) => has_ties(network, first, second, a, b, c))
-  patterns_ignore_order(first, second, :apart)
   is_added = pattern_of(first, second, :apart) == triad
   prove every x: Tie, y: Tie {
     as_wedge(triad, next, x, y)
@@ -341,9 +323,6 @@ pub proof fn triangles_grow(network: Network, triad: Triad, ab: Tie, ac: Tie, bc
   key = at
   next = at + 1
   keyed_triangles_by_set(network, key)
-  prove every x: Tie, y: Tie, z: Tie {
-    triangle_key(x, y, z) != key or x == ab and y == ac and z == bc
-  }
 
   triples_add(
     network.size(),

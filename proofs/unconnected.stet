@@ -129,8 +129,6 @@ pub proof fn links_are_alone_or_connected(
   prove every x: Tie, y: Tie, z: Tie {
     tie_size(measure, x) + tie_size(measure, y) + tie_size(measure, z)
       == Int(pattern_of(x, y, z) == lone) + size_before(measure, count, pattern_of(x, y, z))
-  } by {
-    cases x, y, z
   }
 
   triples_add(
@@ -298,9 +296,5 @@ proof fn links_of_one_row(network: Network, low: Int, count: Int, by_number: fn(
   claim over_each(start + neighbors_in(network, low, low, count).size, by_number)
     == over_each(start, by_number) + row_by_number(network, low, count, by_number)
 
-  unfold neighbors_in(network, low, low, count)
-  if count > 0 {
-    links_of_one_row(network, low, count - 1, by_number)
-    unfold number_of_link(network, low, count - 1)
-  }
+  if count > 0 { links_of_one_row(network, low, count - 1, by_number) }
 }
