@@ -5,7 +5,7 @@
 // For example, a triangle holds three loose wedges.
 
 import ../definition/network { Network }
-import ../proofs/placements { loose_tally, loose_tally_is, overlap }
+import ../proofs/placements { loose_tally, loose_tally_is, with_overlaps }
 import ../shapes { Role, Tallies }
 
 // Subtracts what the denser shapes added to each loose tally, starting from the densest.
@@ -70,13 +70,9 @@ pub spec fn are_loose_tallies(tallies: Tallies, network: Network, node: Int) -> 
 pub proof fn loose_tallies_give_exact_ones(loose: Tallies, network: Network, node: Int) {
   require are_loose_tallies(loose, network, node), are_in_range(loose)
 
-  claim every role: Role { exact_tallies(loose)[Int(role)] == network.tally(node, role) } by {
-    cases role
-  }
+  claim every role: Role { exact_tallies(loose)[Int(role)] == network.tally(node, role) }
 
-  prove every role: Role {
-    loose[Int(role)] == Role.all.sum(exact => overlap(role, exact) * network.tally(node, exact))
-  } by {
+  prove every role: Role { loose[Int(role)] == with_overlaps(network, node, role) } by {
     loose_tally_is(network, node, role)
   }
 }

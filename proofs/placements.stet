@@ -216,9 +216,37 @@ proof fn overlaps_by_set(network: Network, node: Int, role: Role, count: Int) {
 }
 
 // The same sum, written out.
+pub spec fn with_overlaps(network: Network, node: Int, role: Role) -> Int {
+  triangle = network.tally(node, :triangle_corner)
+  square = network.tally(node, :square_corner)
+  tail = network.tally(node, :paw_tail)
+  corner = network.tally(node, :paw_corner)
+  hub = network.tally(node, :paw_hub)
+  tip = network.tally(node, :diamond_tip)
+  spine = network.tally(node, :diamond_spine)
+  clique = network.tally(node, :clique_member)
+  network.tally(node, role) + match role {
+    :wedge_end => 2 * triangle
+    :wedge_center => triangle
+    :path_end => 2 * square + 2 * tail + corner + 4 * tip + 2 * spine + 6 * clique
+    :path_middle => 2 * square + corner + 2 * hub + 2 * tip + 4 * spine + 6 * clique
+    :star_leaf => tail + corner + 2 * tip + spine + 3 * clique
+    :star_hub => hub + spine + clique
+    :square_corner => tip + spine + 3 * clique
+    :paw_tail => 2 * tip + 3 * clique
+    :paw_corner => 2 * tip + 2 * spine + 6 * clique
+    :paw_hub => 2 * spine + 3 * clique
+    :diamond_tip | :diamond_spine => 3 * clique
+    :triangle_corner | :clique_member => 0
+  }
+}
+
 pub proof fn loose_tally_is(network: Network, node: Int, role: Role) {
-  claim loose_tally(network, node, role)
-    == Role.all.sum(exact => overlap(role, exact) * network.tally(node, exact))
+  claim loose_tally(network, node, role) == with_overlaps(network, node, role)
+
+  // Each role's sum has just 14 terms to write out.
+  unfold overlaps(network, node, role, role_count) 15
+  cases role
 }
 
 pub proof fn loose_tally_fits(network: Network, node: Int, role: Role) {
