@@ -21,7 +21,7 @@ pub spec fn total_tally<Name: Key + Copy>(profiles: Map<Name, Profile>, role: Ro
 }
 
 pub fn profile_nodes<Name: Key + Copy>(
-  numbered: Numbered<Name>,
+  take numbered: Numbered<Name>,
   network: ProofOnly<Network>,
 ) -> Map<Name, Profile> {
   proved require are_numbered(numbered.numbers, numbered.numbers.keys())
@@ -30,18 +30,20 @@ pub fn profile_nodes<Name: Key + Copy>(
   claim never panics
   claim result.keys() == numbered.numbers.keys() and are_profiles_of(result, network)
 
-  graph = RankedGraph(u32(numbered.numbers.size), numbered.edges)
-  proof ranking_keeps_arrows(network, numbered.edges, graph.ranks)
+  // Taking these apart frees the edges as soon as the graph is built.
+  Numbered { numbers, edges } = take numbered
+  graph = RankedGraph(u32(numbers.size), edges)
+  proof ranking_keeps_arrows(network, edges, graph.ranks)
   loose = loose_tallies(graph)
 
   var profiles = Map<Name, Profile>()
-  for node in 0..numbered.numbers.size {
-    invariant profiles.keys() == numbered.numbers.keys()[..node]
+  for node in 0..numbers.size {
+    invariant profiles.keys() == numbers.keys()[..node]
     invariant every done in 0..node { is_profile_of(profiles.value_at(done), network, done) }
 
     profile = profile_of(graph, loose, node, network)
-    prove not profiles.has(numbered.numbers.key_at(node))
-    profiles[numbered.numbers.key_at(node)] = profile
+    prove not profiles.has(numbers.key_at(node))
+    profiles[numbers.key_at(node)] = profile
   }
 
   profiles
