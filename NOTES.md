@@ -12,6 +12,7 @@
 4. In a directed graph, each set of three nodes counts once, under the single pattern that its arrows form.
 5. A clustering score is the share of a node's pairs of neighbors that are linked, so it's between 0 and 1.
 6. Counts are exact however large they get. None is rounded, sampled or wrapped around.
+7. A graph of up to 4,294,967,295 nodes gets an answer, if memory allows, and a larger one fails with `TooManyNodes`.
 
 ## Other rules
 - Profiles come in the order that the nodes are first named, by `nodes` and then by the edges.

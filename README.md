@@ -71,12 +71,24 @@ No four-node shape is listed one by one. Cliques are counted with bit sets, and 
 | The same, with large hubs | 11 s | 7 s |
 | 2,000 nodes, half of all pairs linked | 7 s | 3 s |
 
-## What's proved, checked and tested
-**Proved:**
-- Once the nodes are numbered, the edges are reduced to exactly the pairs of different nodes that they join, each once. So their order, their directions, their repeats and self-loops can't change that list. Numbering the nodes, and counting from the list, are only tested.
-- Given the arrows among three nodes, the pattern that's chosen is the one in the table above, however the three are ordered. Counting the patterns is only tested.
-- A clustering score is between 0 and 1.
+## What's proved and what's tested
+definition/ says what the census means, by looking at every set of nodes in turn. The claims in census.stet say that the fast code gives those same numbers, and proved.stet has the laws that follow. To judge what's proved, read those three, with the tables in shapes.stet and patterns.stet. proofs/ has only the reasons.
 
-**Checked on every call** of `count_shapes`, which would panic rather than answer: each shape's role tallies add up to its count times its size, and no tally is negative. In both calls, a sum that overflowed would panic too, and never wrap.
+**Proved,** for every graph:
+- **Shapes.** Each count is the number of sets of nodes that form that shape. A set has a shape exactly when it's connected, and its shape and roles are the ones drawn above.
+- **Profiles.** There's one for each node, in the order that they're first named. Its degree is the node's number of neighbors, and each tally is the number of sets in which the node holds that role. A shape's tallies add up to its count times its size.
+- **Clustering.** A score is the node's linked pairs of neighbors divided by all its pairs of neighbors, both as F64s, or 0 if it has no pairs. It's between 0 and 1.
+- **Directed patterns.** Each count is the number of sets of three nodes whose arrows, in some order, are those drawn above. The 16 counts add up to the number of sets of three.
+- **Renaming nodes, reordering or repeating edges and adding self-loops** change no count, degree or tally. In `count_shapes`, nor does reversing an edge.
+- **Size.** The counts are exact however large they get. Both calls fail with `TooManyNodes` exactly when there are more than 4,294,967,295 nodes. Otherwise they finish with an answer, and never panic.
 
-**Only tested:** that the counts, tallies and scores are the right ones, and that renaming nodes doesn't change them. They're compared with a slow census that looks at every set of nodes, on all graphs of five nodes, all directed graphs of four, and larger random ones. Shape counts, pattern counts and some scores are also compared with NetworkX's on a real network, and counts with formulas on graphs of up to 4 million nodes. No test is large enough to reach `TooManyNodes`.
+**Where the proofs stop:**
+- They say nothing about time or memory, so a graph within the limit can still be too large for your machine.
+- They're made here for names that are Ints, Texts or pairs of Ints, and the laws about renaming compare a graph named by Ints with one named by Texts. Other types of name go through the same code, and of those only borrowed text is tested.
+- They rely on the compiler and on Stet's standard library, including its sorts, its Map, and that searches on separate threads give what they would in turn.
+
+No rule depends on a check at run time. Your project's first `stet prove` takes about a minute longer with this package, since it proves what the package's functions require of each other.
+
+**Only tested:** the patterns' codes, such as 021D, and that nodes are ranked by degree, which is what keeps counting fast. The times above are only measured.
+
+The tests also check the proved answers on their own, in case the definition is wrong. They compare every count, and every node's degree, score and tallies, with a slow census: on all graphs of five nodes, all directed graphs of four, random ones of up to 100 nodes, and graphs of up to 340,000 nodes whose tallies pass 2^32. The scripts in test/ run the larger ones, on several threads, and check counts against formulas on graphs of up to 4 million nodes. A real network's counts and some of its scores are compared with NetworkX's. `TooManyNodes` is tested with a limit of 3.
