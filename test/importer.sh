@@ -11,16 +11,39 @@ stet new . tool empty
 stet add "$package" local/census
 
 cat > src/main.stet <<'END'
-import local/census
+import local/census { Role, Shape, Triad }
 
-fn triangles(edges: [(Int, Int)]) -> i128 {
+data Person { name: Text, born: Int }
+
+// This makes every call that the package offers.
+fn survey<Name: Key + Copy>(edges: [(Name, Name)], nodes: [Name]) -> (i128, i128, i128, F64) {
   claim never panics
+  claim terminates
+  claim if succeeds { result.2 >= 0 and 0.0 <= result.3 <= 1.0 }
 
-  census.count_shapes(edges).count(:triangle)
+  shapes = census.count_shapes(edges, nodes)
+  triads = census.count_triads(edges, nodes)
+  var tally = i128(0), score = 0.0
+  if not shapes.profiles.is_empty() {
+    tally = shapes.profiles.value_at(0).tally(Role.paw_hub)
+    score = shapes.profiles.value_at(0).clustering()
+  }
+
+  (shapes.count(Shape.paw), triads.count(Triad.cycle), tally, score)
 }
 
+// A generic function is proved for each type that it's called with.
 fn main() {
-  Console.print("{triangles([(1, 2), (2, 3), (3, 1)])}")
+  Console.print("{survey([(1, 2)], [3])}")
+
+  owned: List<Text> = ["ann", "bo"]
+  Console.print("{survey([(owned[0], owned[1])], owned)}")
+
+  borrowed: List<Str> = ["ann", "bo"]
+  Console.print("{survey([(borrowed[0], borrowed[1])], borrowed)}")
+
+  people = [Person { name: "ann", born: 1980 }, Person { name: "bo", born: 1990 }]
+  Console.print("{survey([(people[0], people[1])], people)}")
 }
 END
 
