@@ -231,21 +231,16 @@ fn diamond_tips(graph: RankedGraph, common: [u32]) -> List<i128> {
 // A triangle's corner is the tip of a diamond with each other triangle on the opposite side.
 type Tips { common: [u32], counts: List<i128> }
 
-spec fn Tips.has_room_at(self, node: Int, link: Int) -> Bool {
-  0 <= link < @common.size and 0 <= node < @counts.size and 0 <= @counts[node] <= 1 << 100
-}
-
 Tips is TriangleTotals {
-  inline fn add(edit self, triangle: Triangle) {
+  fn add(
+    edit self,
+    triangle: Triangle,
+    network: ProofOnly<Network>,
+    later: ProofOnly<List<Corners>>,
+  ) {
     @counts[triangle.low] += Int(@common[triangle.middle_high]) - 1
     @counts[triangle.middle] += Int(@common[triangle.low_high]) - 1
     @counts[triangle.high] += Int(@common[triangle.low_middle]) - 1
-  }
-
-  spec fn has_room(self, triangle: Triangle) -> Bool {
-    @has_room_at(triangle.low, triangle.middle_high)
-      and @has_room_at(triangle.middle, triangle.low_high)
-      and @has_room_at(triangle.high, triangle.low_middle)
   }
 
   spec fn adds_up(self, network: Network, unvisited: [Corners]) -> Bool {

@@ -307,17 +307,16 @@ inline fn key_for(ab: Tie, ac: Tie, bc: Tie) -> Int { 16 * Int(ab) + 4 * Int(ac)
 type TrianglesByTies { ties: [Tie], counts: [i128; 64] = [0; 64] }
 
 TrianglesByTies is TriangleTotals {
-  inline fn add(edit self, triangle: Triangle) {
+  fn add(
+    edit self,
+    triangle: Triangle,
+    network: ProofOnly<Network>,
+    later: ProofOnly<List<Corners>>,
+  ) {
     ab = @ties[triangle.low_middle]
     ac = @ties[triangle.low_high]
     bc = @ties[triangle.middle_high]
     @counts[key_for(ab, ac, bc)] += 1
-  }
-
-  spec fn has_room(self, triangle: Triangle) -> Bool {
-    links = [triangle.low_middle, triangle.low_high, triangle.middle_high]
-    (every link in links { 0 <= link < @ties.size })
-      and every count in @counts { count <= most_triples }
   }
 
   spec fn adds_up(self, network: Network, unvisited: [Corners]) -> Bool {

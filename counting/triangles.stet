@@ -3,11 +3,11 @@
 import ../definition/network { Network }
 import ../proofs/formulas { sides_at }
 import ../proofs/link_sums { sides_at_ends, sides_by, sides_grow }
-import ../proofs/neighbors { link_at, links_before }
+import ../proofs/neighbors { link_at, links_before, number_of_link }
 import ../proofs/placements { loose_tally }
 import ../proofs/triangle_lists {
-  Corners, all_sides_are_unvisited, are_shared_neighbors, in_common, triangles_at, triangles_from,
-  triangles_need_two_neighbors, triangles_on,
+  Corners, all_sides_are_unvisited, are_shared_neighbors, in_common, is_triangle, triangles_at,
+  triangles_from, triangles_need_two_neighbors, triangles_on,
 }
 import ./positions { are_zeros, mark, unmark }
 import ./ranked { RankedGraph }
@@ -22,12 +22,26 @@ pub data Triangle {
   middle_high: Int,
 }
 
+pub spec fn Triangle.corners(self) -> Corners {
+  Corners { low: @low, middle: @middle, high: @high }
+}
+
+// Whether it's one of the network's triangles, with the right numbers for its links.
+pub spec fn Triangle.is_in(self, network: Network) -> Bool {
+  @low < @middle < @high
+    and is_triangle(network, @low, @middle, @high)
+    and @low_middle == number_of_link(network, @low, @middle)
+    and @low_high == number_of_link(network, @low, @high)
+    and @middle_high == number_of_link(network, @middle, @high)
+}
+
 // What a search adds each triangle to.
 pub trait TriangleTotals {
-  add(edit self, triangle: Triangle)
-
-  // Whether `add` can take this triangle, with no index out of range and no overflow.
-  spec has_room(self, triangle: Triangle) -> Bool
+  // `later` has the triangles that the search will find after this one.
+  add(edit self, triangle: Triangle, network: ProofOnly<Network>, later: ProofOnly<List<Corners>>)
+    proved require triangle.is_in(network) and @adds_up(network, [triangle.corners()] + later)
+    claim never panics
+    claim @adds_up(network, later)
 
   // Whether the totals would be right once these triangles were added too.
   spec adds_up(self, network: Network, unvisited: [Corners]) -> Bool
@@ -75,11 +89,6 @@ pub inline fn add_each_triangle<Totals: TriangleTotals>(graph: RankedGraph, edit
           link_at(network, low, position - 1)
         }
 
-        prove links_before(network, network.size()) == graph.link_count()
-        spec unvisited = triangles_on(network, low, middle, j) + later
-        prove unvisited.first() == Corners { low, middle, high }
-          and unvisited[1..] == triangles_on(network, low, middle, j + 1) + later
-        prove totals.adds_up(network, unvisited)
         triangle = Triangle {
           low,
           middle,
@@ -89,10 +98,9 @@ pub inline fn add_each_triangle<Totals: TriangleTotals>(graph: RankedGraph, edit
           middle_high: middle_first + j,
         }
 
-        prove totals.has_room(triangle)
-        totals.add(triangle)
-
-        prove totals.adds_up(network, unvisited[1..])
+        spec rest = triangles_on(network, low, middle, j + 1) + later
+        prove triangles_on(network, low, middle, j) + later == [triangle.corners()] + rest
+        totals.add(triangle, graph.network, proof_only(rest))
       }
     }
 
@@ -114,20 +122,16 @@ pub fn shared_neighbors(graph: RankedGraph) -> List<u32> {
 // How many triangles each link is a side of.
 type Sides { counts: List<u32> }
 
-spec fn Sides.has_room_at(self, link: Int) -> Bool {
-  0 <= link < @counts.size and @counts[link] < u32.max_value()
-}
-
 Sides is TriangleTotals {
-  inline fn add(edit self, triangle: Triangle) {
+  fn add(
+    edit self,
+    triangle: Triangle,
+    network: ProofOnly<Network>,
+    later: ProofOnly<List<Corners>>,
+  ) {
     @counts[triangle.low_middle] += 1
     @counts[triangle.low_high] += 1
     @counts[triangle.middle_high] += 1
-  }
-
-  spec fn has_room(self, triangle: Triangle) -> Bool {
-    (a, b, c) = (triangle.low_middle, triangle.low_high, triangle.middle_high)
-    a != b and a != c and b != c and @has_room_at(a) and @has_room_at(b) and @has_room_at(c)
   }
 
   spec fn adds_up(self, network: Network, unvisited: [Corners]) -> Bool {
