@@ -309,3 +309,10 @@ pub proof fn just_the_connected_sets_have_shapes(network: Network, a: Int, b: In
       and (ab or ad or bc or cd)
       and (ab or ac or bd or cd))
 }
+
+// A generic function is proved for the types that it's called with. This call has the claims in
+// census.stet proved for borrowed text, which is what names are when they're written in quotes.
+pub fn count_with_borrowed_names(edges: [(Str, Str)], nodes: [Str]) {
+  _ = census.count_shapes(edges, nodes)
+  _ = census.count_triads(edges, nodes)
+}
