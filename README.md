@@ -30,7 +30,7 @@ demo/main.stet is a longer program, which compares two networks.
 | `count_triads(arrows, nodes = [])` | The census of a directed graph |
 | `.count(triad)` | How many sets of three nodes form that pattern |
 
-A name can be anything that a Map can have as a key. Repeated edges and self-loops are ignored, so list a node in `nodes` if it has no edge to another. Counts are `i128`s, since one hub of 4 million neighbors has too many stars for an Int. The only failure is `TooManyNodes`, above 4,294,967,295.
+A name can be anything that a Map can have as a key. Repeated edges and self-loops change no count. List a node in `nodes` if it has no edge to another. A name that's only in self-loops gets a profile of zeros from `count_shapes`, but isn't a node to `count_triads`. Counts are `i128`s, since one hub of 4 million neighbors has too many stars for an Int. The only failure is `TooManyNodes`, above 4,294,967,295.
 
 ## Shapes and roles
 A set of nodes counts once, under the shape that all of its edges form. So a triangle isn't also three wedges. `Shape.all` and `Role.all` list these, and the numbers are the usual graphlet orbits.
@@ -84,11 +84,13 @@ definition/ says what the census means, by looking at every set of nodes in turn
 
 **Where the proofs stop:**
 - They say nothing about time or memory, so a graph within the limit can still be too large for your machine.
-- They're made here for names that are Ints, Texts or pairs of Ints, and the laws about renaming compare a graph named by Ints with one named by Texts. Other types of name go through the same code, and of those only borrowed text is tested.
+- They're made here for names that are Ints, Texts, borrowed text or pairs of Ints. The laws about renaming compare a graph named by Ints with one named by Texts, and the sum of the 16 directed counts is stated for Ints. Other types of name go through the same code, and records, cases, optionals and lists are tested.
 - They rely on the compiler and on Stet's standard library, including its sorts, its Map, and that searches on separate threads give what they would in turn.
 
 No rule depends on a check at run time. Your project's first `stet prove` takes about a minute longer with this package, since it proves what the package's functions require of each other.
 
-**Only tested:** the patterns' codes, such as 021D, and that nodes are ranked by degree, which is what keeps counting fast. The times above are only measured.
+To have your own project prove that these calls never panic, put `claim never panics` on the function that makes them, which takes about a minute more. slow/importer.sh has an example, and checks that it works. A release refuses these calls under the line `must not panic`, so write `must only panic explicitly` in its place.
+
+**Only tested:** the patterns' codes, such as 021D, what `is_connected()` says of them, and that nodes are ranked by degree, which is what keeps counting fast. The times above are only measured.
 
 The tests also check the proved answers on their own, in case the definition is wrong. They compare every count, and every node's degree, score and tallies, with a slow census: on all graphs of five nodes, all directed graphs of four, random ones of up to 100 nodes, and graphs of up to 340,000 nodes whose tallies pass 2^32. The scripts in test/ run the larger ones, on several threads, and check counts against formulas on graphs of up to 4 million nodes. A real network's counts and some of its scores are compared with NetworkX's. `TooManyNodes` is tested with a limit of 3.
