@@ -1,10 +1,7 @@
 # Notes
 
 ## Open questions
-- **Does the directed census include patterns that aren't connected?** The spec says "connected" only of the undirected shapes. The usual triad census has 16 patterns, of which 3 aren't connected, so all 16 are counted, and each says whether it's connected.
-- **Is a name that appears only in self-loops a node?** It gets a profile, of zeros. But the directed census leaves it out unless the caller lists it as a node, because one more node would change the counts of the 3 patterns that aren't connected, and a self-loop must never change a count. NetworkX counts it as a node, so for the arrows 1→2 and 3→3 it finds one `lone_arrow`, and this package finds none. And the profile of zeros lowers an average that a caller takes over all profiles.
-- **What is the clustering score of a node with fewer than two neighbors?** It's 0, as in most tools, although the share is 0 out of 0.
-- **Does a program that says `must not panic` have to be able to use this package?** Today its release is refused, since Stet doesn't accept the package's claims as proof of its guards there. README.md says what to write instead. Putting that line in census.stet isn't enough. The other way is to prove some 150 guards without claims, or to test for them at run time and fail.
+None.
 
 ## Rules that must always hold
 1. Each connected set of three or four nodes counts once, under the single shape that its edges form.
@@ -14,8 +11,18 @@
 5. A clustering score is the share of a node's pairs of neighbors that are linked, so it's between 0 and 1.
 6. Counts are exact however large they get. None is rounded, sampled or wrapped around.
 7. A graph of up to 4,294,967,295 nodes gets an answer, if memory allows, and a larger one fails with `TooManyNodes`.
+8. Every shuffle keeps every node's degree, and has no self-loop or repeated edge. A directed one keeps each node's one-way arrows out, one-way arrows in and mutual pairs.
+9. A comparison's figures are those that a caller would get by fetching each of its shuffles and taking the census.
+10. For one seed, renaming nodes, repeating an edge later in the list or adding self-loops anywhere changes no figure.
+11. The same network, seed and number give the same shuffle, on any number of cores, however many shuffles are asked for. Papers rely on that, so a change to the mixing has to be announced.
+12. Every network with the same degrees is about equally likely as a shuffle, the original included.
+13. No figure is infinite or not a number, and deviations and z-scores stay accurate when huge counts differ only in their last digit.
 
 ## Other rules
 - Profiles come in the order that the nodes are first named, by `nodes` and then by the edges.
 - A node's degree is its number of different neighbors, which doesn't include itself.
 - A node that's listed twice in `nodes` is one node, and an edge may name a node that isn't listed.
+- Shuffles are numbered from 0, so a comparison of 5 uses the numbers 0 to 4. Any Int is a seed, and any Int is a shuffle's number.
+- `nodes` never changes which shuffle is drawn. Its nodes count toward the limit, and toward the three directed patterns that aren't connected.
+- A shuffle's edges are sorted by the order in which the caller's edges first name their nodes, leaving out self-loops. An undirected edge starts at the node that was named first.
+- A comparison of fewer than two shuffles fails with `TooFewShuffles`, even if there are too many nodes as well.
