@@ -14,6 +14,8 @@ import ./definition/names { directed_node_names, node_names }
 import ./definition/network { network_of }
 import ./patterns
 import ./shapes
+import ./shuffling/mixing { shuffled }
+import ./shuffling/start { undirected_start }
 
 pub type Shape = shapes.Shape
 pub type Role = shapes.Role
@@ -95,4 +97,19 @@ pub fn count_triads<Name: Key + Copy>(arrows: [(Name, Name)], nodes: [Name] = []
   counts =
     triad_counts(u32(numbered.numbers.size), numbered.edges, proof_only(network_of(names, arrows)))
   TriadCensus { counts }
+}
+
+// Returns the edges of a random undirected graph in which every node has the degree that it has in
+// this one. The same edges, seed and number always give the same shuffle. `nodes` belong to every
+// shuffle, so they only count toward the limit.
+pub fn shuffle_edges<Name: Key + Copy>(
+  edges: [(Name, Name)],
+  seed: Int,
+  number: Int,
+  nodes: [Name] = [],
+) -> List<(Name, Name)> fails TooManyNodes {
+  _ = number_nodes(edges, nodes, loops_name_nodes: true)
+  start = undirected_start(edges)
+  arrows = shuffled(start.node_count(), start.arrows, seed, number)
+  start.named(arrows.filter(((a, b)) => a < b))
 }

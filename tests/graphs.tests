@@ -1,4 +1,4 @@
-// Graphs for the other tests to count. Their nodes are numbered from 0.
+// Graphs for the other tests to count. Their nodes are small numbers.
 
 import random
 
@@ -10,6 +10,8 @@ pub type SmallNode = Int where 0 <= it < small_size
 pub fn plain_edges(edges: [(SmallNode, SmallNode)]) -> List<(Int, Int)> {
   edges.map(((a, b)) => (Int(a), Int(b)))
 }
+
+pub const two_rings: List<(Int, Int)> = [(1, 2), (2, 3), (3, 1), (4, 5), (5, 6), (6, 4)]
 
 pub fn numbers(count: Size) -> List<Int> { List.filled_by(count, node => node) }
 

@@ -1,0 +1,16 @@
+// Makes a shuffle, by mixing a copy of the network. Every move is as likely as the one that undoes
+// it, so the longer the mixing goes on, the closer all networks come to being equally likely.
+
+import random
+import ../counting/links { Edge }
+import ./swaps { swap_pairs }
+import ./wiring { Wiring }
+
+pub fn shuffled(node_count: u32, arrows: [Edge], seed: Int, number: Int) -> List<Edge> {
+  var wiring = Wiring(node_count, arrows), rng = random.stream(seed, number)
+  for _ in 0..round_count(arrows.size) { swap_pairs(edit wiring, :mutual, edit rng) }
+  wiring.arrows()
+}
+
+// A small network has few moves in a round, and more rounds cost it little.
+fn round_count(arrow_count: Size) -> Int { 20 + 4_000 / (arrow_count + 40) }

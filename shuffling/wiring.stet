@@ -1,0 +1,73 @@
+// A network that can be rewired, though only in ways that keep every node's degrees. An undirected
+// network is one whose ties are all mutual.
+
+import ../counting/links { Edge }
+import ../patterns { Tie, tie_with }
+
+// Each node's row has its neighbors, with the ties as that node sees them.
+pub type Wiring { rows: List<Map<u32, Tie>> }
+
+pub fn Wiring.new(node_count: u32, arrows: [Edge]) -> Wiring {
+  var wiring = Wiring { rows: List.filled_by(node_count, _ => Map<u32, Tie>()) }
+  for (from, to) in arrows {
+    if from != to {
+      wiring.set_tie(from, to, tie_with(true, wiring.tie(from, to).has_arrow_in))
+    }
+  }
+
+  wiring
+}
+
+pub fn Wiring.node_count(self) -> u32 { u32(@rows.size) }
+
+pub fn Wiring.tie(self, from: u32, to: u32) -> Tie { @rows[from].get(to) else :apart }
+
+// Returns the pairs of nodes that have this tie. One that looks the same from both of its ends is
+// listed once, from the lower one.
+pub fn Wiring.pairs_with(self, wanted: Tie) -> List<Edge> {
+  var pairs = List<Edge>()
+  for from in 0..@node_count() {
+    for to, tie in @rows[from] {
+      if tie == wanted and (from < to or tie != tie.reversed()) { pairs.push((u32(from), to)) }
+    }
+  }
+
+  pairs
+}
+
+// Returns every arrow, in order.
+pub fn Wiring.arrows(self) -> List<Edge> {
+  var arrows = List<Edge>()
+  for from in 0..@node_count() {
+    for to, tie in @rows[from] {
+      if tie.has_arrow_out { arrows.push((u32(from), to)) }
+    }
+  }
+
+  arrows.sort()
+  arrows
+}
+
+// Has `a` and `b` exchange their ties to `c`, and their ties to `d`, if each then gets back the tie
+// that it gave. Returns whether they did.
+pub fn Wiring.swap(edit self, a: u32, b: u32, c: u32, d: u32) -> Bool {
+  if a == b or c == d or a == c or a == d or b == c or b == d { return false }
+  (first, second) = (@tie(a, c), @tie(b, c))
+  if first == second or @tie(a, d) != second or @tie(b, d) != first { return false }
+
+  @set_tie(a, c, second)
+  @set_tie(b, d, second)
+  @set_tie(b, c, first)
+  @set_tie(a, d, first)
+  true
+}
+
+fn Wiring.set_tie(edit self, from: u32, to: u32, tie: Tie) {
+  if tie is :apart {
+    @rows[from].swap_remove(to)
+    @rows[to].swap_remove(from)
+  } else {
+    @rows[from][to] = tie
+    @rows[to][from] = tie.reversed()
+  }
+}

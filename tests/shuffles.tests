@@ -1,0 +1,52 @@
+import census
+import ./arrangements { arrangements_of, both_ways, is_arrangement_of, unevenness }
+import ./graphs { SmallNode, complete_graph, plain_edges, sample, two_rings }
+
+type Percent = Int where 0 <= it <= 100
+
+fn expect_fair_edges(edges: [(Int, Int)], arrangement_count: Int, shuffle_count: Size) {
+  arrangements = arrangements_of(both_ways(edges))
+  expect arrangements.size == arrangement_count
+
+  shuffles = List.filled_by(shuffle_count, i => both_ways(census.shuffle_edges(edges, 1, i)))
+  expect unevenness(shuffles, arrangements) < 5.0
+}
+
+test "a shuffle keeps every degree, and has no self-loop or repeat" (
+  given: List<(SmallNode, SmallNode)>,
+  seed: Int,
+  number: Int,
+) {
+  edges = plain_edges(given)
+  expect is_arrangement_of(both_ways(census.shuffle_edges(edges, seed, number)), both_ways(edges))
+}
+
+test "so does a shuffle of a larger network, however dense" (seed: u64, percent: Percent) {
+  edges = sample(complete_graph(25), percent, seed)
+  expect is_arrangement_of(both_ways(census.shuffle_edges(edges, 1, 0)), both_ways(edges))
+}
+
+test "a network with no other arrangement shuffles to itself" {
+  star: List<(Int, Int)> = [(0, 1), (0, 2), (0, 3), (0, 4)]
+  expect census.shuffle_edges(star, 1, each(0..10)) == star
+  expect census.shuffle_edges(complete_graph(7), 1, 0) == complete_graph(7).sorted()
+  expect census.shuffle_edges([("ann", "bo")], 1, 0) == [("ann", "bo")]
+  expect census.shuffle_edges([(1, 1)], 1, 0, nodes: [2]).is_empty()
+  expect census.shuffle_edges(List<(Int, Int)>(), 1, 0).is_empty()
+}
+
+test "every arrangement is about as likely, even one that allows few swaps" {
+  expect_fair_edges([(1, 2), (3, 4)], 3, 600)
+  expect_fair_edges(two_rings, 70, 1_400)
+  expect_fair_edges([(1, 2), (2, 3), (3, 1), (4, 5)], 7, 1_400)
+}
+
+test "the seed and the number choose the shuffle, and listed nodes don't" {
+  edges = sample(complete_graph(20), 30, 1)
+  shuffle = census.shuffle_edges(edges, 7, 3)
+  expect census.shuffle_edges(edges, 7, 3) == shuffle
+  expect census.shuffle_edges(edges, 7, 3, nodes: [99, 19, 4]) == shuffle
+  for (seed, number) in [(7, 4), (8, 3), (8, 2), (3, 7)] {
+    expect census.shuffle_edges(edges, seed, number) != shuffle
+  }
+}
