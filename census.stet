@@ -15,7 +15,7 @@ import ./definition/network { network_of }
 import ./patterns
 import ./shapes
 import ./shuffling/mixing { shuffled }
-import ./shuffling/start { undirected_start }
+import ./shuffling/start { directed_start, undirected_start }
 
 pub type Shape = shapes.Shape
 pub type Role = shapes.Role
@@ -112,4 +112,17 @@ pub fn shuffle_edges<Name: Key + Copy>(
   start = undirected_start(edges)
   arrows = shuffled(start.node_count(), start.arrows, seed, number)
   start.named(arrows.filter(((a, b)) => a < b))
+}
+
+// The same for a directed graph. Every node keeps its one-way arrows out, its one-way arrows in and
+// its mutual pairs, each of which comes back as two arrows.
+pub fn shuffle_arrows<Name: Key + Copy>(
+  arrows: [(Name, Name)],
+  seed: Int,
+  number: Int,
+  nodes: [Name] = [],
+) -> List<(Name, Name)> fails TooManyNodes {
+  _ = number_nodes(arrows, nodes, loops_name_nodes: false)
+  start = directed_start(arrows)
+  start.named(shuffled(start.node_count(), start.arrows, seed, number))
 }

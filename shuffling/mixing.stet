@@ -3,12 +3,16 @@
 
 import random
 import ../counting/links { Edge }
-import ./swaps { swap_pairs }
+import ./swaps { swap_pairs, ties_to_swap }
 import ./wiring { Wiring }
 
 pub fn shuffled(node_count: u32, arrows: [Edge], seed: Int, number: Int) -> List<Edge> {
   var wiring = Wiring(node_count, arrows), rng = random.stream(seed, number)
-  for _ in 0..round_count(arrows.size) { swap_pairs(edit wiring, :mutual, edit rng) }
+  ties = ties_to_swap(wiring)
+  for _ in 0..round_count(arrows.size) {
+    for tie in ties { swap_pairs(edit wiring, tie, edit rng) }
+  }
+
   wiring.arrows()
 }
 

@@ -11,10 +11,20 @@ pub data Start<Name: Key + Copy> { names: List<Name>, arrows: List<Edge> }
 // Each edge becomes two arrows.
 pub fn undirected_start<Name: Key + Copy>(edges: [(Name, Name)]) -> Start<Name> fails TooManyNodes {
   numbered = number_nodes(edges, [], loops_name_nodes: false)
-  var arrows = numbered.edges + numbered.edges.map(((a, b)) => (b, a))
-  arrows.sort()
-  arrows.dedup()
-  Start { names: numbered.numbers.keys(), arrows }
+  arrows = numbered.edges + numbered.edges.map(((a, b)) => (b, a))
+  Start { names: numbered.numbers.keys(), arrows: distinct_arrows(arrows) }
+}
+
+pub fn directed_start<Name: Key + Copy>(arrows: [(Name, Name)]) -> Start<Name> fails TooManyNodes {
+  numbered = number_nodes(arrows, [], loops_name_nodes: false)
+  Start { names: numbered.numbers.keys(), arrows: distinct_arrows(numbered.edges) }
+}
+
+fn distinct_arrows(arrows: [Edge]) -> List<Edge> {
+  var distinct = arrows.filter(((from, to)) => from != to)
+  distinct.sort()
+  distinct.dedup()
+  distinct
 }
 
 pub fn Start.node_count(self) -> u32 { u32(@names.size) }

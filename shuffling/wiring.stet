@@ -22,18 +22,13 @@ pub fn Wiring.node_count(self) -> u32 { u32(@rows.size) }
 
 pub fn Wiring.tie(self, from: u32, to: u32) -> Tie { @rows[from].get(to) else :apart }
 
-// Returns the pairs of nodes that have this tie. One that looks the same from both of its ends is
-// listed once, from the lower one.
-pub fn Wiring.pairs_with(self, wanted: Tie) -> List<Edge> {
-  var pairs = List<Edge>()
-  for from in 0..@node_count() {
-    for to, tie in @rows[from] {
-      if tie == wanted and (from < to or tie != tie.reversed()) { pairs.push((u32(from), to)) }
-    }
-  }
-
-  pairs
+// Returns how many other nodes have this tie with the node.
+pub fn Wiring.count(self, node: u32, wanted: Tie) -> Int {
+  if wanted is :apart { return @rows.size - 1 - @rows[node].size }
+  @rows[node].count((_, tie) => tie == wanted)
 }
+
+pub fn Wiring.row(self, node: u32) -> read Map<u32, Tie> { @rows[node] }
 
 // Returns every arrow, in order.
 pub fn Wiring.arrows(self) -> List<Edge> {

@@ -1,6 +1,6 @@
 import census
 import ./arrangements { arrangements_of, both_ways, is_arrangement_of, unevenness }
-import ./graphs { SmallNode, complete_graph, plain_edges, sample, two_rings }
+import ./graphs { SmallNode, all_arrows, complete_graph, plain_edges, sample, two_rings }
 
 type Percent = Int where 0 <= it <= 100
 
@@ -12,6 +12,22 @@ fn expect_fair_edges(edges: [(Int, Int)], arrangement_count: Int, shuffle_count:
   expect unevenness(shuffles, arrangements) < 5.0
 }
 
+fn expect_fair_arrows(arrows: [(Int, Int)], arrangement_count: Int, shuffle_count: Size) {
+  arrangements = arrangements_of(arrows)
+  expect arrangements.size == arrangement_count
+
+  shuffles = List.filled_by(shuffle_count, i => census.shuffle_arrows(arrows, 1, i))
+  expect unevenness(shuffles, arrangements) < 5.0
+}
+
+// Of 1,000 shuffles, about half are the network itself and the rest are the other.
+fn expect_half_and_half(arrows: [(Int, Int)], other: [(Int, Int)]) {
+  shuffles = List.filled_by(1_000, i => census.shuffle_arrows(arrows, 1, i).sorted())
+  unchanged = shuffles.count(shuffle => shuffle == arrows.sorted())
+  expect 430 <= unchanged <= 570
+  expect shuffles.count(shuffle => shuffle == other.sorted()) == 1_000 - unchanged
+}
+
 test "a shuffle keeps every degree, and has no self-loop or repeat" (
   given: List<(SmallNode, SmallNode)>,
   seed: Int,
@@ -19,11 +35,15 @@ test "a shuffle keeps every degree, and has no self-loop or repeat" (
 ) {
   edges = plain_edges(given)
   expect is_arrangement_of(both_ways(census.shuffle_edges(edges, seed, number)), both_ways(edges))
+  expect is_arrangement_of(census.shuffle_arrows(edges, seed, number), edges)
 }
 
 test "so does a shuffle of a larger network, however dense" (seed: u64, percent: Percent) {
   edges = sample(complete_graph(25), percent, seed)
   expect is_arrangement_of(both_ways(census.shuffle_edges(edges, 1, 0)), both_ways(edges))
+
+  arrows = sample(all_arrows(25), percent, seed)
+  expect is_arrangement_of(census.shuffle_arrows(arrows, 1, 0), arrows)
 }
 
 test "a network with no other arrangement shuffles to itself" {
@@ -33,6 +53,11 @@ test "a network with no other arrangement shuffles to itself" {
   expect census.shuffle_edges([("ann", "bo")], 1, 0) == [("ann", "bo")]
   expect census.shuffle_edges([(1, 1)], 1, 0, nodes: [2]).is_empty()
   expect census.shuffle_edges(List<(Int, Int)>(), 1, 0).is_empty()
+
+  expect census.shuffle_arrows(star, 1, 0) == star
+  expect census.shuffle_arrows(complete_graph(7), 1, 0) == complete_graph(7).sorted()
+  expect census.shuffle_arrows(all_arrows(7), 1, 0) == all_arrows(7).sorted()
+  expect census.shuffle_arrows([(1, 1)], 1, 0, nodes: [2]).is_empty()
 }
 
 test "every arrangement is about as likely, even one that allows few swaps" {
@@ -49,4 +74,15 @@ test "the seed and the number choose the shuffle, and listed nodes don't" {
   for (seed, number) in [(7, 4), (8, 3), (8, 2), (3, 7)] {
     expect census.shuffle_edges(edges, seed, number) != shuffle
   }
+}
+
+test "mutual pairs are shuffled apart from one-way arrows" {
+  expect_half_and_half(
+    both_ways([(1, 2), (3, 4)]) + [(1, 3)],
+    both_ways([(1, 4), (2, 3)]) + [(1, 3)],
+  )
+}
+
+test "mutual pairs can change places with one-way arrows" {
+  expect_fair_arrows(both_ways([(1, 3), (2, 4)]) + [(1, 4), (2, 3)], 4, 400)
 }
