@@ -4,13 +4,16 @@
 import random
 import ../counting/links { Edge }
 import ./swaps { swap_pairs, ties_to_swap }
+import ./trades { Partners, trade_in_pairs }
 import ./wiring { Wiring }
 
 pub fn shuffled(node_count: u32, arrows: [Edge], seed: Int, number: Int) -> List<Edge> {
   var wiring = Wiring(node_count, arrows), rng = random.stream(seed, number)
   ties = ties_to_swap(wiring)
+  partners = Partners(wiring)
   for _ in 0..round_count(arrows.size) {
     for tie in ties { swap_pairs(edit wiring, tie, edit rng) }
+    trade_in_pairs(edit wiring, partners, edit rng)
   }
 
   wiring.arrows()

@@ -44,15 +44,17 @@ pub fn Wiring.arrows(self) -> List<Edge> {
 }
 
 // Has `a` and `b` exchange their ties to `c`, and their ties to `d`, if each then gets back the tie
-// that it gave. Returns whether they did.
+// that it gave. Returns whether they did. If `c` is `b`, the ties are those between `a` and `b`, so
+// the swap reverses the cycle of `a`, `b` and `d`.
 pub fn Wiring.swap(edit self, a: u32, b: u32, c: u32, d: u32) -> Bool {
-  if a == b or c == d or a == c or a == d or b == c or b == d { return false }
-  (first, second) = (@tie(a, c), @tie(b, c))
+  if a == b or c == d or a == c or a == d or b == d { return false }
+  opposite = if c == b { a } else { c }
+  (first, second) = (@tie(a, c), @tie(b, opposite))
   if first == second or @tie(a, d) != second or @tie(b, d) != first { return false }
 
   @set_tie(a, c, second)
   @set_tie(b, d, second)
-  @set_tie(b, c, first)
+  @set_tie(b, opposite, first)
   @set_tie(a, d, first)
   true
 }

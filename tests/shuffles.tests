@@ -1,6 +1,6 @@
 import census
 import ./arrangements { arrangements_of, both_ways, is_arrangement_of, unevenness }
-import ./graphs { SmallNode, all_arrows, complete_graph, plain_edges, sample, two_rings }
+import ./graphs { SmallNode, all_arrows, complete_graph, numbers, plain_edges, sample, two_rings }
 
 type Percent = Int where 0 <= it <= 100
 
@@ -85,4 +85,22 @@ test "mutual pairs are shuffled apart from one-way arrows" {
 
 test "mutual pairs can change places with one-way arrows" {
   expect_fair_arrows(both_ways([(1, 3), (2, 4)]) + [(1, 4), (2, 3)], 4, 400)
+}
+
+test "a ring of three arrows is as often reversed" {
+  expect_half_and_half([(1, 2), (2, 3), (3, 1)], [(2, 1), (3, 2), (1, 3)])
+}
+
+test "so are two rings, and the cycles of a tournament" {
+  expect_fair_arrows(two_rings, 160, 1_600)
+  expect_fair_arrows(numbers(5).flat_map(a => [(a, (a + 1) % 5), (a, (a + 2) % 5)]), 24, 480)
+}
+
+test "the few links that can move are mixed, among many that can't" {
+  spokes = numbers(300).map(leaf => (0, leaf + 1))
+  shuffles = List.filled_by(150, i => {
+    both_ways(census.shuffle_edges(spokes + [(1, 2), (3, 4)], 1, i).filter(edge => edge.0 != 0))
+  })
+
+  expect unevenness(shuffles, arrangements_of(both_ways([(1, 2), (3, 4)]))) < 5.0
 }

@@ -1,0 +1,97 @@
+// Has pairs of nodes deal out their ties afresh between them, as in the Curveball algorithm.
+//
+// Random swaps seldom find the few that are allowed in a network that's mostly fixed, such as one
+// whose hub is linked to every node. A trade finds all that its two nodes allow. It can also
+// reverse a cycle of three arrows, which no swap of two can do.
+
+import random
+import ../patterns { Tie }
+import ./wiring { Wiring }
+
+// Nodes of about the same degrees have the most to trade, so partners are close in that order.
+// Mixing never changes it, so the choice of partners favors no network.
+pub type Partners { by_degree: List<List<u32>> }
+
+// Partners are picked from groups of this many, so that unequal nodes meet too.
+const group_size = 6
+
+pub fn Partners.new(wiring: Wiring) -> Partners {
+  var nodes = List.filled_by(wiring.node_count(), node => (degrees(wiring, u32(node)), u32(node)))
+  nodes.sort()
+  Partners { by_degree: nodes.chunks_by(node => node.0).map(run => run.map(node => node.1)) }
+}
+
+fn degrees(wiring: Wiring, node: u32) -> (Int, Int, Int) {
+  (wiring.row(node).size, wiring.count(node, :mutual), wiring.count(node, :outgoing))
+}
+
+// Returns the nodes in an order that puts partners side by side.
+fn Partners.draw(self, edit rng: random.Rng) -> List<u32> {
+  var order = List<u32>()
+  for equals in @by_degree {
+    start = order.size
+    order.extend(equals)
+    rng.shuffle(edit order[start..])
+  }
+
+  var start = 0, end = 1 + rng.below(group_size)
+  while start < order.size {
+    rng.shuffle(edit order[start..min(end, order.size)])
+    start = end
+    end += group_size
+  }
+
+  order
+}
+
+pub fn trade_in_pairs(edit wiring: Wiring, partners: Partners, edit rng: random.Rng) {
+  order = partners.draw(edit rng)
+  var offers: Offers = List.filled_by(Tie.all.size, _ => List.filled_by(Tie.all.size, _ => []))
+  for at in 1 + rng.below(2)..order.size by 2 {
+    trade(edit wiring, order[at - 1], order[at], edit offers, edit rng)
+  }
+}
+
+// The nodes to which two partners have different ties, by the first one's tie and the second one's.
+type Offers = List<List<List<u32>>>
+
+fn trade(edit wiring: Wiring, a: u32, b: u32, edit offers: Offers, edit rng: random.Rng) {
+  for node, tie in wiring.row(a) {
+    other = if node == b { tie.reversed() } else { wiring.tie(b, node) }
+    if other != tie { offers[Int(tie)][Int(other)].push(node) }
+  }
+
+  for node, tie in wiring.row(b) {
+    if node != a and wiring.tie(a, node) is :apart { offers[Int(Tie.apart)][Int(tie)].push(node) }
+  }
+
+  for first in 0..Tie.all.size {
+    for second in 0..first {
+      offers.edit_two(first, second, (firsts, seconds) => {
+        deal(edit wiring, a, b, edit firsts[second], edit seconds[first], edit rng)
+      })
+    }
+  }
+}
+
+// `a` has one tie to `ours` and another to `theirs`, and `b` has them the other way around. This
+// deals those nodes into two lists of the same sizes, with every deal equally likely.
+fn deal(
+  edit wiring: Wiring,
+  a: u32,
+  b: u32,
+  edit ours: List<u32>,
+  edit theirs: List<u32>,
+  edit rng: random.Rng,
+) {
+  total = ours.size + theirs.size
+  for dealt in 0..ours.size {
+    if rng.below(total - dealt) >= theirs.size { continue }
+    c = ours.swap_remove(rng.below(ours.size))
+    d = theirs.swap_remove(rng.below(theirs.size))
+    _ = if d == b { wiring.swap(a, b, d, c) } else { wiring.swap(a, b, c, d) }
+  }
+
+  ours.clear()
+  theirs.clear()
+}
