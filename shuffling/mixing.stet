@@ -3,21 +3,26 @@
 
 import random
 import ../counting/links { Edge }
+import ./detours { take_detours }
+import ./partners { Partners }
 import ./swaps { swap_pairs, ties_to_swap }
-import ./trades { Partners, trade_in_pairs }
+import ./trades { trade_in_pairs }
 import ./wiring { Wiring }
 
 pub fn shuffled(node_count: u32, arrows: [Edge], seed: Int, number: Int) -> List<Edge> {
   var wiring = Wiring(node_count, arrows), rng = random.stream(seed, number)
   ties = ties_to_swap(wiring)
   partners = Partners(wiring)
+  has_one_way = arrows.any(((from, to)) => wiring.tie(from, to) is :outgoing)
   for _ in 0..round_count(arrows.size) {
     for tie in ties { swap_pairs(edit wiring, tie, edit rng) }
-    trade_in_pairs(edit wiring, partners, edit rng)
+    order = partners.draw(edit rng)
+    trade_in_pairs(edit wiring, order, edit rng)
+    if has_one_way { take_detours(edit wiring, order, edit rng) }
   }
 
   wiring.arrows()
 }
 
 // A small network has few moves in a round, and more rounds cost it little.
-fn round_count(arrow_count: Size) -> Int { 20 + 4_000 / (arrow_count + 40) }
+fn round_count(arrow_count: Size) -> Int { 20 + 20_000 / (arrow_count + 200) }

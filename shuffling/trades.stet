@@ -8,44 +8,8 @@ import random
 import ../patterns { Tie }
 import ./wiring { Wiring }
 
-// Nodes of about the same degrees have the most to trade, so partners are close in that order.
-// Mixing never changes it, so the choice of partners favors no network.
-pub type Partners { by_degree: List<List<u32>> }
-
-// Partners are picked from groups of this many, so that unequal nodes meet too.
-const group_size = 6
-
-pub fn Partners.new(wiring: Wiring) -> Partners {
-  var nodes = List.filled_by(wiring.node_count(), node => (degrees(wiring, u32(node)), u32(node)))
-  nodes.sort()
-  Partners { by_degree: nodes.chunks_by(node => node.0).map(run => run.map(node => node.1)) }
-}
-
-fn degrees(wiring: Wiring, node: u32) -> (Int, Int, Int) {
-  (wiring.row(node).size, wiring.count(node, :mutual), wiring.count(node, :outgoing))
-}
-
-// Returns the nodes in an order that puts partners side by side.
-fn Partners.draw(self, edit rng: random.Rng) -> List<u32> {
-  var order = List<u32>()
-  for equals in @by_degree {
-    start = order.size
-    order.extend(equals)
-    rng.shuffle(edit order[start..])
-  }
-
-  var start = 0, end = 1 + rng.below(group_size)
-  while start < order.size {
-    rng.shuffle(edit order[start..min(end, order.size)])
-    start = end
-    end += group_size
-  }
-
-  order
-}
-
-pub fn trade_in_pairs(edit wiring: Wiring, partners: Partners, edit rng: random.Rng) {
-  order = partners.draw(edit rng)
+// Pairs off the nodes that are side by side in `order`.
+pub fn trade_in_pairs(edit wiring: Wiring, order: [u32], edit rng: random.Rng) {
   var offers: Offers = List.filled_by(Tie.all.size, _ => List.filled_by(Tie.all.size, _ => []))
   for at in 1 + rng.below(2)..order.size by 2 {
     trade(edit wiring, order[at - 1], order[at], edit offers, edit rng)

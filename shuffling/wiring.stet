@@ -59,6 +59,30 @@ pub fn Wiring.swap(edit self, a: u32, b: u32, c: u32, d: u32) -> Bool {
   true
 }
 
+// Gives the nodes in `group` the ties among themselves that their positions have in `part`, if that
+// keeps their degrees.
+pub fn Wiring.rearrange(edit self, group: [u32], part: Wiring) {
+  if not @can_become(group, part) { return }
+  for a in 0..group.size {
+    for b in 0..a { @set_tie(group[a], group[b], part.tie(u32(a), u32(b))) }
+  }
+}
+
+fn Wiring.can_become(self, group: [u32], part: Wiring) -> Bool {
+  for a in 0..group.size {
+    var gained = [0; 4]
+    for b in 0..group.size {
+      if a != b and group[a] == group[b] { return false }
+      gained[Int(part.tie(u32(a), u32(b)))] += 1
+      gained[Int(@tie(group[a], group[b]))] -= 1
+    }
+
+    if gained != [0; 4] { return false }
+  }
+
+  true
+}
+
 fn Wiring.set_tie(edit self, from: u32, to: u32, tie: Tie) {
   if tie is :apart {
     @rows[from].swap_remove(to)

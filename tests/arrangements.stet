@@ -50,7 +50,10 @@ fn Search.go_on(edit self, a: Int, b: Int) {
 
   left = @needed[a].sum()
   if left > @names.size - b { return }
-  if left == 0 { return @go_on(a + 1, a + 2) }
+  if left == 0 {
+    if @may_finish(a + 1) { @go_on(a + 1, a + 2) }
+    return
+  }
 
   @go_on(a, b + 1)
   for (mine, theirs) in [(0, 1), (1, 0), (2, 2)] {
@@ -65,6 +68,19 @@ fn Search.go_on(edit self, a: Int, b: Int) {
     @needed[b][theirs] += 1
     @chosen.truncate(size)
   }
+}
+
+// A quick test that saves most of the search in a pecking order. No node can need more links than
+// there are others left, and the first few can't send more arrows to the rest than there are pairs.
+fn Search.may_finish(self, from: Int) -> Bool {
+  rest = @needed[from..]
+  var sent = 0
+  for at, degrees in rest {
+    sent += degrees[0] - degrees[1]
+    if degrees.sum() >= rest.size or sent > (at + 1) * (rest.size - at - 1) { return false }
+  }
+
+  true
 }
 
 // Says how unevenly these shuffles fall on the arrangements, as a chi-squared statistic that's been

@@ -104,3 +104,14 @@ test "the few links that can move are mixed, among many that can't" {
 
   expect unevenness(shuffles, arrangements_of(both_ways([(1, 2), (3, 4)]))) < 5.0
 }
+
+test "arrangements that no swap or trade leads to are as likely as the rest" {
+  expect_fair_arrows([(0, 1), (1, 2), (2, 3)], 2, 200)
+  expect_fair_arrows(both_ways([(0, 1), (2, 3)]) + [(0, 2), (3, 0), (0, 4), (4, 1)], 3, 300)
+  expect_fair_arrows(both_ways([(0, 3), (1, 2)]) + [(1, 0), (4, 0), (3, 1), (1, 4), (4, 2)], 2, 200)
+}
+
+test "so are they within a long pecking order" {
+  gaps = [(8, 10), (8, 11), (9, 11)]
+  expect_fair_arrows(complete_graph(20).filter(arrow => not gaps.has(arrow)), 2, 100)
+}

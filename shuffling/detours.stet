@@ -1,0 +1,104 @@
+// Lets a directed network reach arrangements that no swaps or trades lead to.
+//
+// Arrows can block each other, so that several have to move at once. To turn a->b->c->d into
+// a->c->b->d by swaps, you'd have to pass through a self-loop or a mutual pair. A detour swaps the
+// links among a few nodes without regard for such clashes, until there are none again.
+
+import random
+import ../counting/links { Edge }
+import ./wiring { Wiring }
+
+// Among more nodes than this, a detour makes new clashes faster than it ends them.
+const group_size = 12
+const detours_per_group = 24
+const most_steps = 200
+
+// Takes detours within groups of nodes that are side by side in `order`.
+pub fn take_detours(edit wiring: Wiring, order: [u32], edit rng: random.Rng) {
+  first_size = if order.size <= group_size { order.size } else { 1 + rng.below(group_size) }
+  take_detours_among(edit wiring, order[..first_size], edit rng)
+  for group in order[first_size..].chunks(group_size) {
+    take_detours_among(edit wiring, group, edit rng)
+  }
+}
+
+// Here a node goes by its position in the group.
+fn take_detours_among(edit wiring: Wiring, group: [u32], edit rng: random.Rng) {
+  var one_way = List<Edge>(), mutual = List<Edge>()
+  for a in 0..group.size {
+    for b in 0..a {
+      match wiring.tie(group[a], group[b]) {
+        :apart => {}
+        :outgoing => one_way.push((u32(a), u32(b)))
+        :incoming => one_way.push((u32(b), u32(a)))
+        :mutual => mutual.push((u32(a), u32(b)))
+      }
+    }
+  }
+
+  // Swaps lead to every arrangement of mutual pairs alone.
+  if one_way.is_empty() or one_way.size + mutual.size < 3 { return }
+
+  var links = one_way + mutual
+  for _ in 0..detours_per_group {
+    if detour(links, one_way.size, edit rng) is some(reached) { links = reached }
+  }
+
+  arrows = links + links[one_way.size..].map(((a, b)) => (b, a))
+  wiring.rearrange(group, Wiring(u32(group.size), arrows))
+}
+
+// The one-way arrows come first in `links`. Returns none if the detour doesn't end in time. The way
+// back is as likely as the way there, since both climb through the same clashes.
+fn detour(take links: List<Edge>, one_way_count: Int, edit rng: random.Rng) -> List<Edge>? {
+  // Each new clash is allowed once in this many times. No one value suits every network.
+  odds = 2 + rng.below(1 + links.size / 3)
+
+  var clashes = 0
+  for _ in 0..most_steps {
+    i = rng.below(links.size)
+    is_mutual = i >= one_way_count
+    j = if is_mutual {
+      rng.between(one_way_count, links.size - 1)
+    } else {
+      rng.below(one_way_count)
+    }
+
+    if is_mutual and rng.below(2) == 0 { links[j] = (links[j].1, links[j].0) }
+
+    before = clashes_of(links, i, j)
+    swap_ends(edit links, i, j)
+    added = clashes_of(links, i, j) - before
+    if is_allowed(added, odds, edit rng) { clashes += added } else { swap_ends(edit links, i, j) }
+    if clashes == 0 { return links }
+  }
+
+  none
+}
+
+fn swap_ends(edit links: List<Edge>, i: Int, j: Int) {
+  (first, second) = (links[i].1, links[j].1)
+  links[i].1 = second
+  links[j].1 = first
+}
+
+fn is_allowed(new_clashes: Int, odds: Int, edit rng: random.Rng) -> Bool {
+  for _ in 0..new_clashes {
+    if rng.below(odds) != 0 { return false }
+  }
+
+  true
+}
+
+// A clash is a self-loop, or two links between the same nodes. This counts those that links i and j
+// are part of, give or take a number that swapping their ends doesn't change.
+fn clashes_of(links: [Edge], i: Int, j: Int) -> Int {
+  (first, second) = (links[i], links[j])
+  links.count(link => are_parallel(link, first))
+    + links.count(link => are_parallel(link, second))
+    - Int(are_parallel(first, second))
+    + Int(first.0 == first.1)
+    + Int(second.0 == second.1)
+}
+
+fn are_parallel(a: Edge, b: Edge) -> Bool { a == b or a == (b.1, b.0) }

@@ -1,0 +1,53 @@
+// Chooses which nodes trade and take detours together. Nodes of about the same degrees have the
+// most to exchange. Mixing never changes a degree, so this choice favors no network.
+
+import random
+import ./wiring { Wiring }
+
+// The nodes in two orders, each in runs of equals. A node's standing is its arrows out less its
+// arrows in, which tells nodes apart in a pecking order, where all have about the same degree.
+pub type Partners { by_degree: Runs, by_standing: Runs }
+
+type Runs = List<List<u32>>
+
+// Nodes are stirred in groups of this many, so that unequal ones meet too.
+const group_size = 6
+
+pub fn Partners.new(wiring: Wiring) -> Partners {
+  degrees = List.filled_by(wiring.node_count(), at => {
+    node = u32(at)
+    standing = wiring.count(node, :outgoing) - wiring.count(node, :incoming)
+    (wiring.row(node).size, standing, wiring.count(node, :mutual))
+  })
+
+  Partners {
+    by_degree: runs_of(degrees),
+    by_standing: runs_of(degrees.map(((degree, standing, mutual)) => (standing, degree, mutual))),
+  }
+}
+
+fn runs_of(keys: [(Int, Int, Int)]) -> Runs {
+  var nodes = List.filled_by(keys.size, node => (keys[node], u32(node)))
+  nodes.sort()
+  nodes.chunks_by(node => node.0).map(run => run.map(node => node.1))
+}
+
+// Returns the nodes in an order that puts partners side by side.
+pub fn Partners.draw(self, edit rng: random.Rng) -> List<u32> {
+  runs = if rng.below(2) == 0 { @by_degree } else { @by_standing }
+  var order = List<u32>()
+  for equals in runs {
+    start = order.size
+    order.extend(equals)
+    rng.shuffle(edit order[start..])
+  }
+
+  var start = 0, end = 1 + rng.below(group_size)
+  while start < order.size {
+    rng.shuffle(edit order[start..min(end, order.size)])
+    start = end
+    end += group_size
+  }
+
+  order
+}
