@@ -1,10 +1,13 @@
 // Makes a shuffle, by mixing a copy of the network. Every move is as likely as the one that undoes
 // it, so the longer the mixing goes on, the closer all networks come to being equally likely.
+//
+// Any change to the moves, or to the random numbers that they draw, changes published figures.
 
 import random
 import ../counting/links { Edge }
 import ./detours { take_detours }
 import ./partners { Partners }
+import ./rounds { round_count }
 import ./swaps { swap_pairs, ties_to_swap }
 import ./trades { trade_in_pairs }
 import ./wiring { Wiring }
@@ -14,7 +17,7 @@ pub fn shuffled(node_count: u32, arrows: [Edge], seed: Int, number: Int) -> List
   ties = ties_to_swap(wiring)
   partners = Partners(wiring)
   has_one_way = arrows.any(((from, to)) => wiring.tie(from, to) is :outgoing)
-  for _ in 0..round_count(arrows.size) {
+  for _ in 0..round_count(wiring) {
     for tie in ties { swap_pairs(edit wiring, tie, edit rng) }
     order = partners.draw(edit rng)
     trade_in_pairs(edit wiring, order, edit rng)
@@ -23,6 +26,3 @@ pub fn shuffled(node_count: u32, arrows: [Edge], seed: Int, number: Int) -> List
 
   wiring.arrows()
 }
-
-// A small network has few moves in a round, and more rounds cost it little.
-fn round_count(arrow_count: Size) -> Int { 20 + 20_000 / (arrow_count + 200) }

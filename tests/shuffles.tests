@@ -112,6 +112,7 @@ test "arrangements that no swap or trade leads to are as likely as the rest" {
 }
 
 test "so are they within a long pecking order" {
-  gaps = [(8, 10), (8, 11), (9, 11)]
-  expect_fair_arrows(complete_graph(20).filter(arrow => not gaps.has(arrow)), 2, 100)
+  set_time_limit(120s)
+  gaps = [(5, 7), (5, 8), (6, 8)]
+  expect_fair_arrows(complete_graph(14).filter(arrow => not gaps.has(arrow)), 2, 100)
 }

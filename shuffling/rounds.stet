@@ -1,0 +1,45 @@
+// Decides how long to mix a network. That depends only on its degrees, so it favors no arrangement.
+
+import ../patterns { Tie }
+import ./wiring { Wiring }
+
+// A large, sparse network loses its texture in about 6 rounds. A small one has few moves in a
+// round, and more rounds cost it little. A dense core blocks most moves, and can need ten times as
+// many.
+pub fn round_count(wiring: Wiring) -> Int {
+  degrees = List.filled_by(wiring.node_count(), node => wiring.row(u32(node)).size)
+  ends = degrees.sum(degree => i128(degree))
+  if ends == 0 or is_plainly_fixed(wiring) { return 0 }
+
+  core = i128(core_size(degrees))
+  12 + Int(max(20_000 / (ends + 200), 100 * core * core / ends))
+}
+
+// Returns the largest k such that k nodes have at least k neighbors each.
+fn core_size(degrees: [Int]) -> Int {
+  sorted = degrees.sorted()
+  var size = 0
+  while size < sorted.size and sorted[sorted.size - 1 - size] > size { size += 1 }
+  size
+}
+
+// A node that has the same tie to all the others has no choice, and can be set aside. If they all
+// can be in turn, as in a star or a clique, the network has no other arrangement.
+fn is_plainly_fixed(wiring: Wiring) -> Bool {
+  // For each count and tie, how many nodes have that many of that tie.
+  var holders = List.filled(wiring.node_count(), [0; 4])
+  for node in 0..wiring.node_count() {
+    for tie in Tie.all { holders[wiring.count(u32(node), tie)][Int(tie)] += 1 }
+  }
+
+  // Every node that's left has these ties to those that were set aside.
+  var aside = [0; 4]
+  for others in reverse 1..holders.size {
+    tie = Tie.all.first_where(tie => holders[aside[Int(tie)] + others][Int(tie)] > 0)
+      else return false
+    holders[aside[Int(tie)] + others][Int(tie)] -= 1
+    aside[Int(tie.reversed())] += 1
+  }
+
+  true
+}
