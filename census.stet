@@ -1,8 +1,11 @@
-// Counts the small connected shapes in a network.
+// Counts the small connected shapes in a network, and says whether those counts are unusual.
 //
 //     found = census.count_shapes([(1, 2), (2, 3), (3, 1), (3, 4)])
 //     triangles = found.count(:triangle)
 //     for node, profile in found.profiles { Console.print("{node}: {profile.tally(:star_hub)}") }
+//
+//     compared = census.compare_shapes([(1, 2), (2, 3), (3, 1), (4, 5)], seed: 7, shuffles: 1_000)
+//     if compared.figures(:triangle).z_score is some(z) { Console.print("{z}") }
 
 pub module
 
@@ -12,8 +15,10 @@ import ./counting/triads { TriadCounts, triad_counts }
 import ./definition/answers { are_profiles_of }
 import ./definition/names { directed_node_names, node_names }
 import ./definition/network { network_of }
+import ./figures
 import ./patterns
 import ./shapes
+import ./shuffling/comparing { shape_figures, triad_figures }
 import ./shuffling/mixing { shuffled }
 import ./shuffling/start { directed_start, undirected_start }
 
@@ -21,6 +26,7 @@ pub type Shape = shapes.Shape
 pub type Role = shapes.Role
 pub type Profile = shapes.Profile
 pub type Triad = patterns.Triad
+pub type Figures = figures.Figures
 
 // Nodes are numbered in 32 bits, so a graph can have at most 4,294,967,295 of them.
 pub data TooManyNodes {}
@@ -125,4 +131,55 @@ pub fn shuffle_arrows<Name: Key + Copy>(
   _ = number_nodes(arrows, nodes, loops_name_nodes: false)
   start = directed_start(arrows)
   start.named(shuffled(start.node_count(), start.arrows, seed, number))
+}
+
+// A deviation needs at least two shuffles.
+pub data TooFewShuffles {}
+
+TooFewShuffles is Shown {
+  fn text(self) -> Text { "a comparison needs at least 2 shuffles" }
+}
+
+// How an undirected graph's shapes stand against those of its shuffles.
+pub type ShapeComparison { all: List<Figures> } where all.size == Shape.all.size
+
+ShapeComparison is Equal
+
+pub fn ShapeComparison.figures(self, shape: Shape) -> Figures { @all[Int(shape)] }
+
+// Compares a graph's shapes with those of its first `shuffles` shuffles, which are the ones that
+// `shuffle_edges` numbers from 0.
+pub fn compare_shapes<Name: Key + Copy>(
+  edges: [(Name, Name)],
+  seed: Int,
+  shuffles: Int,
+  nodes: [Name] = [],
+) -> ShapeComparison fails TooFewShuffles | TooManyNodes {
+  if shuffles < 2 { fail TooFewShuffles {} }
+  _ = number_nodes(edges, nodes, loops_name_nodes: true)
+  start = undirected_start(edges)
+  ShapeComparison { all: shape_figures(start.node_count(), start.arrows, seed, shuffles) }
+}
+
+// How a directed graph's patterns stand against those of its shuffles.
+pub type TriadComparison { all: List<Figures> } where all.size == Triad.all.size
+
+TriadComparison is Equal
+
+pub fn TriadComparison.figures(self, triad: Triad) -> Figures { @all[Int(triad)] }
+
+// Compares a directed graph's patterns with those of its first `shuffles` shuffles, which are the
+// ones that `shuffle_arrows` numbers from 0. Every shuffle has all of `nodes`.
+pub fn compare_triads<Name: Key + Copy>(
+  arrows: [(Name, Name)],
+  seed: Int,
+  shuffles: Int,
+  nodes: [Name] = [],
+) -> TriadComparison fails TooFewShuffles | TooManyNodes {
+  if shuffles < 2 { fail TooFewShuffles {} }
+  node_count = u32(number_nodes(arrows, nodes, loops_name_nodes: false).numbers.size)
+  start = directed_start(arrows)
+  TriadComparison {
+    all: triad_figures(start.node_count(), node_count, start.arrows, seed, shuffles),
+  }
 }

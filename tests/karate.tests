@@ -32,7 +32,7 @@ const friends: List<(Int, List<Int>)> = [
   (32, [33]),
 ]
 
-fn friendships() -> List<(Int, Int)> {
+pub fn friendships() -> List<(Int, Int)> {
   friends.flat_map(((member, others)) => others.map(other => (member, other)))
 }
 
