@@ -42,6 +42,7 @@ pub fn arrangements_of(arrows: [(Int, Int)]) -> List<Arrows> {
 type Search { names: List<Int>, needed: List<Degrees>, chosen: Arrows, found: List<Arrows> }
 
 // Tries each way to join the nodes a and b, and then goes on to the next pair.
+// allow(may-not-terminate): each call moves on to a later pair, and there are only so many.
 fn Search.go_on(edit self, a: Int, b: Int) {
   if a == @names.size {
     @found.push(@chosen.sorted())

@@ -1,7 +1,7 @@
 import census { Figures, Shape, TooFewShuffles, Triad }
 import random
+import ./club { friendships }
 import ./graphs { SmallNode, numbers, plain_edges, two_rings }
-import ./karate { friendships }
 
 fn is_near(found: F64?, expected: F64?, tolerance: F64 = 1e-9) -> Bool {
   match (found, expected) {
