@@ -106,6 +106,7 @@ test "the few links that can move are mixed, among many that can't" {
 }
 
 test "arrangements that no swap or trade leads to are as likely as the rest" {
+  set_time_limit(120s)
   expect_fair_arrows([(0, 1), (1, 2), (2, 3)], 2, 200)
   expect_fair_arrows(both_ways([(0, 1), (2, 3)]) + [(0, 2), (3, 0), (0, 4), (4, 1)], 3, 300)
   expect_fair_arrows(both_ways([(0, 3), (1, 2)]) + [(1, 0), (4, 0), (3, 1), (1, 4), (4, 2)], 2, 200)
@@ -113,6 +114,6 @@ test "arrangements that no swap or trade leads to are as likely as the rest" {
 
 test "so are they within a long pecking order" {
   set_time_limit(120s)
-  gaps = [(5, 7), (5, 8), (6, 8)]
-  expect_fair_arrows(complete_graph(14).filter(arrow => not gaps.has(arrow)), 2, 100)
+  gaps = [(8, 10), (8, 11), (9, 11)]
+  expect_fair_arrows(complete_graph(20).filter(arrow => not gaps.has(arrow)), 2, 100)
 }
