@@ -1,0 +1,117 @@
+// Measures whether shuffles keep any trace of a large network's texture. It compares them with
+// shuffles that were shuffled again and again. README.md reports what it prints. It takes about
+// five minutes with `stet build`.
+
+import census { Shape, Triad }
+import parallel
+import random
+import ../tests/arrangements { Arrows, both_ways }
+
+const sample_size = 200
+const times_over = 5
+
+fn pairs_where(node_count: Int, is_linked: fn(Int, Int) -> Bool) -> Arrows {
+  var pairs = Arrows()
+  for b in 0..node_count {
+    for a in 0..b {
+      if is_linked(a, b) { pairs.push((a, b)) }
+    }
+  }
+
+  pairs
+}
+
+// Ten hubs are all linked to each other, and to 100 leaves each. The other nodes are in pairs.
+fn rich_club() -> Arrows {
+  pairs_where(10, (_, _) => true)
+    + List.filled_by(1_000, leaf => (leaf % 10, 10 + leaf))
+    + List.filled_by(9_000, pair => (2_000 + 2 * pair, 2_001 + 2 * pair))
+}
+
+// Each new node links to both ends of two random links, which makes hubs and many triangles.
+fn grown_by_triangles() -> Arrows {
+  var edges: Arrows = [(0, 1)], rng = random.new(1)
+  for node in 2..2_500 {
+    for (a, b) in rng.sample(edges, 2) { edges.extend([(node, a), (node, b)]) }
+  }
+
+  edges
+}
+
+// Returns each count of the census, and then how many of the original's arrows are left.
+fn traits(shuffle: Arrows, original: Set<(Int, Int)>, is_directed: Bool) -> List<F64> {
+  if is_directed {
+    found = census.count_triads(shuffle)
+    Triad.all.map(triad => F64(found.count(triad))) + [F64(shuffle.count(a => original.has(a)))]
+  } else {
+    found = census.count_shapes(shuffle)
+    Shape.all.map(shape => F64(found.count(shape))) + [F64(shuffle.count(a => original.has(a)))]
+  }
+}
+
+fn sample(arrows: Arrows, is_directed: Bool, times: Int) -> List<List<F64>> {
+  original = Set.of(if is_directed { arrows } else { both_ways(arrows) })
+  parallel.filled_by(sample_size, number => {
+    var shuffle = copy arrows
+    for time in 0..times {
+      seed = 100 * times + time
+      shuffle = if is_directed {
+        census.shuffle_arrows(shuffle, seed, number)
+      } else {
+        census.shuffle_edges(shuffle, seed, number)
+      }
+    }
+
+    traits(shuffle, original, is_directed)
+  })
+}
+
+fn mean_and_variance(values: [F64]) -> (F64, F64) {
+  mean = values.sum() / F64(values.size)
+  (mean, values.sum(value => (value - mean).powi(2)) / F64(values.size - 1))
+}
+
+// Prints the largest gap between the two samples' means, in standard errors. Chance alone seldom
+// takes it past 4.
+fn measure(title: Str, arrows: Arrows, is_directed: Bool) {
+  (once, again) = (sample(arrows, is_directed, 1), sample(arrows, is_directed, times_over))
+  var largest = 0.0
+  for at in 0..once[0].size {
+    (mean, variance) = mean_and_variance(once.map(traits => traits[at]))
+    (long_mean, long_variance) = mean_and_variance(again.map(traits => traits[at]))
+    if mean == long_mean { continue }
+    error = ((variance + long_variance) / F64(sample_size)).sqrt()
+    largest = max(largest, (mean - long_mean).abs() / error)
+  }
+
+  Console.print("{title}, {arrows.size} edges: the largest gap is {largest.to_fixed(1)}")
+}
+
+fn main() {
+  circle = List.filled_by(10_000, i => (i / 2, (i / 2 + 1 + i % 2) % 5_000))
+  networks: List<(Str, Arrows)> = [
+    ("a circle", circle),
+    ("separate cliques", pairs_where(1_000, (a, b) => a / 20 == b / 20)),
+    ("a rich club", rich_club()),
+    ("hubs and triangles", grown_by_triangles()),
+    (
+      "a core with a fringe",
+      pairs_where(1_000, (a, b) => b < 100 or a < 100 and (b - a) % 20 == 0),
+    ),
+    ("nested, with noise", pairs_where(200, (a, b) => a + b < 190 + 20 * ((a + b) % 2))),
+    ("two halves", pairs_where(140, (a, b) => a % 2 != b % 2)),
+    ("nearly complete", pairs_where(140, (a, b) => a / 3 != b / 3)),
+  ]
+
+  for (title, edges) in networks {
+    measure("{title}, undirected", edges, is_directed: false)
+    returned = edges.filter(((a, b)) => (a + b) % 5 == 0).map(((a, b)) => (b, a))
+    measure("{title}, directed", edges + returned, is_directed: true)
+  }
+
+  measure(
+    "a tournament",
+    pairs_where(141, (_, _) => true).map(((a, b)) => if b - a <= 70 { (a, b) } else { (b, a) }),
+    is_directed: true,
+  )
+}
