@@ -15,12 +15,13 @@ import ./counting/triads { TriadCounts, triad_counts }
 import ./definition/answers { are_profiles_of }
 import ./definition/names { directed_node_names, node_names }
 import ./definition/network { network_of }
+import ./definition/shuffles { has_same_degrees, has_same_ties, is_simple, linked_names }
 import ./figures
 import ./patterns
+import ./proofs/rewiring { linked_nodes_are_no_more }
 import ./shapes
 import ./shuffling/comparing { shape_figures, triad_figures }
-import ./shuffling/mixing { shuffled }
-import ./shuffling/start { directed_start, undirected_start }
+import ./shuffling/start { start_of }
 
 pub type Shape = shapes.Shape
 pub type Role = shapes.Role
@@ -114,10 +115,23 @@ pub fn shuffle_edges<Name: Key + Copy>(
   number: Int,
   nodes: [Name] = [],
 ) -> List<(Name, Name)> fails TooManyNodes {
+  spec names = linked_names(edges)
+
+  claim never panics
+  claim terminates
+  claim fails == (node_names(edges, nodes).size > 4_294_967_295)
+  claim if succeeds {
+    is_simple(result, names) and every (a, b) in result { not result.has((b, a)) }
+  }
+
+  claim if succeeds {
+    has_same_degrees(network_of(names, result), network_of(names, edges))
+  }
+
+  proof linked_nodes_are_no_more(edges, nodes, true)
   _ = number_nodes(edges, nodes, loops_name_nodes: true)
-  start = undirected_start(edges)
-  arrows = shuffled(start.node_count(), start.arrows, seed, number)
-  start.named(arrows.filter(((a, b)) => a < b))
+  start_of(edges, is_directed: false)
+    .shuffled_edges(seed, number, proof_only(network_of(names, edges)))
 }
 
 // The same for a directed graph. Every node keeps its one-way arrows out, its one-way arrows in and
@@ -128,9 +142,20 @@ pub fn shuffle_arrows<Name: Key + Copy>(
   number: Int,
   nodes: [Name] = [],
 ) -> List<(Name, Name)> fails TooManyNodes {
+  spec names = linked_names(arrows)
+
+  claim never panics
+  claim terminates
+  claim fails == (directed_node_names(arrows, nodes).size > 4_294_967_295)
+  claim if succeeds { is_simple(result, names) }
+  claim if succeeds {
+    has_same_ties(network_of(names, result), network_of(names, arrows))
+  }
+
+  proof linked_nodes_are_no_more(arrows, nodes, false)
   _ = number_nodes(arrows, nodes, loops_name_nodes: false)
-  start = directed_start(arrows)
-  start.named(shuffled(start.node_count(), start.arrows, seed, number))
+  start_of(arrows, is_directed: true)
+    .shuffled_arrows(seed, number, proof_only(network_of(names, arrows)))
 }
 
 // A deviation needs at least two shuffles.
@@ -157,7 +182,7 @@ pub fn compare_shapes<Name: Key + Copy>(
 ) -> ShapeComparison fails TooFewShuffles | TooManyNodes {
   if shuffles < 2 { fail TooFewShuffles {} }
   _ = number_nodes(edges, nodes, loops_name_nodes: true)
-  start = undirected_start(edges)
+  start = start_of(edges, is_directed: false)
   ShapeComparison { all: shape_figures(start.node_count(), start.arrows, seed, shuffles) }
 }
 
@@ -178,7 +203,8 @@ pub fn compare_triads<Name: Key + Copy>(
 ) -> TriadComparison fails TooFewShuffles | TooManyNodes {
   if shuffles < 2 { fail TooFewShuffles {} }
   node_count = u32(number_nodes(arrows, nodes, loops_name_nodes: false).numbers.size)
-  start = directed_start(arrows)
+  proof linked_nodes_are_no_more(arrows, nodes, false)
+  start = start_of(arrows, is_directed: true)
   TriadComparison {
     all: triad_figures(start.node_count(), node_count, start.arrows, seed, shuffles),
   }

@@ -168,6 +168,14 @@ pub spec fn Network.tie(self, a: Int, b: Int) -> Tie {
   tie_with(@has_arrow(a, b), @has_arrow(b, a))
 }
 
+// With `:outgoing`, `:incoming` and `:mutual`, these are a node's one-way arrows out, its one-way
+// arrows in and its mutual pairs.
+pub spec fn Network.count_ties(self, node: Int, tie: Tie) -> Int {
+  opaque
+
+  over_each(@size(), other => Int(@tie(node, other) == tie))
+}
+
 // proved.stet shows that `triad_of` chooses the pattern whose drawing the three ties match.
 pub spec fn pattern_of(ab: Tie, ac: Tie, bc: Tie) -> Triad {
   opaque

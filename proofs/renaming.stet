@@ -154,7 +154,7 @@ spec fn a_role_in(shape: Shape) -> Role {
 
 // These compare a sum of g, over n nodes, with one of f over m, in which those have new numbers and
 // any others add nothing.
-proof fn each_renamed(n: Int, m: Int, numbers: [u32], f: fn(Int) -> Int, g: fn(Int) -> Int) {
+pub proof fn each_renamed(n: Int, m: Int, numbers: [u32], f: fn(Int) -> Int, g: fn(Int) -> Int) {
   require is_choice(numbers, n, m), every a in 0..n { g(a) == f(renamed(numbers, a)) }
   require every a in 0..m { lists(numbers, a) or f(a) == 0 }
 

@@ -3,11 +3,11 @@
 
 import parallel
 import ../census { TooManyNodes, count_shapes }
-import ../counting/links { Edge, has_edge }
+import ../counting/links { Edge, are_below }
 import ../counting/triads { triad_counts }
-import ../definition/network { network_with }
 import ../figures { Figures, compare_counts }
 import ../patterns { Triad }
+import ../proofs/rewiring { numbered_network }
 import ../shapes { Shape }
 import ./mixing { shuffled }
 
@@ -16,6 +16,8 @@ const batch_size = 4
 
 pub fn shape_figures(linked_count: u32, arrows: [Edge], seed: Int, shuffles: Int) -> List<Figures>
     fails TooManyNodes {
+  proved require are_below(arrows, linked_count)
+
   counts = in_batches(shuffles, number => shapes_in(shuffled(linked_count, arrows, seed, number)))
   compare_counts(shapes_in(arrows), counts, Shape.all.map(_ => true))
 }
@@ -28,6 +30,8 @@ pub fn triad_figures(
   seed: Int,
   shuffles: Int,
 ) -> List<Figures> {
+  proved require are_below(arrows, linked_count) and linked_count <= node_count
+
   counts = in_batches(shuffles, number => {
     triads_in(node_count, shuffled(linked_count, arrows, seed, number))
   })
@@ -45,8 +49,9 @@ fn shapes_in(arrows: [Edge]) -> List<i128> fails TooManyNodes {
 }
 
 fn triads_in(node_count: u32, arrows: [Edge]) -> List<i128> {
-  spec network = network_with(node_count, (from, to) => has_edge(arrows, from, to))
-  counts = triad_counts(node_count, arrows, proof_only(network))
+  proved require are_below(arrows, node_count)
+
+  counts = triad_counts(node_count, arrows, proof_only(numbered_network(node_count, arrows)))
   Triad.all.map(triad => counts[Int(triad)])
 }
 

@@ -5,7 +5,7 @@
 // links among a few nodes without regard for such clashes, until there are none again.
 
 import random
-import ../counting/links { Edge }
+import ../counting/links { Edge, are_below }
 import ./wiring { Wiring }
 
 // Among more nodes than this, a detour makes new clashes faster than it ends them.
@@ -15,6 +15,10 @@ const most_steps = 200
 
 // Takes detours within groups of nodes that are side by side in `order`.
 pub fn take_detours(edit wiring: Wiring, order: [u32], edit rng: random.Rng) {
+  proved require wiring.has_all(order)
+  claim never panics
+  claim identical(wiring.original, old wiring.original)
+
   first_size = if order.size <= group_size { order.size } else { 1 + rng.below(group_size) }
   take_detours_among(edit wiring, order[..first_size], edit rng)
   for group in order[first_size..].chunks(group_size) {
@@ -24,6 +28,10 @@ pub fn take_detours(edit wiring: Wiring, order: [u32], edit rng: random.Rng) {
 
 // Here a node goes by its position in the group.
 fn take_detours_among(edit wiring: Wiring, group: [u32], edit rng: random.Rng) {
+  proved require wiring.has_all(group) and group.size <= group_size
+  claim never panics
+  claim identical(wiring.original, old wiring.original)
+
   var one_way = List<Edge>(), mutual = List<Edge>()
   for a in 0..group.size {
     for b in 0..a {
@@ -51,11 +59,21 @@ fn take_detours_among(edit wiring: Wiring, group: [u32], edit rng: random.Rng) {
 // The one-way arrows come first in `links`. Returns none if the detour doesn't end in time. The way
 // back is as likely as the way there, since both climb through the same clashes.
 fn detour(take links: List<Edge>, one_way_count: Int, edit rng: random.Rng) -> List<Edge>? {
+  require 0 < one_way_count <= links.size
+  claim never panics
+  claim if result is some(reached) {
+    reached.size == (old links).size
+      and every n: u32 { not are_below(old links, n) or are_below(reached, n) }
+  }
+
   // Each new clash is allowed once in this many times. No one value suits every network.
   odds = 2 + rng.below(1 + links.size / 3)
 
   var clashes = 0
-  for _ in 0..most_steps {
+  for step in 0..most_steps {
+    invariant links.size == (old links).size and clashes.abs() <= step << 52
+    invariant every n: u32 { not are_below(old links, n) or are_below(links, n) }
+
     i = rng.below(links.size)
     is_mutual = i >= one_way_count
     j = if is_mutual {
@@ -77,12 +95,16 @@ fn detour(take links: List<Edge>, one_way_count: Int, edit rng: random.Rng) -> L
 }
 
 fn swap_ends(edit links: List<Edge>, i: Int, j: Int) {
+  require 0 <= i < links.size, 0 <= j < links.size
+
   (first, second) = (links[i].1, links[j].1)
   links[i].1 = second
   links[j].1 = first
 }
 
 fn is_allowed(new_clashes: Int, odds: Int, edit rng: random.Rng) -> Bool {
+  require odds > 0
+
   for _ in 0..new_clashes {
     if rng.below(odds) != 0 { return false }
   }
@@ -93,6 +115,9 @@ fn is_allowed(new_clashes: Int, odds: Int, edit rng: random.Rng) -> Bool {
 // A clash is a self-loop, or two links between the same nodes. This counts those that links i and j
 // are part of, give or take a number that swapping their ends doesn't change.
 fn clashes_of(links: [Edge], i: Int, j: Int) -> Int {
+  require 0 <= i < links.size, 0 <= j < links.size
+  claim -1 <= result <= 2 * links.size + 2
+
   (first, second) = (links[i], links[j])
   links.count(link => are_parallel(link, first))
     + links.count(link => are_parallel(link, second))

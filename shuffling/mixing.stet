@@ -4,7 +4,9 @@
 // Any change to the moves, or to the random numbers that they draw, changes published figures.
 
 import random
-import ../counting/links { Edge }
+import ../counting/links { Edge, are_below }
+import ../definition/shuffles { has_same_ties }
+import ../proofs/rewiring { numbered_network }
 import ./detours { take_detours }
 import ./partners { Partners }
 import ./rounds { round_count }
@@ -13,11 +15,22 @@ import ./trades { trade_in_pairs }
 import ./wiring { Wiring }
 
 pub fn shuffled(node_count: u32, arrows: [Edge], seed: Int, number: Int) -> List<Edge> {
+  spec network = numbered_network(node_count, arrows)
+
+  proved require are_below(arrows, node_count)
+  claim never panics
+  claim terminates
+  claim are_below(result, node_count) and result.all_distinct(arrow => arrow)
+  claim every (from, to) in result { from != to }
+  claim has_same_ties(numbered_network(node_count, result), network)
+
   var wiring = Wiring(node_count, arrows), rng = random.stream(seed, number)
   ties = ties_to_swap(wiring)
   partners = Partners(wiring)
-  has_one_way = arrows.any(((from, to)) => wiring.tie(from, to) is :outgoing)
+  has_one_way = has_one_way_arrows(wiring)
   for _ in 0..round_count(wiring) {
+    invariant identical(wiring.original, network)
+
     for tie in ties { swap_pairs(edit wiring, tie, edit rng) }
     order = partners.draw(edit rng)
     trade_in_pairs(edit wiring, order, edit rng)
@@ -25,4 +38,12 @@ pub fn shuffled(node_count: u32, arrows: [Edge], seed: Int, number: Int) -> List
   }
 
   wiring.arrows()
+}
+
+fn has_one_way_arrows(wiring: Wiring) -> Bool {
+  for node in 0..wiring.node_count() {
+    if wiring.count(u32(node), :outgoing) > 0 { return true }
+  }
+
+  false
 }

@@ -6,27 +6,42 @@ import ./wiring { Wiring }
 
 // The nodes in two orders, each in runs of equals. A node's standing is its arrows out less its
 // arrows in, which tells nodes apart in a pecking order, where all have about the same degree.
-pub type Partners { by_degree: Runs, by_standing: Runs }
+pub type Partners { pub readonly node_count: u32, by_degree: Runs, by_standing: Runs }
+  claim are_runs_below(@by_degree, @node_count) and are_runs_below(@by_standing, @node_count)
 
 type Runs = List<List<u32>>
+
+spec fn are_runs_below(runs: Runs, node_count: Int) -> Bool {
+  every run in runs {
+    every node in run { node < node_count }
+  }
+}
 
 // Nodes are stirred in groups of this many, so that unequal ones meet too.
 const group_size = 6
 
 pub fn Partners.new(wiring: Wiring) -> Partners {
+  claim never panics
+  claim result.node_count == wiring.node_count()
+
   degrees = List.filled_by(wiring.node_count(), at => {
     node = u32(at)
     standing = wiring.count(node, :outgoing) - wiring.count(node, :incoming)
-    (wiring.row(node).size, standing, wiring.count(node, :mutual))
+    (Int(wiring.degree(node)), standing, wiring.count(node, :mutual))
   })
 
   Partners {
+    node_count: wiring.node_count(),
     by_degree: runs_of(degrees),
     by_standing: runs_of(degrees.map(((degree, standing, mutual)) => (standing, degree, mutual))),
   }
 }
 
 fn runs_of(keys: [(Int, Int, Int)]) -> Runs {
+  require keys.size <= u32.max_value()
+  claim never panics
+  claim are_runs_below(result, keys.size)
+
   var nodes = List.filled_by(keys.size, node => (keys[node], u32(node)))
   nodes.sort()
   nodes.chunks_by(node => node.0).map(run => run.map(node => node.1))
@@ -34,6 +49,10 @@ fn runs_of(keys: [(Int, Int, Int)]) -> Runs {
 
 // Returns the nodes in an order that puts partners side by side.
 pub fn Partners.draw(self, edit rng: random.Rng) -> List<u32> {
+  claim never panics
+  claim terminates
+  claim every node in result { node < @node_count }
+
   runs = if rng.below(2) == 0 { @by_degree } else { @by_standing }
   var order = List<u32>()
   for equals in runs {

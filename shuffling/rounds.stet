@@ -7,8 +7,17 @@ import ./wiring { Wiring }
 // round, and more rounds cost it little. A dense core blocks most moves, and can need ten times as
 // many.
 pub fn round_count(wiring: Wiring) -> Int {
-  degrees = List.filled_by(wiring.node_count(), node => wiring.row(u32(node)).size)
-  ends = degrees.sum(degree => i128(degree))
+  claim never panics
+  claim terminates
+
+  var degrees = List<Size>(), ends = i128(0)
+  for node in 0..wiring.node_count() {
+    invariant degrees.size == node and ends == degrees.sum() and 0 <= ends <= node * u32.max_value()
+
+    degrees.push(wiring.degree(u32(node)))
+    ends += degrees[node]
+  }
+
   if ends == 0 or is_plainly_fixed(wiring) { return 0 }
 
   core = i128(core_size(degrees))
@@ -16,25 +25,47 @@ pub fn round_count(wiring: Wiring) -> Int {
 }
 
 // Returns the largest k such that k nodes have at least k neighbors each.
-fn core_size(degrees: [Int]) -> Int {
+fn core_size(degrees: [Size]) -> Size {
+  claim result <= degrees.size and result * result <= degrees.sum()
+
   sorted = degrees.sorted()
   var size = 0
-  while size < sorted.size and sorted[sorted.size - 1 - size] > size { size += 1 }
+  while size < sorted.size and sorted[sorted.size - 1 - size] > size {
+    invariant size == 0 or sorted[sorted.size - size] >= size
+
+    size += 1
+  }
+
+  spec core = sorted[sorted.size - size..]
+  proof sum_bounds(core, degree => degree, size, Size.largest())
   size
 }
 
 // A node that has the same tie to all the others has no choice, and can be set aside. If they all
 // can be in turn, as in a star or a clique, the network has no other arrangement.
 fn is_plainly_fixed(wiring: Wiring) -> Bool {
+  claim never panics
+
   // For each count and tie, how many nodes have that many of that tie.
   var holders = List.filled(wiring.node_count(), [0; 4])
   for node in 0..wiring.node_count() {
-    for tie in Tie.all { holders[wiring.count(u32(node), tie)][Int(tie)] += 1 }
+    invariant holders.size == wiring.node_count()
+    invariant every row in holders, tie: Tie { row[Int(tie)] <= node }
+
+    for at, tie in Tie.all {
+      invariant holders.size == wiring.node_count()
+      invariant every row in holders, kind in 0..4 { row[kind] <= node + Int(kind < at) }
+
+      holders[wiring.count(u32(node), tie)][at] += 1
+    }
   }
 
   // Every node that's left has these ties to those that were set aside.
   var aside = [0; 4]
   for others in reverse 1..holders.size {
+    invariant holders.size == wiring.node_count()
+    invariant every kind in 0..4 { 0 <= aside[kind] <= max(holders.size - others, 0) }
+
     tie = Tie.all.first_where(tie => holders[aside[Int(tie)] + others][Int(tie)] > 0)
       else return false
     holders[aside[Int(tie)] + others][Int(tie)] -= 1

@@ -10,8 +10,15 @@ import ./wiring { Wiring }
 
 // Pairs off the nodes that are side by side in `order`.
 pub fn trade_in_pairs(edit wiring: Wiring, order: [u32], edit rng: random.Rng) {
+  proved require wiring.has_all(order)
+  claim never panics
+  claim identical(wiring.original, old wiring.original)
+
   var offers: Offers = List.filled_by(Tie.all.size, _ => List.filled_by(Tie.all.size, _ => []))
   for at in 1 + rng.below(2)..order.size by 2 {
+    invariant identical(wiring.original, old wiring.original)
+      and are_offers(offers, wiring.node_count())
+
     trade(edit wiring, order[at - 1], order[at], edit offers, edit rng)
   }
 }
@@ -19,7 +26,22 @@ pub fn trade_in_pairs(edit wiring: Wiring, order: [u32], edit rng: random.Rng) {
 // The nodes to which two partners have different ties, by the first one's tie and the second one's.
 type Offers = List<List<List<u32>>>
 
+spec fn are_offers(offers: Offers, node_count: Int) -> Bool {
+  offers.size == 4 and every row in offers {
+    row.size == 4 and every nodes in row {
+      every node in nodes { node < node_count }
+    }
+  }
+}
+
 fn trade(edit wiring: Wiring, a: u32, b: u32, edit offers: Offers, edit rng: random.Rng) {
+  proved require a < wiring.node_count()
+    and b < wiring.node_count()
+    and are_offers(offers, wiring.node_count())
+  claim never panics
+  claim identical(wiring.original, old wiring.original)
+  claim are_offers(offers, wiring.node_count())
+
   for node, tie in wiring.row(a) {
     other = if node == b { tie.reversed() } else { wiring.tie(b, node) }
     if other != tie { offers[Int(tie)][Int(other)].push(node) }
@@ -48,8 +70,19 @@ fn deal(
   edit theirs: List<u32>,
   edit rng: random.Rng,
 ) {
+  proved require a < wiring.node_count()
+    and b < wiring.node_count()
+    and wiring.has_all(ours)
+    and wiring.has_all(theirs)
+  claim never panics
+  claim identical(wiring.original, old wiring.original)
+  claim ours.is_empty() and theirs.is_empty()
+
   total = ours.size + theirs.size
   for dealt in 0..ours.size {
+    invariant identical(wiring.original, old wiring.original)
+    invariant wiring.has_all(ours) and wiring.has_all(theirs)
+
     if rng.below(total - dealt) >= theirs.size { continue }
     c = ours.swap_remove(rng.below(ours.size))
     d = theirs.swap_remove(rng.below(theirs.size))

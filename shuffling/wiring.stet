@@ -1,45 +1,140 @@
 // A network that can be rewired, though only in ways that keep every node's degrees. An undirected
 // network is one whose ties are all mutual.
 
-import ../counting/links { Edge }
+import ../counting/links { Edge, are_below, has_edge }
+import ../definition/network { Network }
+import ../definition/shuffles { has_same_ties }
+import ../definition/sums { over_each }
 import ../patterns { Tie, tie_with }
+import ../proofs/orders { lists }
+import ../proofs/renaming { is_choice, renamed }
+import ../proofs/rewiring { each_differs_among, each_differs_at, numbered_network }
+import ./rows { Rows }
 
-// Each node's row has its neighbors, with the ties as that node sees them.
-pub type Wiring { rows: List<Map<u32, Tie>> }
+pub type Wiring { pub readonly rows: Rows, pub readonly original: ProofOnly<Network> }
+  claim @rows.maps.size == @original.size()
+  claim every node in 0..@original.size(), tie: Tie {
+    @rows.count_ties(node, tie) == @original.count_ties(node, tie)
+  }
+
+pub spec fn Wiring.has_all(self, nodes: [u32]) -> Bool {
+  every node in nodes { node < @original.size() }
+}
 
 pub fn Wiring.new(node_count: u32, arrows: [Edge]) -> Wiring {
-  var wiring = Wiring { rows: List.filled_by(node_count, _ => Map<u32, Tie>()) }
-  for (from, to) in arrows {
+  spec network = numbered_network(node_count, arrows)
+
+  proved require are_below(arrows, node_count)
+  claim never panics
+  claim identical(result.original, network)
+
+  var rows = Rows(node_count)
+  for at, (from, to) in arrows {
+    invariant rows.maps.size == node_count
+    invariant every a in 0..node_count, b in 0..node_count {
+      rows.tie_at(a, b).has_arrow_out == (a != b and has_edge(arrows[..at], a, b))
+    }
+
     if from != to {
-      wiring.set_tie(from, to, tie_with(true, wiring.tie(from, to).has_arrow_in))
+      rows.set_tie(from, to, tie_with(true, rows.tie(from, to).has_arrow_in))
     }
   }
 
-  wiring
+  proof same_arrows_give_same_counts(rows, network)
+  Wiring { rows, original: proof_only(network) }
 }
 
-pub fn Wiring.node_count(self) -> u32 { u32(@rows.size) }
+proof fn same_arrows_give_same_counts(rows: Rows, network: Network) {
+  spec n = network.size()
 
-pub fn Wiring.tie(self, from: u32, to: u32) -> Tie { @rows[from].get(to) else :apart }
+  require rows.maps.size == n
+  require every a in 0..n, b in 0..n { rows.tie_at(a, b).has_arrow_out == network.has_arrow(a, b) }
+
+  claim every node in 0..n, tie: Tie {
+    rows.count_ties(node, tie) == network.count_ties(node, tie)
+  } by {
+    prove every other in 0..n { rows.tie_at(node, other) == network.tie(node, other) }
+    each_differs_at(
+      n,
+      other => Int(rows.tie_at(node, other) == tie),
+      other => Int(network.tie(node, other) == tie),
+      -1,
+    )
+  }
+}
+
+pub fn Wiring.node_count(self) -> u32 { u32(@rows.maps.size) }
+
+pub fn Wiring.tie(self, from: u32, to: u32) -> Tie {
+  require from < @node_count()
+
+  @rows.tie(from, to)
+}
+
+pub fn Wiring.row(self, node: u32) -> read Map<u32, Tie> {
+  require node < @node_count()
+
+  @rows.maps[node]
+}
+
+pub fn Wiring.degree(self, node: u32) -> Size {
+  require node < @node_count()
+  claim never panics
+  claim result == @row(node).size and result < @node_count()
+
+  spec with_itself = @row(node).keys() + [node]
+  proof pigeonhole_in_range(with_itself, other => other, 0, @node_count())
+  @row(node).size
+}
 
 // Returns how many other nodes have this tie with the node.
 pub fn Wiring.count(self, node: u32, wanted: Tie) -> Int {
-  if wanted is :apart { return @rows.size - 1 - @rows[node].size }
-  @rows[node].count((_, tie) => tie == wanted)
-}
+  require node < @node_count()
+  claim never panics
+  claim 0 <= result < @node_count()
 
-pub fn Wiring.row(self, node: u32) -> read Map<u32, Tie> { @rows[node] }
+  degree = @degree(node)
+  if wanted is :apart { return @node_count() - 1 - degree }
+  @row(node).count((_, tie) => tie == wanted)
+}
 
 // Returns every arrow, in order.
 pub fn Wiring.arrows(self) -> List<Edge> {
+  spec n = @original.size()
+
+  claim never panics
+  claim are_below(result, n) and result.all_distinct(arrow => arrow)
+  claim every (from, to) in result { from != to }
+  claim has_same_ties(numbered_network(n, result), @original)
+
   var arrows = List<Edge>()
   for from in 0..@node_count() {
-    for to, tie in @rows[from] {
-      if tie.has_arrow_out { arrows.push((u32(from), to)) }
+    invariant arrows.all_distinct(arrow => arrow)
+    invariant every a: u32, b: u32 {
+      arrows.has((a, b)) == (a < from and @rows.tie_at(a, b).has_arrow_out)
+    }
+
+    row = @row(u32(from))
+    for at in 0..row.size {
+      invariant arrows.all_distinct(arrow => arrow)
+      invariant every a: u32, b: u32 {
+        arrows.has((a, b))
+          == ((a < from or a == from and row.position(b) is some(i) and i < at)
+            and @rows.tie_at(a, b).has_arrow_out)
+      }
+
+      if row.value_at(at).has_arrow_out { arrows.push((u32(from), row.key_at(at))) }
     }
   }
 
+  spec unsorted = arrows
   arrows.sort()
+  proof permutation_distinct(unsorted, arrows, arrow => arrow)
+  prove every a in 0..n, b in 0..n {
+    arrows.has((u32(a), u32(b))) == @rows.tie_at(a, b).has_arrow_out
+  }
+
+  proof same_arrows_give_same_counts(@rows, numbered_network(n, arrows))
   arrows
 }
 
@@ -47,34 +142,87 @@ pub fn Wiring.arrows(self) -> List<Edge> {
 // that it gave. Returns whether they did. If `c` is `b`, the ties are those between `a` and `b`, so
 // the swap reverses the cycle of `a`, `b` and `d`.
 pub fn Wiring.swap(edit self, a: u32, b: u32, c: u32, d: u32) -> Bool {
+  require a < @node_count(), b < @node_count(), c < @node_count(), d < @node_count()
+  claim never panics
+  claim identical(@original, old @original)
+
   if a == b or c == d or a == c or a == d or b == d { return false }
   opposite = if c == b { a } else { c }
   (first, second) = (@tie(a, c), @tie(b, opposite))
   if first == second or @tie(a, d) != second or @tie(b, d) != first { return false }
 
-  @set_tie(a, c, second)
-  @set_tie(b, d, second)
-  @set_tie(b, opposite, first)
-  @set_tie(a, d, first)
+  @rows.set_tie(a, c, second)
+  @rows.set_tie(b, d, second)
+  @rows.set_tie(b, opposite, first)
+  @rows.set_tie(a, d, first)
   true
 }
 
 // Gives the nodes in `group` the ties among themselves that their positions have in `part`, if that
 // keeps their degrees.
 pub fn Wiring.rearrange(edit self, group: [u32], part: Wiring) {
-  if not @can_become(group, part) { return }
-  for a in 0..group.size {
-    for b in 0..a { @set_tie(group[a], group[b], part.tie(u32(a), u32(b))) }
+  spec before = old @rows
+  spec n = before.maps.size
+
+  proved require @has_all(group) and part.node_count() == group.size
+  claim never panics
+  claim identical(@original, old @original)
+
+  if not fits(@rows, group, part.rows) { return }
+  copy_ties(edit @rows, group, part.rows)
+  prove every node in 0..n, tie: Tie {
+    @rows.count_ties(node, tie) == before.count_ties(node, tie)
+  } by {
+    if group.find(u32(node)) is some(a) {
+      each_differs_among(
+        n,
+        other => Int(@rows.tie_at(node, other) == tie),
+        other => Int(before.tie_at(node, other) == tie),
+        group,
+        b => gain(before, group, part.rows, a, b, tie),
+      )
+    } else {
+      each_differs_at(
+        n,
+        other => Int(@rows.tie_at(node, other) == tie),
+        other => Int(before.tie_at(node, other) == tie),
+        -1,
+      )
+    }
   }
 }
 
-fn Wiring.can_become(self, group: [u32], part: Wiring) -> Bool {
+// How the tie that `part` has between two positions would change the first one's count of a tie.
+spec fn gain(rows: Rows, group: [u32], part: Rows, a: Int, b: Int, tie: Tie) -> Int {
+  Int(part.tie_at(a, b) == tie) - Int(rows.tie_at(renamed(group, a), renamed(group, b)) == tie)
+}
+
+fn fits(rows: Rows, group: [u32], part: Rows) -> Bool {
+  proved require part.maps.size == group.size and every node in group { node < rows.maps.size }
+  claim never panics
+  claim if result {
+    is_choice(group, group.size, rows.maps.size) and every a in 0..group.size, tie: Tie {
+      over_each(group.size, b => gain(rows, group, part, a, b, tie)) == 0
+    }
+  }
+
   for a in 0..group.size {
+    invariant every done in 0..a, b in 0..group.size { done == b or group[done] != group[b] }
+    invariant every done in 0..a, tie: Tie {
+      over_each(group.size, b => gain(rows, group, part, done, b, tie)) == 0
+    }
+
     var gained = [0; 4]
     for b in 0..group.size {
+      invariant every done in 0..b { a == done or group[a] != group[done] }
+      invariant every tie: Tie {
+        gained[Int(tie)] == over_each(b, done => gain(rows, group, part, a, done, tie))
+          and -b <= gained[Int(tie)] <= b
+      }
+
       if a != b and group[a] == group[b] { return false }
       gained[Int(part.tie(u32(a), u32(b)))] += 1
-      gained[Int(@tie(group[a], group[b]))] -= 1
+      gained[Int(rows.tie(group[a], group[b]))] -= 1
     }
 
     if gained != [0; 4] { return false }
@@ -83,12 +231,34 @@ fn Wiring.can_become(self, group: [u32], part: Wiring) -> Bool {
   true
 }
 
-fn Wiring.set_tie(edit self, from: u32, to: u32, tie: Tie) {
-  if tie is :apart {
-    @rows[from].swap_remove(to)
-    @rows[to].swap_remove(from)
-  } else {
-    @rows[from][to] = tie
-    @rows[to][from] = tie.reversed()
+fn copy_ties(edit rows: Rows, group: [u32], part: Rows) {
+  spec before = old rows
+  spec n = before.maps.size
+
+  proved require part.maps.size == group.size and is_choice(group, group.size, rows.maps.size)
+  claim never panics
+  claim rows.maps.size == n and has_ties_outside(rows, before, group)
+  claim every a in 0..group.size, b in 0..group.size {
+    rows.tie_at(group[a], group[b]) == part.tie_at(a, b)
+  }
+
+  for a in 0..group.size {
+    invariant rows.maps.size == n and has_ties_outside(rows, before, group)
+    invariant every i in 0..a, j in 0..i { rows.tie_at(group[i], group[j]) == part.tie_at(i, j) }
+
+    for b in 0..a {
+      invariant rows.maps.size == n and has_ties_outside(rows, before, group)
+      invariant every i in 0..=a, j in 0..i {
+        i == a and j >= b or rows.tie_at(group[i], group[j]) == part.tie_at(i, j)
+      }
+
+      rows.set_tie(group[a], group[b], part.tie(u32(a), u32(b)))
+    }
+  }
+}
+
+spec fn has_ties_outside(rows: Rows, before: Rows, group: [u32]) -> Bool {
+  every a in 0..before.maps.size, b in 0..before.maps.size {
+    lists(group, a) and lists(group, b) or rows.tie_at(a, b) == before.tie_at(a, b)
   }
 }

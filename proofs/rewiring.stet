@@ -1,0 +1,126 @@
+// How changing a few ties changes a node's counts of them.
+
+import ../counting/links { Edge, has_edge }
+import ../definition/names { names_in }
+import ../definition/network { Network, network_with }
+import ../definition/shuffles { has_same_ties, linked_names }
+import ../definition/sums { over_each }
+import ../patterns { Tie }
+import ./bounds { each_grows }
+import ./orders { each_at, lists }
+import ./renaming { each_renamed, is_choice, renamed }
+import ./summing { each_adds }
+
+pub spec fn numbered_network(node_count: Int, arrows: [Edge]) -> Network {
+  opaque
+
+  require 0 <= node_count <= u32.max_value()
+
+  claim result.size() == node_count
+  claim every a in 0..node_count, b in 0..node_count {
+    result.has_arrow(a, b) == (a != b and has_edge(arrows, a, b))
+  }
+
+  network_with(node_count, (from, to) => has_edge(arrows, from, to))
+}
+
+pub proof fn each_differs_at(n: Int, f: fn(Int) -> Int, g: fn(Int) -> Int, at: Int) {
+  require every a in 0..n { a == at or f(a) == g(a) }
+  decreases n
+
+  claim over_each(n, f) - over_each(n, g) == if 0 <= at < n { f(at) - g(at) } else { 0 }
+
+  if n > 0 { each_differs_at(n - 1, f, g, at) }
+}
+
+pub proof fn each_differs_among(
+  n: Int,
+  f: fn(Int) -> Int,
+  g: fn(Int) -> Int,
+  group: [u32],
+  gain: fn(Int) -> Int,
+) {
+  require is_choice(group, group.size, n), every a in 0..n { lists(group, a) or f(a) == g(a) }
+  require every at in 0..group.size { gain(at) == f(renamed(group, at)) - g(renamed(group, at)) }
+
+  claim over_each(n, f) == over_each(n, g) + over_each(group.size, gain)
+
+  each_renamed(group.size, n, group, a => f(a) - g(a), gain)
+  each_adds(n, f, g, 1, a => f(a) - g(a))
+}
+
+pub spec fn has_arrows_of(network: Network, other: Network) -> Bool {
+  n = network.size()
+  other.size() == n
+    and every a in 0..n, b in 0..n { network.has_arrow(a, b) == other.has_arrow(a, b) }
+}
+
+pub proof fn same_arrows_give_same_ties(network: Network, other: Network) {
+  require has_arrows_of(network, other)
+
+  claim has_same_ties(network, other)
+
+  prove every node in 0..network.size(), tie: Tie {
+    network.count_ties(node, tie) == other.count_ties(node, tie)
+  } by {
+    each_differs_at(
+      network.size(),
+      far => Int(network.tie(node, far) == tie),
+      far => Int(other.tie(node, far) == tie),
+      -1,
+    )
+  }
+}
+
+// Whether `paired` has a mutual pair for each of the network's links, and no other arrow.
+pub spec fn pairs_links_of(paired: Network, network: Network) -> Bool {
+  n = network.size()
+  paired.size() == n
+    and every a in 0..n, b in 0..n { paired.has_arrow(a, b) == network.links(a, b) }
+}
+
+pub proof fn mutual_pairs_give_degrees(paired: Network, network: Network) {
+  require pairs_links_of(paired, network)
+
+  claim every node in 0..network.size() {
+    paired.count_ties(node, :mutual) == network.degree(node)
+  } by {
+    each_differs_at(
+      network.size(),
+      far => Int(paired.tie(node, far) == :mutual),
+      far => Int(network.links(node, far)),
+      -1,
+    )
+  }
+}
+
+pub spec fn is_all_mutual(network: Network) -> Bool {
+  every a in 0..network.size(), b in 0..network.size() {
+    network.has_arrow(a, b) == network.has_arrow(b, a)
+  }
+}
+
+pub proof fn pairs_stay_mutual(shuffle: Network, original: Network) {
+  spec n = original.size()
+
+  require is_all_mutual(original), has_same_ties(shuffle, original)
+
+  claim is_all_mutual(shuffle)
+
+  prove every a in 0..n, b in 0..n { shuffle.tie(a, b) != :outgoing } by {
+    each_at(n, far => Int(original.tie(a, far) == :outgoing), -1)
+    prove shuffle.count_ties(a, :outgoing) == original.count_ties(a, :outgoing)
+    each_grows(b + 1, n, far => Int(shuffle.tie(a, far) == :outgoing))
+    each_grows(0, b, far => Int(shuffle.tie(a, far) == :outgoing))
+  }
+}
+
+pub proof fn linked_nodes_are_no_more<Name: Key + Copy>(
+  edges: [(Name, Name)],
+  nodes: [Name],
+  loops_name_nodes: Bool,
+) {
+  claim linked_names(edges).size <= names_in(edges, nodes, loops_name_nodes).size
+
+  pigeonhole(linked_names(edges), name => name, names_in(edges, nodes, loops_name_nodes))
+}
