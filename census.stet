@@ -180,7 +180,12 @@ pub fn compare_shapes<Name: Key + Copy>(
   shuffles: Int,
   nodes: [Name] = [],
 ) -> ShapeComparison fails TooFewShuffles | TooManyNodes {
+  claim never panics
+  claim terminates
+  claim fails == (shuffles < 2 or node_names(edges, nodes).size > 4_294_967_295)
+
   if shuffles < 2 { fail TooFewShuffles {} }
+  proof linked_nodes_are_no_more(edges, nodes, true)
   _ = number_nodes(edges, nodes, loops_name_nodes: true)
   start = start_of(edges, is_directed: false)
   ShapeComparison { all: shape_figures(start.node_count(), start.arrows, seed, shuffles) }
@@ -201,6 +206,10 @@ pub fn compare_triads<Name: Key + Copy>(
   shuffles: Int,
   nodes: [Name] = [],
 ) -> TriadComparison fails TooFewShuffles | TooManyNodes {
+  claim never panics
+  claim terminates
+  claim fails == (shuffles < 2 or directed_node_names(arrows, nodes).size > 4_294_967_295)
+
   if shuffles < 2 { fail TooFewShuffles {} }
   node_count = u32(number_nodes(arrows, nodes, loops_name_nodes: false).numbers.size)
   proof linked_nodes_are_no_more(arrows, nodes, false)

@@ -16,8 +16,27 @@ pub data Figures {
   scaled_score: F64?,
 }
 
+pub spec fn are_counts(counts: [i128]) -> Bool {
+  every count in counts { count >= 0 }
+}
+
 // Returns the figures at each position of a census, given the real one and the shuffles'.
 pub fn compare_counts(real: [i128], shuffles: [List<i128>], is_connected: [Bool]) -> List<Figures> {
+  proved require shuffles.size >= 2 and is_connected.size == real.size
+  proved require are_counts(real)
+    and every counts in shuffles { counts.size == real.size and are_counts(counts) }
+  claim never panics
+  claim result.size == real.size
+  claim every at, found in result {
+    found.count == real[at]
+      and found.at_least == shuffles.count(counts => counts[at] >= real[at])
+      and found.at_most == shuffles.count(counts => counts[at] <= real[at])
+  }
+
+  claim every at, found in result {
+    found.scaled_score is none or is_connected[at] and found.z_score is not none
+  }
+
   var all =
     List.filled_by(real.size, at => figures_of(real[at], shuffles.map(counts => counts[at])))
 
@@ -36,6 +55,10 @@ pub fn compare_counts(real: [i128], shuffles: [List<i128>], is_connected: [Bool]
 }
 
 fn figures_of(count: i128, shuffled: [i128]) -> Figures {
+  proved require shuffled.size >= 2 and count >= 0 and are_counts(shuffled)
+  claim never panics
+  claim (result.z_score is none) == (result.deviation == 0.0)
+
   // An F64 can't tell huge counts apart, so the mean's whole part is taken off before any rounding.
   (whole, remainder) = exact_mean(shuffled)
   fraction = F64(remainder) / F64(shuffled.size)
@@ -60,8 +83,17 @@ fn figures_of(count: i128, shuffled: [i128]) -> Figures {
 // Returns the quotient and the remainder of the counts' sum by their number. The sum itself might
 // not fit in an i128.
 fn exact_mean(counts: [i128]) -> (i128, i128) {
+  proved require counts.size > 0 and are_counts(counts)
+  claim never panics
+  claim result.0 >= 0
+    and 0 <= result.1 < counts.size
+    and result.0 * counts.size + result.1 == counts.sum()
+
   var whole = i128(0), remainder = i128(0)
-  for count in counts {
+  for at, count in counts {
+    invariant whole >= 0 and 0 <= remainder < counts.size
+    invariant whole * counts.size + remainder == counts[..at].sum() <= at * i128.max_value()
+
     remainder += count % counts.size
     whole += count / counts.size + remainder / counts.size
     remainder %= counts.size

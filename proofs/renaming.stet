@@ -137,7 +137,7 @@ proof fn lone_node_has_no_role(network: Network, node: Int, role: Role) {
   )
 }
 
-spec fn a_role_in(shape: Shape) -> Role {
+pub spec fn a_role_in(shape: Shape) -> Role {
   claim result.shape == shape
 
   match shape {

@@ -6,10 +6,12 @@ import ../definition/network { Network, network_with }
 import ../definition/shuffles { has_same_ties, linked_names }
 import ../definition/sums { over_each }
 import ../patterns { Tie }
-import ./bounds { each_grows }
+import ../shapes { Shape }
+import ./bounds { each_grows, tally_fits }
 import ./orders { each_at, lists }
-import ./renaming { each_renamed, is_choice, renamed }
+import ./renaming { a_role_in, each_renamed, is_choice, renamed }
 import ./summing { each_adds }
+import ./totals { tallies_add_up }
 
 pub spec fn numbered_network(node_count: Int, arrows: [Edge]) -> Network {
   opaque
@@ -123,4 +125,16 @@ pub proof fn linked_nodes_are_no_more<Name: Key + Copy>(
   claim linked_names(edges).size <= names_in(edges, nodes, loops_name_nodes).size
 
   pigeonhole(linked_names(edges), name => name, names_in(edges, nodes, loops_name_nodes))
+}
+
+pub proof fn shape_count_is_natural(network: Network, shape: Shape) {
+  claim network.count(shape) >= 0
+
+  role = a_role_in(shape)
+  prove every node in 0..network.size() { network.tally(node, role) >= 0 } by {
+    tally_fits(network, node, role)
+  }
+
+  each_grows(0, network.size(), node => network.tally(node, role))
+  tallies_add_up(network, role)
 }

@@ -2,24 +2,30 @@
 // them.
 
 import parallel
-import ../census { TooManyNodes, count_shapes }
 import ../counting/links { Edge, are_below }
+import ../counting/numbering { Numbered }
+import ../counting/profiles { profile_nodes, shape_counts }
 import ../counting/triads { triad_counts }
-import ../figures { Figures, compare_counts }
+import ../figures { Figures, are_counts, compare_counts }
 import ../patterns { Triad }
-import ../proofs/rewiring { numbered_network }
+import ../proofs/rewiring { numbered_network, shape_count_is_natural }
+import ../proofs/unconnected { patterns_add_up }
 import ../shapes { Shape }
 import ./mixing { shuffled }
 
 // This many shuffles are in memory at once, however many cores there are.
 const batch_size = 4
 
-pub fn shape_figures(linked_count: u32, arrows: [Edge], seed: Int, shuffles: Int) -> List<Figures>
-    fails TooManyNodes {
-  proved require are_below(arrows, linked_count)
+pub fn shape_figures(linked_count: u32, arrows: [Edge], seed: Int, shuffles: Int) -> List<Figures> {
+  proved require are_below(arrows, linked_count) and shuffles >= 2
+  claim never panics
+  claim result.size == Shape.all.size
 
-  counts = in_batches(shuffles, number => shapes_in(shuffled(linked_count, arrows, seed, number)))
-  compare_counts(shapes_in(arrows), counts, Shape.all.map(_ => true))
+  counts = in_batches(
+    shuffles,
+    number => shapes_in(linked_count, shuffled(linked_count, arrows, seed, number)),
+  )
+  compare_counts(shapes_in(linked_count, arrows), counts, Shape.all.map(_ => true))
 }
 
 // The nodes from `linked_count` up to `node_count` have no arrows.
@@ -30,7 +36,9 @@ pub fn triad_figures(
   seed: Int,
   shuffles: Int,
 ) -> List<Figures> {
-  proved require are_below(arrows, linked_count) and linked_count <= node_count
+  proved require are_below(arrows, linked_count) and linked_count <= node_count and shuffles >= 2
+  claim never panics
+  claim result.size == Triad.all.size
 
   counts = in_batches(shuffles, number => {
     triads_in(node_count, shuffled(linked_count, arrows, seed, number))
@@ -43,22 +51,51 @@ pub fn triad_figures(
   )
 }
 
-fn shapes_in(arrows: [Edge]) -> List<i128> fails TooManyNodes {
-  found = count_shapes(arrows)
-  Shape.all.map(shape => found.count(shape))
+pub fn shapes_in(node_count: u32, arrows: [Edge]) -> List<i128> {
+  spec network = numbered_network(node_count, arrows)
+
+  proved require are_below(arrows, node_count)
+  claim never panics
+  claim result.size == Shape.all.size and are_counts(result)
+  claim every shape: Shape { result[Int(shape)] == network.count(shape) }
+
+  var numbers = Map<u32, u32>()
+  for node in 0..node_count {
+    invariant numbers.size == node
+      and every at in 0..node { numbers.key_at(at) == at and numbers.value_at(at) == at }
+
+    numbers[u32(node)] = u32(node)
+  }
+
+  profiles = profile_nodes(Numbered { numbers, edges: arrows }, proof_only(network))
+  counts = shape_counts(profiles, proof_only(network))
+  prove every shape: Shape { network.count(shape) >= 0 } by {
+    shape_count_is_natural(network, shape)
+  }
+
+  Shape.all.map(shape => counts[Int(shape)])
 }
 
-fn triads_in(node_count: u32, arrows: [Edge]) -> List<i128> {
-  proved require are_below(arrows, node_count)
+pub fn triads_in(node_count: u32, arrows: [Edge]) -> List<i128> {
+  spec network = numbered_network(node_count, arrows)
 
-  counts = triad_counts(node_count, arrows, proof_only(numbered_network(node_count, arrows)))
+  proved require are_below(arrows, node_count)
+  claim never panics
+  claim result.size == Triad.all.size and are_counts(result)
+  claim every triad: Triad { result[Int(triad)] == network.count_pattern(triad) }
+
+  counts = triad_counts(node_count, arrows, proof_only(network))
+  proof patterns_add_up(network)
   Triad.all.map(triad => counts[Int(triad)])
 }
 
-fn in_batches<E>(shuffles: Int, count: pure fn(Int) -> List<i128> fails E) -> List<List<i128>>
-    fails E {
+inline fn in_batches(shuffles: Int, count: pure fn(Int) -> List<i128>) -> List<List<i128>> {
   var counts = List<List<i128>>()
   while counts.size < shuffles {
+    invariant counts.size <= max(shuffles, 0)
+      and every number, found in counts { found == count(number) }
+    decreases shuffles - counts.size
+
     done = counts.size
     counts.append(parallel.filled_by(min(batch_size, shuffles - done), at => count(done + at)))
   }

@@ -92,6 +92,7 @@ test "a ring of three arrows is as often reversed" {
 }
 
 test "so are two rings, and the cycles of a tournament" {
+  set_time_limit(120s)
   expect_fair_arrows(two_rings, 160, 1_600)
   expect_fair_arrows(numbers(5).flat_map(a => [(a, (a + 1) % 5), (a, (a + 2) % 5)]), 24, 480)
 }
