@@ -4,14 +4,20 @@ import ./census
 import ./counting/links { Edge, Link, distinct_links, makes_link }
 import ./definition/names { directed_node_names, node_names }
 import ./definition/network { Network, network_of }
+import ./definition/shuffles { linked_names }
 import ./patterns { Tie, Triad, tie_with, triad_of }
+import ./proofs/naming {
+  are_edges_renamed, are_renamed, idle_edge_names_no_node, is_one_to_one, renaming_keeps_order,
+}
 import ./proofs/ranks { order_of_nodes_is_ignored }
 import ./proofs/renaming {
   linked_nodes_are_enough, positions_in, renaming_keeps_count, renaming_keeps_degree,
   renaming_keeps_tally,
 }
+import ./proofs/starts { same_arrows_are_listed_alike }
 import ./proofs/unconnected { patterns_add_up }
 import ./shapes { Profile, Role, Shape }
+import ./shuffling/start { start_of }
 
 // Whether the list has different nodes of a graph, and among them all that have an edge to another.
 spec fn has_linked_nodes<Name: Key + Copy>(
@@ -310,9 +316,102 @@ pub proof fn just_the_connected_sets_have_shapes(network: Network, a: Int, b: In
       and (ab or ac or bd or cd))
 }
 
+// A self-loop anywhere changes no figure, and nor does a repeat of an earlier edge, either way
+// round.
+pub proof fn idle_edges_change_no_figure(
+  edges: [(Int, Int)],
+  nodes: [Int],
+  longer: [(Int, Int)],
+  at: Int,
+  edge: (Int, Int),
+  seed: Int,
+  shuffles: Int,
+) {
+  require 0 <= at <= edges.size and longer == edges[..at] + [edge] + edges[at..]
+  require edge.0 == edge.1 or joins(edges[..at], edge.0, edge.1)
+
+  claim if census.compare_shapes(edges, seed, shuffles, nodes) returns before
+      and census.compare_shapes(longer, seed, shuffles, nodes) returns after {
+    identical(before, after)
+  }
+
+  idle_edge_names_no_node(edges, [], at, edge)
+  if start_of(edges, false) returns first and start_of(longer, false) returns second {
+    same_arrows_are_listed_alike(first, second)
+  }
+}
+
+// The same for a directed graph, where a repeat has to go the same way.
+pub proof fn idle_arrows_change_no_figure(
+  arrows: [(Int, Int)],
+  nodes: [Int],
+  longer: [(Int, Int)],
+  at: Int,
+  arrow: (Int, Int),
+  seed: Int,
+  shuffles: Int,
+) {
+  require 0 <= at <= arrows.size and longer == arrows[..at] + [arrow] + arrows[at..]
+  require arrow.0 == arrow.1 or arrows[..at].has(arrow)
+
+  claim if census.compare_triads(arrows, seed, shuffles, nodes) returns before
+      and census.compare_triads(longer, seed, shuffles, nodes) returns after {
+    identical(before, after)
+  }
+
+  idle_edge_names_no_node(arrows, [], at, arrow)
+  idle_edge_names_no_node(arrows, nodes, at, arrow)
+  if start_of(arrows, true) returns first and start_of(longer, true) returns second {
+    same_arrows_are_listed_alike(first, second)
+  }
+}
+
+pub proof fn renaming_changes_no_figure(
+  edges: [(Int, Int)],
+  nodes: [Int],
+  new_edges: [(Text, Text)],
+  new_nodes: [Text],
+  new_names: Map<Int, Text>,
+  seed: Int,
+  shuffles: Int,
+) {
+  require is_one_to_one(new_names),
+    are_edges_renamed(edges, new_edges, new_names),
+    are_renamed(nodes, new_nodes, new_names)
+
+  claim if census.compare_shapes(edges, seed, shuffles, nodes) returns before
+      and census.compare_shapes(new_edges, seed, shuffles, new_nodes) returns after {
+    identical(before, after)
+  }
+
+  claim if census.compare_triads(edges, seed, shuffles, nodes) returns before
+      and census.compare_triads(new_edges, seed, shuffles, new_nodes) returns after {
+    identical(before, after)
+  }
+
+  renaming_keeps_order(edges, [], new_edges, [], new_names)
+  renaming_keeps_order(edges, nodes, new_edges, new_nodes, new_names)
+  (names, renamed) = (linked_names(edges), linked_names(new_edges))
+  prove every a in 0..names.size, b in 0..names.size {
+    edges.has((names[a], names[b])) == new_edges.has((renamed[a], renamed[b]))
+  }
+
+  if start_of(edges, false) returns first and start_of(new_edges, false) returns second {
+    same_arrows_are_listed_alike(first, second)
+  }
+
+  if start_of(edges, true) returns first and start_of(new_edges, true) returns second {
+    same_arrows_are_listed_alike(first, second)
+  }
+}
+
 // A generic function is proved for the types that it's called with. This call has the claims in
 // census.stet proved for borrowed text, which is what names are when they're written in quotes.
-pub fn count_with_borrowed_names(edges: [(Str, Str)], nodes: [Str]) {
+pub fn count_with_borrowed_names(edges: [(Str, Str)], nodes: [Str], seed: Int, number: Int) {
   _ = census.count_shapes(edges, nodes)
   _ = census.count_triads(edges, nodes)
+  _ = census.shuffle_edges(edges, seed, number, nodes)
+  _ = census.shuffle_arrows(edges, seed, number, nodes)
+  _ = census.compare_shapes(edges, seed, number, nodes)
+  _ = census.compare_triads(edges, seed, number, nodes)
 }

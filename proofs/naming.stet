@@ -1,0 +1,106 @@
+// Renaming, later repeats and self-loops don't change the order in which nodes are first named.
+
+import ../definition/names { including, names_in, without_repeats }
+
+pub proof fn idle_edge_names_no_node(edges: [(Int, Int)], nodes: [Int], at: Int, edge: (Int, Int)) {
+  require 0 <= at <= edges.size
+  require edge.0 == edge.1 or edges[..at].has(edge) or edges[..at].has((edge.1, edge.0))
+  decreases edges.size
+
+  claim names_in(edges[..at] + [edge] + edges[at..], nodes, false) == names_in(edges, nodes, false)
+
+  longer = edges[..at] + [edge] + edges[at..]
+  if at < edges.size {
+    fewer = edges[..edges.size - 1]
+    idle_edge_names_no_node(fewer, nodes, at, edge)
+    prove longer[..longer.size - 1] == fewer[..at] + [edge] + fewer[at..]
+  } else {
+    prove longer[..longer.size - 1] == edges
+  }
+}
+
+// Whether each of `names` has its new name at the same position in `renamed`.
+pub spec fn are_renamed(names: [Int], renamed: [Text], new_names: Map<Int, Text>) -> Bool {
+  names.size == renamed.size
+    and every at in 0..names.size { new_names.get(names[at]) == renamed[at] }
+}
+
+pub spec fn are_edges_renamed(
+  edges: [(Int, Int)],
+  renamed: [(Text, Text)],
+  new_names: Map<Int, Text>,
+) -> Bool {
+  edges.size == renamed.size and every at in 0..edges.size {
+    new_names.get(edges[at].0) == renamed[at].0 and new_names.get(edges[at].1) == renamed[at].1
+  }
+}
+
+pub spec fn is_one_to_one(new_names: Map<Int, Text>) -> Bool {
+  every a: Int, b: Int {
+    a == b or not new_names.has(a) or new_names.get(a) != new_names.get(b)
+  }
+}
+
+proof fn renaming_keeps_including(
+  names: [Int],
+  renamed: [Text],
+  new_names: Map<Int, Text>,
+  name: Int,
+  new_name: Text,
+) {
+  require is_one_to_one(new_names),
+    are_renamed(names, renamed, new_names),
+    new_names.get(name) == new_name
+
+  claim are_renamed(including(names, name), including(renamed, new_name), new_names)
+
+  prove names.has(name) == renamed.has(new_name)
+}
+
+proof fn renaming_keeps_listed_order(nodes: [Int], new_nodes: [Text], new_names: Map<Int, Text>) {
+  require is_one_to_one(new_names), are_renamed(nodes, new_nodes, new_names)
+  decreases nodes.size
+
+  claim are_renamed(without_repeats(nodes), without_repeats(new_nodes), new_names)
+
+  last = nodes.size - 1
+  if last >= 0 {
+    renaming_keeps_listed_order(nodes[..last], new_nodes[..last], new_names)
+    renaming_keeps_including(
+      without_repeats(nodes[..last]),
+      without_repeats(new_nodes[..last]),
+      new_names,
+      nodes[last],
+      new_nodes[last],
+    )
+  }
+}
+
+pub proof fn renaming_keeps_order(
+  edges: [(Int, Int)],
+  nodes: [Int],
+  new_edges: [(Text, Text)],
+  new_nodes: [Text],
+  new_names: Map<Int, Text>,
+) {
+  require is_one_to_one(new_names),
+    are_renamed(nodes, new_nodes, new_names),
+    are_edges_renamed(edges, new_edges, new_names)
+  decreases edges.size
+
+  claim are_renamed(names_in(edges, nodes, false), names_in(new_edges, new_nodes, false), new_names)
+
+  last = edges.size - 1
+  if last < 0 {
+    renaming_keeps_listed_order(nodes, new_nodes, new_names)
+  } else {
+    (a, b) = edges[last]
+    (new_a, new_b) = new_edges[last]
+    names = names_in(edges[..last], nodes, false)
+    renamed = names_in(new_edges[..last], new_nodes, false)
+    renaming_keeps_order(edges[..last], nodes, new_edges[..last], new_nodes, new_names)
+    renaming_keeps_including(names, renamed, new_names, a, new_a)
+    renaming_keeps_including(including(names, a), including(renamed, new_a), new_names, b, new_b)
+    prove (a == b) == (new_a == new_b)
+  }
+}
