@@ -2,21 +2,29 @@
 
 import ./census
 import ./counting/links { Edge, Link, distinct_links, makes_link }
-import ./definition/names { directed_node_names, node_names }
+import ./definition/fetched { fetch_shapes, fetch_triads, lists_shapes, lists_triads }
+import ./definition/names {
+  are_edges_renamed, are_renamed, directed_node_names, is_one_to_one, node_names,
+}
 import ./definition/network { Network, network_of }
 import ./definition/shuffles { linked_names }
+import ./figures { compare_counts }
 import ./patterns { Tie, Triad, tie_with, triad_of }
-import ./proofs/naming {
-  are_edges_renamed, are_renamed, idle_edge_names_no_node, is_one_to_one, renaming_keeps_order,
+import ./proofs/fetching {
+  fetched_shapes_are_counted, fetched_triads_are_counted, real_shapes_are_counted,
+  real_triads_are_counted,
 }
+import ./proofs/naming { idle_edge_names_no_node, renaming_keeps_order }
 import ./proofs/ranks { order_of_nodes_is_ignored }
 import ./proofs/renaming {
   linked_nodes_are_enough, positions_in, renaming_keeps_count, renaming_keeps_degree,
   renaming_keeps_tally,
 }
+import ./proofs/rewiring { linked_nodes_are_no_more }
 import ./proofs/starts { same_arrows_are_listed_alike }
 import ./proofs/unconnected { patterns_add_up }
 import ./shapes { Profile, Role, Shape }
+import ./shuffling/comparing { shapes_by_shuffle, triads_by_shuffle }
 import ./shuffling/start { start_of }
 
 // Whether the list has different nodes of a graph, and among them all that have an edge to another.
@@ -316,6 +324,88 @@ pub proof fn just_the_connected_sets_have_shapes(network: Network, a: Int, b: In
       and (ab or ac or bd or cd))
 }
 
+// A comparison has the figures of the counts that a caller gets by fetching each of its shuffles.
+pub proof fn shapes_are_compared_with_the_fetched_shuffles(
+  edges: [(Int, Int)],
+  nodes: [Int],
+  seed: Int,
+  real: [i128],
+  counts: [List<i128>],
+) {
+  require counts.size >= 2
+  require census.count_shapes(edges, nodes) returns found and lists_shapes(real, found)
+  require every number in 0..counts.size {
+    fetch_shapes(edges, nodes, seed, number) is some(fetched) and fetched == counts[number]
+  }
+
+  claim if census.compare_shapes(edges, seed, counts.size, nodes) returns compared {
+    every shape: Shape {
+      identical(
+        compared.figures(shape),
+        compare_counts(real, counts, Shape.all.map(_ => true))[Int(shape)],
+      )
+    }
+  }
+
+  if census.compare_shapes(edges, seed, counts.size, nodes) returns _
+      and start_of(edges, false) returns start {
+    n = start.node_count()
+    real_shapes_are_counted(edges, nodes, start, real)
+    if shapes_by_shuffle(n, start.arrows, seed, counts.size) returns used {
+      prove every number in 0..counts.size { counts[number] == used[number] } by {
+        fetched_shapes_are_counted(edges, nodes, seed, number, start, counts[number], used[number])
+      }
+
+      prove identical(counts, used)
+    }
+  }
+}
+
+pub proof fn triads_are_compared_with_the_fetched_shuffles(
+  arrows: [(Int, Int)],
+  nodes: [Int],
+  seed: Int,
+  real: [i128],
+  counts: [List<i128>],
+) {
+  spec is_connected = Triad.all.map(triad => triad.is_connected())
+
+  require counts.size >= 2
+  require census.count_triads(arrows, nodes) returns found and lists_triads(real, found)
+  require every number in 0..counts.size {
+    fetch_triads(arrows, nodes, seed, number) is some(fetched) and fetched == counts[number]
+  }
+
+  claim if census.compare_triads(arrows, seed, counts.size, nodes) returns compared {
+    every triad: Triad {
+      identical(compared.figures(triad), compare_counts(real, counts, is_connected)[Int(triad)])
+    }
+  }
+
+  if census.compare_triads(arrows, seed, counts.size, nodes) returns _
+      and start_of(arrows, true) returns start {
+    (n, all) = (start.node_count(), u32(directed_node_names(arrows, nodes).size))
+    linked_nodes_are_no_more(arrows, nodes, false)
+    real_triads_are_counted(arrows, nodes, start, all, real)
+    if triads_by_shuffle(n, all, start.arrows, seed, counts.size) returns used {
+      prove every number in 0..counts.size { counts[number] == used[number] } by {
+        fetched_triads_are_counted(
+          arrows,
+          nodes,
+          seed,
+          number,
+          start,
+          all,
+          counts[number],
+          used[number],
+        )
+      }
+
+      prove identical(counts, used)
+    }
+  }
+}
+
 // A self-loop anywhere changes no figure, and nor does a repeat of an earlier edge, either way
 // round.
 pub proof fn idle_edges_change_no_figure(
@@ -405,7 +495,7 @@ pub proof fn renaming_changes_no_figure(
   }
 }
 
-// A generic function is proved for the types that it's called with. This call has the claims in
+// A generic function is proved for the types that it's called with. These calls have the claims in
 // census.stet proved for borrowed text, which is what names are when they're written in quotes.
 pub fn count_with_borrowed_names(edges: [(Str, Str)], nodes: [Str], seed: Int, number: Int) {
   _ = census.count_shapes(edges, nodes)

@@ -42,3 +42,25 @@ pub spec fn without_repeats<Name: Key + Copy>(names: [Name]) -> [Name] {
 pub spec fn including<Name: Key + Copy>(names: [Name], name: Name) -> [Name] {
   if names.has(name) { names } else { names + [name] }
 }
+
+// Whether each of `names` has its new name at the same position in `renamed`.
+pub spec fn are_renamed(names: [Int], renamed: [Text], new_names: Map<Int, Text>) -> Bool {
+  names.size == renamed.size
+    and every at in 0..names.size { new_names.get(names[at]) == renamed[at] }
+}
+
+pub spec fn are_edges_renamed(
+  edges: [(Int, Int)],
+  renamed: [(Text, Text)],
+  new_names: Map<Int, Text>,
+) -> Bool {
+  edges.size == renamed.size and every at in 0..edges.size {
+    new_names.get(edges[at].0) == renamed[at].0 and new_names.get(edges[at].1) == renamed[at].1
+  }
+}
+
+pub spec fn is_one_to_one(new_names: Map<Int, Text>) -> Bool {
+  every a: Int, b: Int {
+    a == b or not new_names.has(a) or new_names.get(a) != new_names.get(b)
+  }
+}

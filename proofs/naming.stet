@@ -1,6 +1,8 @@
 // Renaming, later repeats and self-loops don't change the order in which nodes are first named.
 
-import ../definition/names { including, names_in, without_repeats }
+import ../definition/names {
+  are_edges_renamed, are_renamed, including, is_one_to_one, names_in, without_repeats,
+}
 
 pub proof fn idle_edge_names_no_node(edges: [(Int, Int)], nodes: [Int], at: Int, edge: (Int, Int)) {
   require 0 <= at <= edges.size
@@ -16,28 +18,6 @@ pub proof fn idle_edge_names_no_node(edges: [(Int, Int)], nodes: [Int], at: Int,
     prove longer[..longer.size - 1] == fewer[..at] + [edge] + fewer[at..]
   } else {
     prove longer[..longer.size - 1] == edges
-  }
-}
-
-// Whether each of `names` has its new name at the same position in `renamed`.
-pub spec fn are_renamed(names: [Int], renamed: [Text], new_names: Map<Int, Text>) -> Bool {
-  names.size == renamed.size
-    and every at in 0..names.size { new_names.get(names[at]) == renamed[at] }
-}
-
-pub spec fn are_edges_renamed(
-  edges: [(Int, Int)],
-  renamed: [(Text, Text)],
-  new_names: Map<Int, Text>,
-) -> Bool {
-  edges.size == renamed.size and every at in 0..edges.size {
-    new_names.get(edges[at].0) == renamed[at].0 and new_names.get(edges[at].1) == renamed[at].1
-  }
-}
-
-pub spec fn is_one_to_one(new_names: Map<Int, Text>) -> Bool {
-  every a: Int, b: Int {
-    a == b or not new_names.has(a) or new_names.get(a) != new_names.get(b)
   }
 }
 

@@ -21,11 +21,41 @@ pub fn shape_figures(linked_count: u32, arrows: [Edge], seed: Int, shuffles: Int
   claim never panics
   claim result.size == Shape.all.size
 
-  counts = in_batches(
-    shuffles,
-    number => shapes_in(linked_count, shuffled(linked_count, arrows, seed, number)),
-  )
+  counts = shapes_by_shuffle(linked_count, arrows, seed, shuffles)
   compare_counts(shapes_in(linked_count, arrows), counts, Shape.all.map(_ => true))
+}
+
+pub spec fn are_shapes_of_shuffle(
+  counts: [i128],
+  linked_count: u32,
+  arrows: [Edge],
+  seed: Int,
+  number: Int,
+) -> Bool {
+  opaque
+
+  arrows.size <= 1 << 48
+    and are_below(arrows, linked_count)
+    and shuffled(linked_count, arrows, seed, number) returns _
+    and shapes_in(linked_count, shuffled(linked_count, arrows, seed, number)) returns _
+    and counts == shapes_in(linked_count, shuffled(linked_count, arrows, seed, number))
+}
+
+pub fn shapes_by_shuffle(
+  linked_count: u32,
+  arrows: [Edge],
+  seed: Int,
+  shuffles: Int,
+) -> List<List<i128>> {
+  proved require are_below(arrows, linked_count) and shuffles >= 0
+  claim never panics
+  claim result.size == shuffles and every number, counts in result {
+    are_shapes_of_shuffle(counts, linked_count, arrows, seed, number)
+  }
+
+  in_batches(shuffles, number => {
+    shapes_in(linked_count, shuffled(linked_count, arrows, seed, number))
+  })
 }
 
 // The nodes from `linked_count` up to `node_count` have no arrows.
@@ -40,15 +70,45 @@ pub fn triad_figures(
   claim never panics
   claim result.size == Triad.all.size
 
-  counts = in_batches(shuffles, number => {
+  counts = triads_by_shuffle(linked_count, node_count, arrows, seed, shuffles)
+  is_connected = Triad.all.map(triad => triad.is_connected())
+  compare_counts(triads_in(node_count, arrows), counts, is_connected)
+}
+
+pub spec fn are_triads_of_shuffle(
+  counts: [i128],
+  linked_count: u32,
+  node_count: u32,
+  arrows: [Edge],
+  seed: Int,
+  number: Int,
+) -> Bool {
+  opaque
+
+  arrows.size <= 1 << 48
+    and are_below(arrows, linked_count)
+    and linked_count <= node_count
+    and shuffled(linked_count, arrows, seed, number) returns _
+    and triads_in(node_count, shuffled(linked_count, arrows, seed, number)) returns _
+    and counts == triads_in(node_count, shuffled(linked_count, arrows, seed, number))
+}
+
+pub fn triads_by_shuffle(
+  linked_count: u32,
+  node_count: u32,
+  arrows: [Edge],
+  seed: Int,
+  shuffles: Int,
+) -> List<List<i128>> {
+  proved require are_below(arrows, linked_count) and linked_count <= node_count and shuffles >= 0
+  claim never panics
+  claim result.size == shuffles and every number, counts in result {
+    are_triads_of_shuffle(counts, linked_count, node_count, arrows, seed, number)
+  }
+
+  in_batches(shuffles, number => {
     triads_in(node_count, shuffled(linked_count, arrows, seed, number))
   })
-
-  compare_counts(
-    triads_in(node_count, arrows),
-    counts,
-    Triad.all.map(triad => triad.is_connected()),
-  )
 }
 
 pub fn shapes_in(node_count: u32, arrows: [Edge]) -> List<i128> {

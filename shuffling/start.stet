@@ -70,6 +70,10 @@ pub fn Start.shuffled_arrows(
   proved require has_arrows_of(@network(), original)
   claim never panics
   claim is_simple(result, @names) and has_same_ties(network_of(@names, result), original)
+  claim has_arrows_of(
+    numbered_network(@names.size, shuffled(@node_count(), @arrows, seed, number)),
+    network_of(@names, result),
+  )
 
   arrows = shuffled(@node_count(), @arrows, seed, number)
   named = @named(arrows)
@@ -91,6 +95,10 @@ pub fn Start.shuffled_edges(
   claim never panics
   claim is_simple(result, @names) and every (a, b) in result { not result.has((b, a)) }
   claim has_same_degrees(network_of(@names, result), original)
+  claim pairs_links_of(
+    numbered_network(@names.size, shuffled(@node_count(), @arrows, seed, number)),
+    network_of(@names, result),
+  )
 
   arrows = shuffled(@node_count(), @arrows, seed, number)
   spec paired = numbered_network(@names.size, arrows)

@@ -1,0 +1,306 @@
+// A comparison counts each shuffle by its nodes' numbers. A caller who fetches that shuffle, and
+// counts it under its names, gets the same counts.
+
+import ../census { count_shapes, count_triads, shuffle_arrows, shuffle_edges }
+import ../counting/links { Edge, are_below, has_edge }
+import ../definition/fetched { fetch_shapes, fetch_triads, lists_shapes, lists_triads }
+import ../definition/names { directed_node_names, node_names }
+import ../definition/network { Network, network_of }
+import ../definition/shuffles { has_same_degrees, has_same_ties, is_simple, linked_names }
+import ../patterns { Triad }
+import ../shapes { Shape }
+import ../shuffling/comparing { are_shapes_of_shuffle, are_triads_of_shuffle, shapes_in, triads_in }
+import ../shuffling/mixing { shuffled }
+import ../shuffling/start { Start, start_of }
+import ./bounds { each_grows }
+import ./orders { each_at }
+import ./ranks { order_of_nodes_is_ignored }
+import ./renaming { linked_nodes_are_enough, positions_in, renaming_keeps_count }
+import ./rewiring { has_arrows_of, numbered_network, pairs_links_of }
+import ./summing { each_adds }
+
+// Whether these are the nodes that have links, in any order.
+spec fn are_linked_nodes(names: [Int], edges: [(Int, Int)]) -> Bool {
+  names.size <= u32.max_value()
+    and names.all_distinct(name => name)
+    and every name: Int { names.has(name) == linked_names(edges).has(name) }
+}
+
+pub proof fn real_shapes_are_counted(
+  edges: [(Int, Int)],
+  nodes: [Int],
+  start: Start<Int>,
+  counts: [i128],
+) {
+  require start_of(edges, false) returns made and identical(made, start)
+  require count_shapes(edges, nodes) returns found and lists_shapes(counts, found)
+
+  claim counts == shapes_in(start.node_count(), start.arrows)
+
+  numbering_keeps_shapes(start.network(), start.names, edges, nodes)
+  same_shape_counts(counts, shapes_in(start.node_count(), start.arrows))
+}
+
+pub proof fn fetched_shapes_are_counted(
+  edges: [(Int, Int)],
+  nodes: [Int],
+  seed: Int,
+  number: Int,
+  start: Start<Int>,
+  counts: [i128],
+  used: [i128],
+) {
+  spec n = start.node_count()
+
+  require start_of(edges, false) returns made and identical(made, start)
+  require fetch_shapes(edges, nodes, seed, number) is some(fetched) and fetched == counts
+  require are_shapes_of_shuffle(used, n, start.arrows, seed, number)
+
+  claim counts == used
+
+  if shuffle_edges(edges, seed, number, nodes) returns shuffle {
+    mixed = shuffled(n, start.arrows, seed, number)
+    shuffle_links_the_same_nodes(edges, shuffle)
+    prove pairs_links_of(numbered_network(n, mixed), network_of(start.names, shuffle))
+    numbering_keeps_shapes(numbered_network(n, mixed), start.names, shuffle, nodes)
+    same_shape_counts(counts, used)
+  }
+}
+
+pub proof fn real_triads_are_counted(
+  arrows: [(Int, Int)],
+  nodes: [Int],
+  start: Start<Int>,
+  node_count: u32,
+  counts: [i128],
+) {
+  require start_of(arrows, true) returns made and identical(made, start)
+  require node_count == directed_node_names(arrows, nodes).size and start.names.size <= node_count
+  require count_triads(arrows, nodes) returns found and lists_triads(counts, found)
+
+  claim counts == triads_in(node_count, start.arrows)
+
+  numbering_keeps_patterns(start.arrows, start.names, arrows, nodes, node_count)
+  same_triad_counts(counts, triads_in(node_count, start.arrows))
+}
+
+pub proof fn fetched_triads_are_counted(
+  arrows: [(Int, Int)],
+  nodes: [Int],
+  seed: Int,
+  number: Int,
+  start: Start<Int>,
+  node_count: u32,
+  counts: [i128],
+  used: [i128],
+) {
+  spec n = start.node_count()
+
+  require start_of(arrows, true) returns made and identical(made, start)
+  require node_count == directed_node_names(arrows, nodes).size and start.names.size <= node_count
+  require fetch_triads(arrows, nodes, seed, number) is some(fetched) and fetched == counts
+  require are_triads_of_shuffle(used, n, node_count, start.arrows, seed, number)
+
+  claim counts == used
+
+  if shuffle_arrows(arrows, seed, number, nodes) returns shuffle {
+    mixed = shuffled(n, start.arrows, seed, number)
+    same_ties_give_same_degrees(network_of(start.names, shuffle), network_of(start.names, arrows))
+    shuffle_links_the_same_nodes(arrows, shuffle)
+    same_linked_nodes_give_as_many(arrows, shuffle, nodes)
+    prove has_arrows_of(numbered_network(n, mixed), network_of(start.names, shuffle))
+    numbering_keeps_patterns(mixed, start.names, shuffle, nodes, node_count)
+    same_triad_counts(counts, used)
+  }
+}
+
+proof fn same_shape_counts(first: [i128], second: [i128]) {
+  require first.size == Shape.all.size and second.size == Shape.all.size
+  require every shape: Shape { first[Int(shape)] == second[Int(shape)] }
+
+  claim first == second
+
+  prove every at in 0..first.size {
+    first[Int(Shape.all[at])] == second[Int(Shape.all[at])] and Int(Shape.all[at]) == at
+  }
+}
+
+proof fn same_triad_counts(first: [i128], second: [i128]) {
+  require first.size == Triad.all.size and second.size == Triad.all.size
+  require every triad: Triad { first[Int(triad)] == second[Int(triad)] }
+
+  claim first == second
+
+  prove every at in 0..first.size {
+    first[Int(Triad.all[at])] == second[Int(Triad.all[at])] and Int(Triad.all[at]) == at
+  }
+}
+
+proof fn numbering_keeps_shapes(
+  numbered: Network,
+  names: [Int],
+  edges: [(Int, Int)],
+  nodes: [Int],
+) {
+  spec all = node_names(edges, nodes)
+
+  require all.size <= u32.max_value() and are_linked_nodes(names, edges)
+  require pairs_links_of(numbered, network_of(names, edges))
+
+  claim every shape: Shape { numbered.count(shape) == network_of(all, edges).count(shape) }
+
+  prove every name in names { linked_names(edges).has(name) and all.has(name) }
+  prove every (a, b) in edges {
+    a == b or linked_names(edges).has(a) and linked_names(edges).has(b)
+  }
+
+  prove every a in 0..names.size, b in 0..names.size {
+    numbered.links(a, b) == network_of(names, edges).links(a, b)
+  }
+
+  linked_nodes_are_enough(numbered, all, edges, names)
+  prove every shape: Shape { numbered.count(shape) == network_of(all, edges).count(shape) } by {
+    renaming_keeps_count(numbered, network_of(all, edges), positions_in(all, names), shape)
+  }
+}
+
+// The nodes that have no arrows take the last numbers.
+proof fn numbering_keeps_patterns(
+  numbered: [Edge],
+  names: [Int],
+  arrows: [(Int, Int)],
+  nodes: [Int],
+  node_count: u32,
+) {
+  spec all = directed_node_names(arrows, nodes)
+
+  require all.size == node_count
+    and are_linked_nodes(names, arrows)
+    and are_below(numbered, names.size)
+  require has_arrows_of(numbered_network(names.size, numbered), network_of(names, arrows))
+
+  claim every triad: Triad {
+    numbered_network(node_count, numbered).count_pattern(triad)
+      == network_of(all, arrows).count_pattern(triad)
+  }
+
+  core = numbered_network(node_count, numbered)
+  listed = names + all.filter(name => not names.has(name))
+  prove every name in names { linked_names(arrows).has(name) and all.has(name) }
+  same_members(listed, all)
+  prove every (a, b) in arrows {
+    a == b or linked_names(arrows).has(a) and linked_names(arrows).has(b)
+  }
+
+  prove every at in names.size..listed.size { not names.has(listed[at]) }
+  prove every a in 0..listed.size, b in 0..listed.size {
+    core.has_arrow(a, b) == (a != b and arrows.has((listed[a], listed[b])))
+  } by {
+    if a < names.size and b < names.size {
+      prove numbered_network(names.size, numbered).has_arrow(a, b)
+        == network_of(names, arrows).has_arrow(a, b)
+    } else {
+      prove not has_edge(numbered, a, b)
+      prove listed[a] == listed[b] or not arrows.has((listed[a], listed[b]))
+    }
+  }
+
+  prove every triad: Triad {
+    core.count_pattern(triad) == network_of(all, arrows).count_pattern(triad)
+  } by {
+    order_of_nodes_is_ignored(core, all, arrows, listed, triad)
+  }
+}
+
+proof fn same_members(first: [Int], second: [Int]) {
+  require first.all_distinct(name => name), second.all_distinct(name => name)
+  require every name in first { second.has(name) }
+  require every name in second { first.has(name) }
+
+  claim is_permutation(first, second)
+}
+
+// A node that has a link still has one in a shuffle.
+proof fn shuffle_links_the_same_nodes(edges: [(Int, Int)], shuffle: [(Int, Int)]) {
+  spec names = linked_names(edges)
+
+  require names.size <= u32.max_value() and is_simple(shuffle, names)
+  require has_same_degrees(network_of(names, shuffle), network_of(names, edges))
+
+  claim are_linked_nodes(names, shuffle)
+
+  prove every node, name in names { linked_names(shuffle).has(name) } by {
+    degree_counts_links(names, edges, node)
+    degree_counts_links(names, shuffle, node)
+  }
+}
+
+proof fn degree_counts_links(names: [Int], edges: [(Int, Int)], node: Int) {
+  require names.size <= u32.max_value()
+    and names.all_distinct(name => name)
+    and 0 <= node < names.size
+  require every (a, b) in edges { a == b or names.has(a) and names.has(b) }
+
+  claim (network_of(names, edges).degree(node) > 0) == linked_names(edges).has(names[node])
+
+  network = network_of(names, edges)
+  if edges.find_where(((a, b)) => a != b and (a == names[node] or b == names[node])) is some(at) {
+    (a, b) = edges[at]
+    link_gives_degree(network, node, names.find(if a == names[node] { b } else { a }) else 0)
+  } else {
+    no_link_gives_no_degree(network, node)
+  }
+}
+
+proof fn link_gives_degree(network: Network, node: Int, far: Int) {
+  require network.links(node, far)
+
+  claim network.degree(node) > 0
+
+  each_grows(far + 1, network.size(), other => Int(network.links(node, other)))
+  each_grows(0, far, other => Int(network.links(node, other)))
+}
+
+proof fn no_link_gives_no_degree(network: Network, node: Int) {
+  require every far in 0..network.size() { not network.links(node, far) }
+
+  claim network.degree(node) == 0
+
+  each_at(network.size(), other => Int(network.links(node, other)), -1)
+}
+
+proof fn same_ties_give_same_degrees(network: Network, other: Network) {
+  require has_same_ties(network, other)
+
+  claim has_same_degrees(network, other)
+
+  prove every node in 0..network.size() { network.degree(node) == other.degree(node) } by {
+    each_adds(
+      network.size(),
+      _ => 1,
+      far => Int(network.links(node, far)),
+      1,
+      far => Int(network.tie(node, far) == :apart),
+    )
+    each_adds(
+      network.size(),
+      _ => 1,
+      far => Int(other.links(node, far)),
+      1,
+      far => Int(other.tie(node, far) == :apart),
+    )
+    prove network.count_ties(node, :apart) == other.count_ties(node, :apart)
+  }
+}
+
+proof fn same_linked_nodes_give_as_many(edges: [(Int, Int)], shuffle: [(Int, Int)], nodes: [Int]) {
+  require are_linked_nodes(linked_names(edges), shuffle)
+
+  claim directed_node_names(shuffle, nodes).size == directed_node_names(edges, nodes).size
+
+  prove every name: Int {
+    linked_names(edges).has(name) == linked_names(shuffle).has(name)
+  }
+
+  same_members(directed_node_names(shuffle, nodes), directed_node_names(edges, nodes))
+}
