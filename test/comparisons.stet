@@ -81,6 +81,16 @@ fn check_huge_counts(seed: Int) {
   check_near("the z-score", empty.z_score, -z_score, 1e-10)
 }
 
+// These have no other arrangement, so they aren't mixed.
+fn check_fixed_networks(seed: Int) {
+  star = List.filled_by(500_000, leaf => (-1, leaf))
+  check("the star", census.shuffle_edges(star, seed, 0) == star)
+
+  pecking_order = List.filled_by(1_000_000, i => (i / 1_000, i % 1_000)).filter(((a, b)) => a < b)
+  check("the clique", census.shuffle_edges(pecking_order, seed, 0) == pecking_order)
+  check("the pecking order", census.shuffle_arrows(pecking_order, seed, 0) == pecking_order)
+}
+
 // This has to come last, since the limit on cores can't be raised again.
 fn check_any_number_of_cores(seed: Int) {
   shapes = census.compare_shapes(friendships(), seed, 11)
@@ -99,5 +109,6 @@ fn main() {
   check_karate_club(seed)
   check_circle(seed)
   check_huge_counts(seed)
+  check_fixed_networks(seed)
   check_any_number_of_cores(seed)
 }

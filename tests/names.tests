@@ -14,6 +14,12 @@ fn expect_a_paw<Name: Key + Copy>(names: List<Name>) {
   expect found.profiles.keys() == names
   expect names.map(name => found.profiles[name].degree) == [2, 2, 3, 1]
   expect census.count_triads(edges) == census.count_triads([(0, 1), (1, 2), (2, 0), (2, 3)])
+
+  pairs = [(0, 1), (2, 3)]
+  named = pairs.map(((a, b)) => (names[a], names[b]))
+  expect census.shuffle_edges(named, 1, 0)
+    == census.shuffle_edges(pairs, 1, 0).map(((a, b)) => (names[a], names[b]))
+  expect census.compare_triads(named, 1, 2) == census.compare_triads(pairs, 1, 2)
 }
 
 test "numbers that differ only in their high bits are different nodes" {
