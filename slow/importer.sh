@@ -16,7 +16,7 @@ import local/census { Role, Shape, Triad }
 
 data Person { name: Text, born: Int }
 
-// This makes every call that the package offers.
+// These two make every call that the package offers.
 fn survey<Name: Key + Copy>(edges: [(Name, Name)], nodes: [Name]) -> (i128, i128, i128, F64) {
   claim never panics
   claim terminates
@@ -33,18 +33,34 @@ fn survey<Name: Key + Copy>(edges: [(Name, Name)], nodes: [Name]) -> (i128, i128
   (shapes.count(Shape.paw), triads.count(Triad.cycle), tally, score)
 }
 
+fn weigh<Name: Key + Copy>(edges: [(Name, Name)], nodes: [Name]) -> (Int, Int, F64?, F64?) {
+  claim never panics
+  claim terminates
+
+  (
+    census.shuffle_edges(edges, 1, 0, nodes).size,
+    census.shuffle_arrows(edges, 1, 0, nodes).size,
+    census.compare_shapes(edges, 1, 10, nodes).figures(Shape.paw).z_score,
+    census.compare_triads(edges, 1, 10, nodes).figures(Triad.cycle).z_score,
+  )
+}
+
 // A generic function is proved for each type that it's called with.
 fn main() {
   Console.print("{survey([(1, 2)], [3])}")
+  _ = weigh([(1, 2)], [3])
 
   owned: List<Text> = ["ann", "bo"]
   Console.print("{survey([(owned[0], owned[1])], owned)}")
+  _ = weigh([(owned[0], owned[1])], owned)
 
   borrowed: List<Str> = ["ann", "bo"]
   Console.print("{survey([(borrowed[0], borrowed[1])], borrowed)}")
+  _ = weigh([(borrowed[0], borrowed[1])], borrowed)
 
   people = [Person { name: "ann", born: 1980 }, Person { name: "bo", born: 1990 }]
   Console.print("{survey([(people[0], people[1])], people)}")
+  _ = weigh([(people[0], people[1])], people)
 }
 END
 
