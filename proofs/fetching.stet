@@ -38,7 +38,6 @@ pub proof fn real_shapes_are_counted(
   claim counts == shapes_in(start.node_count(), start.arrows)
 
   numbering_keeps_shapes(start.network(), start.names, edges, nodes)
-  same_shape_counts(counts, shapes_in(start.node_count(), start.arrows))
 }
 
 pub proof fn fetched_shapes_are_counted(
@@ -63,7 +62,6 @@ pub proof fn fetched_shapes_are_counted(
     shuffle_links_the_same_nodes(edges, shuffle)
     prove pairs_links_of(numbered_network(n, mixed), network_of(start.names, shuffle))
     numbering_keeps_shapes(numbered_network(n, mixed), start.names, shuffle, nodes)
-    same_shape_counts(counts, used)
   }
 }
 
@@ -81,7 +79,6 @@ pub proof fn real_triads_are_counted(
   claim counts == triads_in(node_count, start.arrows)
 
   numbering_keeps_patterns(start.arrows, start.names, arrows, nodes, node_count)
-  same_triad_counts(counts, triads_in(node_count, start.arrows))
 }
 
 pub proof fn fetched_triads_are_counted(
@@ -114,26 +111,11 @@ pub proof fn fetched_triads_are_counted(
   }
 }
 
-proof fn same_shape_counts(first: [i128], second: [i128]) {
-  require first.size == Shape.all.size and second.size == Shape.all.size
-  require every shape: Shape { first[Int(shape)] == second[Int(shape)] }
-
-  claim first == second
-
-  prove every at in 0..first.size {
-    first[Int(Shape.all[at])] == second[Int(Shape.all[at])] and Int(Shape.all[at]) == at
-  }
-}
-
 proof fn same_triad_counts(first: [i128], second: [i128]) {
   require first.size == Triad.all.size and second.size == Triad.all.size
   require every triad: Triad { first[Int(triad)] == second[Int(triad)] }
 
   claim first == second
-
-  prove every at in 0..first.size {
-    first[Int(Triad.all[at])] == second[Int(Triad.all[at])] and Int(Triad.all[at]) == at
-  }
 }
 
 proof fn numbering_keeps_shapes(
@@ -148,15 +130,6 @@ proof fn numbering_keeps_shapes(
   require pairs_links_of(numbered, network_of(names, edges))
 
   claim every shape: Shape { numbered.count(shape) == network_of(all, edges).count(shape) }
-
-  prove every name in names { linked_names(edges).has(name) and all.has(name) }
-  prove every (a, b) in edges {
-    a == b or linked_names(edges).has(a) and linked_names(edges).has(b)
-  }
-
-  prove every a in 0..names.size, b in 0..names.size {
-    numbered.links(a, b) == network_of(names, edges).links(a, b)
-  }
 
   linked_nodes_are_enough(numbered, all, edges, names)
   prove every shape: Shape { numbered.count(shape) == network_of(all, edges).count(shape) } by {
@@ -192,17 +165,8 @@ proof fn numbering_keeps_patterns(
     a == b or linked_names(arrows).has(a) and linked_names(arrows).has(b)
   }
 
-  prove every at in names.size..listed.size { not names.has(listed[at]) }
   prove every a in 0..listed.size, b in 0..listed.size {
     core.has_arrow(a, b) == (a != b and arrows.has((listed[a], listed[b])))
-  } by {
-    if a < names.size and b < names.size {
-      prove numbered_network(names.size, numbered).has_arrow(a, b)
-        == network_of(names, arrows).has_arrow(a, b)
-    } else {
-      prove not has_edge(numbered, a, b)
-      prove listed[a] == listed[b] or not arrows.has((listed[a], listed[b]))
-    }
   }
 
   prove every triad: Triad {
@@ -231,7 +195,6 @@ proof fn shuffle_links_the_same_nodes(edges: [(Int, Int)], shuffle: [(Int, Int)]
 
   prove every node, name in names { linked_names(shuffle).has(name) } by {
     degree_counts_links(names, edges, node)
-    degree_counts_links(names, shuffle, node)
   }
 }
 
@@ -256,17 +219,12 @@ proof fn link_gives_degree(network: Network, node: Int, far: Int) {
   require network.links(node, far)
 
   claim network.degree(node) > 0
-
-  each_grows(far + 1, network.size(), other => Int(network.links(node, other)))
-  each_grows(0, far, other => Int(network.links(node, other)))
 }
 
 proof fn no_link_gives_no_degree(network: Network, node: Int) {
   require every far in 0..network.size() { not network.links(node, far) }
 
   claim network.degree(node) == 0
-
-  each_at(network.size(), other => Int(network.links(node, other)), -1)
 }
 
 proof fn same_ties_give_same_degrees(network: Network, other: Network) {
@@ -289,7 +247,6 @@ proof fn same_ties_give_same_degrees(network: Network, other: Network) {
       1,
       far => Int(other.tie(node, far) == :apart),
     )
-    prove network.count_ties(node, :apart) == other.count_ties(node, :apart)
   }
 }
 
@@ -297,10 +254,6 @@ proof fn same_linked_nodes_give_as_many(edges: [(Int, Int)], shuffle: [(Int, Int
   require are_linked_nodes(linked_names(edges), shuffle)
 
   claim directed_node_names(shuffle, nodes).size == directed_node_names(edges, nodes).size
-
-  prove every name: Int {
-    linked_names(edges).has(name) == linked_names(shuffle).has(name)
-  }
 
   same_members(directed_node_names(shuffle, nodes), directed_node_names(edges, nodes))
 }

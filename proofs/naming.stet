@@ -11,13 +11,9 @@ pub proof fn idle_edge_names_no_node(edges: [(Int, Int)], nodes: [Int], at: Int,
 
   claim names_in(edges[..at] + [edge] + edges[at..], nodes, false) == names_in(edges, nodes, false)
 
-  longer = edges[..at] + [edge] + edges[at..]
   if at < edges.size {
     fewer = edges[..edges.size - 1]
     idle_edge_names_no_node(fewer, nodes, at, edge)
-    prove longer[..longer.size - 1] == fewer[..at] + [edge] + fewer[at..]
-  } else {
-    prove longer[..longer.size - 1] == edges
   }
 }
 
@@ -33,8 +29,6 @@ proof fn renaming_keeps_including(
     new_names.get(name) == new_name
 
   claim are_renamed(including(names, name), including(renamed, new_name), new_names)
-
-  prove names.has(name) == renamed.has(new_name)
 }
 
 proof fn renaming_keeps_listed_order(nodes: [Int], new_nodes: [Text], new_names: Map<Int, Text>) {
@@ -46,13 +40,6 @@ proof fn renaming_keeps_listed_order(nodes: [Int], new_nodes: [Text], new_names:
   last = nodes.size - 1
   if last >= 0 {
     renaming_keeps_listed_order(nodes[..last], new_nodes[..last], new_names)
-    renaming_keeps_including(
-      without_repeats(nodes[..last]),
-      without_repeats(new_nodes[..last]),
-      new_names,
-      nodes[last],
-      new_nodes[last],
-    )
   }
 }
 
@@ -81,6 +68,5 @@ pub proof fn renaming_keeps_order(
     renaming_keeps_order(edges[..last], nodes, new_edges[..last], new_nodes, new_names)
     renaming_keeps_including(names, renamed, new_names, a, new_a)
     renaming_keeps_including(including(names, a), including(renamed, new_a), new_names, b, new_b)
-    prove (a == b) == (new_a == new_b)
   }
 }

@@ -5,7 +5,6 @@ import ../definition/names { names_in }
 import ../definition/network { Network, network_with }
 import ../definition/shuffles { has_same_ties, linked_names }
 import ../definition/sums { over_each }
-import ../patterns { Tie }
 import ../shapes { Shape }
 import ./bounds { each_grows, tally_fits }
 import ./orders { each_at, lists }
@@ -61,17 +60,6 @@ pub proof fn same_arrows_give_same_ties(network: Network, other: Network) {
   require has_arrows_of(network, other)
 
   claim has_same_ties(network, other)
-
-  prove every node in 0..network.size(), tie: Tie {
-    network.count_ties(node, tie) == other.count_ties(node, tie)
-  } by {
-    each_differs_at(
-      network.size(),
-      far => Int(network.tie(node, far) == tie),
-      far => Int(other.tie(node, far) == tie),
-      -1,
-    )
-  }
 }
 
 // Whether `paired` has a mutual pair for each of the network's links, and no other arrow.
@@ -84,16 +72,7 @@ pub spec fn pairs_links_of(paired: Network, network: Network) -> Bool {
 pub proof fn mutual_pairs_give_degrees(paired: Network, network: Network) {
   require pairs_links_of(paired, network)
 
-  claim every node in 0..network.size() {
-    paired.count_ties(node, :mutual) == network.degree(node)
-  } by {
-    each_differs_at(
-      network.size(),
-      far => Int(paired.tie(node, far) == :mutual),
-      far => Int(network.links(node, far)),
-      -1,
-    )
-  }
+  claim every node in 0..network.size() { paired.count_ties(node, :mutual) == network.degree(node) }
 }
 
 pub spec fn is_all_mutual(network: Network) -> Bool {
@@ -135,6 +114,5 @@ pub proof fn shape_count_is_natural(network: Network, shape: Shape) {
     tally_fits(network, node, role)
   }
 
-  each_grows(0, network.size(), node => network.tally(node, role))
   tallies_add_up(network, role)
 }

@@ -23,6 +23,4 @@ pub proof fn same_arrows_are_listed_alike<A: Key + Copy, B: Key + Copy>(
   prove every arrow in second.arrows {
     has_edge(first.arrows, arrow.0, arrow.1) and first.arrows.has(arrow)
   }
-
-  same_members_sorted(first.arrows, second.arrows, (a, b) => a < b)
 }

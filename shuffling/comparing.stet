@@ -152,8 +152,6 @@ pub fn triads_in(node_count: u32, arrows: [Edge]) -> List<i128> {
 inline fn in_batches(shuffles: Int, count: pure fn(Int) -> List<i128>) -> List<List<i128>> {
   var counts = List<List<i128>>()
   while counts.size < shuffles {
-    invariant counts.size <= max(shuffles, 0)
-      and every number, found in counts { found == count(number) }
     decreases shuffles - counts.size
 
     done = counts.size

@@ -29,6 +29,7 @@ pub fn shuffled(node_count: u32, arrows: [Edge], seed: Int, number: Int) -> List
   partners = Partners(wiring)
   has_one_way = has_one_way_arrows(wiring)
   for _ in 0..round_count(wiring) {
+    // A Wiring always has the degrees of its original, so this is all that the moves have to keep.
     invariant identical(wiring.original, network)
 
     for tie in ties { swap_pairs(edit wiring, tie, edit rng) }

@@ -30,11 +30,7 @@ fn core_size(degrees: [Size]) -> Size {
 
   sorted = degrees.sorted()
   var size = 0
-  while size < sorted.size and sorted[sorted.size - 1 - size] > size {
-    invariant size == 0 or sorted[sorted.size - size] >= size
-
-    size += 1
-  }
+  while size < sorted.size and sorted[sorted.size - 1 - size] > size { size += 1 }
 
   spec core = sorted[sorted.size - size..]
   proof sum_bounds(core, degree => degree, size, Size.largest())
@@ -49,11 +45,7 @@ fn is_plainly_fixed(wiring: Wiring) -> Bool {
   // For each count and tie, how many nodes have that many of that tie.
   var holders = List.filled(wiring.node_count(), [0; 4])
   for node in 0..wiring.node_count() {
-    invariant holders.size == wiring.node_count()
-    invariant every row in holders, tie: Tie { row[Int(tie)] <= node }
-
     for at, tie in Tie.all {
-      invariant holders.size == wiring.node_count()
       invariant every row in holders, kind in 0..4 { row[kind] <= node + Int(kind < at) }
 
       holders[wiring.count(u32(node), tie)][at] += 1
@@ -63,9 +55,6 @@ fn is_plainly_fixed(wiring: Wiring) -> Bool {
   // Every node that's left has these ties to those that were set aside.
   var aside = [0; 4]
   for others in reverse 1..holders.size {
-    invariant holders.size == wiring.node_count()
-    invariant every kind in 0..4 { 0 <= aside[kind] <= max(holders.size - others, 0) }
-
     tie = Tie.all.first_where(tie => holders[aside[Int(tie)] + others][Int(tie)] > 0)
       else return false
     holders[aside[Int(tie)] + others][Int(tie)] -= 1

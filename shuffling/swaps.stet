@@ -21,11 +21,7 @@ fn end_count(wiring: Wiring, tie: Tie) -> i128 {
   claim never panics
 
   var total = i128(0)
-  for node in 0..wiring.node_count() {
-    invariant 0 <= total <= node * u32.max_value()
-
-    total += wiring.count(u32(node), tie)
-  }
+  for node in 0..wiring.node_count() { total += wiring.count(u32(node), tie) }
 
   if tie is :outgoing { 2 * total } else { total }
 }
@@ -38,7 +34,6 @@ pub fn swap_pairs(edit wiring: Wiring, tie: Tie, edit rng: random.Rng) {
 
   var pairs = pairs_with(wiring, tie)
   for _ in 0..pairs.size.ceil_div(2) {
-    invariant identical(wiring.original, old wiring.original)
     invariant are_below(pairs, wiring.node_count())
 
     (i, j) = (rng.below(pairs.size), rng.below(pairs.size))

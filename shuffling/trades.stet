@@ -16,9 +16,6 @@ pub fn trade_in_pairs(edit wiring: Wiring, order: [u32], edit rng: random.Rng) {
 
   var offers: Offers = List.filled_by(Tie.all.size, _ => List.filled_by(Tie.all.size, _ => []))
   for at in 1 + rng.below(2)..order.size by 2 {
-    invariant identical(wiring.original, old wiring.original)
-      and are_offers(offers, wiring.node_count())
-
     trade(edit wiring, order[at - 1], order[at], edit offers, edit rng)
   }
 }
@@ -80,7 +77,6 @@ fn deal(
 
   total = ours.size + theirs.size
   for dealt in 0..ours.size {
-    invariant identical(wiring.original, old wiring.original)
     invariant wiring.has_all(ours) and wiring.has_all(theirs)
 
     if rng.below(total - dealt) >= theirs.size { continue }

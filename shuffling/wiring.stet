@@ -30,7 +30,6 @@ pub fn Wiring.new(node_count: u32, arrows: [Edge]) -> Wiring {
 
   var rows = Rows(node_count)
   for at, (from, to) in arrows {
-    invariant rows.maps.size == node_count
     invariant every a in 0..node_count, b in 0..node_count {
       rows.tie_at(a, b).has_arrow_out == (a != b and has_edge(arrows[..at], a, b))
     }
@@ -54,12 +53,6 @@ proof fn same_arrows_give_same_counts(rows: Rows, network: Network) {
     rows.count_ties(node, tie) == network.count_ties(node, tie)
   } by {
     prove every other in 0..n { rows.tie_at(node, other) == network.tie(node, other) }
-    each_differs_at(
-      n,
-      other => Int(rows.tie_at(node, other) == tie),
-      other => Int(network.tie(node, other) == tie),
-      -1,
-    )
   }
 }
 
@@ -110,13 +103,9 @@ pub fn Wiring.arrows(self) -> List<Edge> {
   var arrows = List<Edge>()
   for from in 0..@node_count() {
     invariant arrows.all_distinct(arrow => arrow)
-    invariant every a: u32, b: u32 {
-      arrows.has((a, b)) == (a < from and @rows.tie_at(a, b).has_arrow_out)
-    }
 
     row = @row(u32(from))
     for at in 0..row.size {
-      invariant arrows.all_distinct(arrow => arrow)
       invariant every a: u32, b: u32 {
         arrows.has((a, b))
           == ((a < from or a == from and row.position(b) is some(i) and i < at)
@@ -127,12 +116,7 @@ pub fn Wiring.arrows(self) -> List<Edge> {
     }
   }
 
-  spec unsorted = arrows
   arrows.sort()
-  proof permutation_distinct(unsorted, arrows, arrow => arrow)
-  prove every a in 0..n, b in 0..n {
-    arrows.has((u32(a), u32(b))) == @rows.tie_at(a, b).has_arrow_out
-  }
 
   proof same_arrows_give_same_counts(@rows, numbered_network(n, arrows))
   arrows
@@ -181,13 +165,6 @@ pub fn Wiring.rearrange(edit self, group: [u32], part: Wiring) {
         group,
         b => gain(before, group, part.rows, a, b, tie),
       )
-    } else {
-      each_differs_at(
-        n,
-        other => Int(@rows.tie_at(node, other) == tie),
-        other => Int(before.tie_at(node, other) == tie),
-        -1,
-      )
     }
   }
 }
@@ -207,11 +184,6 @@ fn fits(rows: Rows, group: [u32], part: Rows) -> Bool {
   }
 
   for a in 0..group.size {
-    invariant every done in 0..a, b in 0..group.size { done == b or group[done] != group[b] }
-    invariant every done in 0..a, tie: Tie {
-      over_each(group.size, b => gain(rows, group, part, done, b, tie)) == 0
-    }
-
     var gained = [0; 4]
     for b in 0..group.size {
       invariant every done in 0..b { a == done or group[a] != group[done] }
@@ -244,10 +216,8 @@ fn copy_ties(edit rows: Rows, group: [u32], part: Rows) {
 
   for a in 0..group.size {
     invariant rows.maps.size == n and has_ties_outside(rows, before, group)
-    invariant every i in 0..a, j in 0..i { rows.tie_at(group[i], group[j]) == part.tie_at(i, j) }
 
     for b in 0..a {
-      invariant rows.maps.size == n and has_ties_outside(rows, before, group)
       invariant every i in 0..=a, j in 0..i {
         i == a and j >= b or rows.tie_at(group[i], group[j]) == part.tie_at(i, j)
       }
