@@ -1,5 +1,5 @@
 # census
-A Stet package that counts every connected three- and four-node shape in a network, exactly. It gives each node a tally of the positions that it holds and a clustering score, and gives a directed graph a census of its three-node patterns.
+A Stet package that counts every connected three- and four-node shape in a network, exactly. It gives each node a tally of the positions that it holds and a clustering score, and gives a directed graph a census of its three-node patterns. It can also say whether a count is unusual, by comparing it with shuffled networks of the same degrees.
 
 Add it to your program with `stet add PATH_TO_THIS_FOLDER local/census`, and pass it your edges:
 
@@ -29,8 +29,13 @@ demo/main.stet is a longer program, which compares two networks.
 | `.profiles` | A Map from each node's name to its profile, which has `degree`, `tally(role)` and `clustering()` |
 | `count_triads(arrows, nodes = [])` | The census of a directed graph |
 | `.count(triad)` | How many sets of three nodes form that pattern |
+| `compare_shapes(edges, seed, shuffles, nodes = [])` | How an undirected graph's counts stand against its shuffles' |
+| `compare_triads(arrows, seed, shuffles, nodes = [])` | The same for a directed graph |
+| `.figures(shape)`, `.figures(triad)` | The figures for that shape or pattern |
+| `shuffle_edges(edges, seed, number, nodes = [])` | The edges of one shuffle of an undirected graph |
+| `shuffle_arrows(arrows, seed, number, nodes = [])` | The arrows of one shuffle of a directed graph |
 
-A name can be anything that a Map can have as a key. Repeated edges and self-loops change no count. List a node in `nodes` if it has no edge to another. A name that's only in self-loops gets a profile of zeros from `count_shapes`, but isn't a node to `count_triads`. Counts are `i128`s, since one hub of 4 million neighbors has too many stars for an Int. The only failure is `TooManyNodes`, above 4,294,967,295.
+A name can be anything that a Map can have as a key. Repeated edges and self-loops change no count. List a node in `nodes` if it has no edge to another. A name that's only in self-loops gets a profile of zeros from `count_shapes`, but isn't a node to `count_triads`. Counts are `i128`s, since one hub of 4 million neighbors has too many stars for an Int. Every call fails with `TooManyNodes` above 4,294,967,295. The only other failure is `TooFewShuffles`, for a comparison of fewer than two.
 
 ## Shapes and roles
 A set of nodes counts once, under the shape that all of its edges form. So a triangle isn't also three wedges. `Shape.all` and `Role.all` list these, and the numbers are the usual graphlet orbits.
@@ -62,6 +67,56 @@ A node's clustering score is the share of its pairs of neighbors that are linked
 | `mutual_in` | 111D | a↔b←c | `almost_complete` | 210 | a↔b↔c, a→c |
 | `mutual_out` | 111U | a↔b→c | `complete` | 300 | a↔b↔c↔a |
 
+## Is a count unusual?
+A comparison takes the census of shuffles, which are random networks in which every node keeps its degree. In a directed one, each node keeps its one-way arrows out, its one-way arrows in and its mutual pairs.
+
+```stet
+import local/census
+
+fn main() {
+  edges = [("ann", "bo"), ("bo", "cy"), ("cy", "ann"), ("di", "ed"), ("ed", "flo"), ("flo", "di")]
+
+  triangle = census.compare_shapes(edges, seed: 7, shuffles: 1_000).figures(:triangle)
+  Console.print("{triangle.count} against {triangle.mean}")  // 2 against 0.266
+  Console.print("{triangle.at_least} shuffles had as many")  // 133 shuffles had as many
+  if triangle.z_score is some(z) { Console.print("z = {z.to_fixed(2)}") }  // z = 2.55
+
+  // The first of those shuffles, which is a ring of six.
+  Console.print("{census.shuffle_edges(edges, seed: 7, number: 0)}")
+}
+```
+
+So the karate club's 45 triangles aren't many: 2,000 shuffles with seed 7 have a mean of 39.5 and a deviation of 4.6, which is a z-score of 1.19.
+
+| Figure | What it is |
+|-|-|
+| `count` | The real count |
+| `mean`, `deviation` | The mean of the shuffles' counts, and their standard deviation, dividing by one less than the number of shuffles |
+| `z_score` | The count minus the mean, divided by the deviation. It's `none` if the deviation is 0 |
+| `at_least`, `at_most` | How many shuffles had at least the real count, and how many had at most |
+| `scaled_score` | The z-score divided by the square root of the sum of the squared z-scores. Only connected shapes or patterns that have a z-score enter that sum and get one. It's `none` for the rest, and for all if the sum is 0 |
+
+`mean` is an F64, so it rounds above 2^53. Deviations and z-scores are worked out from exact differences, and stay accurate there.
+
+Shuffles are numbered from 0. The same edges, seed and number give the same shuffle on any number of cores, however many you ask for. Renaming nodes, repeating an edge later in the list and adding self-loops change no figure, but reordering or reversing edges may draw other shuffles. `nodes` belong to every shuffle, and don't change which is drawn.
+
+### How fair the shuffles are
+Each shuffle is mixed afresh from the original, in rounds of three kinds of move. Every move is as likely as the one that undoes it, so long mixing favors no network.
+- **Swaps.** Two random links exchange ends, with one try for every two links. In a dense network, the gaps are swapped instead.
+- **Trades.** Nodes of like degrees pair off, and deal out afresh the neighbors that they don't share. This also reverses cycles of three arrows.
+- **Detours,** if there are one-way arrows. Within groups of 12 nodes, links are swapped through self-loops and repeats until there are none again. Swaps alone can't even turn a→b→c→d into a→c→b→d.
+
+A large, sparse network gets 12 rounds, and a small or dense one up to 112. One whose degrees plainly allow no other arrangement, such as a star or a clique, gets none.
+
+Two programs measure the result:
+- **slow/fairness.stet** lists every arrangement of a random network that has from 2 to 100, and tests whether at least 200 shuffles fall on them evenly. They did for all 1,684 undirected and 1,847 directed networks of 4 to 7 nodes, and for all 79 pecking orders of 20 nodes. With six nodes under a hub of 100 more leaves, they did for all 76 undirected networks, and for 90 of 91 directed ones.
+- **slow/texture.stet** takes 17 strongly textured networks of 5,000 to 12,000 edges, such as circles, cliques, hubs and dense cores. It compares the mean counts and surviving edges of 200 shuffles with those of 200 that were mixed five times as long. The largest gap was 2.5 standard errors in 16 of them, which is chance. It was 3.4 in a directed dense core with a fringe, which is a third of a deviation, and may be a trace.
+
+**Where it may fall short:**
+- A directed network whose degrees leave it very few arrangements, where several arrows have to move at once. If those span more than 12 nodes, some arrangements may never be reached, and among many fixed links they can be reached too seldom, as under the hub above.
+- A dense core, and above all a directed one, mixes slowest. Larger ones than those above weren't measured.
+- These samples would miss a bias of a few percent in one arrangement, or of a quarter of a deviation in a mean. To check your own network, shuffle its shuffles and see whether the means move.
+
 ## Speed
 No four-node shape is listed one by one. Cliques are counted with bit sets, and the rest follow from degrees and shared neighbors. With m edges, that takes O(m√m) time, and at worst O(m²/64) more for the cliques of a dense graph. `count_shapes` uses up to three cores. These times are from bench/main.stet on a four-core machine, where it peaked at 800 MB.
 
@@ -70,6 +125,15 @@ No four-node shape is listed one by one. Cliques are counted with bit sets, and 
 | 1 million nodes, 10 million edges | 7 s | 6 s |
 | The same, with large hubs | 11 s | 7 s |
 | 2,000 nodes, half of all pairs linked | 7 s | 3 s |
+
+A comparison uses up to four cores, and keeps four shuffles in memory at once, with a few hundred bytes of counts for each of the others. Most of its time goes on mixing.
+
+| Random graph | `compare_shapes` | `compare_triads` |
+|-|-|-|
+| 4,000 nodes, 10,000 edges, 1,000 shuffles | 15 s | 15 s |
+| The same, with large hubs | 19 s | 21 s |
+| 200 nodes, half of all pairs linked, 1,000 shuffles | 39 s | 54 s |
+| 100,000 nodes, 1 million edges, 4 shuffles | 21 s | 22 s |
 
 ## What's proved and what's tested
 definition/ says what the census means, by looking at every set of nodes in turn. The claims in census.stet say that the fast code gives those same numbers, and proved.stet has the laws that follow. To judge what's proved, read those three, with the tables in shapes.stet and patterns.stet. proofs/ has only the reasons.
@@ -80,17 +144,22 @@ definition/ says what the census means, by looking at every set of nodes in turn
 - **Clustering.** A score is the node's linked pairs of neighbors divided by all its pairs of neighbors, both as F64s, or 0 if it has no pairs. It's between 0 and 1.
 - **Directed patterns.** Each count is the number of sets of three nodes whose arrows, in some order, are those drawn above. The 16 counts add up to the number of sets of three.
 - **Renaming nodes, reordering or repeating edges and adding self-loops** change no count, degree or tally. In `count_shapes`, nor does reversing an edge.
-- **Size.** The counts are exact however large they get. Both calls fail with `TooManyNodes` exactly when there are more than 4,294,967,295 nodes. Otherwise they finish with an answer, and never panic.
+- **Size.** The counts are exact however large they get. Both censuses fail with `TooManyNodes` exactly when there are more than 4,294,967,295 nodes. Otherwise they finish with an answer, and never panic.
+- **Shuffles.** Each keeps every node's degree, or its three numbers if directed, and has no self-loop or repeated edge.
+- **Comparisons.** The figures are worked out from the very counts that you'd get by fetching each shuffle and taking its census. `count`, `at_least` and `at_most` are right. The arithmetic of the other figures is only tested.
+- **For one seed,** renaming nodes, repeating an edge later in the list and adding a self-loop anywhere change no figure.
+- **Shuffles and comparisons fail** exactly when the census would, or a comparison has fewer than two shuffles. Otherwise they finish with an answer, and never panic.
 
 **Where the proofs stop:**
 - They say nothing about time or memory, so a graph within the limit can still be too large for your machine.
-- They're made here for names that are Ints, Texts, borrowed text or pairs of Ints. The laws about renaming compare a graph named by Ints with one named by Texts, and the sum of the 16 directed counts is stated for Ints. Other types of name go through the same code, and records, cases, optionals and lists are tested.
+- They say nothing about fairness, and would hold of a shuffle that never moved an edge.
+- They're made here for names that are Ints, Texts, borrowed text or pairs of Ints. The laws about renaming compare a graph named by Ints with one named by Texts, and the other laws in proved.stet, such as those about comparisons, are stated for Ints. Other types of name go through the same code, and records, cases, optionals and lists are tested.
 - They rely on the compiler and on Stet's standard library, including its sorts, its Map, and that searches on separate threads give what they would in turn.
 
 No rule depends on a check at run time. Your project's first `stet prove` takes about a minute longer with this package, since it proves what the package's functions require of each other.
 
 To have your own project prove that these calls never panic, put `claim never panics` on the function that makes them, which takes about a minute more. slow/importer.sh has an example, and checks that it works. A release refuses these calls under the line `must not panic`, so write `must only panic explicitly` in its place.
 
-**Only tested:** the patterns' codes, such as 021D, what `is_connected()` says of them, and that nodes are ranked by degree, which is what keeps counting fast. The times above are only measured.
+**Only tested:** the patterns' codes, such as 021D, what `is_connected()` says of them, and that nodes are ranked by degree, which is what keeps counting fast. Means, deviations, z-scores and scaled scores are tested against exact arithmetic, up to the largest i128, and so is that they're finite. A script checks that fewer cores give the same figures, and a test pins one seed's. Fairness and the times above are only measured.
 
 The tests also check the proved answers on their own, in case the definition is wrong. They compare every count, and every node's degree, score and tallies, with a slow census: on all graphs of five nodes, all directed graphs of four, random ones of up to 100 nodes, and graphs of up to 340,000 nodes whose tallies pass 2^32. The scripts in test/ run the larger ones, on several threads, and check counts against formulas on graphs of up to 4 million nodes. A real network's counts and some of its scores are compared with NetworkX's. `TooManyNodes` is tested with a limit of 3.

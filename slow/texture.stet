@@ -1,6 +1,6 @@
 // Measures whether shuffles keep any trace of a large network's texture. It compares them with
 // shuffles that were shuffled again and again. README.md reports what it prints. It takes about
-// five minutes with `stet build`.
+// six minutes with `stet build`.
 
 import census { Shape, Triad }
 import parallel
