@@ -110,12 +110,12 @@ A large, sparse network gets 12 rounds, and a small or dense one up to 112. One 
 
 Two programs measure the result:
 - **slow/fairness.stet** lists every arrangement of a random network that has from 2 to 100, and tests whether at least 200 shuffles fall on them evenly. They did for all 1,684 undirected and 1,847 directed networks of 4 to 7 nodes, and for all 79 pecking orders of 20 nodes. With six nodes under a hub of 100 more leaves, they did for all 76 undirected networks, and for 90 of 91 directed ones.
-- **slow/texture.stet** takes 17 strongly textured networks of 5,000 to 12,000 edges, such as circles, cliques, hubs and dense cores. It compares the mean counts and surviving edges of 200 shuffles with those of 200 that were mixed five times as long. The largest gap was 2.5 standard errors in 16 of them, which is chance. It was 3.4 in a directed dense core with a fringe, which is a third of a deviation, and may be a trace.
+- **slow/texture.stet** takes 17 strongly textured networks of about 5,000 to 12,000 edges, such as circles, cliques, hubs and dense cores. It compares the mean counts and surviving edges of 200 shuffles with those of 200 that were mixed five times as long. The largest gap was 2.5 standard errors in 16 of them, which is chance. It was 3.4 in a directed dense core with a fringe, which is a third of a deviation, and may be a trace.
 
 **Where it may fall short:**
 - A directed network whose degrees leave it very few arrangements, where several arrows have to move at once. If those span more than 12 nodes, some arrangements may never be reached, and among many fixed links they can be reached too seldom, as under the hub above.
 - A dense core, and above all a directed one, mixes slowest. Larger ones than those above weren't measured.
-- These samples would miss a bias of a few percent in one arrangement, or of a quarter of a deviation in a mean. To check your own network, shuffle its shuffles and see whether the means move.
+- These samples are small. They would miss a modest bias toward one arrangement, or a third of a deviation in a mean. To check your own network, shuffle its shuffles and see whether the means move.
 
 ## Speed
 No four-node shape is listed one by one. Cliques are counted with bit sets, and the rest follow from degrees and shared neighbors. With m edges, that takes O(m√m) time, and at worst O(m²/64) more for the cliques of a dense graph. `count_shapes` uses up to three cores. These times are from bench/main.stet on a four-core machine, where it peaked at 800 MB.
