@@ -156,7 +156,7 @@ definition/ says what the census means, by looking at every set of nodes in turn
 - They're made here for names that are Ints, Texts, borrowed text or pairs of Ints. The laws about renaming compare a graph named by Ints with one named by Texts, and the other laws in proved.stet, such as those about comparisons, are stated for Ints. Other types of name go through the same code, and records, cases, optionals and lists are tested.
 - They rely on the compiler and on Stet's standard library, including its sorts, its Map, and that searches on separate threads give what they would in turn.
 
-No rule depends on a check at run time. Your project's first `stet prove` takes about a minute longer with this package, since it proves what the package's functions require of each other.
+No rule depends on a check at run time. Your project's first `stet prove` takes up to about three minutes longer with this package, since it proves what the package's functions require of each other.
 
 To have your own project prove that these calls never panic, put `claim never panics` on the function that makes them, which takes about a minute more. slow/importer.sh has an example, and checks that it works. A release refuses these calls under the line `must not panic`, so write `must only panic explicitly` in its place.
 

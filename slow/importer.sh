@@ -1,7 +1,7 @@
 #!/bin/sh
 # Proves a program that relies on this package's claims, in a project of its own. An importer proves
 # them again, without proofs/found/, so a claim that's proved here can still be refused there.
-# It takes about two minutes with an empty cache. Run it from the top of the project.
+# It takes about four minutes with an empty cache. Run it from the top of the project.
 
 set -eu
 package=$PWD
