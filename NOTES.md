@@ -1,7 +1,7 @@
 # Notes
 
 ## Open questions
-None.
+- Is a name that's only in self-loops one of a summary's nodes? The ticket doesn't say, and it does get a profile. For now it isn't, since rule 3 says that adding a self-loop never changes a count. So `summary().nodes` can be less than `profiles.size`.
 
 ## Rules that must always hold
 1. Each connected set of three or four nodes counts once, under the single shape that its edges form.
@@ -17,11 +17,15 @@ None.
 11. The same network, seed and number give the same shuffle, on any number of cores, however many shuffles are asked for. Papers rely on that, so a change to the mixing has to be announced.
 12. Every network with the same degrees is about equally likely as a shuffle, the original included.
 13. No figure is infinite or not a number, and deviations and z-scores stay accurate when huge counts differ only in their last digit.
+14. A summary's links are half the sum of the nodes' degrees.
+15. Density, mean clustering and transitivity are always numbers from 0 to 1.
+16. Getting a summary takes no second census, and can't fail.
 
 ## Other rules
 - Profiles come in the order that the nodes are first named, by `nodes` and then by the edges.
 - A node's degree is its number of different neighbors, which doesn't include itself.
 - A node that's listed twice in `nodes` is one node, and an edge may name a node that isn't listed.
+- Renaming nodes, reordering or repeating edges and adding self-loops don't change a summary's fractions either, even in their last digit.
 - Shuffles are numbered from 0, so a comparison of 5 uses the numbers 0 to 4. Any Int is a seed, and any Int is a shuffle's number.
 - `nodes` never changes which shuffle is drawn. Its nodes count toward the limit, and toward the three directed patterns that aren't connected.
 - A shuffle's edges are sorted by the order in which the caller's edges first name their nodes, leaving out self-loops. An undirected edge starts at the node that was named first.
