@@ -22,12 +22,14 @@ import ./proofs/rewiring { linked_nodes_are_no_more }
 import ./shapes
 import ./shuffling/comparing { shape_figures, triad_figures }
 import ./shuffling/start { start_of }
+import ./summary
 
 pub type Shape = shapes.Shape
 pub type Role = shapes.Role
 pub type Profile = shapes.Profile
 pub type Triad = patterns.Triad
 pub type Figures = figures.Figures
+pub type Summary = summary.Summary
 
 // Nodes are numbered in 32 bits, so a graph can have at most 4,294,967,295 of them.
 pub data TooManyNodes {}
@@ -41,6 +43,8 @@ pub type ShapeCensus<Name: Key + Copy> {
   // Each node's profile, in the order that `nodes` and then the edges first name them.
   pub readonly profiles: Map<Name, Profile>,
   counts: ShapeCounts,
+  // How many of the first profiles are those of `nodes`.
+  listed_count: Size,
 }
   // A shape's role tallies add up to its count times its size.
   claim every shape: Shape {
@@ -50,6 +54,9 @@ pub type ShapeCensus<Name: Key + Copy> {
 
 // Returns the number of sets of nodes that form this shape.
 pub fn ShapeCensus.count(self, shape: Shape) -> i128 { @counts[Int(shape)] }
+
+// Returns how large the whole graph is, from one pass over the profiles.
+pub fn ShapeCensus.summary(self) -> Summary { summary.summarize(@profiles, @listed_count) }
 
 // Counts the shapes of an undirected graph, and profiles its nodes. An edge's direction, its
 // repeats and self-loops are ignored. `nodes` is only needed for those that no edge names.
@@ -70,9 +77,10 @@ pub fn count_shapes<Name: Key + Copy>(
 
   numbered = number_nodes(edges, nodes, loops_name_nodes: true)
   spec network = network_of(names, edges)
+  listed_count = numbered.listed_count
   profiles = profile_nodes(numbered, proof_only(network))
   counts = shape_counts(profiles, proof_only(network))
-  ShapeCensus { profiles, counts }
+  ShapeCensus { profiles, counts, listed_count }
 }
 
 // The three-node patterns of a directed graph.

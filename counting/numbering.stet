@@ -4,7 +4,12 @@ import ../census { TooManyNodes }
 import ../definition/names { including, names_in, without_repeats }
 import ./links { Edge, are_below, has_edge }
 
-pub data Numbered<Name: Key + Copy> { numbers: Map<Name, u32>, edges: List<Edge> }
+pub data Numbered<Name: Key + Copy> {
+  numbers: Map<Name, u32>,
+  edges: List<Edge>,
+  // How many different nodes `nodes` lists. They have the lowest numbers.
+  listed_count: Size = 0,
+}
 
 // Only a test passes a `limit`. The default is also the most that a Map can hold.
 pub fn number_nodes<Name: Key + Copy>(
@@ -36,6 +41,7 @@ pub fn number_nodes<Name: Key + Copy>(
     _ = number(edit numbers, name, limit)
   }
 
+  listed_count = numbers.size
   for at, (a, b) in edges {
     invariant are_numbered(numbers, names_in(edges[..at], nodes, loops_name_nodes))
     invariant numbers.size <= limit and are_below(numbered, numbers.size)
@@ -57,7 +63,7 @@ pub fn number_nodes<Name: Key + Copy>(
     }
   }
 
-  Numbered { numbers, edges: numbered }
+  Numbered { numbers, edges: numbered, listed_count }
 }
 
 // The Map has just these names, in order, and each one's number is its position.

@@ -2,6 +2,7 @@ test "names are numbered in the order that they first appear" {
   numbered = number_nodes([(7, 7), (5, 9), (9, 8)], [8, 8], loops_name_nodes: true)
   expect numbered.numbers.keys() == [8, 7, 5, 9]
   expect numbered.edges == [(1, 1), (2, 3), (3, 0)]
+  expect numbered.listed_count == 1
 }
 
 test "a graph may have as many nodes as the limit, but not one more" {

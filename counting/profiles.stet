@@ -31,7 +31,7 @@ pub fn profile_nodes<Name: Key + Copy>(
   claim result.keys() == numbered.numbers.keys() and are_profiles_of(result, network)
 
   // Taking these apart frees the edges as soon as the graph is built.
-  Numbered { numbers, edges } = take numbered
+  Numbered { numbers, edges, .. } = take numbered
   graph = RankedGraph(u32(numbers.size), edges)
   proof ranking_keeps_arrows(network, edges, graph.ranks)
   loose = loose_tallies(graph)

@@ -1,7 +1,7 @@
 // A slow census, written from the spec's words. It looks at every set of nodes, and shares no code
 // with the package. It isn't a .tests file, so that the scripts in test/ can use it too.
 
-import census { Role, Shape, Triad }
+import census { Role, Shape, Summary, Triad }
 
 pub data Model { counts: Map<Shape, Int>, tallies: Map<(Int, Role), Int> }
 
@@ -75,6 +75,20 @@ pub table role_in(shape: Shape, degree: Int) -> Role {
   :diamond  | 2 => :diamond_tip
   :diamond  | _ => :diamond_spine
   :clique   | _ => :clique_member
+}
+
+// A network's nodes are those that are listed or linked to another. All are below `limit`.
+pub fn slow_summary(limit: Int, edges: [(Int, Int)], listed: [Int]) -> Summary {
+  var nodes = 0, links = 0, isolated_nodes = 0
+  for a in 0..limit {
+    has_neighbor = edges.any(((from, to)) => from != to and (from == a or to == a))
+    if not has_neighbor and not listed.has(a) { continue }
+    nodes += 1
+    if not has_neighbor { isolated_nodes += 1 }
+    for b in 0..a { links += Int(are_linked(edges, a, b)) }
+  }
+
+  Summary { nodes, links, isolated_nodes }
 }
 
 // One drawing of each pattern, on the nodes 0, 1 and 2.

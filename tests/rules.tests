@@ -29,7 +29,7 @@ fn shuffled_names(edit rng: random.Rng) -> List<Text> {
   names
 }
 
-test "renaming, repeats, reversals and self-loops change no shape or profile" (
+test "renaming, repeats, reversals and self-loops change no shape, profile or summary" (
   seed: u64,
   percent: Percent,
 ) {
@@ -43,6 +43,7 @@ test "renaming, repeats, reversals and self-loops change no shape or profile" (
   after = census.count_shapes(changed)
   for shape in Shape.all { expect after.count(shape) == before.count(shape) }
   for node, profile in before.profiles { expect after.profiles[names[node]] == profile }
+  expect after.summary() == before.summary()
 }
 
 test "renaming, repeats and self-loops change no directed count" (seed: u64, percent: Percent) {
