@@ -55,8 +55,10 @@ pub type ShapeCensus<Name: Key + Copy> {
 // Returns the number of sets of nodes that form this shape.
 pub fn ShapeCensus.count(self, shape: Shape) -> i128 { @counts[Int(shape)] }
 
-// Returns how large the whole graph is, from one pass over the profiles.
-pub fn ShapeCensus.summary(self) -> Summary { summary.summarize(@profiles, @listed_count) }
+// Returns how large the whole graph is and how clustered, from one pass over the profiles.
+pub fn ShapeCensus.summary(self) -> Summary {
+  summary.summarize(@profiles, @listed_count, @count(:triangle), @count(:wedge))
+}
 
 // Counts the shapes of an undirected graph, and profiles its nodes. An edge's direction, its
 // repeats and self-loops are ignored. `nodes` is only needed for those that no edge names.

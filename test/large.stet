@@ -28,6 +28,8 @@ fn check_huge_star() {
   check_shapes(found, [(:wedge, choose(leaves, 2)), (:star, choose(leaves, 3))])
   check("the hub", found.profiles[-1].tally(:star_hub), 10_666_658_666_668_000_000)
   check("a leaf", found.profiles[0].tally(:star_leaf), choose(leaves - 1, 2))
+  check("nodes", found.summary().nodes, leaves + 1)
+  check("links", found.summary().links, leaves)
 
   directed = census.count_triads(edges)
   check("fans", directed.count(:fan_out), choose(leaves, 2))

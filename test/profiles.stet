@@ -1,5 +1,5 @@
-// Checks every count, and every node's degree, score and tallies, on graphs that are too large for
-// a test. The three searches of `count_shapes` run on separate threads here.
+// Checks every count, every node's degree, score and tallies, and the summary, on graphs that are
+// too large for a test. The three searches of `count_shapes` run on separate threads here.
 
 import random
 import ../tests/groups { Groups }

@@ -2,7 +2,7 @@
 // group are all joined in the same way. So the model only has to look at one set of nodes for each
 // choice of groups, and multiply by the number of sets that are like it.
 
-import census { Role, Shape, Triad }
+import census { Role, Shape, Summary, Triad }
 import ./model { role_in, shape_with, slow_triads }
 
 // Each node of the group `a` has an arrow to each other node of `b` if `joined[a][b]`.
@@ -108,7 +108,7 @@ fn check<T: Equal + Shown>(what: Str, found: T, expected: T) {
   if found != expected { panic("{what}: found {found}, but expected {expected}") }
 }
 
-// Panics unless every count is right, and every node's degree, score and tallies.
+// Panics unless every count is right, and every node's degree, score and tallies, and the summary.
 pub fn Groups.check_shapes(self) {
   found = census.count_shapes(@arrows(), @nodes())
   expected = @expected_shapes()
@@ -128,6 +128,33 @@ pub fn Groups.check_shapes(self) {
       }
     }
   }
+
+  @check_summary(found.summary(), expected)
+}
+
+fn Groups.check_summary(self, found: Summary, expected: Expected) {
+  var degrees = 0, isolated_nodes = 0, scores = 0.0
+  for group, size in @sizes {
+    (degree, score) = @expected_neighborhood(group)
+    degrees += size * degree
+    if degree == 0 { isolated_nodes += size }
+    scores += F64(size) * score
+  }
+
+  nodes = @sizes.sum()
+  check("nodes", found.nodes, nodes)
+  check("twice the links", 2 * found.links, degrees)
+  check("isolated nodes", found.isolated_nodes, isolated_nodes)
+  check("density", found.density, F64(degrees) / F64(nodes * (nodes - 1)))
+
+  mean = scores / F64(nodes)
+  if not ((found.mean_clustering - mean).abs() <= 1e-15) {
+    panic("mean clustering: found {found.mean_clustering}, but expected {mean}")
+  }
+
+  closed = 3 * expected.counts[Int(Shape.triangle)]
+  all = closed + expected.counts[Int(Shape.wedge)]
+  check("transitivity", found.transitivity, if all == 0 { 0.0 } else { F64(closed) / F64(all) })
 }
 
 // Panics unless the count of every directed pattern is right.

@@ -79,16 +79,27 @@ pub table role_in(shape: Shape, degree: Int) -> Role {
 
 // A network's nodes are those that are listed or linked to another. All are below `limit`.
 pub fn slow_summary(limit: Int, edges: [(Int, Int)], listed: [Int]) -> Summary {
-  var nodes = 0, links = 0, isolated_nodes = 0
+  var nodes = 0, links = 0, isolated_nodes = 0, pairs = 0, scores = 0.0
   for a in 0..limit {
     has_neighbor = edges.any(((from, to)) => from != to and (from == a or to == a))
     if not has_neighbor and not listed.has(a) { continue }
+    pairs += nodes
     nodes += 1
+    scores += slow_clustering(limit, edges, a)
     if not has_neighbor { isolated_nodes += 1 }
     for b in 0..a { links += Int(are_linked(edges, a, b)) }
   }
 
-  Summary { nodes, links, isolated_nodes }
+  counts = slow_census(limit, edges).counts
+  (closed, open) = (3 * (counts.get(:triangle) else 0), counts.get(:wedge) else 0)
+  Summary {
+    nodes,
+    links,
+    isolated_nodes,
+    density: if nodes < 2 { 0.0 } else { F64(links) / F64(pairs) },
+    mean_clustering: if nodes == 0 { 0.0 } else { scores / F64(nodes) },
+    transitivity: if closed + open == 0 { 0.0 } else { F64(closed) / F64(closed + open) },
+  }
 }
 
 // One drawing of each pattern, on the nodes 0, 1 and 2.
