@@ -14,11 +14,16 @@ import ./counting/profiles { ShapeCounts, profile_nodes, shape_counts, total_tal
 import ./counting/triads { TriadCounts, triad_counts }
 import ./definition/answers { are_profiles_of }
 import ./definition/names { directed_node_names, node_names }
-import ./definition/network { network_of }
+import ./definition/network { Network, network_of }
 import ./definition/shuffles { has_same_degrees, has_same_ties, is_simple, linked_names }
+import ./definition/summaries { is_summary_of }
 import ./figures
 import ./patterns
+import ./proofs/renaming { positions_in }
 import ./proofs/rewiring { linked_nodes_are_no_more }
+import ./proofs/summarizing {
+  are_sums_of, can_be_summed, loops_are_outside_the_core, profiles_sum_up_the_core,
+}
 import ./shapes
 import ./shuffling/comparing { shape_figures, triad_figures }
 import ./shuffling/start { start_of }
@@ -52,11 +57,37 @@ pub type ShapeCensus<Name: Key + Copy> {
       == @counts[Int(shape)] * shape.size
   }
 
+  claim can_be_summed(
+    @profiles.values(),
+    @listed_count,
+    @counts[Int(Shape.triangle)],
+    @counts[Int(Shape.wedge)],
+  )
+
 // Returns the number of sets of nodes that form this shape.
 pub fn ShapeCensus.count(self, shape: Shape) -> i128 { @counts[Int(shape)] }
 
+// Whether this has all that the network's summary needs. `count_shapes` claims this, since a claim
+// there that called `summary` couldn't be proved in a program that never calls it.
+spec fn ShapeCensus.sums_up(self, network: Network) -> Bool {
+  are_sums_of(@profiles.values(), @listed_count, network)
+    and @count(:triangle) == network.count(:triangle)
+    and @count(:wedge) == network.count(:wedge)
+}
+
 // Returns how large the whole graph is and how clustered, from one pass over the profiles.
 pub fn ShapeCensus.summary(self) -> Summary {
+  claim never panics
+  claim terminates
+  claim every network: Network {
+    if @sums_up(network) { is_summary_of(result, network) }
+  }
+
+  claim 2 * result.links == @profiles.values().sum(profile => profile.degree)
+  claim 0.0 <= result.density <= 1.0
+  claim 0.0 <= result.mean_clustering <= 1.0
+  claim 0.0 <= result.transitivity <= 1.0
+
   summary.summarize(@profiles, @listed_count, @count(:triangle), @count(:wedge))
 }
 
@@ -67,6 +98,7 @@ pub fn count_shapes<Name: Key + Copy>(
   nodes: [Name] = [],
 ) -> ShapeCensus<Name> fails TooManyNodes {
   spec names = node_names(edges, nodes)
+  spec without_loops = directed_node_names(edges, nodes)
 
   claim never panics
   claim terminates
@@ -77,11 +109,25 @@ pub fn count_shapes<Name: Key + Copy>(
     every shape: Shape { result.count(shape) == network_of(names, edges).count(shape) }
   }
 
+  // A name that's only in self-loops has a profile, but isn't one of the summary's nodes.
+  claim if succeeds { result.sums_up(network_of(without_loops, edges)) }
+
   numbered = number_nodes(edges, nodes, loops_name_nodes: true)
   spec network = network_of(names, edges)
   listed_count = numbered.listed_count
   profiles = profile_nodes(numbered, proof_only(network))
   counts = shape_counts(profiles, proof_only(network))
+  proof {
+    loops_are_outside_the_core(edges, nodes)
+    profiles_sum_up_the_core(
+      profiles.values(),
+      listed_count,
+      network,
+      network_of(without_loops, edges),
+      positions_in(names, without_loops),
+    )
+  }
+
   ShapeCensus { profiles, counts, listed_count }
 }
 

@@ -8,6 +8,7 @@ import ./definition/names {
 }
 import ./definition/network { Network, network_of }
 import ./definition/shuffles { linked_names }
+import ./definition/summaries { is_summary_of }
 import ./figures { compare_counts }
 import ./patterns { Tie, Triad, tie_with, triad_of }
 import ./proofs/fetching {
@@ -22,6 +23,7 @@ import ./proofs/renaming {
 }
 import ./proofs/rewiring { linked_nodes_are_no_more }
 import ./proofs/starts { same_arrows_are_listed_alike }
+import ./proofs/summarizing { loops_are_outside_the_core }
 import ./proofs/unconnected { patterns_add_up }
 import ./shapes { Profile, Role, Shape }
 import ./shuffling/comparing { shapes_by_shuffle, triads_by_shuffle }
@@ -150,6 +152,17 @@ pub proof fn only_the_arrows_matter(
       triad,
     )
   }
+}
+
+// A summary is that of the nodes that are listed or linked, as in a directed census.
+pub proof fn a_summary_is_as_defined(edges: [(Int, Int)], nodes: [Int]) {
+  spec names = directed_node_names(edges, nodes)
+
+  claim if census.count_shapes(edges, nodes) returns found {
+    is_summary_of(found.summary(), network_of(names, edges))
+  }
+
+  if node_names(edges, nodes).size <= u32.max_value() { loops_are_outside_the_core(edges, nodes) }
 }
 
 // Whether each of these edges is a self-loop, or is among the others in one direction or the other.
@@ -498,7 +511,7 @@ pub proof fn renaming_changes_no_figure(
 // A generic function is proved for the types that it's called with. These calls have the claims in
 // census.stet proved for borrowed text, which is what names are when they're written in quotes.
 pub fn count_with_borrowed_names(edges: [(Str, Str)], nodes: [Str], seed: Int, number: Int) {
-  _ = census.count_shapes(edges, nodes)
+  _ = census.count_shapes(edges, nodes).summary()
   _ = census.count_triads(edges, nodes)
   _ = census.shuffle_edges(edges, seed, number, nodes)
   _ = census.shuffle_arrows(edges, seed, number, nodes)

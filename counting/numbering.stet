@@ -26,6 +26,7 @@ pub fn number_nodes<Name: Key + Copy>(
     are_numbered(result.numbers, names) and are_below(result.edges, names.size)
   }
 
+  claim if succeeds { result.listed_count == without_repeats(nodes).size }
   claim if succeeds {
     every a in 0..names.size, b in 0..names.size {
       a == b or has_edge(result.edges, a, b) == edges.has((names[a], names[b]))

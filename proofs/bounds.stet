@@ -35,7 +35,7 @@ pub proof fn pairs_within(n: Int, f: fn(Int, Int) -> Int) {
   require n >= 0, every a in 0..n, b in 0..a { 0 <= f(a, b) <= 1 }
   decreases n
 
-  claim 0 <= 2 * over_pairs(n, f) <= n * n
+  claim 0 <= 2 * over_pairs(n, f) <= n * (n - 1)
 
   if n > 0 {
     pairs_within(n - 1, f)

@@ -1,0 +1,217 @@
+// How the sums over a census's profiles give the numbers of a summary.
+
+import ../definition/answers { is_profile_of }
+import ../definition/names { directed_node_names, names_in, node_names, without_repeats }
+import ../definition/network { Network, network_of }
+import ../definition/summaries { isolated_count, link_count, score_of, score_total }
+import ../definition/sums { over_each }
+import ../shapes { Profile, Shape }
+import ./bounds { few_triples, pairs_within }
+import ./orders { lists }
+import ./renaming {
+  each_renamed, has_same_links, linked_nodes_are_enough, positions_in, renamed,
+  renaming_keeps_count, renaming_keeps_degree, renaming_keeps_tally,
+}
+import ./summing { pairs_by_member, pairs_scale }
+
+pub spec fn degree_at(profiles: [Profile], at: Int) -> Int {
+  if profiles.get(at) is some(profile) { profile.degree } else { 0 }
+}
+
+pub spec fn score_at(profiles: [Profile], at: Int) -> Int {
+  profile = profiles.get(at) else return 0
+  score_of(profile.tally(:triangle_corner), profile.degree)
+}
+
+// These four sum over the first `count` profiles.
+pub spec fn nodes_before(profiles: [Profile], listed_count: Int, count: Int) -> Int {
+  over_each(count, at => Int(at < listed_count or degree_at(profiles, at) > 0))
+}
+
+pub spec fn isolated_before(profiles: [Profile], listed_count: Int, count: Int) -> Int {
+  over_each(count, at => Int(at < listed_count and degree_at(profiles, at) == 0))
+}
+
+pub spec fn degrees_before(profiles: [Profile], count: Int) -> Int {
+  over_each(count, at => degree_at(profiles, at))
+}
+
+pub spec fn scores_before(profiles: [Profile], count: Int) -> Int {
+  over_each(count, at => score_at(profiles, at))
+}
+
+// What a summary relies on: each link has two ends, no pair has two links, and the counts fit.
+pub spec fn can_be_summed(
+  profiles: [Profile],
+  listed_count: Int,
+  triangles: Int,
+  wedges: Int,
+) -> Bool {
+  nodes = nodes_before(profiles, listed_count, profiles.size)
+  degrees = degrees_before(profiles, profiles.size)
+  degrees % 2 == 0
+    and degrees <= nodes * (nodes - 1)
+    and 0 <= triangles <= 1 << 96
+    and 0 <= wedges <= 1 << 96
+}
+
+// Whether `core` is the network without the nodes that are neither listed nor linked.
+pub spec fn is_core_of(core: Network, network: Network, numbers: [u32], listed_count: Int) -> Bool {
+  has_same_links(core, network, numbers) and every node in 0..network.size() {
+    lists(numbers, node) == (node < listed_count or network.degree(node) > 0)
+  }
+}
+
+// Whether the sums over the profiles are those that define the network's summary.
+pub spec fn are_sums_of(profiles: [Profile], listed_count: Int, network: Network) -> Bool {
+  nodes_before(profiles, listed_count, profiles.size) == network.size()
+    and isolated_before(profiles, listed_count, profiles.size) == isolated_count(network)
+    and degrees_before(profiles, profiles.size) == 2 * link_count(network)
+    and scores_before(profiles, profiles.size) == score_total(network)
+}
+
+pub proof fn profiles_sum_up_the_core(
+  profiles: [Profile],
+  listed_count: Int,
+  network: Network,
+  core: Network,
+  numbers: [u32],
+) {
+  spec n = core.size()
+  spec m = profiles.size
+
+  require m == network.size(), every node in 0..m { is_profile_of(profiles[node], network, node) }
+  require is_core_of(core, network, numbers, listed_count)
+
+  claim are_sums_of(profiles, listed_count, core)
+  claim every shape: Shape { network.count(shape) == core.count(shape) } by {
+    renaming_keeps_count(core, network, numbers, shape)
+  }
+
+  claim can_be_summed(profiles, listed_count, network.count(:triangle), network.count(:wedge))
+
+  prove every node in 0..n {
+    degree_at(profiles, renamed(numbers, node)) == core.degree(node)
+      and score_at(profiles, renamed(numbers, node))
+        == score_of(core.tally(node, :triangle_corner), core.degree(node))
+  } by {
+    renaming_keeps_degree(core, network, numbers, node)
+    renaming_keeps_tally(core, network, numbers, node, :triangle_corner)
+  }
+
+  prove every at in 0..m {
+    if degree_at(profiles, at) == 0 { score_at(profiles, at) == 0 }
+  } by {
+    unfold score_of(profiles[at].tally(:triangle_corner), profiles[at].degree) 1
+  }
+
+  each_renamed(n, m, numbers, at => Int(at < listed_count or degree_at(profiles, at) > 0), _ => 1)
+  prove every count in 0..=n { over_each(count, _ => 1) == count }
+  each_renamed(
+    n,
+    m,
+    numbers,
+    at => Int(at < listed_count and degree_at(profiles, at) == 0),
+    node => Int(core.degree(node) == 0),
+  )
+  each_renamed(n, m, numbers, at => degree_at(profiles, at), node => core.degree(node))
+  each_renamed(
+    n,
+    m,
+    numbers,
+    at => score_at(profiles, at),
+    node => score_of(core.tally(node, :triangle_corner), core.degree(node)),
+  )
+  each_link_has_two_ends(core)
+  count_of_three_fits(network, :triangle)
+  count_of_three_fits(network, :wedge)
+}
+
+proof fn each_link_has_two_ends(network: Network) {
+  spec n = network.size()
+
+  claim over_each(n, node => network.degree(node)) == 2 * link_count(network)
+  claim 2 * link_count(network) <= n * (n - 1)
+
+  pairs_by_member(
+    n,
+    (a, b) => Int(network.links(a, b)),
+    node => network.degree(node),
+    (a, b) => 2 * Int(network.links(a, b)),
+  )
+  pairs_scale(n, (a, b) => 2 * Int(network.links(a, b)), 2, (a, b) => Int(network.links(a, b)))
+  pairs_within(n, (a, b) => Int(network.links(a, b)))
+}
+
+proof fn count_of_three_fits(network: Network, shape: Shape) {
+  require shape.size == 3
+
+  claim 0 <= network.count(shape) <= 1 << 96
+
+  few_triples(network.size(), (a, b, c) => Int(network.shape_of_triple(a, b, c) == shape))
+}
+
+// A summary's nodes are those that a directed census of the same edges would have.
+pub proof fn loops_are_outside_the_core<Name: Key + Copy>(edges: [(Name, Name)], nodes: [Name]) {
+  spec names = node_names(edges, nodes)
+  spec kept = directed_node_names(edges, nodes)
+
+  require names.size <= u32.max_value()
+
+  claim kept.size <= names.size and every name in kept { names.has(name) }
+  claim is_core_of(
+    network_of(kept, edges),
+    network_of(names, edges),
+    positions_in(names, kept),
+    without_repeats(nodes).size,
+  )
+
+  pigeonhole(kept, name => name, names)
+  (network, numbers) = (network_of(names, edges), positions_in(names, kept))
+  linked_nodes_are_enough(network_of(kept, edges), names, edges, kept)
+  listed_names_come_first(edges, nodes)
+  prove every node in 0..names.size { lists(numbers, node) == kept.has(names[node]) }
+  prove every node in 0..names.size {
+    (node < without_repeats(nodes).size) == nodes.has(names[node])
+  }
+
+  prove every node in 0..names.size {
+    kept.has(names[node]) == (nodes.has(names[node]) or network.degree(node) > 0)
+  } by {
+    degree_shows_an_edge(names, edges, node)
+  }
+}
+
+proof fn degree_shows_an_edge<Name: Key + Copy>(names: [Name], edges: [(Name, Name)], node: Int) {
+  require 0 <= node < names.size <= u32.max_value(), names.all_distinct(name => name)
+  require every (a, b) in edges { names.has(a) and names.has(b) }
+
+  claim (network_of(names, edges).degree(node) > 0)
+    == any (a, b) in edges { a != b and (a == names[node] or b == names[node]) }
+
+  network = network_of(names, edges)
+  each_is_positive(names.size, other => Int(network.links(node, other)))
+  prove every (a, b) in edges {
+    a == b or network.links(names.find(a) else 0, names.find(b) else 0)
+  }
+}
+
+proof fn listed_names_come_first<Name: Key + Copy>(edges: [(Name, Name)], nodes: [Name]) {
+  spec names = names_in(edges, nodes, true)
+  spec listed = without_repeats(nodes)
+
+  decreases edges.size
+
+  claim listed.size <= names.size and every at, name in listed { names[at] == name }
+
+  if edges.size > 0 { listed_names_come_first(edges[..edges.size - 1], nodes) }
+}
+
+proof fn each_is_positive(n: Int, f: fn(Int) -> Int) {
+  require every a in 0..n { f(a) >= 0 }
+  decreases n
+
+  claim over_each(n, f) >= 0 and (over_each(n, f) > 0) == any a in 0..n { f(a) > 0 }
+
+  if n > 0 { each_is_positive(n - 1, f) }
+}
