@@ -23,7 +23,7 @@ import ./proofs/renaming {
 }
 import ./proofs/rewiring { linked_nodes_are_no_more }
 import ./proofs/starts { same_arrows_are_listed_alike }
-import ./proofs/summarizing { loops_are_outside_the_core }
+import ./proofs/summarizing { loops_are_outside_the_core, order_keeps_summary }
 import ./proofs/unconnected { patterns_add_up }
 import ./shapes { Profile, Role, Shape }
 import ./shuffling/comparing { shapes_by_shuffle, triads_by_shuffle }
@@ -163,6 +163,48 @@ pub proof fn a_summary_is_as_defined(edges: [(Int, Int)], nodes: [Int]) {
   }
 
   if node_names(edges, nodes).size <= u32.max_value() { loops_are_outside_the_core(edges, nodes) }
+}
+
+// Two graphs have the same summary, to the last digit, if they have the same nodes and join the
+// same pairs of them. So their edges may differ in order, direction, repeats and self-loops, even
+// on names that only one of them has.
+pub proof fn only_the_nodes_and_links_are_summed_up(
+  edges: [(Int, Int)],
+  nodes: [Int],
+  names: [Int],
+  new_edges: [(Text, Text)],
+  new_nodes: [Text],
+  new_names: [Text],
+) {
+  spec all = directed_node_names(edges, nodes)
+  spec new_all = directed_node_names(new_edges, new_nodes)
+
+  require names.size == new_names.size and names.size <= u32.max_value()
+  require is_permutation(names, all), is_permutation(new_names, new_all)
+  require every a in 0..names.size, b in 0..a {
+    joins(edges, names[a], names[b]) == joins(new_edges, new_names[a], new_names[b])
+  }
+
+  claim if census.count_shapes(edges, nodes) returns before
+      and census.count_shapes(new_edges, new_nodes) returns after {
+    identical(before.summary(), after.summary())
+  }
+
+  core = network_of(names, edges)
+  permutation_distinct(names, all, name => name)
+  permutation_distinct(new_names, new_all, name => name)
+  linked_nodes_are_enough(core, all, edges, names)
+  linked_nodes_are_enough(core, new_all, new_edges, new_names)
+  if census.count_shapes(edges, nodes) returns before
+      and census.count_shapes(new_edges, new_nodes) returns after {
+    order_keeps_summary(before.summary(), core, network_of(all, edges), positions_in(all, names))
+    order_keeps_summary(
+      after.summary(),
+      core,
+      network_of(new_all, new_edges),
+      positions_in(new_all, new_names),
+    )
+  }
 }
 
 // Whether each of these edges is a self-loop, or is among the others in one direction or the other.

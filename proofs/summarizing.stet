@@ -3,14 +3,15 @@
 import ../definition/answers { is_profile_of }
 import ../definition/names { directed_node_names, names_in, node_names, without_repeats }
 import ../definition/network { Network, network_of }
-import ../definition/summaries { isolated_count, link_count, score_of, score_total }
+import ../definition/summaries { is_summary_of, isolated_count, link_count, score_of, score_total }
 import ../definition/sums { over_each }
 import ../shapes { Profile, Shape }
+import ../summary { Summary }
 import ./bounds { few_triples, pairs_within }
 import ./orders { lists }
 import ./renaming {
   each_renamed, has_same_links, linked_nodes_are_enough, positions_in, renamed,
-  renaming_keeps_count, renaming_keeps_degree, renaming_keeps_tally,
+  renaming_keeps_count, renaming_keeps_degree, renaming_keeps_tally, shuffle_has_each_number,
 }
 import ./summing { pairs_by_member, pairs_scale }
 
@@ -214,4 +215,43 @@ proof fn each_is_positive(n: Int, f: fn(Int) -> Int) {
   claim over_each(n, f) >= 0 and (over_each(n, f) > 0) == any a in 0..n { f(a) > 0 }
 
   if n > 0 { each_is_positive(n - 1, f) }
+}
+
+// The order of a network's nodes doesn't change its summary.
+pub proof fn order_keeps_summary(found: Summary, before: Network, after: Network, numbers: [u32]) {
+  spec n = before.size()
+
+  require after.size() == n, has_same_links(before, after, numbers), is_summary_of(found, after)
+
+  claim is_summary_of(found, before)
+
+  prove every node in 0..n {
+    after.degree(renamed(numbers, node)) == before.degree(node)
+      and after.tally(renamed(numbers, node), :triangle_corner)
+        == before.tally(node, :triangle_corner)
+  } by {
+    renaming_keeps_degree(before, after, numbers, node)
+    renaming_keeps_tally(before, after, numbers, node, :triangle_corner)
+  }
+
+  shuffle_has_each_number(numbers, n)
+  each_renamed(n, n, numbers, node => after.degree(node), node => before.degree(node))
+  each_renamed(
+    n,
+    n,
+    numbers,
+    node => Int(after.degree(node) == 0),
+    node => Int(before.degree(node) == 0),
+  )
+  each_renamed(
+    n,
+    n,
+    numbers,
+    node => score_of(after.tally(node, :triangle_corner), after.degree(node)),
+    node => score_of(before.tally(node, :triangle_corner), before.degree(node)),
+  )
+  each_link_has_two_ends(before)
+  each_link_has_two_ends(after)
+  renaming_keeps_count(before, after, numbers, :triangle)
+  renaming_keeps_count(before, after, numbers, :wedge)
 }
