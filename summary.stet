@@ -95,9 +95,7 @@ fn mean_score(scores: i128, nodes: Int) -> F64 {
   ones = Int(scores / full_score)
   rest = fraction(scores % full_score, full_score)
   total = F64(ones) + rest
-  prove F64(ones) + 1.0 == F64(ones + 1)
   prove total <= F64(ones) + 1.0
-  prove 0.0 <= total <= F64(nodes)
   total / F64(nodes)
 }
 

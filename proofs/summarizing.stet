@@ -100,12 +100,6 @@ pub proof fn profiles_sum_up_the_core(
     renaming_keeps_tally(core, network, numbers, node, :triangle_corner)
   }
 
-  prove every at in 0..m {
-    if degree_at(profiles, at) == 0 { score_at(profiles, at) == 0 }
-  } by {
-    unfold score_of(profiles[at].tally(:triangle_corner), profiles[at].degree) 1
-  }
-
   each_renamed(n, m, numbers, at => Int(at < listed_count or degree_at(profiles, at) > 0), _ => 1)
   prove every count in 0..=n { over_each(count, _ => 1) == count }
   each_renamed(
@@ -124,6 +118,8 @@ pub proof fn profiles_sum_up_the_core(
     node => score_of(core.tally(node, :triangle_corner), core.degree(node)),
   )
   each_link_has_two_ends(core)
+
+  // Transitivity reads both of these counts.
   count_of_three_fits(network, :triangle)
   count_of_three_fits(network, :wedge)
 }
@@ -192,9 +188,6 @@ proof fn degree_shows_an_edge<Name: Key + Copy>(names: [Name], edges: [(Name, Na
 
   network = network_of(names, edges)
   each_is_positive(names.size, other => Int(network.links(node, other)))
-  prove every (a, b) in edges {
-    a == b or network.links(names.find(a) else 0, names.find(b) else 0)
-  }
 }
 
 proof fn listed_names_come_first<Name: Key + Copy>(edges: [(Name, Name)], nodes: [Name]) {
@@ -252,6 +245,8 @@ pub proof fn order_keeps_summary(found: Summary, before: Network, after: Network
   )
   each_link_has_two_ends(before)
   each_link_has_two_ends(after)
+
+  // Transitivity reads both of these counts.
   renaming_keeps_count(before, after, numbers, :triangle)
   renaming_keeps_count(before, after, numbers, :wedge)
 }
