@@ -1,4 +1,4 @@
-// Times both censuses, and both comparisons, on large random graphs.
+// Times both censuses, a summary and both comparisons, on large random graphs.
 
 import census
 import random
@@ -24,6 +24,14 @@ fn time(title: Str, edges: [(Int, Int)]) {
   Console.print("  shapes in {halfway - start}, triads in {Clock.monotonic() - halfway}")
 }
 
+fn time_summary(title: Str, edges: [(Int, Int)]) {
+  found = census.count_shapes(edges)
+  start = Clock.monotonic()
+  summary = found.summary()
+  Console.print("{title}: {summary}")
+  Console.print("  summary in {Clock.monotonic() - start}")
+}
+
 fn time_comparisons(title: Str, edges: [(Int, Int)], shuffles: Int) {
   start = Clock.monotonic()
   triangles = census.compare_shapes(edges, 1, shuffles).figures(:triangle).mean
@@ -37,6 +45,7 @@ fn main() {
   time("1,000,000 nodes, 10,000,000 edges", random_edges(1_000_000, 10_000_000, 1.0))
   time("the same, with hubs", random_edges(1_000_000, 10_000_000, 3.0))
   time("2,000 nodes, half of all pairs linked", random_edges(2_000, 1_400_000, 1.0))
+  time_summary("1,000,000 nodes, with hubs", random_edges(1_000_000, 10_000_000, 3.0))
 
   time_comparisons("1,000 shuffles, 10,000 edges", random_edges(4_000, 10_000, 1.0), 1_000)
   time_comparisons("the same, with hubs", random_edges(4_000, 10_000, 3.0), 1_000)

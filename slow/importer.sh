@@ -16,7 +16,7 @@ import local/census { Role, Shape, Triad }
 
 data Person { name: Text, born: Int }
 
-// These two make every call that the package offers.
+// These three make every call that the package offers.
 fn survey<Name: Key + Copy>(edges: [(Name, Name)], nodes: [Name]) -> (i128, i128, i128, F64) {
   claim never panics
   claim terminates
@@ -31,6 +31,14 @@ fn survey<Name: Key + Copy>(edges: [(Name, Name)], nodes: [Name]) -> (i128, i128
   }
 
   (shapes.count(Shape.paw), triads.count(Triad.cycle), tally, score)
+}
+
+fn sum_up<Name: Key + Copy>(edges: [(Name, Name)], nodes: [Name]) -> F64 {
+  claim never panics
+  claim terminates
+  claim if succeeds { 0.0 <= result <= 1.0 }
+
+  census.count_shapes(edges, nodes).summary().mean_clustering
 }
 
 fn weigh<Name: Key + Copy>(edges: [(Name, Name)], nodes: [Name]) -> (Int, Int, F64?, F64?) {
@@ -48,18 +56,22 @@ fn weigh<Name: Key + Copy>(edges: [(Name, Name)], nodes: [Name]) -> (Int, Int, F
 // A generic function is proved for each type that it's called with.
 fn main() {
   Console.print("{survey([(1, 2)], [3])}")
+  _ = sum_up([(1, 2)], [3])
   _ = weigh([(1, 2)], [3])
 
   owned: List<Text> = ["ann", "bo"]
   Console.print("{survey([(owned[0], owned[1])], owned)}")
+  _ = sum_up([(owned[0], owned[1])], owned)
   _ = weigh([(owned[0], owned[1])], owned)
 
+  // These get no summary, since a census has to be proved without one too.
   borrowed: List<Str> = ["ann", "bo"]
   Console.print("{survey([(borrowed[0], borrowed[1])], borrowed)}")
   _ = weigh([(borrowed[0], borrowed[1])], borrowed)
 
   people = [Person { name: "ann", born: 1980 }, Person { name: "bo", born: 1990 }]
   Console.print("{survey([(people[0], people[1])], people)}")
+  _ = sum_up([(people[0], people[1])], people)
   _ = weigh([(people[0], people[1])], people)
 }
 END
