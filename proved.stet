@@ -560,3 +560,8 @@ pub fn count_with_borrowed_names(edges: [(Str, Str)], nodes: [Str], seed: Int, n
   _ = census.compare_shapes(edges, seed, number, nodes)
   _ = census.compare_triads(edges, seed, number, nodes)
 }
+
+// No program here sums up a graph that's named by Texts, so this has `summary` proved for them.
+pub fn sum_up_with_owned_names(edges: [(Text, Text)], nodes: [Text]) {
+  _ = census.count_shapes(edges, nodes).summary()
+}
