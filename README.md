@@ -1,5 +1,5 @@
 # census
-A Stet package that counts every connected three- and four-node shape in a network, exactly. It gives each node a tally of the positions that it holds and a clustering score, and gives a directed graph a census of its three-node patterns. It can also say whether a count is unusual, by comparing it with shuffled networks of the same degrees.
+A Stet package that counts every connected three- and four-node shape in a network, exactly. It gives each node a tally of the positions that it holds and a clustering score, sums up the whole network in six numbers, and gives a directed graph a census of its three-node patterns. It can also say whether a count is unusual, by comparing it with shuffled networks of the same degrees.
 
 Add it to your program with `stet add PATH_TO_THIS_FOLDER local/census`, and pass it your edges:
 
@@ -15,6 +15,9 @@ fn main() {
   cy = found.profiles["cy"]
   Console.print("{cy.tally(:paw_hub)}, {cy.clustering().to_fixed(2)}")  // 1, 0.33
 
+  summary = found.summary()
+  Console.print("{summary.links} links, {summary.transitivity}")  // 4 links, 0.6
+
   // The same edges, read as arrows.
   Console.print("{census.count_triads(edges).count(:cycle)} cycle")  // 1 cycle
 }
@@ -27,6 +30,7 @@ demo/main.stet is a longer program, which compares two networks.
 | `count_shapes(edges, nodes = [])` | The census of an undirected graph |
 | `.count(shape)` | How many sets of nodes form that shape |
 | `.profiles` | A Map from each node's name to its profile, which has `degree`, `tally(role)` and `clustering()` |
+| `.summary()` | How large the whole network is, and how clustered |
 | `count_triads(arrows, nodes = [])` | The census of a directed graph |
 | `.count(triad)` | How many sets of three nodes form that pattern |
 | `compare_shapes(edges, seed, shuffles, nodes = [])` | How an undirected graph's counts stand against its shuffles' |
@@ -35,7 +39,7 @@ demo/main.stet is a longer program, which compares two networks.
 | `shuffle_edges(edges, seed, number, nodes = [])` | The edges of one shuffle of an undirected graph |
 | `shuffle_arrows(arrows, seed, number, nodes = [])` | The arrows of one shuffle of a directed graph |
 
-A name can be anything that a Map can have as a key. Repeated edges and self-loops change no count. List a node in `nodes` if it has no edge to another. A name that's only in self-loops gets a profile of zeros from `count_shapes`, but isn't a node to `count_triads`. Counts are `i128`s, since one hub of 4 million neighbors has too many stars for an Int. Every call fails with `TooManyNodes` above 4,294,967,295. The only other failure is `TooFewShuffles`, for a comparison of fewer than two.
+A name can be anything that a Map can have as a key. Repeated edges and self-loops change no count. List a node in `nodes` if it has no edge to another. A name that's only in self-loops gets a profile of zeros from `count_shapes`, but isn't a node to `summary()` or `count_triads`. Counts of shapes and patterns are `i128`s, since one hub of 4 million neighbors has too many stars for an Int. Every call fails with `TooManyNodes` above 4,294,967,295. The only other failure is `TooFewShuffles`, for a comparison of fewer than two.
 
 ## Shapes and roles
 A set of nodes counts once, under the shape that all of its edges form. So a triangle isn't also three wedges. `Shape.all` and `Role.all` list these, and the numbers are the usual graphlet orbits.
@@ -52,6 +56,20 @@ A set of nodes counts once, under the shape that all of its edges form. So a tri
 | `clique` | all six | 14 `clique_member` |
 
 A node's clustering score is the share of its pairs of neighbors that are linked, or 0 if it has no such pairs.
+
+## The whole network
+`summary()` gives six numbers, from one pass over the census's profiles. It can't fail. The first three are Ints, and the rest are F64s from 0 to 1.
+
+| Number | What it is |
+|-|-|
+| `nodes` | How many nodes the network has. Listed nodes count, whether or not they have edges |
+| `links` | How many pairs of nodes are linked |
+| `isolated_nodes` | How many of its nodes have no neighbor |
+| `density` | The links divided by the number of pairs of nodes, or 0 with fewer than two nodes |
+| `mean_clustering` | The mean of the nodes' clustering scores, or 0 with no nodes. A node with fewer than two neighbors enters it with its score of 0 |
+| `transitivity` | Three times the triangles, divided by the sum of that and the wedges, or 0 if there are neither |
+
+Papers call both of the last two "the clustering coefficient", but mean clustering gives every node the same weight, while transitivity gives every pair of a node's neighbors the same weight, so hubs dominate it. The karate club has 0.57 and 0.26.
 
 ## Directed patterns
 `Triad.all` lists the 16 patterns of the usual triad census. Each has its standard `code`, and `is_connected()` is false for the first three.
@@ -126,6 +144,8 @@ No four-node shape is listed one by one. Cliques are counted with bit sets, and 
 | The same, with large hubs | 11 s | 7 s |
 | 2,000 nodes, half of all pairs linked | 7 s | 3 s |
 
+A summary of a million nodes takes about 60 ms more, and only if you ask for it.
+
 A comparison uses up to four cores, and keeps four shuffles in memory at once, with a few hundred bytes of counts for each of the others. Most of its time goes on mixing.
 
 | Random graph | `compare_shapes` | `compare_triads` |
@@ -142,8 +162,9 @@ definition/ says what the census means, by looking at every set of nodes in turn
 - **Shapes.** Each count is the number of sets of nodes that form that shape. A set has a shape exactly when it's connected, and its shape and roles are the ones drawn above.
 - **Profiles.** There's one for each node, in the order that they're first named. Its degree is the node's number of neighbors, and each tally is the number of sets in which the node holds that role. A shape's tallies add up to its count times its size.
 - **Clustering.** A score is the node's linked pairs of neighbors divided by all its pairs of neighbors, both as F64s, or 0 if it has no pairs. It's between 0 and 1.
+- **Summaries.** The nodes, links and isolated nodes are exact, and the links are half the sum of the degrees. Density, mean clustering and transitivity are from 0 to 1, and are worked out from the exact counts as the table says. For the mean, each score is first rounded down to a multiple of 2^-62, and a ratio of counts that reach 2^63 is first scaled down. How little the rounding matters is only tested. `summary()` always finishes, and never panics.
 - **Directed patterns.** Each count is the number of sets of three nodes whose arrows, in some order, are those drawn above. The 16 counts add up to the number of sets of three.
-- **Renaming nodes, reordering or repeating edges and adding self-loops** change no count, degree or tally. In `count_shapes`, nor does reversing an edge.
+- **Renaming nodes, reordering or repeating edges and adding self-loops** change no count, degree or tally, and no digit of a summary. In `count_shapes`, nor does reversing an edge.
 - **Size.** The counts are exact however large they get. Both censuses fail with `TooManyNodes` exactly when there are more than 4,294,967,295 nodes. Otherwise they finish with an answer, and never panic.
 - **Shuffles.** Each keeps every node's degree, or its three numbers if directed, and has no self-loop or repeated edge.
 - **Comparisons.** The figures are worked out from the very counts that you'd get by fetching each shuffle and taking its census. `count`, `at_least` and `at_most` are right. The arithmetic of the other figures is only tested.
@@ -160,6 +181,6 @@ No rule depends on a check at run time. Your project's first `stet prove` takes 
 
 To have your own project prove that these calls never panic, put `claim never panics` on the function that makes them, which takes about a minute more. slow/importer.sh has an example, and checks that it works. A release refuses these calls under the line `must not panic`, so write `must only panic explicitly` in its place.
 
-**Only tested:** the patterns' codes, such as 021D, what `is_connected()` says of them, and that nodes are ranked by degree, which is what keeps counting fast. Means, deviations, z-scores and scaled scores are tested against exact arithmetic, up to the largest i128, and so is that they're finite. A script checks that fewer cores give the same figures, and a test pins one seed's. Fairness and the times above are only measured.
+**Only tested:** the patterns' codes, such as 021D, what `is_connected()` says of them, and that nodes are ranked by degree, which is what keeps counting fast. Means, deviations, z-scores and scaled scores are tested against exact arithmetic, up to the largest i128, and so is that they're finite. Mean clustering is tested to be within 1e-15 of a plain mean. A script checks that fewer cores give the same figures, and a test pins one seed's. Fairness and the times above are only measured.
 
-The tests also check the proved answers on their own, in case the definition is wrong. They compare every count, and every node's degree, score and tallies, with a slow census: on all graphs of five nodes, all directed graphs of four, random ones of up to 100 nodes, and graphs of up to 340,000 nodes whose tallies pass 2^32. The scripts in test/ run the larger ones, on several threads, and check counts against formulas on graphs of up to 4 million nodes. A real network's counts and some of its scores are compared with NetworkX's. `TooManyNodes` is tested with a limit of 3.
+The tests also check the proved answers on their own, in case the definition is wrong. They compare every count, every node's degree, score and tallies, and the summary with a slow census: on all graphs of five nodes, all directed graphs of four, random ones of up to 100 nodes, and graphs of up to 340,000 nodes whose tallies pass 2^32. The scripts in test/ run the larger ones, on several threads, and check counts against formulas on graphs of up to 4 million nodes. A real network's counts and some of its scores are compared with NetworkX's. `TooManyNodes` is tested with a limit of 3.
