@@ -130,10 +130,15 @@ Two programs measure the result:
 - **slow/fairness.stet** lists every arrangement of a random network that has from 2 to 100, and tests whether at least 200 shuffles fall on them evenly. They did for all 1,684 undirected and 1,847 directed networks of 4 to 7 nodes, and for all 79 pecking orders of 20 nodes. With six nodes under a hub of 100 more leaves, they did for all 76 undirected networks, and for 90 of 91 directed ones.
 - **slow/texture.stet** takes 17 strongly textured networks of about 5,000 to 12,000 edges, such as circles, cliques, hubs and dense cores. It compares the mean counts and surviving edges of 200 shuffles with those of 200 that were mixed five times as long. The largest gap was 2.5 standard errors in 16 of them, which is chance. It was 3.4 in a directed dense core with a fringe, which is a third of a deviation, and may be a trace.
 
-**Where it may fall short:**
+**These kinds of network can get unfair shuffles, and so wrong figures.** REVIEWS.md has an example of each:
+- A network in which one hub has most of the edges, from about 1,000 neighbors up.
+- A directed network with a few one-way arrows among many mutual pairs.
+- A directed network with a dense core of 200 nodes.
+
+**Where else it may fall short:**
 - A directed network whose degrees leave it very few arrangements, where several arrows have to move at once. If those span more than 12 nodes, some arrangements may never be reached, and among many fixed links they can be reached too seldom, as under the hub above.
-- A dense core, and above all a directed one, mixes slowest. Larger ones than those above weren't measured.
-- These samples are small. They would miss a modest bias toward one arrangement, or a third of a deviation in a mean. To check your own network, shuffle its shuffles and see whether the means move.
+- A dense core, and above all a directed one, mixes slowest. Few sizes were measured.
+- These samples are small. They would miss a modest bias toward one arrangement, or a third of a deviation in a mean. To check your own network, shuffle a shuffle many times over and see whether the means move. That won't reveal arrangements that are never reached.
 
 ## Speed
 No four-node shape is listed one by one. Cliques are counted with bit sets, and the rest follow from degrees and shared neighbors. With m edges, that takes O(m√m) time, and at worst O(m²/64) more for the cliques of a dense graph. `count_shapes` uses up to three cores. These times are from bench/main.stet on a four-core machine, where it peaked at 800 MB.
@@ -162,22 +167,22 @@ definition/ says what the census means, by looking at every set of nodes in turn
 - **Shapes.** Each count is the number of sets of nodes that form that shape. A set has a shape exactly when it's connected, and its shape and roles are the ones drawn above.
 - **Profiles.** There's one for each node, in the order that they're first named. Its degree is the node's number of neighbors, and each tally is the number of sets in which the node holds that role. A shape's tallies add up to its count times its size.
 - **Clustering.** A score is the node's linked pairs of neighbors divided by all its pairs of neighbors, both as F64s, or 0 if it has no pairs. It's between 0 and 1.
-- **Summaries.** The nodes, links and isolated nodes are exact, and the links are half the sum of the degrees. Density, mean clustering and transitivity are from 0 to 1, and are worked out from the exact counts as the table says. For the mean, each score is first rounded down to a multiple of 2^-62, and a ratio of counts that reach 2^63 is first scaled down. How little the rounding matters is only tested. `summary()` always finishes, and never panics.
+- **Summaries.** The nodes, links and isolated nodes are exact, and the links are half the sum of the degrees. Density, mean clustering and transitivity are from 0 to 1, and follow the table above, apart from rounding. That the rounding is tiny is only tested. `summary()` always finishes, and never panics.
 - **Directed patterns.** Each count is the number of sets of three nodes whose arrows, in some order, are those drawn above. The 16 counts add up to the number of sets of three.
-- **Renaming nodes, reordering or repeating edges and adding self-loops** change no count, degree or tally, and no digit of a summary. In `count_shapes`, nor does reversing an edge.
+- **Renaming nodes, reordering or repeating edges and adding self-loops** change no count, degree or tally in a census, and no digit of a summary. In `count_shapes`, nor does reversing an edge.
 - **Size.** The counts are exact however large they get. Both censuses fail with `TooManyNodes` exactly when there are more than 4,294,967,295 nodes. Otherwise they finish with an answer, and never panic.
-- **Shuffles.** Each keeps every node's degree, or its three numbers if directed, and has no self-loop or repeated edge.
-- **Comparisons.** The figures are worked out from the very counts that you'd get by fetching each shuffle and taking its census. `count`, `at_least` and `at_most` are right. The arithmetic of the other figures is only tested.
+- **Shuffles.** Each keeps every node's degree, and has no self-loop or repeated edge. A directed one keeps each node's one-way arrows out, one-way arrows in and mutual pairs. Every move is checked as it's made, and skipped if it would break this.
+- **Comparisons.** The figures are worked out from the very counts that you'd get by fetching each shuffle and taking its census. `count` is the real count, and `at_least` and `at_most` say how many of those shuffles had at least and at most that. The arithmetic of the other figures is only tested.
 - **For one seed,** renaming nodes, repeating an edge later in the list and adding a self-loop anywhere change no figure.
 - **Shuffles and comparisons fail** exactly when the census would, or a comparison has fewer than two shuffles. Otherwise they finish with an answer, and never panic.
 
 **Where the proofs stop:**
 - They say nothing about time or memory, so a graph within the limit can still be too large for your machine.
-- They say nothing about fairness, and would hold of a shuffle that never moved an edge.
-- They're made here for names that are Ints, Texts, borrowed text or pairs of Ints. The laws about renaming compare a graph named by Ints with one named by Texts, and the other laws in proved.stet, such as those about comparisons, are stated for Ints. Other types of name go through the same code, and records, cases, optionals and lists are tested.
+- They don't say that shuffles are fair, and would hold of one that never moved an edge. If the shuffles are unfair, every figure but `count` can mislead. See "How fair the shuffles are".
+- They cover only some types of name. Rules about one call are proved for Ints and borrowed text, and those about censuses and summaries for Texts and pairs of Ints too. Rules that relate several calls, such as those about renaming and comparisons, are proved for Ints, renamed to Texts where that applies. Other types go through the same code, and records, cases, optionals and lists are tested.
 - They rely on the compiler and on Stet's standard library, including its sorts, its Map, and that searches on separate threads give what they would in turn.
 
-No rule depends on a check at run time. Your project's first `stet prove` takes up to about three minutes longer with this package, since it proves what the package's functions require of each other.
+Your project's first `stet prove` takes up to about three minutes longer with this package, since it proves what the package's functions require of each other.
 
 To have your own project prove that these calls never panic, put `claim never panics` on the function that makes them, which takes about a minute more. slow/importer.sh has an example, and checks that it works. A release refuses these calls under the line `must not panic`, so write `must only panic explicitly` in its place.
 
