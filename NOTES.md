@@ -1,7 +1,7 @@
 # Notes
 
 ## Open questions
-- Is a name that's only in self-loops one of a summary's nodes? The ticket doesn't say, and it does get a profile. For now it isn't, since rule 3 says that adding a self-loop never changes a count. So `summary().nodes` can be less than `profiles.size`.
+None.
 
 ## Rules that must always hold
 1. Each connected set of three or four nodes counts once, under the single shape that its edges form.
@@ -25,6 +25,7 @@
 - Profiles come in the order that the nodes are first named, by `nodes` and then by the edges.
 - A node's degree is its number of different neighbors, which doesn't include itself.
 - A node that's listed twice in `nodes` is one node, and an edge may name a node that isn't listed.
+- `summary().nodes` can be less than `profiles.size`, since a name that's only in self-loops isn't one of a summary's nodes unless it's listed.
 - Renaming nodes, reordering or repeating edges and adding self-loops don't change a summary's fractions either, even in their last digit.
 - Shuffles are numbered from 0, so a comparison of 5 uses the numbers 0 to 4. Any Int is a seed, and any Int is a shuffle's number.
 - `nodes` never changes which shuffle is drawn. Its nodes count toward the limit, and toward the three directed patterns that aren't connected.
