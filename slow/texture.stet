@@ -6,20 +6,10 @@ import census { Shape, Triad }
 import parallel
 import random
 import ../tests/arrangements { Arrows, both_ways }
+import ../tests/networks { pairs_where }
 
 const sample_size = 200
 const times_over = 5
-
-fn pairs_where(node_count: Int, is_linked: fn(Int, Int) -> Bool) -> Arrows {
-  var pairs = Arrows()
-  for b in 0..node_count {
-    for a in 0..b {
-      if is_linked(a, b) { pairs.push((a, b)) }
-    }
-  }
-
-  pairs
-}
 
 // Ten hubs are all linked to each other, and to 100 leaves each. The other nodes are in pairs.
 fn rich_club() -> Arrows {

@@ -2,22 +2,10 @@
 
 import census { Shape, Triad }
 import cores
+import ../tests/checks { check, check_between, check_near }
 import ../tests/club { friendships }
 
 const two_rings: List<(Int, Int)> = [(1, 2), (2, 3), (3, 1), (4, 5), (5, 6), (6, 4)]
-
-fn check(what: Str, holds: Bool) {
-  if not holds { panic("{what} is wrong") }
-}
-
-fn check_between(what: Str, found: F64?, low: F64, high: F64) {
-  value = found else panic("{what} is missing")
-  if not low <= value <= high { panic("{what} is {value}, and not from {low} to {high}") }
-}
-
-fn check_near(what: Str, found: F64?, expected: F64, tolerance: F64) {
-  check_between(what, found, expected - tolerance, expected + tolerance)
-}
 
 // Of the 70 networks with these degrees, 10 are two triangles and 60 are a hexagon.
 fn check_two_rings(seed: Int) {

@@ -1,0 +1,37 @@
+// Networks that are hard to shuffle fairly. It isn't a .tests file, so that scripts can use it too.
+
+import ./arrangements { Arrows }
+
+pub fn pairs_where(node_count: Int, is_linked: fn(Int, Int) -> Bool) -> Arrows {
+  var pairs = Arrows()
+  for b in 0..node_count {
+    for a in 0..b {
+      if is_linked(a, b) { pairs.push((a, b)) }
+    }
+  }
+
+  pairs
+}
+
+pub fn clique(size: Int, first: Int = 0) -> Arrows {
+  pairs_where(size, (_, _) => true).map(((a, b)) => (first + a, first + b))
+}
+
+pub fn couples(count: Size, first: Int) -> Arrows {
+  List.filled_by(count, i => (first + 2 * i, first + 2 * i + 1))
+}
+
+// The first nodes are hubs, and each of the rest is linked to one of them.
+pub fn spokes(hub_count: Int, node_count: Int) -> Arrows {
+  List.filled_by(node_count - hub_count, i => (i % hub_count, hub_count + i))
+}
+
+// Several hubs share the nodes, among which are a clique and 100 couples.
+pub fn teams(hub_count: Int, node_count: Int, clique_size: Int = 10) -> Arrows {
+  spokes(hub_count, node_count) + clique(clique_size, 100) + couples(100, 200)
+}
+
+// One hub is linked to every node, among which are a clique and 100 couples.
+pub fn contacts(neighbor_count: Int, clique_size: Int = 10) -> Arrows {
+  spokes(1, neighbor_count + 1) + clique(clique_size, 1) + couples(100, clique_size + 1)
+}
