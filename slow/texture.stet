@@ -2,11 +2,11 @@
 // shuffles that were shuffled again and again. README.md reports what it prints. It takes about
 // six minutes with `stet build`.
 
-import census { Shape, Triad }
 import parallel
 import random
-import ../tests/arrangements { Arrows, both_ways }
+import ../tests/arrangements { Arrows }
 import ../tests/networks { pairs_where }
+import ../tests/samples { Sample, Subject, gap_in_means }
 
 const sample_size = 200
 const times_over = 5
@@ -28,52 +28,20 @@ fn grown_by_triangles() -> Arrows {
   edges
 }
 
-// Returns each count of the census, and then how many of the original's arrows are left.
-fn traits(shuffle: Arrows, original: Set<(Int, Int)>, is_directed: Bool) -> List<F64> {
-  if is_directed {
-    found = census.count_triads(shuffle)
-    Triad.all.map(triad => F64(found.count(triad))) + [F64(shuffle.count(a => original.has(a)))]
-  } else {
-    found = census.count_shapes(shuffle)
-    Shape.all.map(shape => F64(found.count(shape))) + [F64(shuffle.count(a => original.has(a)))]
-  }
-}
-
-fn sample(arrows: Arrows, is_directed: Bool, times: Int) -> List<List<F64>> {
-  original = Set.of(if is_directed { arrows } else { both_ways(arrows) })
+fn sample(arrows: Arrows, is_directed: Bool, times: Int) -> Sample {
+  subject = Subject(arrows, is_directed)
   parallel.filled_by(sample_size, number => {
     var shuffle = copy arrows
     for time in 0..times {
-      seed = 100 * times + time
-      shuffle = if is_directed {
-        census.shuffle_arrows(shuffle, seed, number)
-      } else {
-        census.shuffle_edges(shuffle, seed, number)
-      }
+      shuffle = subject.shuffled(shuffle, 100 * times + time, number)
     }
 
-    traits(shuffle, original, is_directed)
+    subject.traits(shuffle)
   })
 }
 
-fn mean_and_variance(values: [F64]) -> (F64, F64) {
-  mean = values.sum() / F64(values.size)
-  (mean, values.sum(value => (value - mean).powi(2)) / F64(values.size - 1))
-}
-
-// Prints the largest gap between the two samples' means, in standard errors. Chance alone seldom
-// takes it past 4.
 fn measure(title: Str, arrows: Arrows, is_directed: Bool) {
-  (once, again) = (sample(arrows, is_directed, 1), sample(arrows, is_directed, times_over))
-  var largest = 0.0
-  for at in 0..once[0].size {
-    (mean, variance) = mean_and_variance(once.map(traits => traits[at]))
-    (long_mean, long_variance) = mean_and_variance(again.map(traits => traits[at]))
-    if mean == long_mean { continue }
-    error = ((variance + long_variance) / F64(sample_size)).sqrt()
-    largest = max(largest, (mean - long_mean).abs() / error)
-  }
-
+  largest = gap_in_means(sample(arrows, is_directed, 1), sample(arrows, is_directed, times_over))
   Console.print("{title}, {arrows.size} edges: the largest gap is {largest.to_fixed(1)}")
 }
 

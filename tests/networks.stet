@@ -1,5 +1,6 @@
 // Networks that are hard to shuffle fairly. It isn't a .tests file, so that scripts can use it too.
 
+import random
 import ./arrangements { Arrows }
 
 pub fn pairs_where(node_count: Int, is_linked: fn(Int, Int) -> Bool) -> Arrows {
@@ -34,4 +35,16 @@ pub fn teams(hub_count: Int, node_count: Int, clique_size: Int = 10) -> Arrows {
 // One hub is linked to every node, among which are a clique and 100 couples.
 pub fn contacts(neighbor_count: Int, clique_size: Int = 10) -> Arrows {
   spokes(1, neighbor_count + 1) + clique(clique_size, 1) + couples(100, clique_size + 1)
+}
+
+// Makes each edge an arrow one way, the other way or both.
+pub fn with_random_ties(edges: Arrows, edit rng: random.Rng) -> Arrows {
+  var arrows = Arrows()
+  for (a, b) in edges {
+    kind = rng.below(3)
+    if kind != 0 { arrows.push((a, b)) }
+    if kind != 1 { arrows.push((b, a)) }
+  }
+
+  arrows
 }
