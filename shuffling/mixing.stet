@@ -9,6 +9,7 @@ import ../definition/shuffles { has_same_ties }
 import ../proofs/rewiring { numbered_network }
 import ./detours { take_detours }
 import ./partners { Partners }
+import ./recasts { recast_hub_links }
 import ./rounds { round_count }
 import ./swaps { swap_pairs, ties_to_swap }
 import ./trades { trade_in_pairs }
@@ -33,6 +34,7 @@ pub fn shuffled(node_count: u32, arrows: [Edge], seed: Int, number: Int) -> List
     invariant identical(wiring.original, network)
 
     for tie in ties { swap_pairs(edit wiring, tie, edit rng) }
+    if has_one_way { recast_hub_links(edit wiring, edit rng) }
     order = partners.draw(edit rng)
     trade_in_pairs(edit wiring, order, edit rng)
     if has_one_way { take_detours(edit wiring, order, edit rng) }

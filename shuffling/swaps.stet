@@ -44,6 +44,13 @@ pub fn swap_pairs(edit wiring: Wiring, tie: Tie, edit rng: random.Rng) {
   swap_below_hubs(edit wiring, tie, edit pairs, edit rng)
 }
 
+// A hub's degree is above this, so chance alone would link two hubs more than once.
+pub fn hub_limit(link_count: Int) -> Int {
+  require link_count >= 0
+
+  3 * link_count.isqrt() / 2
+}
+
 const tries_below_hubs = 16
 
 // Where hubs hold most of the pairs, the rest seldom meet each other, or a hub that they could move
@@ -61,9 +68,7 @@ fn swap_below_hubs(edit wiring: Wiring, tie: Tie, edit pairs: List<Edge>, edit r
 
   // A tier is the first so many of the pairs, so each includes those below it.
   var tiers: List<Int> = [total], size = total, limit = degrees.max() else 0
-
-  // Nodes are hubs if chance would link two of them more than once.
-  while limit > (2 * size).isqrt() {
+  while limit > hub_limit(size) {
     invariant pairs.size == total and are_below(pairs, wiring.node_count()) and 0 < size <= total
     invariant tiers.size > 0 and every tier in tiers { 0 < tier <= total }
 

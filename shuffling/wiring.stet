@@ -58,6 +58,26 @@ proof fn same_arrows_give_same_counts(rows: Rows, network: Network) {
 
 pub fn Wiring.node_count(self) -> u32 { u32(@rows.maps.size) }
 
+pub fn Wiring.nodes(self) -> List<u32> {
+  claim @has_all(result) and result.size == @node_count()
+
+  List.filled_by(@node_count(), node => u32(node))
+}
+
+pub fn Wiring.link_count(self) -> Int {
+  claim never panics
+  claim result >= 0
+
+  var ends = i128(0)
+  for node in 0..@node_count() {
+    invariant 0 <= ends <= node * u32.max_value()
+
+    ends += @degree(u32(node))
+  }
+
+  Int(ends / 2)
+}
+
 pub fn Wiring.tie(self, from: u32, to: u32) -> Tie {
   require from < @node_count()
 

@@ -1,0 +1,41 @@
+// The other moves could hide one that favors some networks, so these try each on its own.
+
+import ../tests/arrangements { Arrows, arrangements_of, both_ways, unevenness }
+import ../tests/networks { spokes }
+
+// Starts from each arrangement equally often, and expects to end at each about as often.
+fn expect_favors_none(node_count: u32, arrows: Arrows, move: fn(edit Wiring, edit random.Rng)) {
+  arrangements = arrangements_of(arrows)
+  var reached = List<Arrows>(), moved = 0, rng = random.new(1)
+  while reached.size < 3_000 {
+    for start in arrangements {
+      var wiring = Wiring(node_count, start.map(((a, b)) => (u32(a), u32(b))))
+      for _ in 0..20 { move(edit wiring, edit rng) }
+      end = wiring.arrows().map(((a, b)) => (Int(a), Int(b)))
+      moved += Int(end != start)
+      reached.push(end)
+    }
+  }
+
+  expect arrangements.size <= 300 and moved >= 1_000
+  expect unevenness(reached, arrangements) < 5.0
+}
+
+test "swaps below hubs favor no arrangement" {
+  set_time_limit(120s)
+  arrows = both_ways(spokes(1, 6) + [(1, 2), (1, 6)])
+  expect_favors_none(
+    7,
+    arrows,
+    (edit wiring, edit rng) => swap_pairs(edit wiring, :mutual, edit rng),
+  )
+}
+
+test "recasts favor no arrangement" {
+  set_time_limit(120s)
+  two_hubs = both_ways([(0, 1), (0, 2), (1, 3), (4, 5)]) + [(0, 4), (0, 6), (2, 1), (7, 1)]
+  one_hub = both_ways([(0, 1), (0, 2), (3, 4)]) + [(0, 5), (0, 6), (7, 1)]
+  expect_favors_none(8, each(two_hubs, one_hub), (edit wiring, edit rng) => {
+    for _ in 0..5 { recast_hub_links(edit wiring, edit rng) }
+  })
+}
