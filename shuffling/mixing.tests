@@ -39,3 +39,19 @@ test "recasts favor no arrangement" {
     for _ in 0..5 { recast_hub_links(edit wiring, edit rng) }
   })
 }
+
+test "trades favor no arrangement, whichever ties they rotate" {
+  set_time_limit(120s)
+  arrows: Arrows = each(
+    [(0, 1), (1, 2), (2, 3), (2, 4), (5, 1)],
+    both_ways([(0, 2), (1, 4), (1, 5)]) + [(0, 1), (1, 2), (2, 3)],
+    both_ways([(0, 1), (0, 2), (3, 4)]) + [(0, 3), (4, 1), (5, 2), (1, 5)],
+    both_ways([(0, 1), (2, 3), (3, 4)]) + [(0, 2), (3, 0), (1, 2), (1, 3), (4, 0), (2, 4), (4, 1)],
+  )
+
+  expect_favors_none(6, arrows, (edit wiring, edit rng) => {
+    var order = wiring.nodes()
+    rng.shuffle(edit order)
+    trade_in_pairs(edit wiring, order, edit rng)
+  })
+}

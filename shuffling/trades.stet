@@ -48,6 +48,8 @@ fn trade(edit wiring: Wiring, a: u32, b: u32, edit offers: Offers, edit rng: ran
     if node != a and wiring.tie(a, node) is :apart { offers[Int(Tie.apart)][Int(tie)].push(node) }
   }
 
+  for ring in rings { rotate(edit wiring, a, b, ring, edit offers, edit rng) }
+
   for first in 0..Tie.all.size {
     for second in 0..first {
       offers.edit_two(first, second, (firsts, seconds) => {
@@ -55,6 +57,65 @@ fn trade(edit wiring: Wiring, a: u32, b: u32, edit offers: Offers, edit rng: ran
       })
     }
   }
+}
+
+// Every way to put three or four ties in a ring, apart from its direction.
+const rings: List<List<Tie>> = [
+  [:outgoing, :incoming, :apart],
+  [:outgoing, :mutual, :apart],
+  [:incoming, :mutual, :apart],
+  [:outgoing, :incoming, :mutual],
+  [:outgoing, :incoming, :mutual, :apart],
+  [:outgoing, :mutual, :incoming, :apart],
+  [:incoming, :outgoing, :mutual, :apart],
+]
+
+// A deal exchanges just two kinds of tie. Here `a` gives up each tie in the ring for the next one,
+// in a random direction. That's how b and c can turn a->b->c->d into a->c->b->d.
+fn rotate(
+  edit wiring: Wiring,
+  a: u32,
+  b: u32,
+  ring: [Tie],
+  edit offers: Offers,
+  edit rng: random.Rng,
+) {
+  proved require a < wiring.node_count()
+    and b < wiring.node_count()
+    and are_offers(offers, wiring.node_count())
+  claim never panics
+  claim identical(wiring.original, old wiring.original)
+  claim are_offers(offers, wiring.node_count())
+
+  [first, second, ..] = ring else return
+  if offers[Int(first)][Int(second)].is_empty() and offers[Int(second)][Int(first)].is_empty() {
+    return
+  }
+
+  step = if rng.below(2) == 0 { 1 } else { ring.size - 1 }
+
+  // The ways to choose this rotation, over the ways to choose the one that would undo it. Taking it
+  // with that chance makes the two equally likely.
+  var odds = 1.0
+  for at, tie in ring {
+    (given, taken) = (Int(tie), Int(ring[(at + step) % ring.size]))
+    odds *= F64(offers[given][taken].size) / F64(offers[taken][given].size + 1)
+  }
+
+  if not rng.chance(odds) { return }
+
+  var others = List<u32>()
+  for at, tie in ring {
+    invariant are_offers(offers, wiring.node_count()) and wiring.has_all(others)
+
+    (given, taken) = (Int(tie), Int(ring[(at + step) % ring.size]))
+    other = offers[given][taken].swap_remove(rng.below(offers[given][taken].size))
+    offers[taken][given].push(other)
+    others.push(other)
+  }
+
+  if step > 1 { others.reverse() }
+  wiring.rotate(a, b, others)
 }
 
 // `a` has one tie to `ours` and another to `theirs`, and `b` has them the other way around. This

@@ -151,7 +151,7 @@ pub fn Wiring.swap(edit self, a: u32, b: u32, c: u32, d: u32) -> Bool {
   claim identical(@original, old @original)
 
   if a == b or c == d or a == c or a == d or b == d { return false }
-  opposite = if c == b { a } else { c }
+  opposite = opposite_of(a, b, c)
   (first, second) = (@tie(a, c), @tie(b, opposite))
   if first == second or @tie(a, d) != second or @tie(b, d) != first { return false }
 
@@ -159,6 +159,41 @@ pub fn Wiring.swap(edit self, a: u32, b: u32, c: u32, d: u32) -> Bool {
   @rows.set_tie(b, d, second)
   @rows.set_tie(b, opposite, first)
   @rows.set_tie(a, d, first)
+  true
+}
+
+// Has `a` and `b` exchange their ties to each of `others`, if the tie that `a` gets for each is the
+// one that it gives for the next, all the way round. As in a swap, `b` stands for the tie between
+// them.
+pub fn Wiring.rotate(edit self, a: u32, b: u32, others: [u32]) {
+  proved require a < @node_count() and b < @node_count() and @has_all(others)
+  claim never panics
+  claim identical(@original, old @original)
+
+  if a == b or others.is_empty() or not is_rotation(@rows, a, b, others) { return }
+  for other in others {
+    opposite = opposite_of(a, b, other)
+    (given, taken) = (@rows.tie(a, other), @rows.tie(b, opposite))
+    @rows.set_tie(a, other, taken)
+    @rows.set_tie(b, opposite, given)
+  }
+}
+
+// Returns the node that is to `b` as `other` is to `a`.
+fn opposite_of(a: u32, b: u32, other: u32) -> u32 {
+  if other == b { a } else { other }
+}
+
+fn is_rotation(rows: Rows, a: u32, b: u32, others: [u32]) -> Bool {
+  proved require a < rows.maps.size and b < rows.maps.size
+  claim never panics
+
+  for at, other in others {
+    next = others[(at + 1) % others.size]
+    if other == a or others[..at].has(other) { return false }
+    if rows.tie(b, opposite_of(a, b, other)) != rows.tie(a, next) { return false }
+  }
+
   true
 }
 
