@@ -12,6 +12,7 @@ import ./partners { Partners }
 import ./recasts { recast_hub_links }
 import ./rounds { round_count }
 import ./swaps { swap_pairs, ties_to_swap }
+import ./sweeps { circles_of }
 import ./trades { trade_in_pairs }
 import ./wiring { Wiring }
 
@@ -26,15 +27,24 @@ pub fn shuffled(node_count: u32, arrows: [Edge], seed: Int, number: Int) -> List
   claim has_same_ties(numbered_network(node_count, result), network)
 
   var wiring = Wiring(node_count, arrows), rng = random.stream(seed, number)
+  rounds = round_count(wiring)
+  if rounds == 0 { return wiring.arrows() }
+
   ties = ties_to_swap(wiring)
-  partners = Partners(wiring)
+  partners = Partners(wiring, wiring.nodes())
+  circles = circles_of(wiring)
   has_one_way = has_one_way_arrows(wiring)
-  for _ in 0..round_count(wiring) {
+  for round in 0..rounds {
     // A Wiring always has the degrees of its original, so this is all that the moves have to keep.
     invariant identical(wiring.original, network)
 
     for tie in ties { swap_pairs(edit wiring, tie, edit rng) }
     if has_one_way { recast_hub_links(edit wiring, edit rng) }
+    for circle in circles {
+      // This shares the sweeps evenly among the rounds.
+      for _ in 0..(circle.sweep_count + round) / rounds { circle.sweep(edit wiring, edit rng) }
+    }
+
     order = partners.draw(edit rng)
     trade_in_pairs(edit wiring, order, edit rng)
     if has_one_way { take_detours(edit wiring, order, edit rng) }

@@ -20,7 +20,8 @@ spec fn are_runs_below(runs: Runs, node_count: Int) -> Bool {
 // Nodes are stirred in groups of this many, so that unequal ones meet too.
 const group_size = 6
 
-pub fn Partners.new(wiring: Wiring) -> Partners {
+pub fn Partners.new(wiring: Wiring, nodes: [u32]) -> Partners {
+  proved require wiring.has_all(nodes)
   claim never panics
   claim result.node_count == wiring.node_count()
 
@@ -30,22 +31,25 @@ pub fn Partners.new(wiring: Wiring) -> Partners {
     (Int(wiring.degree(node)), standing, wiring.count(node, :mutual))
   })
 
+  standings = degrees.map(((degree, standing, mutual)) => (standing, degree, mutual))
   Partners {
     node_count: wiring.node_count(),
-    by_degree: runs_of(degrees),
-    by_standing: runs_of(degrees.map(((degree, standing, mutual)) => (standing, degree, mutual))),
+    by_degree: runs_of(nodes, degrees),
+    by_standing: runs_of(nodes, standings),
   }
 }
 
-fn runs_of(keys: [(Int, Int, Int)]) -> Runs {
-  require keys.size <= u32.max_value()
+fn runs_of(nodes: [u32], keys: [(Int, Int, Int)]) -> Runs {
+  proved require every node in nodes { node < keys.size }
   claim never panics
   claim are_runs_below(result, keys.size)
 
-  var nodes = List.filled_by(keys.size, node => (keys[node], u32(node)))
-  nodes.sort()
-  nodes.chunks_by(node => node.0).map(run => run.map(node => node.1))
+  var keyed = nodes.map(node => (keys[node], node))
+  keyed.sort()
+  keyed.chunks_by(node => node.0).map(run => run.map(node => node.1))
 }
+
+pub fn Partners.run_count(self) -> Size { @by_degree.size }
 
 // Returns the nodes in an order that puts partners side by side.
 pub fn Partners.draw(self, edit rng: random.Rng) -> List<u32> {
@@ -66,6 +70,26 @@ pub fn Partners.draw(self, edit rng: random.Rng) -> List<u32> {
     rng.shuffle(edit order[start..min(end, order.size)])
     start = end
     end += group_size
+  }
+
+  order
+}
+
+// The same, but the nodes of `reach` runs at a time are stirred together.
+pub fn Partners.draw_within(self, reach: Int, edit rng: random.Rng) -> List<u32> {
+  require reach > 0
+  claim never panics
+  claim every node in result { node < @node_count }
+
+  runs = if rng.below(2) == 0 { @by_degree } else { @by_standing }
+  offset = rng.below(reach)
+  var order = List<u32>(), start = 0
+  for at, equals in runs {
+    order.extend(equals)
+    if at % reach == offset or at == runs.size - 1 {
+      rng.shuffle(edit order[start..])
+      start = order.size
+    }
   }
 
   order

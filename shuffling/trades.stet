@@ -8,15 +8,21 @@ import random
 import ../patterns { Tie }
 import ./wiring { Wiring }
 
-// Pairs off the nodes that are side by side in `order`.
-pub fn trade_in_pairs(edit wiring: Wiring, order: [u32], edit rng: random.Rng) {
+// Pairs off the nodes that are side by side in `order`. Each puts at most `most_dealt` of its ties,
+// chosen at random, into each deal.
+pub fn trade_in_pairs(
+  edit wiring: Wiring,
+  order: [u32],
+  edit rng: random.Rng,
+  most_dealt: Size = u32.max_value(),
+) {
   proved require wiring.has_all(order)
   claim never panics
   claim identical(wiring.original, old wiring.original)
 
   var offers: Offers = List.filled_by(Tie.all.size, _ => List.filled_by(Tie.all.size, _ => []))
   for at in 1 + rng.below(2)..order.size by 2 {
-    trade(edit wiring, order[at - 1], order[at], edit offers, edit rng)
+    trade(edit wiring, order[at - 1], order[at], most_dealt, edit offers, edit rng)
   }
 }
 
@@ -31,7 +37,14 @@ spec fn are_offers(offers: Offers, node_count: Int) -> Bool {
   }
 }
 
-fn trade(edit wiring: Wiring, a: u32, b: u32, edit offers: Offers, edit rng: random.Rng) {
+fn trade(
+  edit wiring: Wiring,
+  a: u32,
+  b: u32,
+  most_dealt: Size,
+  edit offers: Offers,
+  edit rng: random.Rng,
+) {
   proved require a < wiring.node_count()
     and b < wiring.node_count()
     and are_offers(offers, wiring.node_count())
@@ -53,7 +66,7 @@ fn trade(edit wiring: Wiring, a: u32, b: u32, edit offers: Offers, edit rng: ran
   for first in 0..Tie.all.size {
     for second in 0..first {
       offers.edit_two(first, second, (firsts, seconds) => {
-        deal(edit wiring, a, b, edit firsts[second], edit seconds[first], edit rng)
+        deal(edit wiring, a, b, most_dealt, edit firsts[second], edit seconds[first], edit rng)
       })
     }
   }
@@ -124,6 +137,7 @@ fn deal(
   edit wiring: Wiring,
   a: u32,
   b: u32,
+  most_dealt: Size,
   edit ours: List<u32>,
   edit theirs: List<u32>,
   edit rng: random.Rng,
@@ -136,11 +150,15 @@ fn deal(
   claim identical(wiring.original, old wiring.original)
   claim ours.is_empty() and theirs.is_empty()
 
-  total = ours.size + theirs.size
-  for dealt in 0..ours.size {
+  our_share = min(ours.size, most_dealt)
+  var theirs_left = min(theirs.size, most_dealt)
+  total = our_share + theirs_left
+  for dealt in 0..our_share {
     invariant wiring.has_all(ours) and wiring.has_all(theirs)
 
-    if rng.below(total - dealt) >= theirs.size { continue }
+    if theirs_left == 0 { break }
+    if rng.below(total - dealt) >= theirs_left { continue }
+    theirs_left -= 1
     c = ours.swap_remove(rng.below(ours.size))
     d = theirs.swap_remove(rng.below(theirs.size))
     _ = if d == b { wiring.swap(a, b, d, c) } else { wiring.swap(a, b, c, d) }

@@ -135,8 +135,8 @@ test "a seed gives the figures that it always has" {
   rings = [("ann", "bo"), ("bo", "cy"), ("cy", "ann"), ("di", "ed"), ("ed", "flo"), ("flo", "di")]
   expect census.shuffle_edges(rings, 7, 0)
     == [("ann", "bo"), ("ann", "cy"), ("bo", "flo"), ("cy", "di"), ("di", "ed"), ("ed", "flo")]
-  expect census.compare_shapes(friendships(), 7, 4).figures(:path).mean == 992.75
+  expect census.compare_shapes(friendships(), 7, 4).figures(:path).mean == 877.5
 
   arrows = friendships() + [(1, 0), (33, 32), (3, 2)]
-  expect census.compare_triads(arrows, 7, 4).figures(:chain).mean == 38.0
+  expect census.compare_triads(arrows, 7, 4).figures(:chain).mean == 36.75
 }

@@ -1,5 +1,6 @@
 // Works out how often a few one-way arrows should fall in each of their arrangements, without
-// shuffling any arrow. Each is as likely as it is that a shuffle of the mutual pairs leaves it room.
+// shuffling any arrow. Each is as likely as it is that a shuffle of the mutual pairs leaves it
+// room.
 
 import census
 import parallel
@@ -25,7 +26,8 @@ pub fn Backdrop.gap_for_random_arrows(self, size: Size, seed: Int, edit rng: ran
     arrows = @random_arrows(edit rng)
     arrangements = arrangements_of(arrows)
     if not 2 <= arrangements.size <= 6 { continue }
-    rooms = arrangements.map(way => @shuffles.count(links => not way.any(arrow => links.has(arrow))))
+    rooms =
+      arrangements.map(way => @shuffles.count(links => not way.any(arrow => links.has(arrow))))
     total = rooms.sum()
     if total < size { continue }
 
