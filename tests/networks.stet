@@ -48,3 +48,14 @@ pub fn with_random_ties(edges: Arrows, edit rng: random.Rng) -> Arrows {
 
   arrows
 }
+
+// Each node has an arrow to every later one. In a draw, one of the last returns the arrow of one of
+// the first.
+pub fn pecking_order(node_count: Int, draw_count: Size, spacing: Int = 3) -> Arrows {
+  clique(node_count) + List.filled_by(draw_count, i => (node_count - 1 - spacing * i, spacing * i))
+}
+
+// Each node's neighbors include those of every later one, apart from the missing edge 0-1.
+pub fn nested(node_count: Int) -> Arrows {
+  pairs_where(node_count, (a, b) => a + b < node_count and (a, b) != (0, 1))
+}
