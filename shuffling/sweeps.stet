@@ -9,12 +9,13 @@ import ./partners { Partners }
 import ./trades { trade_in_pairs }
 import ./wiring { Wiring }
 
-// The nodes that have one kind of link, and how many sweeps they get in a shuffle.
+// The nodes that have one kind of link, or any link at all, and how many sweeps they get in a
+// shuffle.
 pub data Circle { partners: Partners, sweep_count: SweepCount }
 
 type SweepCount = u8
 
-const kinds_of_link: List<List<Tie>> = [[:outgoing], [:mutual]]
+const kinds_of_link: List<List<Tie>> = [[:outgoing], [:mutual], [:outgoing, :incoming, :mutual]]
 
 // These depend only on the degrees, so they favor no arrangement.
 pub fn circles_of(wiring: Wiring) -> List<Circle> {
@@ -22,18 +23,23 @@ pub fn circles_of(wiring: Wiring) -> List<Circle> {
   claim every circle in result { circle.partners.node_count == wiring.node_count() }
 
   nodes = wiring.nodes()
-  var circles = List<Circle>()
+
+  // Kinds of link that have the same members share a circle.
+  var sweep_counts = Map<List<u32>, SweepCount>()
   for ties in kinds_of_link {
+    invariant every members, _ in sweep_counts { wiring.has_all(members) }
+
     sent = counts_of(wiring, ties)
     received = counts_of(wiring, ties.map(tie => tie.reversed()))
     members = nodes.filter(node => sent[node] > 0 or received[node] > 0)
-    sweep_count = sweeps_for_few(members.size, nodes.size)
-    if sweep_count > 0 {
-      circles.push(Circle { partners: Partners(wiring, members), sweep_count })
-    }
+    wanted = max(sweeps_for_few(members.size, nodes.size), sweeps_for_nesting(sent, received))
+    if wanted > (sweep_counts.get(members) else 0) { sweep_counts[members] = wanted }
   }
 
-  circles
+  sweep_counts.map((members, sweep_count) => Circle {
+    partners: Partners(wiring, members),
+    sweep_count,
+  })
 }
 
 fn counts_of(wiring: Wiring, ties: [Tie]) -> List<Size> {
@@ -47,6 +53,36 @@ fn counts_of(wiring: Wiring, ties: [Tie]) -> List<Size> {
 // each trade between them, and the less a sweep costs.
 fn sweeps_for_few(member_count: Size, node_count: Size) -> SweepCount {
   if 0 < member_count <= node_count / 2 { u8(1_200 / (member_count + 4)) } else { 0 }
+}
+
+const sweeps_per_level = 4
+const most_levels = 10
+
+// In a pecking order or a nested network, a link that's far out of place has to break up into many
+// that are each a little out of place. A trade can only move it as far as its partners are apart.
+fn sweeps_for_nesting(sent: [Size], received: [Size]) -> SweepCount {
+  claim never panics
+
+  levels = max(nested_levels(sent, received), nested_levels(received, sent))
+  u8(sweeps_per_level * min(levels, most_levels))
+}
+
+// Counts the degrees at which the busiest nodes have little choice of neighbors, as they send at
+// least three quarters of the links that the others could take from so few. That's Gale and Ryser's
+// bound, which a perfectly nested network meets at every degree.
+fn nested_levels(sent: [Size], received: [Size]) -> Size {
+  claim never panics
+
+  (senders, receivers) = (sent.sorted().reversed(), received.sorted())
+  var levels = Set<Size>(), total = i128(0), room = i128(0)
+  for rank, degree in senders {
+    if degree <= rank { break }
+    total += degree
+    room += receivers.size - receivers.partition_point(taken => taken <= rank)
+    if 4 * total >= 3 * room { levels.add(degree) }
+  }
+
+  levels.size
 }
 
 const most_dealt = 4
