@@ -21,8 +21,11 @@ pub fn trade_in_pairs(
   claim identical(wiring.original, old wiring.original)
 
   var offers: Offers = List.filled_by(Tie.all.size, _ => List.filled_by(Tie.all.size, _ => []))
+  var scratch = List.filled(wiring.node_count(), Tie.apart)
   for at in 1 + rng.below(2)..order.size by 2 {
-    trade(edit wiring, order[at - 1], order[at], most_dealt, edit offers, edit rng)
+    (a, b) = (order[at - 1], order[at])
+    find_offers(wiring, a, b, edit scratch, edit offers)
+    trade(edit wiring, a, b, most_dealt, edit offers, edit rng)
   }
 }
 
@@ -37,6 +40,31 @@ spec fn are_offers(offers: Offers, node_count: Int) -> Bool {
   }
 }
 
+// `scratch` has an `:apart` for each node, before and after. Laying b's ties out in it is several
+// times faster than looking each one up.
+fn find_offers(wiring: Wiring, a: u32, b: u32, edit scratch: [Tie], edit offers: Offers) {
+  proved require a < wiring.node_count()
+    and b < wiring.node_count()
+    and scratch.size == wiring.node_count()
+    and are_offers(offers, wiring.node_count())
+  claim never panics
+  claim are_offers(offers, wiring.node_count())
+
+  for node, tie in wiring.row(b) {
+    scratch[if node == a { b } else { node }] = tie
+  }
+
+  for node, tie in wiring.row(a) {
+    other = replace(edit scratch[node], :apart)
+    if other != tie { offers[Int(tie)][Int(other)].push(node) }
+  }
+
+  for node, tie in wiring.row(b) {
+    if replace(edit scratch[node], :apart) == tie { offers[Int(Tie.apart)][Int(tie)].push(node) }
+  }
+}
+
+// Uses up the offers.
 fn trade(
   edit wiring: Wiring,
   a: u32,
@@ -51,15 +79,6 @@ fn trade(
   claim never panics
   claim identical(wiring.original, old wiring.original)
   claim are_offers(offers, wiring.node_count())
-
-  for node, tie in wiring.row(a) {
-    other = if node == b { tie.reversed() } else { wiring.tie(b, node) }
-    if other != tie { offers[Int(tie)][Int(other)].push(node) }
-  }
-
-  for node, tie in wiring.row(b) {
-    if node != a and wiring.tie(a, node) is :apart { offers[Int(Tie.apart)][Int(tie)].push(node) }
-  }
 
   for ring in rings { rotate(edit wiring, a, b, ring, edit offers, edit rng) }
 
