@@ -26,15 +26,24 @@ fn end_count(wiring: Wiring, tie: Tie) -> i128 {
   if tie is :outgoing { 2 * total } else { total }
 }
 
-// Tries one swap for every two pairs that have this tie. A try that's refused still counts, since
-// trying again would favor the networks that allow the most swaps.
+// One try for every two pairs is usually enough. But a rare tie can be hemmed in by the common
+// ones, as draws are in a pecking order. Then each two of its pairs get a try, so far as that costs
+// little.
+fn try_count(pair_count: Size, link_count: Int) -> Int {
+  claim never panics
+
+  max(pair_count.ceil_div(2), Int(min(i128(pair_count) * pair_count, link_count / 8)))
+}
+
+// Swaps random pairs that have this tie. A try that's refused still counts, since trying again
+// would favor the networks that allow the most swaps.
 pub fn swap_pairs(edit wiring: Wiring, tie: Tie, edit rng: random.Rng) {
   claim never panics
   claim identical(wiring.original, old wiring.original)
 
   var pairs = pairs_with(wiring, tie)
   size = pairs.size
-  for _ in 0..size.ceil_div(2) {
+  for _ in 0..try_count(size, wiring.link_count()) {
     invariant pairs.size == size and are_below(pairs, wiring.node_count())
 
     (i, j) = (rng.below(size), rng.below(size))
