@@ -157,8 +157,9 @@ pub fn count_triads<Name: Key + Copy>(arrows: [(Name, Name)], nodes: [Name] = []
 
   // A self-loop mustn't even add its node, which would change those three counts.
   numbered = number_nodes(arrows, nodes, loops_name_nodes: false)
+  node_count = u32(numbered.numbers.size)
   counts =
-    triad_counts(u32(numbered.numbers.size), numbered.edges, proof_only(network_of(names, arrows)))
+    triad_counts(node_count, node_count, numbered.edges, proof_only(network_of(names, arrows)))
   TriadCensus { counts }
 }
 

@@ -6,7 +6,10 @@ import ../patterns { Tie, Triad, tie_with, triad_of }
 import ../proofs/bounds { most_triples }
 import ../proofs/link_sums { is_partial_sum }
 import ../proofs/neighbors { link_is_at, number_of_link }
-import ../proofs/ranks { are_edges_of, renaming_keeps_pattern_count }
+import ../proofs/ranks {
+  adds_isolated_nodes, are_edges_of, isolated_nodes_rank_last, renaming_keeps_pattern_count,
+  with_isolated_ranks,
+}
 import ../proofs/renaming { is_shuffle }
 import ../proofs/triangle_lists { Corners, triangles_from }
 import ../proofs/triples {
@@ -16,7 +19,7 @@ import ../proofs/triples {
 }
 import ../proofs/unconnected {
   Measure, connected_at_ends, connected_before, connected_grow, every_set_has_a_pattern,
-  links_are_alone_or_connected,
+  isolated_nodes_connect_nothing, links_are_alone_or_connected,
 }
 import ./choose { choose_three, choose_two }
 import ./links { Edge, are_below }
@@ -26,19 +29,29 @@ import ./triangles { Triangle, TriangleTotals, add_each_triangle }
 // A count for each pattern, at the pattern's position in its table.
 pub type TriadCounts = [i128; Triad.all.size]
 
-pub fn triad_counts(node_count: u32, arrows: [Edge], network: ProofOnly<Network>) -> TriadCounts {
+// The nodes from `linked_count` up to `node_count` have no arrows, and take no time or memory.
+pub fn triad_counts(
+  linked_count: u32,
+  node_count: u32,
+  arrows: [Edge],
+  network: ProofOnly<Network>,
+) -> TriadCounts {
   proved require network.size() == node_count and are_edges_of(arrows, network)
+  proved require are_below(arrows, linked_count) and linked_count <= node_count
   claim never panics
   claim every triad: Triad { result[Int(triad)] == network.count_pattern(triad) }
 
-  graph = RankedGraph(node_count, arrows)
+  graph = RankedGraph(linked_count, arrows)
   ties = ties_by_link(graph, arrows)
+  spec ranks = with_isolated_ranks(graph.ranks, node_count)
+  spec whole = ranked_network(arrows, ranks)
+  proof isolated_nodes_rank_last(network, arrows, graph.ranks)
 
   var counts = count_wedges(graph, ties)
   close_triangles(edit counts, graph, ties)
-  add_unconnected(edit counts, graph, ties)
+  add_unconnected(edit counts, node_count, ties, graph.network, proof_only(whole))
   prove every triad: Triad { counts[Int(triad)] == network.count_pattern(triad) } by {
-    renaming_keeps_pattern_count(network, graph.network, graph.ranks, triad)
+    renaming_keeps_pattern_count(network, whole, ranks, triad)
   }
 
   counts
@@ -329,17 +342,27 @@ TrianglesByTies is TriangleTotals {
 }
 
 // A link is in a set with each other node. It's alone in all of those that aren't connected.
-fn add_unconnected(edit counts: TriadCounts, graph: RankedGraph, ties: [Tie]) {
-  spec network = graph.network
-
-  proved require are_ties(ties, network) and every triad: Triad {
-    not triad.is_connected() or counts[Int(triad)] == network.count_pattern(triad)
+fn add_unconnected(
+  edit counts: TriadCounts,
+  node_count: Size,
+  ties: [Tie],
+  linked: ProofOnly<Network>,
+  network: ProofOnly<Network>,
+) {
+  proved require network.size() == node_count and adds_isolated_nodes(linked, network)
+  proved require are_ties(ties, linked) and every triad: Triad {
+    not triad.is_connected() or counts[Int(triad)] == linked.count_pattern(triad)
   }
 
   claim never panics
   claim every triad: Triad { counts[Int(triad)] == network.count_pattern(triad) }
 
-  node_count = graph.node_count()
+  prove every triad: Triad {
+    if triad.is_connected() { counts[Int(triad)] == network.count_pattern(triad) }
+  } by {
+    isolated_nodes_connect_nothing(linked, network, triad)
+  }
+
   mutual_links = ties.count(tie => tie is :mutual)
   with_mutual = i128(mutual_links) * (node_count - 2)
   with_arrow = i128(ties.size - mutual_links) * (node_count - 2)
@@ -371,8 +394,8 @@ fn add_unconnected(edit counts: TriadCounts, graph: RankedGraph, ties: [Tie]) {
   }
 
   proof {
-    links_are_alone_or_connected(network, ties, :mutual_pairs, :lone_mutual)
-    links_are_alone_or_connected(network, ties, :one_way_pairs, :lone_arrow)
+    links_are_alone_or_connected(linked, network, ties, :mutual_pairs, :lone_mutual)
+    links_are_alone_or_connected(linked, network, ties, :one_way_pairs, :lone_arrow)
     every_set_has_a_pattern(network)
   }
 

@@ -76,7 +76,7 @@ pub proof fn real_triads_are_counted(
   require node_count == directed_node_names(arrows, nodes).size and start.names.size <= node_count
   require count_triads(arrows, nodes) returns found and lists_triads(counts, found)
 
-  claim counts == triads_in(node_count, start.arrows)
+  claim counts == triads_in(start.node_count(), node_count, start.arrows)
 
   numbering_keeps_patterns(start.arrows, start.names, arrows, nodes, node_count)
 }

@@ -30,6 +30,36 @@ pub proof fn ranking_keeps_arrows(network: Network, edges: [Edge], ranks: [u32])
   claim has_same_links(network, ranked_network(edges, ranks), ranks)
 }
 
+// Whether `whole` is the same network, with any number of nodes after it that have no arrows.
+pub spec fn adds_isolated_nodes(linked: Network, whole: Network) -> Bool {
+  n = whole.size()
+  linked.size() <= n
+    and every a in 0..n, b in 0..n { whole.has_arrow(a, b) == linked.has_arrow(a, b) }
+}
+
+pub spec fn with_isolated_ranks(ranks: [u32], node_count: u32) -> [u32] {
+  opaque
+
+  claim result.size == node_count
+  claim every node in 0..node_count {
+    result[node] == if node < ranks.size { ranks[node] } else { node }
+  }
+
+  range_list(0, node_count).map(node => ranks.get(node) else u32.wrap(node))
+}
+
+pub proof fn isolated_nodes_rank_last(network: Network, edges: [Edge], ranks: [u32]) {
+  spec all = with_isolated_ranks(ranks, u32(network.size()))
+
+  require is_shuffle(ranks, ranks.size), ranks.size <= network.size()
+  require are_below(edges, ranks.size), are_edges_of(edges, network)
+
+  claim has_same_arrows(network, ranked_network(edges, all), all)
+  claim adds_isolated_nodes(ranked_network(edges, ranks), ranked_network(edges, all))
+
+  ranking_keeps_arrows(network, edges, all)
+}
+
 pub proof fn renaming_keeps_pattern_count(
   before: Network,
   after: Network,

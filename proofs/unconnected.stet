@@ -7,7 +7,10 @@ import ./bounds { few_triples, most_triples, small_triples }
 import ./link_sums { is_partial_sum }
 import ./neighbors { links_before, neighbors_in, number_of_link }
 import ./orders { pairs_of_chosen }
-import ./summing { each_adds, pairs_add, pairs_by_member, triples_add, triples_scale }
+import ./ranks { adds_isolated_nodes }
+import ./summing {
+  each_adds, each_scales, pairs_add, pairs_by_member, pairs_scale, triples_add, triples_scale,
+}
 import ./triples { are_ties }
 
 // What's added up over all the sets of three nodes.
@@ -89,6 +92,7 @@ spec fn tie_size(measure: Measure, tie: Tie) -> Int {
 
 // A link is in a set with each other node, and is alone in those that aren't connected.
 pub proof fn links_are_alone_or_connected(
+  linked: Network,
   network: Network,
   ties: [Tie],
   measure: Measure,
@@ -97,7 +101,8 @@ pub proof fn links_are_alone_or_connected(
   spec n = network.size()
   spec mutual = ties.count(tie => tie is :mutual)
 
-  require are_ties(ties, network),
+  require adds_isolated_nodes(linked, network),
+    are_ties(ties, linked),
     measure == :mutual_pairs and lone == :lone_mutual
       or measure == :one_way_pairs and lone == :lone_arrow
 
@@ -115,10 +120,11 @@ pub proof fn links_are_alone_or_connected(
   }
 
   links_by_number(
-    network,
+    linked,
     link => Int((ties.get(link) == :mutual) == (measure == :mutual_pairs)),
     (a, b) => tie_size(measure, network.tie(a, b)),
   )
+  pairs_end_at(linked.size(), n, (a, b) => tie_size(measure, network.tie(a, b)))
   triples_of_pairs(
     n,
     (a, b, c) => tie_size(measure, network.tie(a, b))
@@ -140,6 +146,50 @@ pub proof fn links_are_alone_or_connected(
     1,
     (a, b, c) => size_before(measure, count, network.pattern_of_triple(a, b, c)),
   )
+}
+
+pub proof fn isolated_nodes_connect_nothing(linked: Network, whole: Network, triad: Triad) {
+  require adds_isolated_nodes(linked, whole), triad.is_connected()
+
+  claim whole.count_pattern(triad) == linked.count_pattern(triad)
+
+  prove every tie: Tie { pattern_of(:apart, :apart, tie) != triad }
+
+  triples_end_at(
+    linked.size(),
+    whole.size(),
+    (a, b, c) => Int(whole.pattern_of_triple(a, b, c) == triad),
+  )
+  triples_scale(
+    linked.size(),
+    (a, b, c) => Int(whole.pattern_of_triple(a, b, c) == triad),
+    1,
+    (a, b, c) => Int(linked.pattern_of_triple(a, b, c) == triad),
+  )
+}
+
+proof fn pairs_end_at(end: Int, n: Int, f: fn(Int, Int) -> Int) {
+  require 0 <= end <= n, every a in end..n, b in 0..a { f(a, b) == 0 }
+  decreases n
+
+  claim over_pairs(n, f) == over_pairs(end, f)
+
+  if n > end {
+    pairs_end_at(end, n - 1, f)
+    each_scales(n - 1, b => f(n - 1, b), 0, _ => 0)
+  }
+}
+
+proof fn triples_end_at(end: Int, n: Int, f: fn(Int, Int, Int) -> Int) {
+  require 0 <= end <= n, every a in end..n, b in 0..a, c in 0..b { f(a, b, c) == 0 }
+  decreases n
+
+  claim over_triples(n, f) == over_triples(end, f)
+
+  if n > end {
+    triples_end_at(end, n - 1, f)
+    pairs_scale(n - 1, (b, c) => f(n - 1, b, c), 0, (_, _) => 0)
+  }
 }
 
 pub proof fn every_set_has_a_pattern(network: Network) {

@@ -72,7 +72,7 @@ pub fn triad_figures(
 
   counts = triads_by_shuffle(linked_count, node_count, arrows, seed, shuffles)
   is_connected = Triad.all.map(triad => triad.is_connected())
-  compare_counts(triads_in(node_count, arrows), counts, is_connected)
+  compare_counts(triads_in(linked_count, node_count, arrows), counts, is_connected)
 }
 
 pub spec fn are_triads_of_shuffle(
@@ -89,8 +89,8 @@ pub spec fn are_triads_of_shuffle(
     and are_below(arrows, linked_count)
     and linked_count <= node_count
     and shuffled(linked_count, arrows, seed, number) returns _
-    and triads_in(node_count, shuffled(linked_count, arrows, seed, number)) returns _
-    and counts == triads_in(node_count, shuffled(linked_count, arrows, seed, number))
+    and triads_in(linked_count, node_count, shuffled(linked_count, arrows, seed, number)) returns _
+    and counts == triads_in(linked_count, node_count, shuffled(linked_count, arrows, seed, number))
 }
 
 pub fn triads_by_shuffle(
@@ -107,7 +107,7 @@ pub fn triads_by_shuffle(
   }
 
   in_batches(shuffles, number => {
-    triads_in(node_count, shuffled(linked_count, arrows, seed, number))
+    triads_in(linked_count, node_count, shuffled(linked_count, arrows, seed, number))
   })
 }
 
@@ -136,15 +136,15 @@ pub fn shapes_in(node_count: u32, arrows: [Edge]) -> List<i128> {
   Shape.all.map(shape => counts[Int(shape)])
 }
 
-pub fn triads_in(node_count: u32, arrows: [Edge]) -> List<i128> {
+pub fn triads_in(linked_count: u32, node_count: u32, arrows: [Edge]) -> List<i128> {
   spec network = numbered_network(node_count, arrows)
 
-  proved require are_below(arrows, node_count)
+  proved require are_below(arrows, linked_count) and linked_count <= node_count
   claim never panics
   claim result.size == Triad.all.size and are_counts(result)
   claim every triad: Triad { result[Int(triad)] == network.count_pattern(triad) }
 
-  counts = triad_counts(node_count, arrows, proof_only(network))
+  counts = triad_counts(linked_count, node_count, arrows, proof_only(network))
   proof patterns_add_up(network)
   Triad.all.map(triad => counts[Int(triad)])
 }
