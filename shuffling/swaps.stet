@@ -72,6 +72,7 @@ fn swap_below_hubs(edit wiring: Wiring, tie: Tie, edit pairs: List<Edge>, edit r
   claim terminates
   claim identical(wiring.original, old wiring.original)
 
+  if pairs.is_empty() { return }
   degrees = degrees_in(pairs, wiring.node_count())
   total = pairs.size
 

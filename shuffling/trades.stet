@@ -125,25 +125,22 @@ fn rotate(
   }
 
   step = if rng.below(2) == 0 { 1 } else { ring.size - 1 }
-
-  // The ways to choose this rotation, over the ways to choose the one that would undo it. Taking it
-  // with that chance makes the two equally likely.
-  var odds = 1.0
+  var others = List<u32>(), odds = 1.0
   for at, tie in ring {
     (given, taken) = (Int(tie), Int(ring[(at + step) % ring.size]))
+    others.push(rng.choice(offers[given][taken]) else return)
     odds *= F64(offers[given][taken].size) / F64(offers[taken][given].size + 1)
   }
 
+  // The odds are the ways to choose this rotation, over the ways to choose the one that would undo
+  // it. Taking it with that chance makes the two equally likely.
   if not rng.chance(odds) { return }
+  for at, other in others {
+    invariant are_offers(offers, wiring.node_count())
 
-  var others = List<u32>()
-  for at, tie in ring {
-    invariant are_offers(offers, wiring.node_count()) and wiring.has_all(others)
-
-    (given, taken) = (Int(tie), Int(ring[(at + step) % ring.size]))
-    other = offers[given][taken].swap_remove(rng.below(offers[given][taken].size))
+    (given, taken) = (Int(ring[at]), Int(ring[(at + step) % ring.size]))
+    offers[given][taken].retain(node => node != other)
     offers[taken][given].push(other)
-    others.push(other)
   }
 
   if step > 1 { others.reverse() }

@@ -166,12 +166,28 @@ pub fn Wiring.swap(edit self, a: u32, b: u32, c: u32, d: u32) -> Bool {
 // one that it gives for the next, all the way round. As in a swap, `b` stands for the tie between
 // them.
 pub fn Wiring.rotate(edit self, a: u32, b: u32, others: [u32]) {
+  spec before = old @rows
+  spec n = before.maps.size
+
   proved require a < @node_count() and b < @node_count() and @has_all(others)
   claim never panics
   claim identical(@original, old @original)
 
   if a == b or others.is_empty() or not is_rotation(@rows, a, b, others) { return }
-  for other in others {
+  for at, other in others {
+    // So far `a` has given up its first tie for the one that it gives next, and `b` the reverse.
+    invariant @rows.maps.size == n and every node in 0..n, tie: Tie {
+      gained = Int(tie == before.tie_at(a, others[if at < others.size { at } else { 0 }]))
+        - Int(tie == before.tie_at(a, others[0]))
+      @rows.count_ties(node, tie) - before.count_ties(node, tie)
+        == if node == a { gained } else if node == b { -gained } else { 0 }
+    }
+
+    invariant every later in others[at..] {
+      @rows.tie_at(a, later) == before.tie_at(a, later)
+        and @rows.tie_at(b, opposite_of(a, b, later)) == before.tie_at(b, opposite_of(a, b, later))
+    }
+
     opposite = opposite_of(a, b, other)
     (given, taken) = (@rows.tie(a, other), @rows.tie(b, opposite))
     @rows.set_tie(a, other, taken)
@@ -187,9 +203,17 @@ fn opposite_of(a: u32, b: u32, other: u32) -> u32 {
 fn is_rotation(rows: Rows, a: u32, b: u32, others: [u32]) -> Bool {
   proved require a < rows.maps.size and b < rows.maps.size
   claim never panics
+  claim if result {
+    every at, other in others {
+      other != a
+        and not others[..at].has(other)
+        and rows.tie_at(b, opposite_of(a, b, other))
+          == rows.tie_at(a, others.get(at + 1) else others[0])
+    }
+  }
 
   for at, other in others {
-    next = others[(at + 1) % others.size]
+    next = others.get(at + 1) else others[0]
     if other == a or others[..at].has(other) { return false }
     if rows.tie(b, opposite_of(a, b, other)) != rows.tie(a, next) { return false }
   }

@@ -138,5 +138,5 @@ test "a seed gives the figures that it always has" {
   expect census.compare_shapes(friendships(), 7, 4).figures(:path).mean == 877.5
 
   arrows = friendships() + [(1, 0), (33, 32), (3, 2)]
-  expect census.compare_triads(arrows, 7, 4).figures(:chain).mean == 33.75
+  expect census.compare_triads(arrows, 7, 4).figures(:chain).mean == 38.25
 }
