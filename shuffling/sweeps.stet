@@ -36,10 +36,12 @@ pub fn circles_of(wiring: Wiring) -> List<Circle> {
     if wanted > (sweep_counts.get(members) else 0) { sweep_counts[members] = wanted }
   }
 
-  sweep_counts.map((members, sweep_count) => Circle {
-    partners: Partners(wiring, members),
-    sweep_count,
-  })
+  var circles = List<Circle>()
+  for members, sweep_count in sweep_counts {
+    circles.push(Circle { partners: Partners(wiring, members), sweep_count })
+  }
+
+  circles
 }
 
 fn counts_of(wiring: Wiring, ties: [Tie]) -> List<Size> {
