@@ -113,6 +113,11 @@ test "arrangements that no swap or trade leads to are as likely as the rest" {
   expect_fair_arrows(both_ways([(0, 3), (1, 2)]) + [(1, 0), (4, 0), (3, 1), (1, 4), (4, 2)], 2, 200)
 }
 
+test "so are they in a pecking order with a few draws" {
+  set_time_limit(120s)
+  expect_fair_arrows(complete_graph(9) + [(7, 3), (7, 5), (8, 5)], 2, 100)
+}
+
 test "so are they within a long pecking order" {
   set_time_limit(120s)
   gaps = [(8, 10), (8, 11), (9, 11)]
