@@ -1,6 +1,8 @@
 # census
 A Stet package that counts every connected three- and four-node shape in a network, exactly. It gives each node a tally of the positions that it holds and a clustering score, sums up the whole network in six numbers, and gives a directed graph a census of its three-node patterns. It can also say whether a count is unusual, by comparing it with shuffled networks of the same degrees.
 
+**A seed's shuffles changed on 2027-01-07,** and so did the figures of comparisons. Before then, networks with large hubs, a few one-way arrows among mutual pairs, pecking orders and nested networks got unfair shuffles, so work out any figures for those again. For other networks, expect other shuffles too, and keep the earlier version if you need to repeat a paper's figures exactly. Counts, profiles and summaries haven't changed.
+
 Add it to your program with `stet add PATH_TO_THIS_FOLDER local/census`, and pass it your edges:
 
 ```stet
@@ -104,7 +106,7 @@ fn main() {
 }
 ```
 
-So the karate club's 45 triangles aren't many: 2,000 shuffles with seed 7 have a mean of 39.5 and a deviation of 4.6, which is a z-score of 1.19.
+So the karate club's 45 triangles aren't many: 2,000 shuffles with seed 7 have a mean of 39.4 and a deviation of 4.4, which is a z-score of 1.26.
 
 | Figure | What it is |
 |-|-|
@@ -119,46 +121,66 @@ So the karate club's 45 triangles aren't many: 2,000 shuffles with seed 7 have a
 Shuffles are numbered from 0. The same edges, seed and number give the same shuffle on any number of cores, however many you ask for. Renaming nodes, repeating an edge later in the list and adding self-loops change no figure, but reordering or reversing edges may draw other shuffles. `nodes` belong to every shuffle, and don't change which is drawn.
 
 ### How fair the shuffles are
-Each shuffle is mixed afresh from the original, in rounds of three kinds of move. Every move is as likely as the one that undoes it, so long mixing favors no network.
-- **Swaps.** Two random links exchange ends, with one try for every two links. In a dense network, the gaps are swapped instead.
-- **Trades.** Nodes of like degrees pair off, and deal out afresh the neighbors that they don't share. This also reverses cycles of three arrows.
-- **Detours,** if there are one-way arrows. Within groups of 12 nodes, links are swapped through self-loops and repeats until there are none again. Swaps alone can't even turn a→b→c→d into a→c→b→d.
+Each shuffle is mixed afresh from the original, in rounds of five kinds of move. Every move is as likely as the one that undoes it, so long mixing favors no network.
+- **Swaps.** Two random links exchange ends, with one try for every two links. In a dense network, the gaps are swapped instead. A rare kind of link gets more tries, and where hubs hold most of the links, so do the rest.
+- **Trades.** Nodes of like degrees pair off, and deal out afresh the neighbors that they don't share. This also reverses cycles of three arrows, and turns a→b→c→d into a→c→b→d, which swaps can't do.
+- **Sweeps.** Nodes pair off for small trades, first at random and then ever closer in degrees. These are for pecking orders and nested networks, and for the few nodes that have a rare kind of link.
+- **Recasts,** if there are hubs and one-way arrows. A hub's link changes its direction, or changes between one-way and mutual, and three other links make up for it.
+- **Detours,** if there are one-way arrows. Within groups of 12 nodes, links are swapped through self-loops and repeats until there are none again.
 
 A large, sparse network gets 12 rounds, and a small or dense one up to 112. One whose degrees plainly allow no other arrangement, such as a star or a clique, gets none.
 
-Two programs measure the result:
-- **slow/fairness.stet** lists every arrangement of a random network that has from 2 to 100, and tests whether at least 200 shuffles fall on them evenly. They did for all 1,684 undirected and 1,847 directed networks of 4 to 7 nodes, and for all 79 pecking orders of 20 nodes. With six nodes under a hub of 100 more leaves, they did for all 76 undirected networks, and for 90 of 91 directed ones.
-- **slow/texture.stet** takes 17 strongly textured networks of about 5,000 to 12,000 edges, such as circles, cliques, hubs and dense cores. It compares the mean counts and surviving edges of 200 shuffles with those of 200 that were mixed five times as long. The largest gap was 2.5 standard errors in 16 of them, which is chance. It was 3.4 in a directed dense core with a fringe, which is a third of a deviation, and may be a trace.
+Three programs measure the result. Gaps are in standard errors, and chance alone seldom takes one past 4.
+- **slow/fairness.stet** lists every arrangement of a random network that has from 2 to 100, and tests whether at least 200 shuffles fall on them evenly. They did for all 1,684 undirected and 1,847 directed networks of 4 to 7 nodes, and for all 79 pecking orders of 20 nodes. With six nodes under a hub of 100 more leaves, they did for all 76 undirected and 91 directed ones.
+- **slow/texture.stet** takes 17 strongly textured networks of about 5,000 to 12,000 edges, such as circles, cliques, hubs and dense cores. It compares the mean counts and surviving edges of 200 shuffles with those of 200 that were mixed five times as long. The largest gap was 2.4.
+- **slow/kinds.stet** takes the kinds that are hardest to shuffle, as tests/networks.stet builds them. It compares 1,000 shuffles with 1,000 from long chains, in which each is a shuffle of the one before. The table shows one count's mean and deviation, and the largest gap in the mean or variance of any count.
 
-**These kinds of network can get unfair shuffles, and so wrong figures.** REVIEWS.md has an example of each:
-- A network in which one hub has most of the edges, from about 1,000 neighbors up.
-- A directed network with a few one-way arrows among many mutual pairs.
-- A directed network with a dense core of 200 nodes.
+| Network | Count | Shuffles | Long chains | Gap |
+|-|-|-|-|-|
+| 5 hubs, 2,000 nodes | `clique` | 107.0 ± 18.3 | 108.5 ± 18.7 | 2.0 |
+| 5 hubs, 40,000 nodes | `clique` | 138.6 ± 16.2 | 139.2 ± 15.9 | 1.2 |
+| 10 hubs, 20,000 nodes | `clique` | 11,120 ± 451 | 11,151 ± 460 | 1.9 |
+| 5 hubs, 4,000 nodes, arrows either way or both | 300 | 8.5 ± 4.4 | 8.7 ± 4.3 | 2.1 |
+| One hub, 1,000 neighbors | `square` | 1.4 ± 1.6 | 1.4 ± 1.6 | 2.0 |
+| One hub, 3,000 neighbors | `square` | 1.4 ± 1.7 | 1.5 ± 1.7 | 1.8 |
+| One hub, 40,000 neighbors | `square` | 1.4 ± 1.8 | 1.5 ± 1.8 | 1.2 |
+| A pecking order of 60, with 10 draws | 120C | 57.6 ± 10.9 | 57.7 ± 10.8 | 0.8 |
+| A pecking order of 200, with 10 draws | 120C | 54.0 ± 9.4 | 53.3 ± 8.9 | 1.9 |
+| A pecking order of 400, with 10 draws | 120C | 53.7 ± 8.9 | 53.9 ± 9.5 | 2.0 |
+| A pecking order of 150, with 60 draws | 120C | 676.3 ± 53.0 | 672.1 ± 53.0 | 1.7 |
+| Nested, 100 nodes | `path` | 328.3 ± 18.2 | 329.1 ± 18.5 | 1.9 |
+| Nested, 200 nodes | `path` | 681.0 ± 28.1 | 679.7 ± 28.0 | 1.8 |
+| Nested, 800 nodes, with 200 shuffles | `path` | 2,785 ± 54 | 2,783 ± 55 | 1.8 |
 
-**Where else it may fall short:**
-- A directed network whose degrees leave it very few arrangements, where several arrows have to move at once. If those span more than 12 nodes, some arrangements may never be reached, and among many fixed links they can be reached too seldom, as under the hub above.
-- A dense core, and above all a directed one, mixes slowest. Few sizes were measured.
-- These samples are small. They would miss a modest bias toward one arrangement, or a third of a deviation in a mean. To check your own network, shuffle a shuffle many times over and see whether the means move. That won't reveal arrangements that are never reached.
+It also adds 30 random sets of up to ten one-way arrows to a network of mutual pairs. Each arrangement of those arrows should be as common, in 500 shuffles, as the shuffles of the mutual pairs that leave it room. With 78, 283 and 2,745 mutual pairs, the largest gaps were 2.1, 2.2 and 2.4.
+
+**Two kinds of network are known to get unfair shuffles, and so can get wrong figures.** Both examples are from slow/kinds.stet, with seed 7.
+- **A directed network with a dense core of 200 nodes may not be fully mixed.** For each b below 2,000 and each a below b, take a→b if b < 200, or if a < 200 and b − a is a multiple of 20. Then add b→a for each of those whose a + b is a multiple of 5. With 100 shuffles, `chain` gets a mean of 1,021,400 and a deviation of 1,470. Starting from a network that was shuffled 200 times over, the mean is 1.4 deviations lower.
+- **A directed network with very few arrangements can favor the original and those near it,** even with nine nodes and no hub. Take a→b for all a < b from 0 to 11, but for 0→5, 1→4 and 3→6. Add 1→0, 6→0, 6→3, 6→5 and 8→6. It has six arrangements. Of 2,000 shuffles, 482 are the original, and two of the arrangements get only 5 between them. If the arrows that have to move at once span more than 12 nodes, some arrangements may never be reached.
+
+These measurements would miss a modest bias toward one arrangement, or about a fifth of a deviation in a mean, and twice that with 200 shuffles. To check your own network, shuffle a shuffle a few hundred times over and see whether the means move. Once isn't enough, and no number will reveal arrangements that are never reached.
 
 ## Speed
 No four-node shape is listed one by one. Cliques are counted with bit sets, and the rest follow from degrees and shared neighbors. With m edges, that takes O(m√m) time, and at worst O(m²/64) more for the cliques of a dense graph. `count_shapes` uses up to three cores. These times are from bench/main.stet on a four-core machine, where it peaked at 800 MB.
 
 | Random graph | `count_shapes` | `count_triads` |
 |-|-|-|
-| 1 million nodes, 10 million edges | 7 s | 6 s |
-| The same, with large hubs | 11 s | 7 s |
-| 2,000 nodes, half of all pairs linked | 7 s | 3 s |
+| 1 million nodes, 10 million edges | 4 s | 3 s |
+| The same, with large hubs | 5 s | 3 s |
+| 2,000 nodes, half of all pairs linked | 4 s | 2 s |
 
-A summary of a million nodes takes about 60 ms more, and only if you ask for it.
+A summary of a million nodes takes about 15 ms more, and only if you ask for it.
 
-A comparison uses up to four cores, and keeps four shuffles in memory at once, with a few hundred bytes of counts for each of the others. Most of its time goes on mixing.
+A comparison uses up to four cores, and keeps four shuffles in memory at once, with a few hundred bytes of counts for each of the others. Most of its time goes on mixing. It reads `nodes` once, however many shuffles there are.
 
 | Random graph | `compare_shapes` | `compare_triads` |
 |-|-|-|
-| 4,000 nodes, 10,000 edges, 1,000 shuffles | 15 s | 15 s |
-| The same, with large hubs | 19 s | 21 s |
-| 200 nodes, half of all pairs linked, 1,000 shuffles | 39 s | 54 s |
-| 100,000 nodes, 1 million edges, 4 shuffles | 21 s | 22 s |
+| 4,000 nodes, 10,000 edges, 1,000 shuffles | 6 s | 7 s |
+| The same, with large hubs | 8 s | 12 s |
+| 200 nodes, half of all pairs linked, 1,000 shuffles | 16 s | 23 s |
+| 100,000 nodes, 1 million edges, 4 shuffles | 14 s | 14 s |
+
+Networks that need sweeps take longer for their size. A thousand shuffles take 9 s for five hubs with 9,000 edges, 6 s for a pecking order of 100, and 40 s for a nested network of 40,000 edges.
 
 ## What's proved and what's tested
 definition/ says what the census means, by looking at every set of nodes in turn. The claims in census.stet say that the fast code gives those same numbers, and proved.stet has the laws that follow. To judge what's proved, read those three, with the tables in shapes.stet and patterns.stet. proofs/ has only the reasons.
@@ -172,7 +194,7 @@ definition/ says what the census means, by looking at every set of nodes in turn
 - **Renaming nodes, reordering or repeating edges and adding self-loops** change no count, degree or tally in a census, and no digit of a summary. In `count_shapes`, nor does reversing an edge.
 - **Size.** The counts are exact however large they get. Both censuses fail with `TooManyNodes` exactly when there are more than 4,294,967,295 nodes. Otherwise they finish with an answer, and never panic.
 - **Shuffles.** Each keeps every node's degree, and has no self-loop or repeated edge. A directed one keeps each node's one-way arrows out, one-way arrows in and mutual pairs. Every move is checked as it's made, and skipped if it would break this.
-- **Comparisons.** The figures are worked out from the very counts that you'd get by fetching each shuffle and taking its census. `count` is the real count, and `at_least` and `at_most` say how many of those shuffles had at least and at most that. The arithmetic of the other figures is only tested.
+- **Comparisons.** The figures are worked out from the very counts that you'd get by fetching each shuffle and taking its census, listed nodes included. `count` is the real count, and `at_least` and `at_most` say how many of those shuffles had at least and at most that. The arithmetic of the other figures is only tested.
 - **For one seed,** renaming nodes, repeating an edge later in the list and adding a self-loop anywhere change no figure.
 - **Shuffles and comparisons fail** exactly when the census would, or a comparison has fewer than two shuffles. Otherwise they finish with an answer, and never panic.
 
@@ -186,6 +208,6 @@ Your project's first `stet prove` takes up to about three minutes longer with th
 
 To have your own project prove that these calls never panic, put `claim never panics` on the function that makes them, which takes about a minute more. slow/importer.sh has an example, and checks that it works. A release refuses these calls under the line `must not panic`, so write `must only panic explicitly` in its place.
 
-**Only tested:** the patterns' codes, such as 021D, what `is_connected()` says of them, and that nodes are ranked by degree, which is what keeps counting fast. Means, deviations, z-scores and scaled scores are tested against exact arithmetic, up to the largest i128, and so is that they're finite. Mean clustering is tested to be within 1e-15 of a plain mean. A script checks that fewer cores give the same figures, and a test pins one seed's. Fairness and the times above are only measured.
+**Only tested:** the patterns' codes, such as 021D, what `is_connected()` says of them, and that nodes are ranked by degree, which is what keeps counting fast. Means, deviations, z-scores and scaled scores are tested against exact arithmetic, up to the largest i128, and so is that they're finite. Mean clustering is tested to be within 1e-15 of a plain mean. A script checks that fewer cores give the same figures, and a test pins one seed's. Fairness is only tested and measured: the scripts compare the hardest kinds of network with separate samplers' figures, and random ones of those kinds with long chains of shuffles. A script checks that the cost of `nodes` doesn't grow with the shuffles, and the other times above are only measured.
 
 The tests also check the proved answers on their own, in case the definition is wrong. They compare every count, every node's degree, score and tallies, and the summary with a slow census: on all graphs of five nodes, all directed graphs of four, random ones of up to 100 nodes, and graphs of up to 340,000 nodes whose tallies pass 2^32. The scripts in test/ run the larger ones, on several threads, and check counts against formulas on graphs of up to 4 million nodes. A real network's counts and some of its scores are compared with NetworkX's. `TooManyNodes` is tested with a limit of 3.

@@ -1,8 +1,8 @@
 // Lets a directed network reach arrangements that no swaps or trades lead to.
 //
-// Arrows can block each other, so that several have to move at once. To turn a->b->c->d into
-// a->c->b->d by swaps, you'd have to pass through a self-loop or a mutual pair. A detour swaps the
-// links among a few nodes without regard for such clashes, until there are none again.
+// Arrows and mutual pairs can block each other, so that those of several nodes have to move at
+// once. To get there by swaps, you'd have to pass through a self-loop or a repeated link. A detour
+// swaps the links among a few nodes without regard for such clashes, until there are none again.
 
 import random
 import ../counting/links { Edge, are_below }

@@ -106,7 +106,7 @@ test "the few links that can move are mixed, among many that can't" {
   expect unevenness(shuffles, arrangements_of(both_ways([(1, 2), (3, 4)]))) < 5.0
 }
 
-test "arrangements that no swap or trade leads to are as likely as the rest" {
+test "arrangements that no swap leads to are as likely as the rest" {
   set_time_limit(120s)
   expect_fair_arrows([(0, 1), (1, 2), (2, 3)], 2, 200)
   expect_fair_arrows(both_ways([(0, 1), (2, 3)]) + [(0, 2), (3, 0), (0, 4), (4, 1)], 3, 300)
