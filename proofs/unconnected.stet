@@ -8,9 +8,7 @@ import ./link_sums { is_partial_sum }
 import ./neighbors { links_before, neighbors_in, number_of_link }
 import ./orders { pairs_of_chosen }
 import ./ranks { adds_isolated_nodes }
-import ./summing {
-  each_adds, each_scales, pairs_add, pairs_by_member, pairs_scale, triples_add, triples_scale,
-}
+import ./summing { each_adds, pairs_add, pairs_by_member, pairs_scale, triples_add, triples_scale }
 import ./triples { are_ties }
 
 // What's added up over all the sets of three nodes.
@@ -153,8 +151,6 @@ pub proof fn isolated_nodes_connect_nothing(linked: Network, whole: Network, tri
 
   claim whole.count_pattern(triad) == linked.count_pattern(triad)
 
-  prove every tie: Tie { pattern_of(:apart, :apart, tie) != triad }
-
   triples_end_at(
     linked.size(),
     whole.size(),
@@ -174,10 +170,7 @@ proof fn pairs_end_at(end: Int, n: Int, f: fn(Int, Int) -> Int) {
 
   claim over_pairs(n, f) == over_pairs(end, f)
 
-  if n > end {
-    pairs_end_at(end, n - 1, f)
-    each_scales(n - 1, b => f(n - 1, b), 0, _ => 0)
-  }
+  if n > end { pairs_end_at(end, n - 1, f) }
 }
 
 proof fn triples_end_at(end: Int, n: Int, f: fn(Int, Int, Int) -> Int) {

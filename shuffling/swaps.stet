@@ -79,7 +79,6 @@ fn swap_below_hubs(edit wiring: Wiring, tie: Tie, edit pairs: List<Edge>, edit r
   // A tier is the first so many of the pairs, so each includes those below it.
   var tiers: List<Int> = [total], size = total, limit = degrees.max() else 0
   while limit > hub_limit(size) {
-    invariant pairs.size == total and are_below(pairs, wiring.node_count()) and 0 < size <= total
     invariant tiers.size > 0 and every tier in tiers { 0 < tier <= total }
 
     limit /= 2
@@ -105,9 +104,7 @@ fn degrees_in(pairs: [Edge], node_count: u32) -> List<Int> {
   claim result.size == node_count and every degree in result { 0 <= degree <= 2 * pairs.size }
 
   var degrees = List.filled(node_count, 0)
-  for at, (a, b) in pairs {
-    invariant every degree in degrees { 0 <= degree <= 2 * at }
-
+  for (a, b) in pairs {
     degrees[a] += 1
     degrees[b] += 1
   }

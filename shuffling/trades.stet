@@ -136,8 +136,6 @@ fn rotate(
   // it. Taking it with that chance makes the two equally likely.
   if not rng.chance(odds) { return }
   for at, other in others {
-    invariant are_offers(offers, wiring.node_count())
-
     (given, taken) = (Int(ring[at]), Int(ring[(at + step) % ring.size]))
     offers[given][taken].retain(node => node != other)
     offers[taken][given].push(other)

@@ -69,11 +69,7 @@ pub fn Wiring.link_count(self) -> Int {
   claim result >= 0
 
   var ends = i128(0)
-  for node in 0..@node_count() {
-    invariant 0 <= ends <= node * u32.max_value()
-
-    ends += @degree(u32(node))
-  }
+  for node in 0..@node_count() { ends += @degree(u32(node)) }
 
   Int(ends / 2)
 }
