@@ -208,6 +208,6 @@ Your project's first `stet prove` takes up to about three minutes longer with th
 
 To have your own project prove that these calls never panic, put `claim never panics` on the function that makes them, which takes about a minute more. slow/importer.sh has an example, and checks that it works. A release refuses these calls under the line `must not panic`, so write `must only panic explicitly` in its place.
 
-**Only tested:** the patterns' codes, such as 021D, what `is_connected()` says of them, and that nodes are ranked by degree, which is what keeps counting fast. Means, deviations, z-scores and scaled scores are tested against exact arithmetic, up to the largest i128, and so is that they're finite. Mean clustering is tested to be within 1e-15 of a plain mean. A script checks that fewer cores give the same figures, and a test pins one seed's. Fairness is only tested and measured: the scripts compare the hardest kinds of network with separate samplers' figures, and random ones of those kinds with long chains of shuffles. A script checks that the cost of `nodes` doesn't grow with the shuffles, and the other times above are only measured.
+**Only tested:** the patterns' codes, such as 021D, what `is_connected()` says of them, and that nodes are ranked by degree, which is what keeps counting fast. Means, deviations, z-scores and scaled scores are tested against exact arithmetic, up to the largest i128, and so is that they're finite. Mean clustering is tested to be within 1e-15 of a plain mean. A script checks that fewer cores give the same figures, and a test pins one seed's. Fairness is only tested and measured: scripts in test/ and slow/ compare the hardest kinds of network with separate samplers' figures, and random ones of those kinds with long chains of shuffles or with odds that are worked out separately. A script checks that the cost of `nodes` doesn't grow with the shuffles, and the other times above are only measured.
 
 The tests also check the proved answers on their own, in case the definition is wrong. They compare every count, every node's degree, score and tallies, and the summary with a slow census: on all graphs of five nodes, all directed graphs of four, random ones of up to 100 nodes, and graphs of up to 340,000 nodes whose tallies pass 2^32. The scripts in test/ run the larger ones, on several threads, and check counts against formulas on graphs of up to 4 million nodes. A real network's counts and some of its scores are compared with NetworkX's. `TooManyNodes` is tested with a limit of 3.

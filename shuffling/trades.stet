@@ -119,6 +119,7 @@ fn rotate(
   claim identical(wiring.original, old wiring.original)
   claim are_offers(offers, wiring.node_count())
 
+  // Most partners can't start the ring in either direction.
   [first, second, ..] = ring else return
   if offers[Int(first)][Int(second)].is_empty() and offers[Int(second)][Int(first)].is_empty() {
     return

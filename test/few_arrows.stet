@@ -3,12 +3,9 @@
 
 import census
 import parallel
-import random
 import ../tests/arrangements { Arrows, both_ways, one_way_arrows }
 import ../tests/checks { check, check_between }
 import ../tests/club { friendships }
-import ../tests/networks { pairs_where }
-import ../tests/placings { Backdrop }
 
 const rare_chain: Arrows = [(0, 33), (33, 16), (16, 11)]
 const common_chain: Arrows = [(0, 16), (16, 33), (33, 11)]
@@ -40,17 +37,7 @@ fn check_karate_club(seed: Int) {
   _ = check_chains(other_start, seed)
 }
 
-fn check_random_arrows(edges: Arrows, seed: Int) {
-  backdrop = Backdrop(edges, List.filled_by(34, node => node), 4_000)
-  var rng = random.new(seed)
-  for _ in 0..25 {
-    check("an arrangement's share", backdrop.gap_for_random_arrows(200, seed, edit rng) < 5.0)
-  }
-}
-
 fn main() {
   seed = 7
-  check_random_arrows(friendships(), seed)
-  check_random_arrows(pairs_where(100, (a, b) => (b + 2) % (a + 2) == 0), seed)
   check_karate_club(seed)
 }

@@ -2,11 +2,9 @@
 // separate samplers, and the ranges allow for chance.
 
 import census
-import random
-import ../tests/arrangements { Arrows, both_ways }
+import ../tests/arrangements { both_ways }
 import ../tests/checks { check, check_between }
-import ../tests/networks { contacts, couples, teams, with_random_ties }
-import ../tests/samples { Subject }
+import ../tests/networks { contacts, teams }
 
 fn check_five_hubs(seed: Int) {
   edges = teams(5, 9_000)
@@ -39,33 +37,8 @@ fn check_directed_hub(seed: Int) {
   check_between("the mean under a directed hub", complete.mean, 146.45, 147.0)
 }
 
-// Up to 16 hubs of unequal sizes. Most other nodes are linked to one, and some to none or two.
-fn random_hubs(edit rng: random.Rng) -> Arrows {
-  hub_count = rng.between(1, 1 << rng.below(5))
-  var edges = networks.clique(rng.between(6, 20), 100) + couples(rng.below(50), 200)
-  for node in hub_count..rng.between(2_000, 5_000) {
-    for _ in 0..if rng.chance(0.9) { 1 } else { rng.below(3) } {
-      edges.push((min(rng.below(hub_count), rng.below(hub_count)), node))
-    }
-  }
-
-  edges
-}
-
-fn check_random_hubs(seed: Int) {
-  var rng = random.new(seed)
-  for _ in 0..4 {
-    edges = random_hubs(edit rng)
-    check("an undirected sample", Subject(edges, is_directed: false).looks_fair(100, seed))
-    for arrows in [edges, with_random_ties(edges, edit rng)] {
-      check("a directed sample", Subject(arrows, is_directed: true).looks_fair(100, seed))
-    }
-  }
-}
-
 fn main() {
   seed = 7
-  check_random_hubs(seed)
   check_five_hubs(seed)
   check_two_hubs(seed)
   check_one_hub(9_000, seed)

@@ -1,12 +1,11 @@
-// Checks the shuffles of pecking orders and nested networks of random sizes, with random
-// exceptions.
+// Checks the shuffles of pecking orders of random sizes, with random exceptions.
 
 import census
 import parallel
 import random
 import ../tests/arrangements { Arrows }
 import ../tests/checks { check, check_near }
-import ../tests/networks { clique, pairs_where }
+import ../tests/networks { clique }
 import ../tests/samples { Subject, mean_and_variance }
 
 // If the last node beats the first, a shuffle has a chain of upsets from one to the other. Any of
@@ -45,16 +44,6 @@ fn random_pecking_order(edit rng: random.Rng) -> Arrows {
   arrows
 }
 
-// Plants and their visitors, where a rarer plant has only the commoner visitors. But the commonest
-// of each don't meet, and the rarest do.
-fn random_nested_web(edit rng: random.Rng) -> Arrows {
-  plants = rng.between(20, 200)
-  width = 20_000 / (plants * plants) + 1
-  last = plants + plants * width - 1
-  edges = pairs_where(last + 1, (a, b) => b >= plants and a + (b - plants) / width < plants)
-  edges.filter(edge => edge != (0, plants)) + [(plants - 1, last)]
-}
-
 fn main() {
   seed = 7
   var rng = random.new(seed)
@@ -62,9 +51,5 @@ fn main() {
     check_one_upset(rng.between(200, 300), seed)
     order = random_pecking_order(edit rng)
     check("a pecking order's sample", Subject(order, is_directed: true).looks_fair(100, seed))
-    for is_directed in [false, true] {
-      web = random_nested_web(edit rng)
-      check("a nested sample", Subject(web, is_directed).looks_fair(100, seed))
-    }
   }
 }
