@@ -57,7 +57,7 @@ A set of nodes counts once, under the shape that all of its edges form. So a tri
 | `diamond` | a-b-c-d-a, b-d | 12 `diamond_tip` (a, c), 13 `diamond_spine` (b, d) |
 | `clique` | all six | 14 `clique_member` |
 
-A node's clustering score is the share of its pairs of neighbors that are linked, or 0 if it has no such pairs.
+A node's degree is its number of different neighbors, which doesn't include itself. Its clustering score is the share of its pairs of neighbors that are linked, or 0 if it has no such pairs.
 
 ## The whole network
 `summary()` gives six numbers, from one pass over the census's profiles. It can't fail. The first three are Ints, and the rest are F64s from 0 to 1.
@@ -74,7 +74,7 @@ A node's clustering score is the share of its pairs of neighbors that are linked
 Papers call both of the last two "the clustering coefficient", but mean clustering gives every node the same weight, while transitivity gives every pair of a node's neighbors the same weight, so hubs dominate it. The karate club has 0.57 and 0.26.
 
 ## Directed patterns
-`Triad.all` lists the 16 patterns of the usual triad census. Each has its standard `code`, and `is_connected()` is false for the first three.
+`Triad.all` lists the 16 patterns of the usual triad census. Each has its standard `code`, and `is_connected()` is false for the first three. A listed node that has no arrows counts toward just those three.
 
 | Triad | Code | Its arrows | Triad | Code | Its arrows |
 |-|-|-|-|-|-|

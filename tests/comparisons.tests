@@ -130,7 +130,8 @@ test "a comparison needs two shuffles" {
   expect census.compare_triads(two_rings, 1, shuffles) fails TooFewShuffles {}
 }
 
-// Published figures depend on these. If a change to the mixing moves them, see rule 11 in NOTES.md.
+// Published figures depend on these. A change to the mixing that moves them has to be announced, as
+// "Repeatable shuffles" in NOTES.md says.
 test "a seed gives the figures that it always has" {
   rings = [("ann", "bo"), ("bo", "cy"), ("cy", "ann"), ("di", "ed"), ("ed", "flo"), ("flo", "di")]
   expect census.shuffle_edges(rings, 7, 0)
