@@ -51,11 +51,27 @@ fn check_karate_club(seed: Int) {
 }
 
 // Each node is linked to the two nearest on either side.
+fn circle(node_count: Int) -> List<(Int, Int)> {
+  List.filled_by(2 * node_count, i => (i / 2, (i / 2 + 1 + i % 2) % node_count))
+}
+
 fn check_circle(seed: Int) {
-  edges = List.filled_by(20_000, i => (i / 2, (i / 2 + 1 + i % 2) % 10_000))
-  triangle = census.compare_shapes(edges, seed, 100).figures(:triangle)
+  triangle = census.compare_shapes(circle(10_000), seed, 100).figures(:triangle)
   check("the count", triangle.count == 10_000 and triangle.at_least == 0)
   check_between("the mean", triangle.mean, 3.4, 5.6)
+}
+
+// README.md warns of this. One diamond in 100 shuffles takes nearly all of the scaled scores.
+fn check_rare_shape_swamps_scores() {
+  without = census.compare_shapes(circle(10_000), seed: 1, shuffles: 100)
+  check("the absent diamond's mean", without.figures(:diamond).mean == 0.0)
+  check("the absent diamond's score", without.figures(:diamond).scaled_score is none)
+  check_near("the triangle's score", without.figures(:triangle).scaled_score, 0.562, 0.0005)
+
+  swamped = census.compare_shapes(circle(10_000), seed: 7, shuffles: 100)
+  check("the rare diamond's mean", swamped.figures(:diamond).mean == 0.01)
+  check_near("the rare diamond's score", swamped.figures(:diamond).scaled_score, 0.996, 0.0005)
+  check_near("the swamped score", swamped.figures(:triangle).scaled_score, 0.047, 0.0005)
 }
 
 // The empty pattern's count is too large for an F64, and falls by one for each cycle.
@@ -96,6 +112,7 @@ fn main() {
   check_two_directed_rings(seed)
   check_karate_club(seed)
   check_circle(seed)
+  check_rare_shape_swamps_scores()
   check_huge_counts(seed)
   check_fixed_networks(seed)
   check_any_number_of_cores(seed)

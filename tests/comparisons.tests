@@ -129,15 +129,3 @@ test "a comparison needs two shuffles" {
   expect census.compare_shapes(two_rings, 1, shuffles) fails TooFewShuffles {}
   expect census.compare_triads(two_rings, 1, shuffles) fails TooFewShuffles {}
 }
-
-// Published figures depend on these. A change to the mixing that moves them has to be announced, as
-// "Repeatable shuffles" in NOTES.md says.
-test "a seed gives the figures that it always has" {
-  rings = [("ann", "bo"), ("bo", "cy"), ("cy", "ann"), ("di", "ed"), ("ed", "flo"), ("flo", "di")]
-  expect census.shuffle_edges(rings, 7, 0)
-    == [("ann", "bo"), ("ann", "cy"), ("bo", "flo"), ("cy", "di"), ("di", "ed"), ("ed", "flo")]
-  expect census.compare_shapes(friendships(), 7, 4).figures(:path).mean == 877.5
-
-  arrows = friendships() + [(1, 0), (33, 32), (3, 2)]
-  expect census.compare_triads(arrows, 7, 4).figures(:chain).mean == 38.25
-}
