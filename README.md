@@ -133,7 +133,7 @@ A large, sparse network gets 12 rounds, and a small or dense one up to 112. One 
 Three programs measure the result. Gaps are in standard errors, and chance alone seldom takes one past 4.
 - **slow/fairness.stet** lists every arrangement of a random network that has from 2 to 100, and tests whether at least 200 shuffles fall on them evenly. They did for all 1,684 undirected and 1,847 directed networks of 4 to 7 nodes, and for all 79 pecking orders of 20 nodes. With six nodes under a hub of 100 more leaves, they did for all 76 undirected and 91 directed ones.
 - **slow/texture.stet** takes 17 strongly textured networks of about 5,000 to 12,000 edges, such as circles, cliques, hubs and dense cores. It compares the mean counts and surviving edges of 200 shuffles with those of 200 that were mixed five times as long. The largest gap was 2.4.
-- **slow/kinds.stet** takes the kinds that are hardest to shuffle, as tests/networks.stet builds them. It compares 1,000 shuffles with 1,000 from long chains, in which each is a shuffle of the one before. The table shows one count's mean and deviation, and the largest gap in the mean or variance of any count.
+- **slow/kinds.stet** takes the kinds that are hardest to shuffle, as tests/hard_networks.stet builds them. It compares 1,000 shuffles with 1,000 from long chains, in which each is a shuffle of the one before. The table shows one count's mean and deviation, and the largest gap in the mean or variance of any count.
 
 | Network | Count | Shuffles | Long chains | Gap |
 |-|-|-|-|-|

@@ -1,30 +1,22 @@
 import random
-
-fn complete_edges(node_count: u32) -> List<(u32, u32)> {
-  var edges = List<(u32, u32)>()
-  for b in 0..node_count {
-    for a in 0..b { edges.push((u32(a), u32(b))) }
-  }
-
-  edges
-}
+import ../tests/graphs { complete_graph, numbered_edges }
 
 test "a clique needs all six of its links" {
-  edges = complete_edges(4)
+  edges = numbered_edges(complete_graph(4))
   expect cliques_by_node(RankedGraph(5, edges + [(0, 4)])) == [0, 1, 1, 1, 1]
   expect cliques_by_node(RankedGraph(4, edges[1..])) == [0, 0, 0, 0]
 }
 
 // The neighborhoods have every size up to 130, so their rows take one, two and three words.
 test "in a complete graph, a node makes a clique with any three others" {
-  cliques = cliques_by_node(RankedGraph(131, complete_edges(131)))
+  cliques = cliques_by_node(RankedGraph(131, numbered_edges(complete_graph(131))))
   expect cliques == List.filled(131, i128(130 * 129 * 128 / 6))
 }
 
 test "neighborhoods of two words that have gaps agree with a plain search" {
   node_count = 90
   var rng = random.new(7)
-  edges = complete_edges(u32(node_count)).filter(_ => rng.below(10) < 9)
+  edges = numbered_edges(complete_graph(node_count)).filter(_ => rng.below(10) < 9)
   graph = RankedGraph(u32(node_count), edges)
   expect graph.higher_neighbors(0).size > 64
 

@@ -1,7 +1,8 @@
 // The other moves could hide one that favors some networks, so these try each on its own.
 
-import ../tests/arrangements { Arrows, arrangements_of, both_ways, unevenness }
-import ../tests/networks { spokes }
+import ../tests/arrangements { arrangements_of, unevenness }
+import ../tests/graphs { Arrows, both_ways, numbered_edges }
+import ../tests/hard_networks { spokes }
 
 // Starts from each arrangement equally often, and expects to end at each about as often.
 fn expect_favors_none(node_count: u32, arrows: Arrows, move: fn(edit Wiring, edit random.Rng)) {
@@ -9,7 +10,7 @@ fn expect_favors_none(node_count: u32, arrows: Arrows, move: fn(edit Wiring, edi
   var reached = List<Arrows>(), moved = 0, rng = random.new(1)
   while reached.size < 3_000 {
     for start in arrangements {
-      var wiring = Wiring(node_count, start.map(((a, b)) => (u32(a), u32(b))))
+      var wiring = Wiring(node_count, numbered_edges(start))
       for _ in 0..20 { move(edit wiring, edit rng) }
       end = wiring.arrows().map(((a, b)) => (Int(a), Int(b)))
       moved += Int(end != start)

@@ -1,8 +1,8 @@
-import ../tests/arrangements { arrangements_of, both_ways }
-import ../tests/graphs { all_arrows, complete_graph, subset }
+import ../tests/arrangements { arrangements_of }
+import ../tests/graphs { all_arrows, both_ways, complete_graph, numbered_edges, subset }
 
 fn rounds_for(node_count: u32, arrows: [(Int, Int)]) -> Int {
-  round_count(Wiring(node_count, arrows.map(((a, b)) => (u32(a), u32(b)))))
+  round_count(Wiring(node_count, numbered_edges(arrows)))
 }
 
 test "an undirected network goes unmixed exactly when it has no other arrangement" {

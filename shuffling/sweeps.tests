@@ -1,10 +1,9 @@
-import ../tests/arrangements { both_ways }
 import ../tests/club { friendships }
-import ../tests/graphs { all_arrows, sample }
-import ../tests/networks { nested, pecking_order }
+import ../tests/graphs { all_arrows, both_ways, numbered_edges, random_subset }
+import ../tests/hard_networks { nested, pecking_order }
 
 fn sweeps_for(node_count: u32, arrows: [(Int, Int)]) -> List<Int> {
-  wiring = Wiring(node_count, arrows.map(((a, b)) => (u32(a), u32(b))))
+  wiring = Wiring(node_count, numbered_edges(arrows))
   circles_of(wiring).map(circle => Int(circle.sweep_count))
 }
 
@@ -13,5 +12,5 @@ test "nested networks and rare links get sweeps, and random networks don't" {
   expect sweeps_for(60, pecking_order(60, 3)) == [40, 120]
   expect sweeps_for(34, both_ways(friendships()) + [(0, 33), (33, 16), (16, 11)]) == [150]
   expect sweeps_for(34, both_ways(friendships())).is_empty()
-  expect sweeps_for(100, sample(all_arrows(100), 25, 1)).is_empty()
+  expect sweeps_for(100, random_subset(all_arrows(100), 25, 1)).is_empty()
 }

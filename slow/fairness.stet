@@ -4,7 +4,8 @@
 import census
 import parallel
 import random
-import ../tests/arrangements { Arrows, arrangements_of, both_ways, unevenness }
+import ../tests/arrangements { arrangements_of, unevenness }
+import ../tests/graphs { Arrows, both_ways }
 
 // A network with more arrangements than this would need too many shuffles.
 const most_arrangements = 100
@@ -30,8 +31,8 @@ fn under_a_hub(is_directed: Bool, edit rng: random.Rng) -> Arrows {
   both_ways(List.filled_by(106, node => (-1, node))) + random_network(6, is_directed, edit rng)
 }
 
-// Each of 20 nodes has an arrow to every later one, apart from a few exceptions among close rivals.
-fn pecking_order(edit rng: random.Rng) -> Arrows {
+// A pecking order of 20 nodes, with a few random exceptions between those that are close in rank.
+fn close_rivals(edit rng: random.Rng) -> Arrows {
   var arrows = Arrows()
   for a in 0..20 {
     for b in a + 1..20 {
@@ -82,5 +83,5 @@ fn main() {
     )
   }
 
-  measure("pecking orders", 100, true, (edit rng) => pecking_order(edit rng))
+  measure("pecking orders", 100, true, (edit rng) => close_rivals(edit rng))
 }

@@ -4,11 +4,10 @@
 import census { Shape, Triad }
 import parallel
 import random
-import ../tests/arrangements { Arrows, arrangements_of }
+import ../tests/arrangements { arrangements_of }
 import ../tests/club { friendships }
-import ../tests/networks {
-  clique, contacts, nested, pairs_where, pecking_order, teams, with_random_ties,
-}
+import ../tests/graphs { Arrows, complete_graph, numbers, pairs_where }
+import ../tests/hard_networks { contacts, nested, pecking_order, teams, with_random_ties }
 import ../tests/placings { Backdrop }
 import ../tests/samples { Sample, Subject, gap_in_means, gap_in_variances, mean_and_variance }
 
@@ -46,7 +45,7 @@ fn measure_hubs() {
 
 // The arrows go among the first 34 nodes.
 fn measure_few_arrows(title: Str, edges: Arrows) {
-  backdrop = Backdrop(edges, List.filled_by(34, node => node), 5_000)
+  backdrop = Backdrop(edges, numbers(34), 5_000)
   var rng = random.new(seed), largest = 0.0
   for _ in 0..30 {
     largest = max(largest, backdrop.gap_for_random_arrows(500, seed, edit rng))
@@ -96,10 +95,11 @@ fn main() {
   measure_nesting()
 
   measure_dense_core()
-  measure_few_arrangements("9 nodes with draws", clique(9) + [(7, 3), (7, 5), (8, 5)])
+  measure_few_arrangements("9 nodes with draws", complete_graph(9) + [(7, 3), (7, 5), (8, 5)])
   gaps = [(0, 5), (1, 4), (3, 6)]
   measure_few_arrangements(
     "12 nodes with draws and gaps",
-    clique(12).filter(arrow => not gaps.has(arrow)) + [(1, 0), (6, 0), (6, 3), (6, 5), (8, 6)],
+    complete_graph(12).filter(arrow => not gaps.has(arrow))
+      + [(1, 0), (6, 0), (6, 3), (6, 5), (8, 6)],
   )
 }

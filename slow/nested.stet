@@ -4,7 +4,7 @@
 
 import census
 import ../tests/checks { check, check_between }
-import ../tests/networks { nested }
+import ../tests/hard_networks { nested }
 
 fn main() {
   path = census.compare_shapes(nested(400), seed: 7, shuffles: 1_000).figures(:path)

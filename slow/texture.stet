@@ -2,18 +2,16 @@
 // shuffles that were shuffled again and again. README.md reports what it prints. It takes about
 // six minutes with `stet build`.
 
-import parallel
 import random
-import ../tests/arrangements { Arrows }
-import ../tests/networks { pairs_where }
-import ../tests/samples { Sample, Subject, gap_in_means }
+import ../tests/graphs { Arrows, circle, complete_graph, pairs_where }
+import ../tests/samples { Subject, gap_in_means }
 
 const sample_size = 200
 const times_over = 5
 
 // Ten hubs are all linked to each other, and to 100 leaves each. The other nodes are in pairs.
 fn rich_club() -> Arrows {
-  pairs_where(10, (_, _) => true)
+  complete_graph(10)
     + List.filled_by(1_000, leaf => (leaf % 10, 10 + leaf))
     + List.filled_by(9_000, pair => (2_000 + 2 * pair, 2_001 + 2 * pair))
 }
@@ -28,27 +26,16 @@ fn grown_by_triangles() -> Arrows {
   edges
 }
 
-fn sample(arrows: Arrows, is_directed: Bool, times: Int) -> Sample {
-  subject = Subject(arrows, is_directed)
-  parallel.filled_by(sample_size, number => {
-    var shuffle = copy arrows
-    for time in 0..times {
-      shuffle = subject.shuffled(shuffle, 100 * times + time, number)
-    }
-
-    subject.traits(shuffle)
-  })
-}
-
 fn measure(title: Str, arrows: Arrows, is_directed: Bool) {
-  largest = gap_in_means(sample(arrows, is_directed, 1), sample(arrows, is_directed, times_over))
+  subject = Subject(arrows, is_directed)
+  once = subject.reshuffled_sample(sample_size, 1)
+  largest = gap_in_means(once, subject.reshuffled_sample(sample_size, times_over))
   Console.print("{title}, {arrows.size} edges: the largest gap is {largest.to_fixed(1)}")
 }
 
 fn main() {
-  circle = List.filled_by(10_000, i => (i / 2, (i / 2 + 1 + i % 2) % 5_000))
   networks: List<(Str, Arrows)> = [
-    ("a circle", circle),
+    ("a circle", circle(5_000)),
     ("separate cliques", pairs_where(1_000, (a, b) => a / 20 == b / 20)),
     ("a rich club", rich_club()),
     ("hubs and triangles", grown_by_triangles()),
@@ -69,7 +56,7 @@ fn main() {
 
   measure(
     "a tournament",
-    pairs_where(141, (_, _) => true).map(((a, b)) => if b - a <= 70 { (a, b) } else { (b, a) }),
+    complete_graph(141).map(((a, b)) => if b - a <= 70 { (a, b) } else { (b, a) }),
     is_directed: true,
   )
 }

@@ -4,8 +4,7 @@ import census { Shape, Triad }
 import cores
 import ../tests/checks { check, check_between, check_near }
 import ../tests/club { friendships }
-
-const two_rings: List<(Int, Int)> = [(1, 2), (2, 3), (3, 1), (4, 5), (5, 6), (6, 4)]
+import ../tests/graphs { circle, complete_graph, two_rings }
 
 // Of the 70 networks with these degrees, 10 are two triangles and 60 are a hexagon.
 fn check_two_rings(seed: Int) {
@@ -50,11 +49,6 @@ fn check_karate_club(seed: Int) {
   check_between("the deviation", triangle.deviation, 4.2, 5.0)
 }
 
-// Each node is linked to the two nearest on either side.
-fn circle(node_count: Int) -> List<(Int, Int)> {
-  List.filled_by(2 * node_count, i => (i / 2, (i / 2 + 1 + i % 2) % node_count))
-}
-
 fn check_circle(seed: Int) {
   triangle = census.compare_shapes(circle(10_000), seed, 100).figures(:triangle)
   check("the count", triangle.count == 10_000 and triangle.at_least == 0)
@@ -90,9 +84,9 @@ fn check_fixed_networks(seed: Int) {
   star = List.filled_by(500_000, leaf => (-1, leaf))
   check("the star", census.shuffle_edges(star, seed, 0) == star)
 
-  pecking_order = List.filled_by(1_000_000, i => (i / 1_000, i % 1_000)).filter(((a, b)) => a < b)
-  check("the clique", census.shuffle_edges(pecking_order, seed, 0) == pecking_order)
-  check("the pecking order", census.shuffle_arrows(pecking_order, seed, 0) == pecking_order)
+  pairs = complete_graph(1_000).sorted()
+  check("the clique", census.shuffle_edges(pairs, seed, 0) == pairs)
+  check("the pecking order", census.shuffle_arrows(pairs, seed, 0) == pairs)
 }
 
 // This has to come last, since the limit on cores can't be raised again.

@@ -3,7 +3,7 @@
 
 import census
 import ../tests/checks { check, check_between }
-import ../tests/networks { pecking_order }
+import ../tests/hard_networks { pecking_order }
 
 fn main() {
   arrows = pecking_order(100, 10)

@@ -3,9 +3,9 @@
 
 import census
 import parallel
-import ../tests/arrangements { Arrows, both_ways, one_way_arrows }
 import ../tests/checks { check, check_between }
 import ../tests/club { friendships }
+import ../tests/graphs { Arrows, both_ways, one_way_arrows }
 
 const rare_chain: Arrows = [(0, 33), (33, 16), (16, 11)]
 const common_chain: Arrows = [(0, 16), (16, 33), (33, 11)]

@@ -2,9 +2,9 @@
 // separate samplers, and the ranges allow for chance.
 
 import census
-import ../tests/arrangements { both_ways }
 import ../tests/checks { check, check_between }
-import ../tests/networks { contacts, teams }
+import ../tests/graphs { both_ways }
+import ../tests/hard_networks { contacts, teams }
 
 fn check_five_hubs(seed: Int) {
   edges = teams(5, 9_000)

@@ -1,15 +1,15 @@
 // Checks the shuffles of random networks whose hubs hold nearly all the edges.
 
 import random
-import ../tests/arrangements { Arrows }
 import ../tests/checks { check }
-import ../tests/networks { clique, couples, with_random_ties }
+import ../tests/graphs { Arrows, complete_graph }
+import ../tests/hard_networks { couples, with_random_ties }
 import ../tests/samples { Subject }
 
 // Up to 16 hubs of unequal sizes. Most other nodes are linked to one, and some to none or two.
 fn random_hubs(edit rng: random.Rng) -> Arrows {
   hub_count = rng.between(1, 1 << rng.below(5))
-  var edges = clique(rng.between(6, 20), 100) + couples(rng.below(50), 200)
+  var edges = complete_graph(rng.between(6, 20), 100) + couples(rng.below(50), 200)
   for node in hub_count..rng.between(2_000, 5_000) {
     for _ in 0..if rng.chance(0.9) { 1 } else { rng.below(3) } {
       edges.push((min(rng.below(hub_count), rng.below(hub_count)), node))

@@ -3,16 +3,16 @@
 import census
 import parallel
 import random
-import ../tests/arrangements { Arrows }
 import ../tests/checks { check, check_near }
-import ../tests/networks { clique }
+import ../tests/graphs { Arrows, complete_graph }
 import ../tests/samples { Subject, mean_and_variance }
 
 // If the last node beats the first, a shuffle has a chain of upsets from one to the other. Any of
 // the nodes between may be in that chain, so fair shuffles include each as if by the toss of a
 // coin.
 fn check_one_upset(node_count: Int, seed: Int) {
-  arrows = clique(node_count).map(((a, b)) => if b - a == node_count - 1 { (b, a) } else { (a, b) })
+  arrows = complete_graph(node_count)
+    .map(((a, b)) => if b - a == node_count - 1 { (b, a) } else { (a, b) })
   spans = parallel.filled_by(100, number => {
     upsets = census.shuffle_arrows(arrows, seed, number).filter(((a, b)) => a > b)
     upsets.map(((a, b)) => a - b)
@@ -33,7 +33,7 @@ fn check_one_upset(node_count: Int, seed: Int) {
 // A few of the first nodes draw with one of the last, lose to it or never meet it.
 fn random_pecking_order(edit rng: random.Rng) -> Arrows {
   node_count = rng.between(120, 200)
-  var arrows = clique(node_count)
+  var arrows = complete_graph(node_count)
   for _ in 0..rng.between(2, 20) {
     (first, last) = (rng.below(20), node_count - 1 - rng.below(20))
     kind = rng.below(3)

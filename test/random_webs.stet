@@ -1,9 +1,8 @@
 // Checks the shuffles of nested networks of random shapes.
 
 import random
-import ../tests/arrangements { Arrows }
 import ../tests/checks { check }
-import ../tests/networks { pairs_where }
+import ../tests/graphs { Arrows, pairs_where }
 import ../tests/samples { Subject }
 
 // Plants and their visitors, where a rarer plant has only the commoner visitors. But the commonest

@@ -1,16 +1,7 @@
 // What a shuffle has to keep, and every network that keeps it, found by trial. It shares no code
-// with the package. It isn't a .tests file, so that the scripts can use it too.
+// with the package.
 
-pub type Arrows = List<(Int, Int)>
-
-// Reads edges as mutual pairs of arrows.
-pub fn both_ways(edges: [(Int, Int)]) -> Arrows { edges.flat_map(((a, b)) => [(a, b), (b, a)]) }
-
-// Returns the arrows that aren't in a mutual pair, sorted.
-pub fn one_way_arrows(arrows: [(Int, Int)]) -> Arrows {
-  all = Set.of(arrows)
-  arrows.filter(((a, b)) => not all.has((b, a))).sorted()
-}
+import ./graphs { Arrows }
 
 // A node's one-way arrows out, its one-way arrows in and its mutual pairs.
 pub type Degrees = [Int; 3]

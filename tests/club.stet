@@ -1,4 +1,4 @@
-// Zachary's karate club, a real network. It isn't a .tests file, so that scripts can use it too.
+// Zachary's karate club, a real network.
 
 // Each member, and their friends who have higher numbers.
 const friends: List<(Int, List<Int>)> = [

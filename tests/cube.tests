@@ -1,7 +1,7 @@
 // A cube, whose corners are linked where their numbers differ in one binary digit.
 
 import census { Shape, Summary, Triad }
-import ./networks { pairs_where }
+import ./graphs { pairs_where }
 
 fn cube() -> List<(Int, Int)> { pairs_where(8, (a, b) => (a ^ b) is 1 | 2 | 4) }
 

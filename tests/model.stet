@@ -1,5 +1,5 @@
 // A slow census, written from the spec's words. It looks at every set of nodes, and shares no code
-// with the package. It isn't a .tests file, so that the scripts in test/ can use it too.
+// with the package.
 
 import census { Role, Shape, Summary, Triad }
 

@@ -5,7 +5,8 @@
 import census
 import parallel
 import random
-import ./arrangements { Arrows, arrangements_of, both_ways, one_way_arrows }
+import ./arrangements { arrangements_of }
+import ./graphs { Arrows, both_ways, one_way_arrows }
 
 // Some mutual pairs, the nodes that may get arrows, and the links among those in many shuffles.
 pub type Backdrop { mutual: Arrows, nodes: List<Int>, shuffles: List<Set<(Int, Int)>> }

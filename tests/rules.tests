@@ -2,11 +2,9 @@
 
 import census { Role, Shape, Triad }
 import random
-import ./graphs { all_arrows, complete_graph, numbers, sample }
+import ./graphs { Percent, all_arrows, complete_graph, numbers, random_subset }
 
 const node_count = 40
-
-type Percent = Int where 0 <= it <= 100
 
 // Renames the nodes, repeats some edges, adds self-loops and shuffles the lot.
 fn disguised(edges: [(Int, Int)], names: [Text], edit rng: random.Rng) -> List<(Text, Text)> {
@@ -34,7 +32,7 @@ test "renaming, repeats, reversals and self-loops change no shape, profile or su
   percent: Percent,
 ) {
   var rng = random.new(seed)
-  edges = sample(complete_graph(node_count), percent, seed)
+  edges = random_subset(complete_graph(node_count), percent, seed)
   names = shuffled_names(edit rng)
   changed = disguised(edges, names, edit rng)
     .map(((a, b)) => if rng.below(2) == 0 { (a, b) } else { (b, a) })
@@ -48,13 +46,13 @@ test "renaming, repeats, reversals and self-loops change no shape, profile or su
 
 test "renaming, repeats and self-loops change no directed count" (seed: u64, percent: Percent) {
   var rng = random.new(seed)
-  arrows = sample(all_arrows(node_count), percent, seed)
+  arrows = random_subset(all_arrows(node_count), percent, seed)
   names = shuffled_names(edit rng)
   expect census.count_triads(disguised(arrows, names, edit rng)) == census.count_triads(arrows)
 }
 
 test "a shape's role tallies add up to its count times its size" (seed: u64, percent: Percent) {
-  found = census.count_shapes(sample(complete_graph(node_count), percent, seed))
+  found = census.count_shapes(random_subset(complete_graph(node_count), percent, seed))
   for shape in Shape.all {
     var total = i128(0)
     for role in Role.all.filter(role => role.shape == shape) {
@@ -69,7 +67,7 @@ test "the connected patterns are the wedges and triangles of the same edges" (
   seed: u64,
   percent: Percent,
 ) {
-  arrows = sample(all_arrows(node_count), percent, seed)
+  arrows = random_subset(all_arrows(node_count), percent, seed)
   directed = census.count_triads(arrows)
   var connected = i128(0)
   for triad in Triad.all {

@@ -3,7 +3,7 @@
 
 import census { Shape, Triad }
 import parallel
-import ./arrangements { Arrows, both_ways }
+import ./graphs { Arrows, both_ways }
 
 // For each shuffle, every count of its census, and then how many of the original's arrows are left.
 pub type Sample = List<List<F64>>
@@ -38,12 +38,22 @@ pub fn Subject.chained_sample(self, size: Size, seed: Int) -> Sample {
   chains.flat_map(sample => sample)
 }
 
-pub fn Subject.shuffled(self, arrows: Arrows, seed: Int, number: Int) -> Arrows {
+// Each of these starts from the original, and is shuffled so many times over.
+pub fn Subject.reshuffled_sample(self, size: Size, times: Int) -> Sample {
+  parallel.filled_by(size, number => {
+    var shuffle = copy @arrows
+    for time in 0..times { shuffle = @shuffled(shuffle, 100 * times + time, number) }
+
+    @traits(shuffle)
+  })
+}
+
+fn Subject.shuffled(self, arrows: Arrows, seed: Int, number: Int) -> Arrows {
   if @is_directed { return census.shuffle_arrows(arrows, seed, number) }
   census.shuffle_edges(arrows, seed, number)
 }
 
-pub fn Subject.traits(self, shuffle: Arrows) -> List<F64> {
+fn Subject.traits(self, shuffle: Arrows) -> List<F64> {
   left = F64(shuffle.count(arrow => @original.has(arrow)))
   if @is_directed {
     found = census.count_triads(shuffle)

@@ -2,10 +2,9 @@
 // to the mixing that moves them has to be announced, as "Repeatable shuffles" in NOTES.md says.
 
 import census { Shape, Triad }
-import ./arrangements { Arrows, both_ways }
 import ./club { friendships }
-import ./graphs { numbers }
-import ./networks { clique, nested, pecking_order, spokes }
+import ./graphs { Arrows, both_ways, complete_graph, numbers }
+import ./hard_networks { nested, pecking_order, spokes }
 
 // These two return the real count, the counts of shuffles 0 to 3 of seed 7, and their mean.
 fn shape_answers(edges: Arrows, shape: Shape) -> (i128, List<i128>, F64) {
@@ -20,7 +19,7 @@ fn triad_answers(arrows: Arrows, triad: Triad) -> (i128, List<i128>, F64) {
   (figures.count, shuffles.map(shuffle => census.count_triads(shuffle).count(triad)), figures.mean)
 }
 
-fn three_hubs() -> Arrows { spokes(3, 600) + clique(10, 100) }
+fn three_hubs() -> Arrows { spokes(3, 600) + complete_graph(10, 100) }
 
 test "a seed gives the figures that it always has" {
   rings = [("ann", "bo"), ("bo", "cy"), ("cy", "ann"), ("di", "ed"), ("ed", "flo"), ("flo", "di")]

@@ -1,5 +1,7 @@
 import census { Role, Shape }
-import ./graphs { SmallNode, complete_graph, numbers, plain_edges, sample, small_size, subset }
+import ./graphs {
+  SmallNode, complete_graph, numbers, plain_edges, random_subset, small_size, subset,
+}
 import ./model { are_linked, slow_census, slow_clustering }
 
 fn expect_as_model(node_count: Size, edges: [(Int, Int)]) {
@@ -72,6 +74,6 @@ test "edges with repeats and self-loops agree with the model" (
 
 test "graphs of every density agree with the model" (seed: u64) {
   for percent in [10, 30, 60, 90] {
-    expect_as_model(12, sample(complete_graph(12), percent, seed))
+    expect_as_model(12, random_subset(complete_graph(12), percent, seed))
   }
 }

@@ -1,8 +1,9 @@
 import census
-import ./arrangements { arrangements_of, both_ways, is_arrangement_of, unevenness }
-import ./graphs { SmallNode, all_arrows, complete_graph, numbers, plain_edges, sample, two_rings }
-
-type Percent = Int where 0 <= it <= 100
+import ./arrangements { arrangements_of, is_arrangement_of, unevenness }
+import ./graphs {
+  Percent, SmallNode, all_arrows, both_ways, complete_graph, numbers, plain_edges, random_subset,
+  two_rings,
+}
 
 fn expect_fair_edges(edges: [(Int, Int)], arrangement_count: Int, shuffle_count: Size) {
   arrangements = arrangements_of(both_ways(edges))
@@ -39,10 +40,10 @@ test "a shuffle keeps every degree, and has no self-loop or repeat" (
 }
 
 test "so does a shuffle of a larger network, however dense" (seed: u64, percent: Percent) {
-  edges = sample(complete_graph(25), percent, seed)
+  edges = random_subset(complete_graph(25), percent, seed)
   expect is_arrangement_of(both_ways(census.shuffle_edges(edges, 1, 0)), both_ways(edges))
 
-  arrows = sample(all_arrows(25), percent, seed)
+  arrows = random_subset(all_arrows(25), percent, seed)
   expect is_arrangement_of(census.shuffle_arrows(arrows, 1, 0), arrows)
 }
 
@@ -67,7 +68,7 @@ test "every arrangement is about as likely, even one that allows few swaps" {
 }
 
 test "the seed and the number choose the shuffle, and listed nodes don't" {
-  edges = sample(complete_graph(20), 30, 1)
+  edges = random_subset(complete_graph(20), 30, 1)
   shuffle = census.shuffle_edges(edges, 7, 3)
   expect census.shuffle_edges(edges, 7, 3) == shuffle
   expect census.shuffle_edges(edges, 7, 3, nodes: [99, 19, 4]) == shuffle

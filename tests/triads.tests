@@ -1,5 +1,5 @@
 import census { Triad }
-import ./graphs { SmallNode, all_arrows, numbers, plain_edges, sample, small_size, subset }
+import ./graphs { SmallNode, all_arrows, numbers, plain_edges, random_subset, small_size, subset }
 import ./model { slow_triads }
 
 fn expect_as_model(node_count: Size, arrows: [(Int, Int)]) {
@@ -38,5 +38,7 @@ test "arrows with repeats and self-loops agree with the model" (
 }
 
 test "directed graphs of every density agree with the model" (seed: u64) {
-  for percent in [10, 30, 60, 90] { expect_as_model(10, sample(all_arrows(10), percent, seed)) }
+  for percent in [10, 30, 60, 90] {
+    expect_as_model(10, random_subset(all_arrows(10), percent, seed))
+  }
 }

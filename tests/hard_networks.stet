@@ -1,22 +1,7 @@
-// Networks that are hard to shuffle fairly. It isn't a .tests file, so that scripts can use it too.
+// Networks that are hard to shuffle fairly.
 
 import random
-import ./arrangements { Arrows }
-
-pub fn pairs_where(node_count: Int, is_linked: fn(Int, Int) -> Bool) -> Arrows {
-  var pairs = Arrows()
-  for b in 0..node_count {
-    for a in 0..b {
-      if is_linked(a, b) { pairs.push((a, b)) }
-    }
-  }
-
-  pairs
-}
-
-pub fn clique(size: Int, first: Int = 0) -> Arrows {
-  pairs_where(size, (_, _) => true).map(((a, b)) => (first + a, first + b))
-}
+import ./graphs { Arrows, complete_graph, pairs_where }
 
 pub fn couples(count: Size, first: Int) -> Arrows {
   List.filled_by(count, i => (first + 2 * i, first + 2 * i + 1))
@@ -29,12 +14,12 @@ pub fn spokes(hub_count: Int, node_count: Int) -> Arrows {
 
 // Several hubs share the nodes, among which are a clique and 100 couples.
 pub fn teams(hub_count: Int, node_count: Int, clique_size: Int = 10) -> Arrows {
-  spokes(hub_count, node_count) + clique(clique_size, 100) + couples(100, 200)
+  spokes(hub_count, node_count) + complete_graph(clique_size, 100) + couples(100, 200)
 }
 
 // One hub is linked to every node, among which are a clique and 100 couples.
 pub fn contacts(neighbor_count: Int, clique_size: Int = 10) -> Arrows {
-  spokes(1, neighbor_count + 1) + clique(clique_size, 1) + couples(100, clique_size + 1)
+  spokes(1, neighbor_count + 1) + complete_graph(clique_size, 1) + couples(100, clique_size + 1)
 }
 
 // Makes each edge an arrow one way, the other way or both.
@@ -52,7 +37,8 @@ pub fn with_random_ties(edges: Arrows, edit rng: random.Rng) -> Arrows {
 // Each node has an arrow to every later one. In a draw, one of the last returns the arrow of one of
 // the first.
 pub fn pecking_order(node_count: Int, draw_count: Size, spacing: Int = 3) -> Arrows {
-  clique(node_count) + List.filled_by(draw_count, i => (node_count - 1 - spacing * i, spacing * i))
+  complete_graph(node_count)
+    + List.filled_by(draw_count, i => (node_count - 1 - spacing * i, spacing * i))
 }
 
 // Each node's neighbors include those of every later one, apart from the missing edge 0-1.
