@@ -1,8 +1,11 @@
 import big { Integer }
+import ./tests/checks { is_near }
 
 type Count = i128 where it >= 0
 
-fn is_near(found: F64, expected: F64) -> Bool { (found - expected).abs() <= 1e-12 * expected.abs() }
+fn is_accurate(found: F64, expected: F64) -> Bool {
+  is_near(found, expected, 1e-12 * expected.abs())
+}
 
 fn ratio(top: Integer, bottom: Integer) -> F64 {
   top.divide_to_float(bottom) else panic("no ratio")
@@ -21,12 +24,12 @@ fn expect_accurate(real: i128, shuffled: [i128]) {
   excess = ratio(Integer.from_i128(real).mul(n).sub(sum), n)
 
   found = compare_counts([real], shuffled.map(count => [count]), [true])[0]
-  expect is_near(found.mean, ratio(sum, n))
-  expect is_near(found.deviation, deviation)
+  expect is_accurate(found.mean, ratio(sum, n))
+  expect is_accurate(found.deviation, deviation)
   expect (found.z_score is none) == (deviation == 0.0)
   expect (found.scaled_score is none) == (deviation == 0.0 or excess == 0.0)
-  if found.z_score is some(z) { expect is_near(z, excess / deviation) }
-  if found.scaled_score is some(score) { expect is_near(score.abs(), 1.0) }
+  if found.z_score is some(z) { expect is_accurate(z, excess / deviation) }
+  if found.scaled_score is some(score) { expect is_accurate(score.abs(), 1.0) }
 }
 
 test "the figures of a few counts" {

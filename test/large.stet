@@ -1,6 +1,7 @@
 // Counts large graphs whose answers are known. Unlike a test, a script can use several threads.
 
 import census { Shape }
+import ../tests/checks { check_equal }
 
 fn choose(n: Int, k: Int) -> i128 {
   var ways = i128(1)
@@ -8,15 +9,11 @@ fn choose(n: Int, k: Int) -> i128 {
   ways
 }
 
-fn check(what: Str, found: i128, expected: i128) {
-  if found != expected { panic("{what}: found {found}, but expected {expected}") }
-}
-
 // Any shape that isn't listed has to be absent.
 fn check_shapes(found: census.ShapeCensus<Int>, expected: List<(Shape, i128)>) {
   counts = Map.of_pairs(expected)
   for shape in Shape.all {
-    check(shape.name, found.count(shape), counts.get(shape) else 0)
+    check_equal(shape.name, found.count(shape), counts.get(shape) else 0)
   }
 }
 
@@ -26,14 +23,14 @@ fn check_huge_star() {
   edges = List.filled_by(leaves, leaf => (-1, leaf))
   found = census.count_shapes(edges)
   check_shapes(found, [(:wedge, choose(leaves, 2)), (:star, choose(leaves, 3))])
-  check("the hub", found.profiles[-1].tally(:star_hub), 10_666_658_666_668_000_000)
-  check("a leaf", found.profiles[0].tally(:star_leaf), choose(leaves - 1, 2))
-  check("nodes", found.summary().nodes, leaves + 1)
-  check("links", found.summary().links, leaves)
+  check_equal("the hub", found.profiles[-1].tally(:star_hub), 10_666_658_666_668_000_000)
+  check_equal("a leaf", found.profiles[0].tally(:star_leaf), choose(leaves - 1, 2))
+  check_equal("nodes", found.summary().nodes, leaves + 1)
+  check_equal("links", found.summary().links, leaves)
 
   directed = census.count_triads(edges)
-  check("fans", directed.count(:fan_out), choose(leaves, 2))
-  check("empty triads", directed.count(:empty), choose(leaves, 3))
+  check_equal("fans", directed.count(:fan_out), choose(leaves, 2))
+  check_equal("empty triads", directed.count(:empty), choose(leaves, 3))
 }
 
 // Two linked hubs share every other node. Listing these diamonds would take hours.
@@ -63,7 +60,7 @@ fn check_complete_graph() {
     (:triangle, choose(size, 3)),
     (:clique, choose(size, 4)),
   ])
-  check("complete triads", census.count_triads(edges).count(:complete), choose(size, 3))
+  check_equal("complete triads", census.count_triads(edges).count(:complete), choose(size, 3))
 }
 
 fn main() {

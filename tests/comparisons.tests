@@ -1,14 +1,8 @@
 import census { Figures, Shape, TooFewShuffles, Triad }
 import random
+import ./checks { is_near }
 import ./club { friendships }
 import ./graphs { SmallNode, numbers, plain_edges, two_rings }
-
-fn is_near(found: F64?, expected: F64?, tolerance: F64 = 1e-9) -> Bool {
-  match (found, expected) {
-    (some(a), some(b)) => (a - b).abs() <= tolerance
-    else => found == expected
-  }
-}
 
 // Works a comparison out as a caller would, from the real census and each shuffle's.
 fn expect_as_by_hand(found: [Figures], real: [i128], shuffles: [List<i128>], is_connected: [Bool]) {

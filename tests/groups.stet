@@ -3,6 +3,7 @@
 // choice of groups, and multiply by the number of sets that are like it.
 
 import census { Role, Shape, Summary, Triad }
+import ./checks { check_equal }
 import ./model { role_in, shape_with, slow_triads }
 
 // Each node of the group `a` has an arrow to each other node of `b` if `joined[a][b]`.
@@ -104,27 +105,23 @@ fn Groups.expected_neighborhood(self, group: Int) -> (Int, F64) {
   (neighbors.sum(), if pairs == 0 { 0.0 } else { F64(linked) / F64(pairs) })
 }
 
-fn check<T: Equal + Shown>(what: Str, found: T, expected: T) {
-  if found != expected { panic("{what}: found {found}, but expected {expected}") }
-}
-
 // Panics unless every count is right, and every node's degree, score and tallies, and the summary.
 pub fn Groups.check_shapes(self) {
   found = census.count_shapes(@arrows(), @nodes())
   expected = @expected_shapes()
   for shape in Shape.all {
-    check(shape.name, found.count(shape), expected.counts[Int(shape)])
+    check_equal(shape.name, found.count(shape), expected.counts[Int(shape)])
   }
 
-  check("profiles", found.profiles.size, @sizes.sum())
+  check_equal("profiles", found.profiles.size, @sizes.sum())
   for group, size in @sizes {
     (degree, score) = @expected_neighborhood(group)
     for node in @members(group) {
       profile = found.profiles[node]
-      check("degree", profile.degree, degree)
-      check("clustering", profile.clustering(), score)
+      check_equal("degree", profile.degree, degree)
+      check_equal("clustering", profile.clustering(), score)
       for role in Role.all {
-        check(role.name, profile.tally(role) * size, expected.tallies[group][Int(role)])
+        check_equal(role.name, profile.tally(role) * size, expected.tallies[group][Int(role)])
       }
     }
   }
@@ -142,10 +139,10 @@ fn Groups.check_summary(self, found: Summary, expected: Expected) {
   }
 
   nodes = @sizes.sum()
-  check("nodes", found.nodes, nodes)
-  check("twice the links", 2 * found.links, degrees)
-  check("isolated nodes", found.isolated_nodes, isolated_nodes)
-  check("density", found.density, F64(degrees) / F64(nodes * (nodes - 1)))
+  check_equal("nodes", found.nodes, nodes)
+  check_equal("twice the links", 2 * found.links, degrees)
+  check_equal("isolated nodes", found.isolated_nodes, isolated_nodes)
+  check_equal("density", found.density, F64(degrees) / F64(nodes * (nodes - 1)))
 
   mean = scores / F64(nodes)
   if not ((found.mean_clustering - mean).abs() <= 1e-15) {
@@ -154,7 +151,11 @@ fn Groups.check_summary(self, found: Summary, expected: Expected) {
 
   closed = 3 * expected.counts[Int(Shape.triangle)]
   all = closed + expected.counts[Int(Shape.wedge)]
-  check("transitivity", found.transitivity, if all == 0 { 0.0 } else { F64(closed) / F64(all) })
+  check_equal(
+    "transitivity",
+    found.transitivity,
+    if all == 0 { 0.0 } else { F64(closed) / F64(all) },
+  )
 }
 
 // Panics unless the count of every directed pattern is right.
@@ -168,5 +169,7 @@ pub fn Groups.check_triads(self) {
   })
 
   found = census.count_triads(@arrows(), @nodes())
-  for triad in Triad.all { check(triad.name, found.count(triad), expected[Int(triad)]) }
+  for triad in Triad.all {
+    check_equal(triad.name, found.count(triad), expected[Int(triad)])
+  }
 }
