@@ -11,8 +11,9 @@ import ./detours { take_detours }
 import ./partners { Partners }
 import ./recasts { recast_hub_links }
 import ./rounds { round_count }
-import ./swaps { swap_pairs, ties_to_swap }
+import ./swaps { pairs_with, swap_pairs, ties_to_swap }
 import ./sweeps { circles_of }
+import ./tiers { swap_in_tiers }
 import ./trades { trade_in_pairs }
 import ./wiring { Wiring }
 
@@ -38,7 +39,12 @@ pub fn shuffled(node_count: u32, arrows: [Edge], seed: Int, number: Int) -> List
     // A Wiring always has the degrees of its original, so this is all that the moves have to keep.
     invariant identical(wiring.original, network)
 
-    for tie in ties { swap_pairs(edit wiring, tie, edit rng) }
+    for tie in ties {
+      var pairs = pairs_with(wiring, tie)
+      swap_pairs(edit wiring, tie, edit pairs, edit rng)
+      swap_in_tiers(edit wiring, tie, edit pairs, edit rng)
+    }
+
     if has_one_way { recast_hub_links(edit wiring, edit rng) }
     for circle in circles {
       // This shares the sweeps evenly among the rounds.

@@ -25,11 +25,11 @@ fn expect_favors_none(node_count: u32, arrows: Arrows, move: fn(edit Wiring, edi
 test "swaps below hubs favor no arrangement" {
   set_time_limit(120s)
   arrows = both_ways(spokes(1, 6) + [(1, 2), (1, 6)])
-  expect_favors_none(
-    7,
-    arrows,
-    (edit wiring, edit rng) => swap_pairs(edit wiring, :mutual, edit rng),
-  )
+  expect_favors_none(7, arrows, (edit wiring, edit rng) => {
+    var pairs = pairs_with(wiring, :mutual)
+    swap_pairs(edit wiring, :mutual, edit pairs, edit rng)
+    swap_in_tiers(edit wiring, :mutual, edit pairs, edit rng)
+  })
 }
 
 test "recasts favor no arrangement" {

@@ -10,7 +10,7 @@
 
 import random
 import ../counting/links { Edge, are_below }
-import ./swaps { hub_limit }
+import ./hubs { hub_limit }
 import ./wiring { Wiring }
 
 pub fn recast_hub_links(edit wiring: Wiring, edit rng: random.Rng) {
