@@ -13,12 +13,20 @@ const group_size = 12
 const detours_per_group = 24
 const most_steps = 200
 
+pub type Detours { are_needed: Bool }
+
+// Swaps lead to every arrangement of mutual pairs alone.
+pub fn Detours.new(wiring: Wiring) -> Detours {
+  Detours { are_needed: wiring.has_one_way_arrows() }
+}
+
 // Takes detours within groups of nodes that are side by side in `order`.
-pub fn take_detours(edit wiring: Wiring, order: [u32], edit rng: random.Rng) {
+pub fn Detours.run(self, edit wiring: Wiring, order: [u32], edit rng: random.Rng) {
   proved require wiring.has_all(order)
   claim never panics
   claim identical(wiring.original, old wiring.original)
 
+  if not @are_needed { return }
   first_size = if order.size <= group_size { order.size } else { 1 + rng.below(group_size) }
   take_detours_among(edit wiring, order[..first_size], edit rng)
   for group in order[first_size..].chunks(group_size) {
@@ -44,7 +52,7 @@ fn take_detours_among(edit wiring: Wiring, group: [u32], edit rng: random.Rng) {
     }
   }
 
-  // Swaps lead to every arrangement of mutual pairs alone.
+  // Swaps are enough for mutual pairs alone, or for so few links.
   if one_way.is_empty() or one_way.size + mutual.size < 3 { return }
 
   var links = one_way + mutual

@@ -7,12 +7,12 @@ import random
 import ../counting/links { Edge, are_below }
 import ../definition/shuffles { has_same_ties }
 import ../proofs/rewiring { numbered_network }
-import ./detours { take_detours }
+import ./detours { Detours }
 import ./partners { Partners }
-import ./recasts { recast_hub_links }
+import ./recasts { Recasts }
 import ./rounds { round_count }
 import ./swaps { pairs_with, swap_pairs, ties_to_swap }
-import ./sweeps { circles_of }
+import ./sweeps { Sweeps }
 import ./tiers { swap_in_tiers }
 import ./trades { trade_in_pairs }
 import ./wiring { Wiring }
@@ -29,40 +29,44 @@ pub fn shuffled(node_count: u32, arrows: [Edge], seed: Int, number: Int) -> List
 
   var wiring = Wiring(node_count, arrows), rng = random.stream(seed, number)
   rounds = round_count(wiring)
-  if rounds == 0 { return wiring.arrows() }
+  if rounds > 0 { mix(edit wiring, rounds, edit rng) }
+  wiring.arrows()
+}
+
+// Each move is planned from the degrees alone, and does nothing in a network that doesn't need it.
+fn mix(edit wiring: Wiring, rounds: Size, edit rng: random.Rng) {
+  claim never panics
+  claim terminates
+
+  // A Wiring always has the degrees of its original, so this is all that the moves have to keep.
+  claim identical(wiring.original, old wiring.original)
 
   ties = ties_to_swap(wiring)
+  recasts = Recasts(wiring)
+  sweeps = Sweeps(wiring)
   partners = Partners(wiring, wiring.nodes())
-  circles = circles_of(wiring)
-  has_one_way = has_one_way_arrows(wiring)
+  detours = Detours(wiring)
   for round in 0..rounds {
-    // A Wiring always has the degrees of its original, so this is all that the moves have to keep.
-    invariant identical(wiring.original, network)
+    invariant identical(wiring.original, old wiring.original)
 
+    // Swaps do most of the mixing. Those in tiers are for the links that hubs crowd out.
     for tie in ties {
       var pairs = pairs_with(wiring, tie)
       swap_pairs(edit wiring, tie, edit pairs, edit rng)
       swap_in_tiers(edit wiring, tie, edit pairs, edit rng)
     }
 
-    if has_one_way { recast_hub_links(edit wiring, edit rng) }
-    for circle in circles {
-      // This shares the sweeps evenly among the rounds.
-      for _ in 0..(circle.sweep_count + round) / rounds { circle.sweep(edit wiring, edit rng) }
-    }
+    // Recasts change which way hubs are linked, which swaps hardly ever do.
+    recasts.run(edit wiring, edit rng)
 
+    // Sweeps are for pecking orders, nested networks and the few nodes that have a rare link.
+    sweeps.run(edit wiring, round, rounds, edit rng)
+
+    // Trades find what can move in a network that's mostly fixed, and reverse cycles of arrows.
     order = partners.draw(edit rng)
     trade_in_pairs(edit wiring, order, edit rng)
-    if has_one_way { take_detours(edit wiring, order, edit rng) }
+
+    // Detours move the arrows and mutual pairs that block each other.
+    detours.run(edit wiring, order, edit rng)
   }
-
-  wiring.arrows()
-}
-
-fn has_one_way_arrows(wiring: Wiring) -> Bool {
-  for node in 0..wiring.node_count() {
-    if wiring.count(u32(node), :outgoing) > 0 { return true }
-  }
-
-  false
 }

@@ -37,7 +37,8 @@ test "recasts favor no arrangement" {
   two_hubs = both_ways([(0, 1), (0, 2), (1, 3), (4, 5)]) + [(0, 4), (0, 6), (2, 1), (7, 1)]
   one_hub = both_ways([(0, 1), (0, 2), (3, 4)]) + [(0, 5), (0, 6), (7, 1)]
   expect_favors_none(8, each(two_hubs, one_hub), (edit wiring, edit rng) => {
-    for _ in 0..5 { recast_hub_links(edit wiring, edit rng) }
+    recasts = Recasts(wiring)
+    for _ in 0..5 { recasts.run(edit wiring, edit rng) }
   })
 }
 

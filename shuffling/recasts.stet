@@ -13,33 +13,47 @@ import ../counting/links { Edge, are_below }
 import ./hubs { hub_limit }
 import ./wiring { Wiring }
 
-pub fn recast_hub_links(edit wiring: Wiring, edit rng: random.Rng) {
+// The hubs whose links are recast, and the degree that they're above.
+pub type Recasts { pub readonly hubs: List<u32>, limit: Int, try_count: Int }
+
+pub fn Recasts.new(wiring: Wiring) -> Recasts {
   claim never panics
-  claim identical(wiring.original, old wiring.original)
+  claim wiring.has_all(result.hubs)
+
+  // Without one-way arrows there's only one kind of link, and so nothing to recast.
+  if not wiring.has_one_way_arrows() { return Recasts { hubs: [], limit: 0, try_count: 0 } }
 
   link_count = wiring.link_count()
   limit = hub_limit(link_count)
   hubs = wiring.nodes().filter(node => wiring.degree(node) > limit)
-  if hubs.is_empty() { return }
+  Recasts { hubs, limit, try_count: link_count.ceil_div(2) }
+}
 
-  var links = links_below(wiring, limit)
+pub fn Recasts.run(self, edit wiring: Wiring, edit rng: random.Rng) {
+  proved require wiring.has_all(@hubs)
+  claim never panics
+  claim identical(wiring.original, old wiring.original)
+
+  if @hubs.is_empty() { return }
+
+  var links = links_below(wiring, @limit)
   if links.is_empty() { return }
 
-  for _ in 0..link_count.ceil_div(2) {
+  for _ in 0..@try_count {
     invariant links.size > 0 and are_below(links, wiring.node_count())
 
     (i, j) = (rng.below(links.size), rng.below(links.size))
     (u, v) = either_way(links[i], edit rng)
-    (c, a) = random_spoke(wiring, hubs, edit rng) else continue
+    (c, a) = random_spoke(wiring, @hubs, edit rng) else continue
     is_between_hubs = rng.below(2) == 0
     (d, b) = if is_between_hubs {
-      random_spoke(wiring, hubs, edit rng) else continue
+      random_spoke(wiring, @hubs, edit rng) else continue
     } else {
       either_way(links[j], edit rng)
     }
 
     if not can_recast(wiring, a, b, c, d, u, v) { continue }
-    if wiring.degree(c) > limit or wiring.degree(d) > limit { continue }
+    if wiring.degree(c) > @limit or wiring.degree(d) > @limit { continue }
     _ = wiring.swap(a, u, b, v)
     _ = wiring.swap(a, d, c, b)
     links[i] = (d, c)

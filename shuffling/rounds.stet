@@ -6,7 +6,7 @@ import ./wiring { Wiring }
 // A large, sparse network loses its texture in about 6 rounds. A small one has few moves in a
 // round, and more rounds cost it little. A dense core blocks most moves, and can need ten times as
 // many.
-pub fn round_count(wiring: Wiring) -> Int {
+pub fn round_count(wiring: Wiring) -> Size {
   claim never panics
   claim terminates
 

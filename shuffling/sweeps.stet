@@ -9,22 +9,25 @@ import ./partners { Partners }
 import ./trades { trade_in_pairs }
 import ./wiring { Wiring }
 
+pub type Sweeps { pub readonly node_count: u32, pools: List<Pool> }
+  claim every pool in @pools { pool.partners.node_count == @node_count }
+
 // The nodes that have one kind of link, or any link at all, and how many sweeps they get in a
 // shuffle.
-pub data Circle { partners: Partners, sweep_count: SweepCount }
+type Pool { partners: Partners, sweep_count: SweepCount }
 
 type SweepCount = u8
 
 const kinds_of_link: List<List<Tie>> = [[:outgoing], [:mutual], [:outgoing, :incoming, :mutual]]
 
 // These depend only on the degrees, so they favor no arrangement.
-pub fn circles_of(wiring: Wiring) -> List<Circle> {
+pub fn Sweeps.new(wiring: Wiring) -> Sweeps {
   claim never panics
-  claim every circle in result { circle.partners.node_count == wiring.node_count() }
+  claim result.node_count == wiring.node_count()
 
   nodes = wiring.nodes()
 
-  // Kinds of link that have the same members share a circle.
+  // Kinds of link that have the same members share a pool.
   var sweep_counts = Map<List<u32>, SweepCount>()
   for ties in kinds_of_link {
     invariant every members, _ in sweep_counts { wiring.has_all(members) }
@@ -36,12 +39,38 @@ pub fn circles_of(wiring: Wiring) -> List<Circle> {
     if wanted > (sweep_counts.get(members) else 0) { sweep_counts[members] = wanted }
   }
 
-  var circles = List<Circle>()
+  var pools = List<Pool>()
   for members, sweep_count in sweep_counts {
-    circles.push(Circle { partners: Partners(wiring, members), sweep_count })
+    pools.push(Pool { partners: Partners(wiring, members), sweep_count })
   }
 
-  circles
+  Sweeps { node_count: wiring.node_count(), pools }
+}
+
+// Makes one round's sweeps. Each pool's are shared evenly among the rounds.
+pub fn Sweeps.run(self, edit wiring: Wiring, round: Int, rounds: Size, edit rng: random.Rng) {
+  proved require @node_count == wiring.node_count() and 0 <= round < rounds
+  claim never panics
+  claim identical(wiring.original, old wiring.original)
+
+  for pool in @pools {
+    for _ in 0..(pool.sweep_count + round) / rounds { pool.sweep(edit wiring, edit rng) }
+  }
+}
+
+const most_dealt = 4
+
+fn Pool.sweep(self, edit wiring: Wiring, edit rng: random.Rng) {
+  proved require @partners.node_count == wiring.node_count()
+  claim never panics
+  claim terminates
+  claim identical(wiring.original, old wiring.original)
+
+  var reach = 2 * @partners.run_count()
+  while reach > 0 {
+    trade_in_pairs(edit wiring, @partners.draw_within(reach, edit rng), edit rng, most_dealt)
+    reach /= 2
+  }
 }
 
 fn counts_of(wiring: Wiring, ties: [Tie]) -> List<Size> {
@@ -85,19 +114,4 @@ fn nested_levels(sent: [Size], received: [Size]) -> Size {
   }
 
   levels.size
-}
-
-const most_dealt = 4
-
-pub fn Circle.sweep(self, edit wiring: Wiring, edit rng: random.Rng) {
-  proved require @partners.node_count == wiring.node_count()
-  claim never panics
-  claim terminates
-  claim identical(wiring.original, old wiring.original)
-
-  var reach = 2 * @partners.run_count()
-  while reach > 0 {
-    trade_in_pairs(edit wiring, @partners.draw_within(reach, edit rng), edit rng, most_dealt)
-    reach /= 2
-  }
 }

@@ -4,7 +4,7 @@ import ../tests/hard_networks { nested, pecking_order }
 
 fn sweeps_for(node_count: u32, arrows: [(Int, Int)]) -> List<Int> {
   wiring = Wiring(node_count, numbered_edges(arrows))
-  circles_of(wiring).map(circle => Int(circle.sweep_count))
+  Sweeps(wiring).pools.map(pool => Int(pool.sweep_count))
 }
 
 test "nested networks and rare links get sweeps, and random networks don't" {

@@ -107,6 +107,14 @@ pub fn Wiring.count(self, node: u32, wanted: Tie) -> Int {
   @row(node).count((_, tie) => tie == wanted)
 }
 
+pub fn Wiring.has_one_way_arrows(self) -> Bool {
+  for node in 0..@node_count() {
+    if @count(u32(node), :outgoing) > 0 { return true }
+  }
+
+  false
+}
+
 // Returns every arrow, in order.
 pub fn Wiring.arrows(self) -> List<Edge> {
   spec n = @original.size()
