@@ -17,9 +17,6 @@ spec fn are_runs_below(runs: Runs, node_count: Int) -> Bool {
   }
 }
 
-// Nodes are stirred in groups of this many, so that unequal ones meet too.
-const group_size = 6
-
 pub fn Partners.new(wiring: Wiring, nodes: [u32]) -> Partners {
   proved require wiring.has_all(nodes)
   claim never panics
@@ -51,38 +48,47 @@ fn runs_of(nodes: [u32], keys: [(Int, Int, Int)]) -> Runs {
 
 pub fn Partners.run_count(self) -> Size { @by_degree.size }
 
+// A draw ends by stirring this many nodes at a time, so that unequal ones meet too.
+const nodes_per_stir = 6
+
 // Returns the nodes in an order that puts partners side by side.
 pub fn Partners.draw(self, edit rng: random.Rng) -> List<u32> {
   claim never panics
   claim terminates
   claim every node in result { node < @node_count }
 
-  runs = if rng.below(2) == 0 { @by_degree } else { @by_standing }
-  var order = List<u32>()
-  for equals in runs {
-    start = order.size
-    order.extend(equals)
-    rng.shuffle(edit order[start..])
-  }
-
-  var start = 0, end = 1 + rng.below(group_size)
+  runs = @either_order(edit rng)
+  var order = stir_runs(runs, reach: 1, offset: 0, edit rng)
+  var start = 0, end = 1 + rng.below(nodes_per_stir)
   while start < order.size {
     rng.shuffle(edit order[start..min(end, order.size)])
     start = end
-    end += group_size
+    end += nodes_per_stir
   }
 
   order
 }
 
-// The same, but the nodes of `reach` runs at a time are stirred together.
+// The same, but a node's partner is any of those in a stretch of `reach` runs.
 pub fn Partners.draw_within(self, reach: Int, edit rng: random.Rng) -> List<u32> {
   require reach > 0
   claim never panics
   claim every node in result { node < @node_count }
 
-  runs = if rng.below(2) == 0 { @by_degree } else { @by_standing }
+  runs = @either_order(edit rng)
   offset = rng.below(reach)
+  stir_runs(runs, reach, offset, edit rng)
+}
+
+fn Partners.either_order(self, edit rng: random.Rng) -> [List<u32>] {
+  from self
+
+  if rng.below(2) == 0 { @by_degree } else { @by_standing }
+}
+
+// Joins the runs, and stirs the nodes of `reach` of them at a time. The first stretch ends with the
+// run at `offset`.
+inline fn stir_runs(runs: [List<u32>], reach: Int, offset: Int, edit rng: random.Rng) -> List<u32> {
   var order = List<u32>(), start = 0
   for at, equals in runs {
     order.extend(equals)
