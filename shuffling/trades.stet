@@ -6,7 +6,7 @@
 
 import random
 import ../patterns { Tie }
-import ./wiring { Wiring }
+import ./wiring { Wiring, opposite_of }
 
 // Pairs off the nodes that are side by side in `order`. Each puts at most `most_dealt` of its ties,
 // chosen at random, into each deal.
@@ -30,6 +30,7 @@ pub fn trade_in_pairs(
 }
 
 // The nodes to which two partners have different ties, by the first one's tie and the second one's.
+// A one-way arrow between the partners is on offer too, and is listed as `opposite_of` says.
 type Offers = List<List<List<u32>>>
 
 spec fn are_offers(offers: Offers, node_count: Int) -> Bool {
@@ -50,9 +51,8 @@ fn find_offers(wiring: Wiring, a: u32, b: u32, edit scratch: [Tie], edit offers:
   claim never panics
   claim are_offers(offers, wiring.node_count())
 
-  for node, tie in wiring.row(b) {
-    scratch[if node == a { b } else { node }] = tie
-  }
+  // Each tie of b's goes under the node for which `a` would get it.
+  for node, tie in wiring.row(b) { scratch[opposite_of(b, a, node)] = tie }
 
   for node, tie in wiring.row(a) {
     other = replace(edit scratch[node], :apart)
@@ -176,6 +176,8 @@ fn deal(
     theirs_left -= 1
     c = ours.swap_remove(rng.below(ours.size))
     d = theirs.swap_remove(rng.below(theirs.size))
+
+    // `b` stands for the tie between the partners, which a swap has to be given first.
     _ = if d == b { wiring.swap(a, b, d, c) } else { wiring.swap(a, b, c, d) }
   }
 

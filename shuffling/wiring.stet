@@ -146,9 +146,17 @@ pub fn Wiring.arrows(self) -> List<Edge> {
   arrows
 }
 
+// When partners `a` and `b` exchange ties, `a` gives its tie to `other`, and `b` gives its tie to
+// the node that this returns. That's the same node, unless `other` is `b` itself. Then they
+// exchange the two ends of the tie between them, which reverses it. So wherever nodes are listed
+// for an exchange, `b` stands for the tie between the partners, and `a` is never listed.
+pub fn opposite_of(a: u32, b: u32, other: u32) -> u32 {
+  if other == b { a } else { other }
+}
+
 // Has `a` and `b` exchange their ties to `c`, and their ties to `d`, if each then gets back the tie
-// that it gave. Returns whether they did. If `c` is `b`, the ties are those between `a` and `b`, so
-// the swap reverses the cycle of `a`, `b` and `d`.
+// that it gave. Returns whether they did. Only `c` may stand for the tie between them, as
+// `opposite_of` explains. That swap reverses the cycle of `a`, `b` and `d`.
 pub fn Wiring.swap(edit self, a: u32, b: u32, c: u32, d: u32) -> Bool {
   require a < @node_count(), b < @node_count(), c < @node_count(), d < @node_count()
   claim never panics
@@ -167,8 +175,8 @@ pub fn Wiring.swap(edit self, a: u32, b: u32, c: u32, d: u32) -> Bool {
 }
 
 // Has `a` and `b` exchange their ties to each of `others`, if the tie that `a` gets for each is the
-// one that it gives for the next, all the way round. As in a swap, `b` stands for the tie between
-// them.
+// one that it gives for the next, all the way round. Any one of `others` may stand for the tie
+// between them.
 pub fn Wiring.rotate(edit self, a: u32, b: u32, others: [u32]) {
   spec before = old @rows
   spec n = before.maps.size
@@ -197,11 +205,6 @@ pub fn Wiring.rotate(edit self, a: u32, b: u32, others: [u32]) {
     @rows.set_tie(a, other, taken)
     @rows.set_tie(b, opposite, given)
   }
-}
-
-// Returns the node that is to `b` as `other` is to `a`.
-fn opposite_of(a: u32, b: u32, other: u32) -> u32 {
-  if other == b { a } else { other }
 }
 
 fn is_rotation(rows: Rows, a: u32, b: u32, others: [u32]) -> Bool {
