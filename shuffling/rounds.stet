@@ -3,9 +3,16 @@
 import ../patterns { Tie }
 import ./wiring { Wiring }
 
-// A large, sparse network loses its texture in about 6 rounds. A small one has few moves in a
-// round, and more rounds cost it little. A dense core blocks most moves, and can need ten times as
-// many.
+// A large, sparse network loses its texture in about half of these.
+const least_rounds = 12
+
+// A small network has few moves in a round, and more rounds cost it little. A dense core blocks
+// most moves. So either gets a share of these as well.
+const most_extra_rounds = 100
+
+// A network whose links have this many ends gets half of the extra rounds for being small.
+const small_network_ends = 200
+
 pub fn round_count(wiring: Wiring) -> Size {
   claim never panics
   claim terminates
@@ -21,7 +28,9 @@ pub fn round_count(wiring: Wiring) -> Size {
   if ends == 0 or is_plainly_fixed(wiring) { return 0 }
 
   core = i128(core_size(degrees))
-  12 + Int(max(20_000 / (ends + 200), 100 * core * core / ends))
+  for_core = most_extra_rounds * core * core / ends
+  for_smallness = most_extra_rounds * small_network_ends / (ends + small_network_ends)
+  least_rounds + Int(max(for_smallness, for_core))
 }
 
 // Returns the largest k such that k nodes have at least k neighbors each.

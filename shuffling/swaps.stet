@@ -65,13 +65,16 @@ pub fn swap_pairs(edit wiring: Wiring, tie: Tie, edit pairs: List<Edge>, edit rn
   }
 }
 
+// A rare tie's extra tries cost little, at no more than one for this many of the network's links.
+const links_per_rare_try = 8
+
 // One try for every two pairs is usually enough. But a rare tie can be hemmed in by the common
-// ones, as draws are in a pecking order. Then each two of its pairs get a try, so far as that costs
-// little.
+// ones, as draws are in a pecking order. Then each two of its pairs get a try, up to that limit.
 fn try_count(pair_count: Size, link_count: Int) -> Int {
   claim never panics
 
-  max(pair_count.ceil_div(2), Int(min(i128(pair_count) * pair_count, link_count / 8)))
+  rare_tries = Int(min(i128(pair_count) * pair_count, link_count / links_per_rare_try))
+  max(pair_count.ceil_div(2), rare_tries)
 }
 
 // Swaps the pairs at i and j if that keeps the degrees, and puts the new pairs in their places.

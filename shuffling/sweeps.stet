@@ -58,6 +58,7 @@ pub fn Sweeps.run(self, edit wiring: Wiring, round: Int, rounds: Size, edit rng:
   }
 }
 
+// Each partner puts only this many of its ties into a deal.
 const most_dealt = 4
 
 fn Pool.sweep(self, edit wiring: Wiring, edit rng: random.Rng) {
@@ -80,12 +81,22 @@ fn counts_of(wiring: Wiring, ties: [Tie]) -> List<Size> {
   wiring.nodes().map(node => Size(wiring.row(node).count((_, tie) => ties.has(tie))))
 }
 
+// A few nodes get as many sweeps as this much work pays for. A sweep costs one for each member, and
+// a little more to set up.
+const work_for_few = 1_200
+const setup_work = 4
+
 // A few nodes among many would seldom be partners otherwise. The fewer they are, the more hangs on
 // each trade between them, and the less a sweep costs.
 fn sweeps_for_few(member_count: Size, node_count: Size) -> SweepCount {
-  if 0 < member_count <= node_count / 2 { u8(1_200 / (member_count + 4)) } else { 0 }
+  if 0 < member_count <= node_count / 2 {
+    u8(work_for_few / (member_count + setup_work))
+  } else {
+    0
+  }
 }
 
+// A nested network gets this many sweeps for each of its levels, up to the limit.
 const sweeps_per_level = 4
 const most_levels = 10
 
