@@ -13,7 +13,7 @@ import ./counting/numbering { number_nodes }
 import ./counting/profiles { ShapeCounts, profile_nodes, shape_counts, total_tally }
 import ./counting/triads { TriadCounts, triad_counts }
 import ./definition/answers { are_profiles_of }
-import ./definition/names { directed_node_names, node_names }
+import ./definition/names { listed_or_linked_names, node_names }
 import ./definition/network { Network, network_of }
 import ./definition/shuffles { has_same_degrees, has_same_ties, is_simple, linked_names }
 import ./definition/summaries { is_summary_of }
@@ -22,7 +22,7 @@ import ./patterns
 import ./proofs/renaming { positions_in }
 import ./proofs/rewiring { linked_nodes_are_no_more }
 import ./proofs/summarizing {
-  are_sums_of, can_be_summed, loops_are_outside_the_core, profiles_sum_up_the_core,
+  are_sums_of, can_be_summed, listed_or_linked_nodes_are_summed, profiles_give_the_sums,
 }
 import ./shapes
 import ./shuffling/comparing { shape_figures, triad_figures }
@@ -98,7 +98,7 @@ pub fn count_shapes<Name: Key + Copy>(
   nodes: [Name] = [],
 ) -> ShapeCensus<Name> fails TooManyNodes {
   spec names = node_names(edges, nodes)
-  spec without_loops = directed_node_names(edges, nodes)
+  spec without_loops = listed_or_linked_names(edges, nodes)
 
   claim never panics
   claim terminates
@@ -118,8 +118,8 @@ pub fn count_shapes<Name: Key + Copy>(
   profiles = profile_nodes(numbered, proof_only(network))
   counts = shape_counts(profiles, proof_only(network))
   proof {
-    loops_are_outside_the_core(edges, nodes)
-    profiles_sum_up_the_core(
+    listed_or_linked_nodes_are_summed(edges, nodes)
+    profiles_give_the_sums(
       profiles.values(),
       listed_count,
       network,
@@ -144,7 +144,7 @@ pub fn TriadCensus.count(self, triad: Triad) -> i128 { @counts[Int(triad)] }
 // from another, which count toward the three patterns that aren't connected.
 pub fn count_triads<Name: Key + Copy>(arrows: [(Name, Name)], nodes: [Name] = []) -> TriadCensus
     fails TooManyNodes {
-  spec names = directed_node_names(arrows, nodes)
+  spec names = listed_or_linked_names(arrows, nodes)
 
   claim never panics
   claim terminates
@@ -203,7 +203,7 @@ pub fn shuffle_arrows<Name: Key + Copy>(
 
   claim never panics
   claim terminates
-  claim fails == (directed_node_names(arrows, nodes).size > 4_294_967_295)
+  claim fails == (listed_or_linked_names(arrows, nodes).size > 4_294_967_295)
   claim if succeeds { is_simple(result, names) }
   claim if succeeds {
     has_same_ties(network_of(names, result), network_of(names, arrows))
@@ -265,7 +265,7 @@ pub fn compare_triads<Name: Key + Copy>(
 ) -> TriadComparison fails TooFewShuffles | TooManyNodes {
   claim never panics
   claim terminates
-  claim fails == (shuffles < 2 or directed_node_names(arrows, nodes).size > 4_294_967_295)
+  claim fails == (shuffles < 2 or listed_or_linked_names(arrows, nodes).size > 4_294_967_295)
 
   if shuffles < 2 { fail TooFewShuffles {} }
   node_count = u32(number_nodes(arrows, nodes, loops_name_nodes: false).numbers.size)

@@ -4,7 +4,7 @@ import ./census
 import ./counting/links { Edge, Link, distinct_links, makes_link }
 import ./definition/fetched { fetch_shapes, fetch_triads, lists_shapes, lists_triads }
 import ./definition/names {
-  are_edges_renamed, are_renamed, directed_node_names, is_one_to_one, node_names,
+  are_edges_renamed, are_renamed, listed_or_linked_names, is_one_to_one, node_names,
 }
 import ./definition/network { Network, network_of }
 import ./definition/shuffles { linked_names }
@@ -23,7 +23,7 @@ import ./proofs/renaming {
 }
 import ./proofs/rewiring { linked_nodes_are_no_more }
 import ./proofs/starts { same_arrows_are_listed_alike }
-import ./proofs/summarizing { loops_are_outside_the_core, order_keeps_summary }
+import ./proofs/summarizing { listed_or_linked_nodes_are_summed, order_keeps_summary }
 import ./proofs/unconnected { patterns_add_up }
 import ./shapes { Profile, Role, Shape }
 import ./shuffling/comparing { shapes_by_shuffle, triads_by_shuffle }
@@ -71,28 +71,28 @@ pub proof fn only_the_links_matter(
 
   (all, new_all) = (node_names(edges, nodes), node_names(new_edges, new_nodes))
   if all.size <= u32.max_value() and new_all.size <= u32.max_value() {
-    core = network_of(names, edges)
+    common = network_of(names, edges)
     (network, numbers) = (network_of(all, edges), positions_in(all, names))
     (new_network, new_numbers) = (network_of(new_all, new_edges), positions_in(new_all, new_names))
-    linked_nodes_are_enough(core, all, edges, names)
-    linked_nodes_are_enough(core, new_all, new_edges, new_names)
+    linked_nodes_are_enough(common, all, edges, names)
+    linked_nodes_are_enough(common, new_all, new_edges, new_names)
     prove every shape: Shape { network.count(shape) == new_network.count(shape) } by {
-      renaming_keeps_count(core, network, numbers, shape)
-      renaming_keeps_count(core, new_network, new_numbers, shape)
+      renaming_keeps_count(common, network, numbers, shape)
+      renaming_keeps_count(common, new_network, new_numbers, shape)
     }
 
     prove every at in 0..names.size {
       network.degree(numbers[at]) == new_network.degree(new_numbers[at])
     } by {
-      renaming_keeps_degree(core, network, numbers, at)
-      renaming_keeps_degree(core, new_network, new_numbers, at)
+      renaming_keeps_degree(common, network, numbers, at)
+      renaming_keeps_degree(common, new_network, new_numbers, at)
     }
 
     prove every at in 0..names.size, role: Role {
       network.tally(numbers[at], role) == new_network.tally(new_numbers[at], role)
     } by {
-      renaming_keeps_tally(core, network, numbers, at, role)
-      renaming_keeps_tally(core, new_network, new_numbers, at, role)
+      renaming_keeps_tally(common, network, numbers, at, role)
+      renaming_keeps_tally(common, new_network, new_numbers, at, role)
     }
 
     prove if census.count_shapes(edges, nodes) returns before {
@@ -127,8 +127,8 @@ pub proof fn only_the_arrows_matter(
   new_names: [Text],
 ) {
   require names.size == new_names.size and names.size <= u32.max_value()
-  require is_permutation(names, directed_node_names(arrows, nodes)),
-    is_permutation(new_names, directed_node_names(new_arrows, new_nodes))
+  require is_permutation(names, listed_or_linked_names(arrows, nodes)),
+    is_permutation(new_names, listed_or_linked_names(new_arrows, new_nodes))
   require every a in 0..names.size, b in 0..names.size {
     a == b or arrows.has((names[a], names[b])) == new_arrows.has((new_names[a], new_names[b]))
   }
@@ -138,15 +138,15 @@ pub proof fn only_the_arrows_matter(
     every triad: Triad { before.count(triad) == after.count(triad) }
   }
 
-  core = network_of(names, arrows)
+  common = network_of(names, arrows)
   prove every triad: Triad {
-    network_of(directed_node_names(arrows, nodes), arrows).count_pattern(triad)
-      == network_of(directed_node_names(new_arrows, new_nodes), new_arrows).count_pattern(triad)
+    network_of(listed_or_linked_names(arrows, nodes), arrows).count_pattern(triad)
+      == network_of(listed_or_linked_names(new_arrows, new_nodes), new_arrows).count_pattern(triad)
   } by {
-    order_of_nodes_is_ignored(core, directed_node_names(arrows, nodes), arrows, names, triad)
+    order_of_nodes_is_ignored(common, listed_or_linked_names(arrows, nodes), arrows, names, triad)
     order_of_nodes_is_ignored(
-      core,
-      directed_node_names(new_arrows, new_nodes),
+      common,
+      listed_or_linked_names(new_arrows, new_nodes),
       new_arrows,
       new_names,
       triad,
@@ -156,13 +156,15 @@ pub proof fn only_the_arrows_matter(
 
 // A summary is that of the nodes that are listed or linked, as in a directed census.
 pub proof fn a_summary_is_as_defined(edges: [(Int, Int)], nodes: [Int]) {
-  spec names = directed_node_names(edges, nodes)
+  spec names = listed_or_linked_names(edges, nodes)
 
   claim if census.count_shapes(edges, nodes) returns found {
     is_summary_of(found.summary(), network_of(names, edges))
   }
 
-  if node_names(edges, nodes).size <= u32.max_value() { loops_are_outside_the_core(edges, nodes) }
+  if node_names(edges, nodes).size <= u32.max_value() {
+    listed_or_linked_nodes_are_summed(edges, nodes)
+  }
 }
 
 // Two graphs have the same summary, to the last digit, if they have the same nodes and join the
@@ -176,8 +178,8 @@ pub proof fn only_the_nodes_and_links_are_summed_up(
   new_nodes: [Text],
   new_names: [Text],
 ) {
-  spec all = directed_node_names(edges, nodes)
-  spec new_all = directed_node_names(new_edges, new_nodes)
+  spec all = listed_or_linked_names(edges, nodes)
+  spec new_all = listed_or_linked_names(new_edges, new_nodes)
 
   require names.size == new_names.size and names.size <= u32.max_value()
   require is_permutation(names, all), is_permutation(new_names, new_all)
@@ -190,17 +192,17 @@ pub proof fn only_the_nodes_and_links_are_summed_up(
     identical(before.summary(), after.summary())
   }
 
-  core = network_of(names, edges)
+  common = network_of(names, edges)
   permutation_distinct(names, all, name => name)
   permutation_distinct(new_names, new_all, name => name)
-  linked_nodes_are_enough(core, all, edges, names)
-  linked_nodes_are_enough(core, new_all, new_edges, new_names)
+  linked_nodes_are_enough(common, all, edges, names)
+  linked_nodes_are_enough(common, new_all, new_edges, new_names)
   if census.count_shapes(edges, nodes) returns before
       and census.count_shapes(new_edges, new_nodes) returns after {
-    order_keeps_summary(before.summary(), core, network_of(all, edges), positions_in(all, names))
+    order_keeps_summary(before.summary(), common, network_of(all, edges), positions_in(all, names))
     order_keeps_summary(
       after.summary(),
-      core,
+      common,
       network_of(new_all, new_edges),
       positions_in(new_all, new_names),
     )
@@ -274,7 +276,7 @@ claim every out: Bool, back: Bool {
 
 // No set of three nodes is lost or counted twice in a directed graph.
 pub proof fn pattern_counts_add_up(arrows: [(Int, Int)], nodes: [Int]) {
-  spec n = directed_node_names(arrows, nodes).size
+  spec n = listed_or_linked_names(arrows, nodes).size
 
   claim if census.count_triads(arrows, nodes) returns found {
     Triad.all.all(triad => found.count(triad) >= 0)
@@ -282,7 +284,7 @@ pub proof fn pattern_counts_add_up(arrows: [(Int, Int)], nodes: [Int]) {
   }
 
   if n <= u32.max_value() {
-    patterns_add_up(network_of(directed_node_names(arrows, nodes), arrows))
+    patterns_add_up(network_of(listed_or_linked_names(arrows, nodes), arrows))
   }
 }
 
@@ -439,7 +441,7 @@ pub proof fn triads_are_compared_with_the_fetched_shuffles(
 
   if census.compare_triads(arrows, seed, counts.size, nodes) returns _
       and start_of(arrows, true) returns start {
-    (n, all) = (start.node_count(), u32(directed_node_names(arrows, nodes).size))
+    (n, all) = (start.node_count(), u32(listed_or_linked_names(arrows, nodes).size))
     linked_nodes_are_no_more(arrows, nodes, false)
     real_triads_are_counted(arrows, nodes, start, all, real)
     if triads_by_shuffle(n, all, start.arrows, seed, counts.size) returns used {

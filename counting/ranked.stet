@@ -14,24 +14,24 @@ import ../proofs/link_sums { has_few_links }
 import ../proofs/neighbors {
   link_at, link_is_at, links_before, neighbors_count, neighbors_in, neighbors_split, number_of_link,
 }
-import ../proofs/renaming { is_shuffle, renamed }
+import ../proofs/renaming { is_renumbering, renamed }
 import ./links { Edge, Link, are_below, distinct_links, ends, link_between }
 
 // A list of nodes for each node, stored end to end.
-type Rows { starts: List<Int>, nodes: List<u32> }
+type NeighborRows { starts: List<Int>, nodes: List<u32> }
   claim @starts.size >= 1 and @starts[0] == 0 and @starts[@starts.size - 1] == @nodes.size
   claim every j in 0..@starts.size, i in 0..j { @starts[i] <= @starts[j] }
 
-spec fn Rows.count(self) -> Int { @starts.size - 1 }
+spec fn NeighborRows.count(self) -> Int { @starts.size - 1 }
 
-spec fn Rows.items(self, node: Int) -> [u32] {
+spec fn NeighborRows.items(self, node: Int) -> [u32] {
   require 0 <= node < @count()
 
   @nodes[@starts[node]..@starts[node + 1]]
 }
 
 // Makes rows of the given sizes, which hold zeros.
-fn Rows.new(sizes: [u32]) -> Rows {
+fn NeighborRows.new(sizes: [u32]) -> NeighborRows {
   proved require sizes.sum() <= 1 << 60
   claim never panics
   claim result.count() == sizes.size
@@ -48,21 +48,21 @@ fn Rows.new(sizes: [u32]) -> Rows {
     starts.push(total)
   }
 
-  Rows { starts, nodes: List.filled(total, u32(0)) }
+  NeighborRows { starts, nodes: List.filled(total, u32(0)) }
 }
 
-inline fn Rows.row(self, node: Int) -> [u32] { @nodes[@starts[node]..@starts[node + 1]] }
+inline fn NeighborRows.row(self, node: Int) -> [u32] { @nodes[@starts[node]..@starts[node + 1]] }
 
 // In a large graph, most of the time goes on waiting for rows. This waits for several at once.
-inline fn Rows.prefetch(self, wanted: [u32]) {
+inline fn NeighborRows.prefetch(self, wanted: [u32]) {
   for node in wanted { @nodes.prefetch(@starts[node]) }
 }
 
 pub type RankedGraph {
   // The rank of each node, by the number that it had in the edges. All else is by rank.
   pub readonly ranks: List<u32>,
-  all: Rows,
-  higher: Rows,
+  all: NeighborRows,
+  higher: NeighborRows,
   pub readonly network: ProofOnly<Network>,
 }
   claim @ranks.size == @network.size()
@@ -70,7 +70,7 @@ pub type RankedGraph {
   claim has_few_links(@network)
   claim has_all_rows(@all, @network) and has_higher_rows(@higher, @network)
 
-spec fn has_all_rows(rows: Rows, network: Network) -> Bool {
+spec fn has_all_rows(rows: NeighborRows, network: Network) -> Bool {
   opaque
 
   require rows.count() == network.size()
@@ -80,7 +80,7 @@ spec fn has_all_rows(rows: Rows, network: Network) -> Bool {
   }
 }
 
-spec fn has_higher_rows(rows: Rows, network: Network) -> Bool {
+spec fn has_higher_rows(rows: NeighborRows, network: Network) -> Bool {
   opaque
 
   require rows.count() == network.size()
@@ -90,7 +90,7 @@ spec fn has_higher_rows(rows: Rows, network: Network) -> Bool {
   }) and every node in 0..=network.size() { rows.starts[node] == links_before(network, node) }
 }
 
-proof fn rows_hold_each_degree(rows: Rows, network: Network) {
+proof fn rows_hold_each_degree(rows: NeighborRows, network: Network) {
   require rows.count() == network.size(), has_all_rows(rows, network)
 
   claim has_few_links(network)
@@ -118,7 +118,7 @@ pub spec fn has_ranked_edge(edges: [Edge], ranks: [u32], from: Int, to: Int) -> 
 pub fn RankedGraph.new(node_count: u32, edges: [Edge]) -> RankedGraph {
   proved require are_below(edges, node_count)
   claim never panics
-  claim is_shuffle(result.ranks, node_count)
+  claim is_renumbering(result.ranks, node_count)
   claim identical(result.network, ranked_network(edges, result.ranks))
 
   var links = distinct_links(edges)
@@ -256,7 +256,7 @@ fn degrees(node_count: u32, links: [Link]) -> List<u32> {
 fn rank_by_degree(degree_of: [u32]) -> List<u32> {
   proved require degree_of.size <= u32.max_value()
   claim never panics
-  claim is_shuffle(result, degree_of.size)
+  claim is_renumbering(result, degree_of.size)
 
   var order = List.filled_by(degree_of.size, node => u32(node))
   order.sort_by_int(node => degree_of[node])
@@ -274,7 +274,7 @@ fn rank_by_degree(degree_of: [u32]) -> List<u32> {
 
 // Names each link's ends by their ranks, and sorts the links again.
 fn rerank(edit links: List<Link>, ranks: [u32]) {
-  proved require is_shuffle(ranks, ranks.size) and are_links(links, ranks.size)
+  proved require is_renumbering(ranks, ranks.size) and are_links(links, ranks.size)
   claim never panics
   claim are_links(links, ranks.size)
   claim every link in old links { links.has(reranked(link, ranks)) }
@@ -295,12 +295,12 @@ pub inline fn reranked(link: Link, ranks: [u32]) -> Link {
 }
 
 // The links have to be sorted, so that each row is filled in order.
-fn all_rows(node_count: u32, links: [Link], network: ProofOnly<Network>) -> Rows {
+fn all_rows(node_count: u32, links: [Link], network: ProofOnly<Network>) -> NeighborRows {
   proved require are_links_of(links, network) and network.size() == node_count
   claim never panics
   claim result.count() == node_count and has_all_rows(result, network)
 
-  Rows { starts, nodes: zeros } = take Rows(degrees(node_count, links))
+  NeighborRows { starts, nodes: zeros } = take NeighborRows(degrees(node_count, links))
   var nodes = zeros, next = copy starts
   for at, link in links {
     invariant every node in 0..node_count { starts[node] <= next[node] <= starts[node + 1] }
@@ -323,11 +323,11 @@ fn all_rows(node_count: u32, links: [Link], network: ProofOnly<Network>) -> Rows
     far_ends_are_neighbors(links, network, node, true)
   }
 
-  Rows { starts, nodes }
+  NeighborRows { starts, nodes }
 }
 
 // The links have to be sorted, which puts those of one lower node side by side.
-fn higher_rows(node_count: u32, links: [Link], network: ProofOnly<Network>) -> Rows {
+fn higher_rows(node_count: u32, links: [Link], network: ProofOnly<Network>) -> NeighborRows {
   proved require are_links_of(links, network) and network.size() == node_count
   claim never panics
   claim result.count() == node_count and has_higher_rows(result, network)
@@ -340,7 +340,7 @@ fn higher_rows(node_count: u32, links: [Link], network: ProofOnly<Network>) -> R
     sizes[ends(link).0] += 1
   }
 
-  var rows = Rows(sizes)
+  var rows = NeighborRows(sizes)
   prove every node in 0..node_count {
     far_ends(links, links.size, node, false) == neighbors_in(network, node, node, node_count)
   } by {

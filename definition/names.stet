@@ -1,13 +1,17 @@
 // Which nodes a caller's graph has, and in what order.
 
-// The nodes of an undirected graph: all that `nodes` and then the edges name, each once.
+// The names that get a profile: all that `nodes` and then the edges name, each once.
 pub spec fn node_names<Name: Key + Copy>(edges: [(Name, Name)], nodes: [Name]) -> [Name] {
   names_in(edges, nodes, true)
 }
 
-// The nodes of a directed graph. They're the same, except that a self-loop names no node.
-pub spec fn directed_node_names<Name: Key + Copy>(arrows: [(Name, Name)], nodes: [Name]) -> [Name] {
-  names_in(arrows, nodes, false)
+// The nodes of a summary or a directed census. They're the same, except that a self-loop names no
+// node.
+pub spec fn listed_or_linked_names<Name: Key + Copy>(
+  edges: [(Name, Name)],
+  nodes: [Name],
+) -> [Name] {
+  names_in(edges, nodes, false)
 }
 
 pub spec fn names_in<Name: Key + Copy>(

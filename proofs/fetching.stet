@@ -4,7 +4,7 @@
 import ../census { count_shapes, count_triads, shuffle_arrows, shuffle_edges }
 import ../counting/links { Edge, are_below, has_edge }
 import ../definition/fetched { fetch_shapes, fetch_triads, lists_shapes, lists_triads }
-import ../definition/names { directed_node_names, node_names }
+import ../definition/names { listed_or_linked_names, node_names }
 import ../definition/network { Network, network_of }
 import ../definition/shuffles { has_same_degrees, has_same_ties, is_simple, linked_names }
 import ../patterns { Triad }
@@ -73,7 +73,8 @@ pub proof fn real_triads_are_counted(
   counts: [i128],
 ) {
   require start_of(arrows, true) returns made and identical(made, start)
-  require node_count == directed_node_names(arrows, nodes).size and start.names.size <= node_count
+  require node_count == listed_or_linked_names(arrows, nodes).size
+    and start.names.size <= node_count
   require count_triads(arrows, nodes) returns found and lists_triads(counts, found)
 
   claim counts == triads_in(start.node_count(), node_count, start.arrows)
@@ -94,7 +95,8 @@ pub proof fn fetched_triads_are_counted(
   spec n = start.node_count()
 
   require start_of(arrows, true) returns made and identical(made, start)
-  require node_count == directed_node_names(arrows, nodes).size and start.names.size <= node_count
+  require node_count == listed_or_linked_names(arrows, nodes).size
+    and start.names.size <= node_count
   require fetch_triads(arrows, nodes, seed, number) is some(fetched) and fetched == counts
   require are_triads_of_shuffle(used, n, node_count, start.arrows, seed, number)
 
@@ -145,7 +147,7 @@ proof fn numbering_keeps_patterns(
   nodes: [Int],
   node_count: u32,
 ) {
-  spec all = directed_node_names(arrows, nodes)
+  spec all = listed_or_linked_names(arrows, nodes)
 
   require all.size == node_count
     and are_linked_nodes(names, arrows)
@@ -157,7 +159,7 @@ proof fn numbering_keeps_patterns(
       == network_of(all, arrows).count_pattern(triad)
   }
 
-  core = numbered_network(node_count, numbered)
+  whole = numbered_network(node_count, numbered)
   listed = names + all.filter(name => not names.has(name))
   prove every name in names { linked_names(arrows).has(name) and all.has(name) }
   same_members(listed, all)
@@ -166,13 +168,13 @@ proof fn numbering_keeps_patterns(
   }
 
   prove every a in 0..listed.size, b in 0..listed.size {
-    core.has_arrow(a, b) == (a != b and arrows.has((listed[a], listed[b])))
+    whole.has_arrow(a, b) == (a != b and arrows.has((listed[a], listed[b])))
   }
 
   prove every triad: Triad {
-    core.count_pattern(triad) == network_of(all, arrows).count_pattern(triad)
+    whole.count_pattern(triad) == network_of(all, arrows).count_pattern(triad)
   } by {
-    order_of_nodes_is_ignored(core, all, arrows, listed, triad)
+    order_of_nodes_is_ignored(whole, all, arrows, listed, triad)
   }
 }
 
@@ -253,7 +255,7 @@ proof fn same_ties_give_same_degrees(network: Network, other: Network) {
 proof fn same_linked_nodes_give_as_many(edges: [(Int, Int)], shuffle: [(Int, Int)], nodes: [Int]) {
   require are_linked_nodes(linked_names(edges), shuffle)
 
-  claim directed_node_names(shuffle, nodes).size == directed_node_names(edges, nodes).size
+  claim listed_or_linked_names(shuffle, nodes).size == listed_or_linked_names(edges, nodes).size
 
-  same_members(directed_node_names(shuffle, nodes), directed_node_names(edges, nodes))
+  same_members(listed_or_linked_names(shuffle, nodes), listed_or_linked_names(edges, nodes))
 }

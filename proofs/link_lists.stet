@@ -5,7 +5,7 @@ import ../counting/ranked { ranked_network, reranked }
 import ../definition/network { Network }
 import ./neighbors { is_ascending, neighbors_in }
 import ./orders { lists }
-import ./renaming { is_shuffle }
+import ./renaming { is_renumbering }
 
 pub spec fn are_links(links: [Link], node_count: Int) -> Bool {
   (every j in 0..links.size, i in 0..j { links[i] < links[j] })
@@ -167,7 +167,9 @@ pub proof fn reranked_links_are_those_of(
   before: [Link],
   after: [Link],
 ) {
-  require ranks.size <= u32.max_value(), is_shuffle(ranks, ranks.size), are_below(edges, ranks.size)
+  require ranks.size <= u32.max_value(),
+    is_renumbering(ranks, ranks.size),
+    are_below(edges, ranks.size)
   require are_links(before, ranks.size),
     every link: Link { before.has(link) == makes_link(edges, link) }
   require are_links(after, ranks.size)

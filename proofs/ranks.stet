@@ -5,13 +5,14 @@ import ../counting/ranked { ranked_network }
 import ../definition/network { Network, network_of }
 import ../patterns { Triad }
 import ./renaming {
-  has_same_links, is_shuffle, positions_in, renamed, shuffle_has_each_number, triples_renamed,
+  has_same_links, is_renumbering, positions_in, renamed, renumbering_has_each_number,
+  triples_renamed,
 }
 import ./triples { patterns_ignore_order }
 
 pub spec fn has_same_arrows(before: Network, after: Network, numbers: [u32]) -> Bool {
   n = before.size()
-  after.size() == n and is_shuffle(numbers, n) and every a in 0..n, b in 0..n {
+  after.size() == n and is_renumbering(numbers, n) and every a in 0..n, b in 0..n {
     after.has_arrow(renamed(numbers, a), renamed(numbers, b)) == before.has_arrow(a, b)
   }
 }
@@ -24,7 +25,7 @@ pub spec fn are_edges_of(edges: [Edge], network: Network) -> Bool {
 }
 
 pub proof fn ranking_keeps_arrows(network: Network, edges: [Edge], ranks: [u32]) {
-  require is_shuffle(ranks, network.size()), are_edges_of(edges, network)
+  require is_renumbering(ranks, network.size()), are_edges_of(edges, network)
 
   claim has_same_arrows(network, ranked_network(edges, ranks), ranks)
   claim has_same_links(network, ranked_network(edges, ranks), ranks)
@@ -51,7 +52,7 @@ pub spec fn with_isolated_ranks(ranks: [u32], node_count: u32) -> [u32] {
 pub proof fn isolated_nodes_rank_last(network: Network, edges: [Edge], ranks: [u32]) {
   spec all = with_isolated_ranks(ranks, u32(network.size()))
 
-  require is_shuffle(ranks, ranks.size), ranks.size <= network.size()
+  require is_renumbering(ranks, ranks.size), ranks.size <= network.size()
   require are_below(edges, ranks.size), are_edges_of(edges, network)
 
   claim has_same_arrows(network, ranked_network(edges, all), all)
@@ -79,7 +80,7 @@ pub proof fn renaming_keeps_pattern_count(
     patterns_ignore_order(after.tie(a, b), after.tie(a, c), after.tie(b, c))
   }
 
-  shuffle_has_each_number(numbers, n)
+  renumbering_has_each_number(numbers, n)
   triples_renamed(
     n,
     n,
@@ -90,7 +91,7 @@ pub proof fn renaming_keeps_pattern_count(
 }
 
 pub proof fn order_of_nodes_is_ignored<Name: Key + Copy>(
-  core: Network,
+  network: Network,
   names: [Name],
   arrows: [(Name, Name)],
   listed: [Name],
@@ -99,13 +100,18 @@ pub proof fn order_of_nodes_is_ignored<Name: Key + Copy>(
   require names.size <= u32.max_value(),
     names.all_distinct(name => name),
     is_permutation(listed, names),
-    core.size() == listed.size
+    network.size() == listed.size
   require every a in 0..listed.size, b in 0..listed.size {
-    core.has_arrow(a, b) == (a != b and arrows.has((listed[a], listed[b])))
+    network.has_arrow(a, b) == (a != b and arrows.has((listed[a], listed[b])))
   }
 
-  claim network_of(names, arrows).count_pattern(triad) == core.count_pattern(triad)
+  claim network_of(names, arrows).count_pattern(triad) == network.count_pattern(triad)
 
   permutation_distinct(listed, names, name => name)
-  renaming_keeps_pattern_count(core, network_of(names, arrows), positions_in(names, listed), triad)
+  renaming_keeps_pattern_count(
+    network,
+    network_of(names, arrows),
+    positions_in(names, listed),
+    triad,
+  )
 }

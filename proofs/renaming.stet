@@ -15,10 +15,10 @@ pub spec fn is_choice(numbers: [u32], n: Int, m: Int) -> Bool {
 }
 
 // Whether these are the numbers below n, in some order.
-pub spec fn is_shuffle(numbers: [u32], n: Int) -> Bool { is_choice(numbers, n, n) }
+pub spec fn is_renumbering(numbers: [u32], n: Int) -> Bool { is_choice(numbers, n, n) }
 
-pub proof fn shuffle_has_each_number(numbers: [u32], n: Int) {
-  require is_shuffle(numbers, n)
+pub proof fn renumbering_has_each_number(numbers: [u32], n: Int) {
+  require is_renumbering(numbers, n)
 
   claim every number in 0..n { lists(numbers, number) }
 
@@ -307,7 +307,7 @@ pub spec fn positions_in<Name: Key + Copy>(names: [Name], listed: [Name]) -> [u3
 
 // A network needs only those of its nodes that have links.
 pub proof fn linked_nodes_are_enough<Name: Key + Copy>(
-  core: Network,
+  network: Network,
   names: [Name],
   edges: [(Name, Name)],
   listed: [Name],
@@ -317,13 +317,13 @@ pub proof fn linked_nodes_are_enough<Name: Key + Copy>(
     listed.all_distinct(name => name)
   require every name in listed { names.has(name) }
   require every (a, b) in edges { a == b or listed.has(a) and listed.has(b) }
-  require core.size() == listed.size
+  require network.size() == listed.size
   require every a in 0..listed.size, b in 0..listed.size {
-    core.links(a, b)
+    network.links(a, b)
       == (a != b and (edges.has((listed[a], listed[b])) or edges.has((listed[b], listed[a]))))
   }
 
-  claim has_same_links(core, network_of(names, edges), positions_in(names, listed))
+  claim has_same_links(network, network_of(names, edges), positions_in(names, listed))
 
   numbers = positions_in(names, listed)
   prove every at, name in names { not listed.has(name) or lists(numbers, at) }

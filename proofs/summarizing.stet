@@ -1,7 +1,7 @@
 // How the sums over a census's profiles give the numbers of a summary.
 
 import ../definition/answers { is_profile_of }
-import ../definition/names { directed_node_names, names_in, node_names, without_repeats }
+import ../definition/names { listed_or_linked_names, names_in, node_names, without_repeats }
 import ../definition/network { Network, network_of }
 import ../definition/summaries { is_summary_of, isolated_count, link_count, score_of, score_total }
 import ../definition/sums { over_each }
@@ -11,7 +11,7 @@ import ./bounds { few_triples, pairs_within }
 import ./orders { lists }
 import ./renaming {
   each_renamed, has_same_links, linked_nodes_are_enough, positions_in, renamed,
-  renaming_keeps_count, renaming_keeps_degree, renaming_keeps_tally, shuffle_has_each_number,
+  renaming_keeps_count, renaming_keeps_degree, renaming_keeps_tally, renumbering_has_each_number,
 }
 import ./summing { pairs_by_member, pairs_scale }
 
@@ -56,9 +56,14 @@ pub spec fn can_be_summed(
     and 0 <= wedges <= 1 << 96
 }
 
-// Whether `core` is the network without the nodes that are neither listed nor linked.
-pub spec fn is_core_of(core: Network, network: Network, numbers: [u32], listed_count: Int) -> Bool {
-  has_same_links(core, network, numbers) and every node in 0..network.size() {
+// Whether `summed` is the network without the nodes that are neither listed nor linked.
+pub spec fn is_summed_part_of(
+  summed: Network,
+  network: Network,
+  numbers: [u32],
+  listed_count: Int,
+) -> Bool {
+  has_same_links(summed, network, numbers) and every node in 0..network.size() {
     lists(numbers, node) == (node < listed_count or network.degree(node) > 0)
   }
 }
@@ -71,33 +76,33 @@ pub spec fn are_sums_of(profiles: [Profile], listed_count: Int, network: Network
     and scores_before(profiles, profiles.size) == score_total(network)
 }
 
-pub proof fn profiles_sum_up_the_core(
+pub proof fn profiles_give_the_sums(
   profiles: [Profile],
   listed_count: Int,
   network: Network,
-  core: Network,
+  summed: Network,
   numbers: [u32],
 ) {
-  spec n = core.size()
+  spec n = summed.size()
   spec m = profiles.size
 
   require m == network.size(), every node in 0..m { is_profile_of(profiles[node], network, node) }
-  require is_core_of(core, network, numbers, listed_count)
+  require is_summed_part_of(summed, network, numbers, listed_count)
 
-  claim are_sums_of(profiles, listed_count, core)
-  claim every shape: Shape { network.count(shape) == core.count(shape) } by {
-    renaming_keeps_count(core, network, numbers, shape)
+  claim are_sums_of(profiles, listed_count, summed)
+  claim every shape: Shape { network.count(shape) == summed.count(shape) } by {
+    renaming_keeps_count(summed, network, numbers, shape)
   }
 
   claim can_be_summed(profiles, listed_count, network.count(:triangle), network.count(:wedge))
 
   prove every node in 0..n {
-    degree_at(profiles, renamed(numbers, node)) == core.degree(node)
+    degree_at(profiles, renamed(numbers, node)) == summed.degree(node)
       and score_at(profiles, renamed(numbers, node))
-        == score_of(core.tally(node, :triangle_corner), core.degree(node))
+        == score_of(summed.tally(node, :triangle_corner), summed.degree(node))
   } by {
-    renaming_keeps_degree(core, network, numbers, node)
-    renaming_keeps_tally(core, network, numbers, node, :triangle_corner)
+    renaming_keeps_degree(summed, network, numbers, node)
+    renaming_keeps_tally(summed, network, numbers, node, :triangle_corner)
   }
 
   each_renamed(n, m, numbers, at => Int(at < listed_count or degree_at(profiles, at) > 0), _ => 1)
@@ -107,17 +112,17 @@ pub proof fn profiles_sum_up_the_core(
     m,
     numbers,
     at => Int(at < listed_count and degree_at(profiles, at) == 0),
-    node => Int(core.degree(node) == 0),
+    node => Int(summed.degree(node) == 0),
   )
-  each_renamed(n, m, numbers, at => degree_at(profiles, at), node => core.degree(node))
+  each_renamed(n, m, numbers, at => degree_at(profiles, at), node => summed.degree(node))
   each_renamed(
     n,
     m,
     numbers,
     at => score_at(profiles, at),
-    node => score_of(core.tally(node, :triangle_corner), core.degree(node)),
+    node => score_of(summed.tally(node, :triangle_corner), summed.degree(node)),
   )
-  each_link_has_two_ends(core)
+  each_link_has_two_ends(summed)
 
   // Transitivity reads both of these counts.
   count_of_three_fits(network, :triangle)
@@ -148,15 +153,18 @@ proof fn count_of_three_fits(network: Network, shape: Shape) {
   few_triples(network.size(), (a, b, c) => Int(network.shape_of_triple(a, b, c) == shape))
 }
 
-// A summary's nodes are those that a directed census of the same edges would have.
-pub proof fn loops_are_outside_the_core<Name: Key + Copy>(edges: [(Name, Name)], nodes: [Name]) {
+// A summary leaves out just the names that are only in self-loops.
+pub proof fn listed_or_linked_nodes_are_summed<Name: Key + Copy>(
+  edges: [(Name, Name)],
+  nodes: [Name],
+) {
   spec names = node_names(edges, nodes)
-  spec kept = directed_node_names(edges, nodes)
+  spec kept = listed_or_linked_names(edges, nodes)
 
   require names.size <= u32.max_value()
 
   claim kept.size <= names.size and every name in kept { names.has(name) }
-  claim is_core_of(
+  claim is_summed_part_of(
     network_of(kept, edges),
     network_of(names, edges),
     positions_in(names, kept),
@@ -227,7 +235,7 @@ pub proof fn order_keeps_summary(found: Summary, before: Network, after: Network
     renaming_keeps_tally(before, after, numbers, node, :triangle_corner)
   }
 
-  shuffle_has_each_number(numbers, n)
+  renumbering_has_each_number(numbers, n)
   each_renamed(n, n, numbers, node => after.degree(node), node => before.degree(node))
   each_renamed(
     n,

@@ -9,7 +9,7 @@ import ../counting/links { Edge, are_below }
 import ./wiring { Wiring }
 
 // Among more nodes than this, a detour makes new clashes faster than it ends them.
-const group_size = 12
+const nodes_per_group = 12
 const detours_per_group = 24
 const most_steps = 200
 
@@ -27,16 +27,21 @@ pub fn Detours.run(self, edit wiring: Wiring, order: [u32], edit rng: random.Rng
   claim identical(wiring.original, old wiring.original)
 
   if not @are_needed { return }
-  first_size = if order.size <= group_size { order.size } else { 1 + rng.below(group_size) }
+  first_size = if order.size <= nodes_per_group {
+    order.size
+  } else {
+    1 + rng.below(nodes_per_group)
+  }
+
   take_detours_among(edit wiring, order[..first_size], edit rng)
-  for group in order[first_size..].chunks(group_size) {
+  for group in order[first_size..].chunks(nodes_per_group) {
     take_detours_among(edit wiring, group, edit rng)
   }
 }
 
 // Here a node goes by its position in the group.
 fn take_detours_among(edit wiring: Wiring, group: [u32], edit rng: random.Rng) {
-  proved require wiring.has_all(group) and group.size <= group_size
+  proved require wiring.has_all(group) and group.size <= nodes_per_group
   claim never panics
   claim identical(wiring.original, old wiring.original)
 

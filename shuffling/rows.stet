@@ -4,7 +4,7 @@ import ../definition/sums { over_each }
 import ../patterns { Tie }
 import ../proofs/rewiring { each_differs_at }
 
-pub type Rows { pub readonly maps: List<Map<u32, Tie>> } where maps.size <= u32.max_value()
+pub type TieRows { pub readonly maps: List<Map<u32, Tie>> } where maps.size <= u32.max_value()
   claim every a in 0..@maps.size {
     every b, tie in @maps[a] { b < @maps.size and b != a and tie is not :apart }
   }
@@ -20,30 +20,30 @@ spec fn tie_in(maps: [Map<u32, Tie>], from: Int, to: Int) -> Tie {
   }
 }
 
-pub spec fn Rows.tie_at(self, from: Int, to: Int) -> Tie { tie_in(@maps, from, to) }
+pub spec fn TieRows.tie_at(self, from: Int, to: Int) -> Tie { tie_in(@maps, from, to) }
 
-pub spec fn Rows.count_ties(self, node: Int, tie: Tie) -> Int {
+pub spec fn TieRows.count_ties(self, node: Int, tie: Tie) -> Int {
   opaque
 
   over_each(@maps.size, other => Int(@tie_at(node, other) == tie))
 }
 
-pub fn Rows.new(node_count: u32) -> Rows {
+pub fn TieRows.new(node_count: u32) -> TieRows {
   claim never panics
   claim result.maps.size == node_count
   claim every a in 0..node_count, b in 0..node_count { result.tie_at(a, b) is :apart }
 
-  Rows { maps: List.filled_by(node_count, _ => Map<u32, Tie>()) }
+  TieRows { maps: List.filled_by(node_count, _ => Map<u32, Tie>()) }
 }
 
-pub fn Rows.tie(self, from: u32, to: u32) -> Tie {
+pub fn TieRows.tie(self, from: u32, to: u32) -> Tie {
   require from < @maps.size
   claim result == @tie_at(from, to)
 
   @maps[from].get(to) else :apart
 }
 
-pub fn Rows.set_tie(edit self, from: u32, to: u32, tie: Tie) {
+pub fn TieRows.set_tie(edit self, from: u32, to: u32, tie: Tie) {
   spec before = old self
   spec n = before.maps.size
   spec was = before.tie_at(from, to)

@@ -9,9 +9,9 @@ import ../patterns { Tie, tie_with }
 import ../proofs/orders { lists }
 import ../proofs/renaming { is_choice, renamed }
 import ../proofs/rewiring { each_differs_among, each_differs_at, numbered_network }
-import ./rows { Rows }
+import ./rows { TieRows }
 
-pub type Wiring { pub readonly rows: Rows, pub readonly original: ProofOnly<Network> }
+pub type Wiring { pub readonly rows: TieRows, pub readonly original: ProofOnly<Network> }
   claim @rows.maps.size == @original.size()
   claim every node in 0..@original.size(), tie: Tie {
     @rows.count_ties(node, tie) == @original.count_ties(node, tie)
@@ -28,7 +28,7 @@ pub fn Wiring.new(node_count: u32, arrows: [Edge]) -> Wiring {
   claim never panics
   claim identical(result.original, network)
 
-  var rows = Rows(node_count)
+  var rows = TieRows(node_count)
   for at, (from, to) in arrows {
     invariant every a in 0..node_count, b in 0..node_count {
       rows.tie_at(a, b).has_arrow_out == (a != b and has_edge(arrows[..at], a, b))
@@ -43,7 +43,7 @@ pub fn Wiring.new(node_count: u32, arrows: [Edge]) -> Wiring {
   Wiring { rows, original: proof_only(network) }
 }
 
-proof fn same_arrows_give_same_counts(rows: Rows, network: Network) {
+proof fn same_arrows_give_same_counts(rows: TieRows, network: Network) {
   spec n = network.size()
 
   require rows.maps.size == n
@@ -207,7 +207,7 @@ pub fn Wiring.rotate(edit self, a: u32, b: u32, others: [u32]) {
   }
 }
 
-fn is_rotation(rows: Rows, a: u32, b: u32, others: [u32]) -> Bool {
+fn is_rotation(rows: TieRows, a: u32, b: u32, others: [u32]) -> Bool {
   proved require a < rows.maps.size and b < rows.maps.size
   claim never panics
   claim if result {
@@ -256,11 +256,11 @@ pub fn Wiring.rearrange(edit self, group: [u32], part: Wiring) {
 }
 
 // How the tie that `part` has between two positions would change the first one's count of a tie.
-spec fn gain(rows: Rows, group: [u32], part: Rows, a: Int, b: Int, tie: Tie) -> Int {
+spec fn gain(rows: TieRows, group: [u32], part: TieRows, a: Int, b: Int, tie: Tie) -> Int {
   Int(part.tie_at(a, b) == tie) - Int(rows.tie_at(renamed(group, a), renamed(group, b)) == tie)
 }
 
-fn fits(rows: Rows, group: [u32], part: Rows) -> Bool {
+fn fits(rows: TieRows, group: [u32], part: TieRows) -> Bool {
   proved require part.maps.size == group.size and every node in group { node < rows.maps.size }
   claim never panics
   claim if result {
@@ -289,7 +289,7 @@ fn fits(rows: Rows, group: [u32], part: Rows) -> Bool {
   true
 }
 
-fn copy_ties(edit rows: Rows, group: [u32], part: Rows) {
+fn copy_ties(edit rows: TieRows, group: [u32], part: TieRows) {
   spec before = old rows
   spec n = before.maps.size
 
@@ -313,7 +313,7 @@ fn copy_ties(edit rows: Rows, group: [u32], part: Rows) {
   }
 }
 
-spec fn has_ties_outside(rows: Rows, before: Rows, group: [u32]) -> Bool {
+spec fn has_ties_outside(rows: TieRows, before: TieRows, group: [u32]) -> Bool {
   every a in 0..before.maps.size, b in 0..before.maps.size {
     lists(group, a) and lists(group, b) or rows.tie_at(a, b) == before.tie_at(a, b)
   }
