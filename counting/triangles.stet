@@ -3,7 +3,7 @@
 import ../definition/network { Network }
 import ../proofs/formulas { sides_at }
 import ../proofs/link_sums { sides_at_ends, sides_by, sides_grow }
-import ../proofs/neighbors { link_at, links_before, number_of_link }
+import ../proofs/neighbors { link_at, number_of_link }
 import ../proofs/placements { loose_tally }
 import ../proofs/triangle_lists {
   Corners, all_sides_are_unvisited, are_shared_neighbors, in_common, is_triangle, triangles_at,

@@ -6,11 +6,11 @@ import ../shapes { Role }
 import ./bounds { each_at_most, each_grows, few_triples }
 import ./link_sums { has_few_links }
 import ./neighbors { neighbors_in }
-import ./orders { cube_by_sets, each_at, each_without, list_as_each, lists, pairs_of_chosen }
+import ./orders { cube_by_sets, list_as_each, lists }
 import ./placements { fits_four, loose_tally, placements_give_loose_tally }
 import ./summing {
-  pairs_add, pairs_by_member, pairs_scale, pairs_with, pairs_with_is, triples_add,
-  triples_by_member, triples_grow, triples_scale,
+  each_at, each_without, pairs_add, pairs_by_member, pairs_of_chosen, pairs_scale, pairs_with,
+  pairs_with_is, triples_add, triples_by_member, triples_grow, triples_scale,
 }
 
 // The neighbors below `top` that it shares with `opposite`.

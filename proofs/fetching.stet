@@ -2,7 +2,7 @@
 // counts it under its names, gets the same counts.
 
 import ../census { count_shapes, count_triads, shuffle_arrows, shuffle_edges }
-import ../counting/links { Edge, are_below, has_edge }
+import ../counting/links { Edge, are_below }
 import ../definition/fetched { fetch_shapes, fetch_triads, lists_shapes, lists_triads }
 import ../definition/names { listed_or_linked_names, node_names }
 import ../definition/network { Network, network_of }
@@ -12,8 +12,6 @@ import ../shapes { Shape }
 import ../shuffling/comparing { are_shapes_of_shuffle, are_triads_of_shuffle, shapes_in, triads_in }
 import ../shuffling/mixing { shuffled }
 import ../shuffling/start { Start, start_of }
-import ./bounds { each_grows }
-import ./orders { each_at }
 import ./ranks { order_of_nodes_is_ignored }
 import ./renaming { linked_nodes_are_enough, positions_in, renaming_keeps_count }
 import ./rewiring { has_arrows_of, numbered_network, pairs_links_of }

@@ -4,11 +4,11 @@
 import ../definition/network { Network }
 import ../definition/sums { over_each }
 import ../shapes { Role }
-import ./orders { cube_by_lines, cube_by_sets, each_at, each_without }
+import ./orders { cube_by_lines, cube_by_sets }
 import ./placements {
   fits_four, fits_three, loose_tally, placements, placements_give_loose_tally, symmetries,
 }
-import ./summing { each_adds, each_scales, triples_scale }
+import ./summing { each_adds, each_at, each_scales, each_without, triples_scale }
 import ./triangle_lists { Corners, in_common, is_triangle, triangles_by_set, triangles_from }
 
 pub spec fn over_neighbors(network: Network, node: Int, f: fn(Int) -> Int) -> Int {

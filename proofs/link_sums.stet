@@ -9,8 +9,8 @@ import ./formulas {
   through, tips_from, wedges_from,
 }
 import ./neighbors { link_is_at, links_before, neighbors_in, neighbors_sum, number_of_link }
-import ./orders { each_without }
 import ./placements { loose_tally }
+import ./summing { each_without }
 import ./triangle_lists { Corners, in_common, in_common_fits }
 
 // The sum over the neighbors that the node reaches by one of the first `count` links.

@@ -1,7 +1,10 @@
 // Sums over nodes in every order, and how they compare with sums over sets and over lists.
 
 import ../definition/sums { over_each, over_pairs, over_triples }
-import ./summing { each_adds, each_scales, pairs_by_member, pairs_with, triples_by_member }
+import ./summing {
+  each_adds, each_at, each_scales, pairs_by_member, pairs_scale, pairs_with, triples_by_member,
+  triples_scale,
+}
 
 // Sums over every a, b and c below n.
 pub spec fn over_cube(n: Int, f: fn(Int, Int, Int) -> Int) -> Int {
@@ -65,45 +68,24 @@ proof fn cube_by_pairs(
   triples_by_member(n, both, a => grid_with(n, a, f), sets)
 }
 
-// A sum of one term.
-pub proof fn each_at(n: Int, f: fn(Int) -> Int, at: Int) {
-  require every a in 0..n { a == at or f(a) == 0 }
-  decreases n
+pub proof fn pairs_in_both_orders(n: Int, f: fn(Int, Int) -> Int) {
+  require every a in 0..n, b in 0..n { f(a, a) == 0 and f(a, b) == f(b, a) }
 
-  claim over_each(n, f) == if 0 <= at < n { f(at) } else { 0 }
+  claim over_each(n, a => over_each(n, b => f(a, b))) == 2 * over_pairs(n, f)
 
-  if n > 0 { each_at(n - 1, f, at) }
+  pairs_by_member(n, f, a => over_each(n, b => f(a, b)), (a, b) => 2 * f(a, b))
+  pairs_scale(n, (a, b) => 2 * f(a, b), 2, f)
 }
 
-// A sum that leaves out up to two of another's terms.
-pub proof fn each_without(n: Int, f: fn(Int) -> Int, g: fn(Int) -> Int, first: Int, second: Int) {
-  require first != second,
-    every a in 0..n {
-      f(a) == if a == first or a == second { 0 } else { g(a) }
-    }
-
-  decreases n
-
-  claim over_each(n, f)
-    == over_each(n, g)
-      - (if 0 <= first < n { g(first) } else { 0 })
-      - (if 0 <= second < n { g(second) } else { 0 })
-
-  if n > 0 { each_without(n - 1, f, g, first, second) }
-}
-
-// Of k things that are chosen, there are k(k - 1) / 2 pairs.
-pub proof fn pairs_of_chosen(n: Int, both: fn(Int, Int) -> Int, chosen: fn(Int) -> Int) {
-  require every a in 0..n { 0 <= chosen(a) <= 1 }
-  require every a in 0..n, b in 0..a { both(a, b) == Int(chosen(a) == 1 and chosen(b) == 1) }
-  decreases n
-
-  claim 2 * over_pairs(n, both) == over_each(n, chosen) * (over_each(n, chosen) - 1)
-
-  if n > 0 {
-    pairs_of_chosen(n - 1, both, chosen)
-    each_scales(n - 1, b => both(n - 1, b), chosen(n - 1), chosen)
+pub proof fn triples_in_all_orders(n: Int, f: fn(Int, Int, Int) -> Int) {
+  require every a in 0..n, b in 0..n, c in 0..n {
+    f(a, a, b) == 0 and f(a, b, c) == f(b, a, c) and f(a, b, c) == f(a, c, b)
   }
+
+  claim over_cube(n, f) == 6 * over_triples(n, f)
+
+  cube_by_sets(n, f, (a, b, c) => 6 * f(a, b, c))
+  triples_scale(n, (a, b, c) => 6 * f(a, b, c), 6, f)
 }
 
 // A sum whose terms are all on one line.

@@ -3,8 +3,8 @@
 import ../definition/network { Network, network_of }
 import ../definition/sums { over_each, over_pairs, over_triples }
 import ../shapes { Role, Shape }
-import ./orders { cube_by_sets, each_at, grid_with, list_as_each, lists, over_cube }
-import ./summing { pairs_by_member, pairs_scale, triples_scale }
+import ./orders { grid_with, list_as_each, lists, pairs_in_both_orders, triples_in_all_orders }
+import ./summing { each_at, pairs_scale, triples_scale }
 import ./totals { tallies_add_up }
 
 // Whether these are n different numbers below m.
@@ -196,15 +196,6 @@ proof fn pairs_renamed(
   pairs_in_both_orders(n, g)
 }
 
-proof fn pairs_in_both_orders(n: Int, f: fn(Int, Int) -> Int) {
-  require every a in 0..n, b in 0..n { f(a, a) == 0 and f(a, b) == f(b, a) }
-
-  claim over_each(n, a => over_each(n, b => f(a, b))) == 2 * over_pairs(n, f)
-
-  pairs_by_member(n, f, a => over_each(n, b => f(a, b)), (a, b) => 2 * f(a, b))
-  pairs_scale(n, (a, b) => 2 * f(a, b), 2, f)
-}
-
 pub proof fn triples_renamed(
   n: Int,
   m: Int,
@@ -279,17 +270,6 @@ proof fn grids_renamed(
     b => over_each(m, c => f(new, b, c)),
     b => over_each(n, c => g(a, b, c)),
   )
-}
-
-proof fn triples_in_all_orders(n: Int, f: fn(Int, Int, Int) -> Int) {
-  require every a in 0..n, b in 0..n, c in 0..n {
-    f(a, a, b) == 0 and f(a, b, c) == f(b, a, c) and f(a, b, c) == f(a, c, b)
-  }
-
-  claim over_cube(n, f) == 6 * over_triples(n, f)
-
-  cube_by_sets(n, f, (a, b, c) => 6 * f(a, b, c))
-  triples_scale(n, (a, b, c) => 6 * f(a, b, c), 6, f)
 }
 
 // Where each of the listed names is among all the names.

@@ -7,9 +7,9 @@ import ../definition/shuffles { has_same_ties, linked_names }
 import ../definition/sums { over_each }
 import ../shapes { Shape }
 import ./bounds { each_grows, tally_fits }
-import ./orders { each_at, lists }
+import ./orders { lists }
 import ./renaming { a_role_in, each_renamed, is_choice, renamed }
-import ./summing { each_adds }
+import ./summing { each_adds, each_at }
 import ./totals { tallies_add_up }
 
 pub spec fn numbered_network(node_count: Int, arrows: [Edge]) -> Network {
@@ -23,15 +23,6 @@ pub spec fn numbered_network(node_count: Int, arrows: [Edge]) -> Network {
   }
 
   network_with(node_count, (from, to) => has_edge(arrows, from, to))
-}
-
-pub proof fn each_differs_at(n: Int, f: fn(Int) -> Int, g: fn(Int) -> Int, at: Int) {
-  require every a in 0..n { a == at or f(a) == g(a) }
-  decreases n
-
-  claim over_each(n, f) - over_each(n, g) == if 0 <= at < n { f(at) - g(at) } else { 0 }
-
-  if n > 0 { each_differs_at(n - 1, f, g, at) }
 }
 
 pub proof fn each_differs_among(

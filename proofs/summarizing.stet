@@ -13,7 +13,7 @@ import ./renaming {
   each_renamed, has_same_links, linked_nodes_are_enough, positions_in, renamed,
   renaming_keeps_count, renaming_keeps_degree, renaming_keeps_tally, renumbering_has_each_number,
 }
-import ./summing { pairs_by_member, pairs_scale }
+import ./summing { each_is_positive, pairs_by_member, pairs_scale }
 
 pub spec fn degree_at(profiles: [Profile], at: Int) -> Int {
   if profiles.get(at) is some(profile) { profile.degree } else { 0 }
@@ -207,15 +207,6 @@ proof fn listed_names_come_first<Name: Key + Copy>(edges: [(Name, Name)], nodes:
   claim listed.size <= names.size and every at, name in listed { names[at] == name }
 
   if edges.size > 0 { listed_names_come_first(edges[..edges.size - 1], nodes) }
-}
-
-proof fn each_is_positive(n: Int, f: fn(Int) -> Int) {
-  require every a in 0..n { f(a) >= 0 }
-  decreases n
-
-  claim over_each(n, f) >= 0 and (over_each(n, f) > 0) == any a in 0..n { f(a) > 0 }
-
-  if n > 0 { each_is_positive(n - 1, f) }
 }
 
 // The order of a network's nodes doesn't change its summary.

@@ -318,3 +318,125 @@ pub proof fn triples_grow(m: Int, f: fn(Int, Int, Int) -> Int, added: fn(Int, In
   n = m + 1
   pairs_scale(m, (b, c) => f(n - 1, b, c), 1, added)
 }
+
+// A sum of one term.
+pub proof fn each_at(n: Int, f: fn(Int) -> Int, at: Int) {
+  require every a in 0..n { a == at or f(a) == 0 }
+  decreases n
+
+  claim over_each(n, f) == if 0 <= at < n { f(at) } else { 0 }
+
+  if n > 0 { each_at(n - 1, f, at) }
+}
+
+// Two sums that differ in one term.
+pub proof fn each_differs_at(n: Int, f: fn(Int) -> Int, g: fn(Int) -> Int, at: Int) {
+  require every a in 0..n { a == at or f(a) == g(a) }
+  decreases n
+
+  claim over_each(n, f) - over_each(n, g) == if 0 <= at < n { f(at) - g(at) } else { 0 }
+
+  if n > 0 { each_differs_at(n - 1, f, g, at) }
+}
+
+// A sum that leaves out up to two of another's terms.
+pub proof fn each_without(n: Int, f: fn(Int) -> Int, g: fn(Int) -> Int, first: Int, second: Int) {
+  require first != second,
+    every a in 0..n {
+      f(a) == if a == first or a == second { 0 } else { g(a) }
+    }
+
+  decreases n
+
+  claim over_each(n, f)
+    == over_each(n, g)
+      - (if 0 <= first < n { g(first) } else { 0 })
+      - (if 0 <= second < n { g(second) } else { 0 })
+
+  if n > 0 { each_without(n - 1, f, g, first, second) }
+}
+
+pub proof fn each_is_positive(n: Int, f: fn(Int) -> Int) {
+  require every a in 0..n { f(a) >= 0 }
+  decreases n
+
+  claim over_each(n, f) >= 0 and (over_each(n, f) > 0) == any a in 0..n { f(a) > 0 }
+
+  if n > 0 { each_is_positive(n - 1, f) }
+}
+
+// These two sums can stop where their terms do.
+pub proof fn pairs_end_at(end: Int, n: Int, f: fn(Int, Int) -> Int) {
+  require 0 <= end <= n, every a in end..n, b in 0..a { f(a, b) == 0 }
+  decreases n
+
+  claim over_pairs(n, f) == over_pairs(end, f)
+
+  if n > end { pairs_end_at(end, n - 1, f) }
+}
+
+pub proof fn triples_end_at(end: Int, n: Int, f: fn(Int, Int, Int) -> Int) {
+  require 0 <= end <= n, every a in end..n, b in 0..a, c in 0..b { f(a, b, c) == 0 }
+  decreases n
+
+  claim over_triples(n, f) == over_triples(end, f)
+
+  if n > end {
+    triples_end_at(end, n - 1, f)
+    pairs_scale(n - 1, (b, c) => f(n - 1, b, c), 0, (_, _) => 0)
+  }
+}
+
+// Of k things that are chosen, there are k(k - 1) / 2 pairs.
+pub proof fn pairs_of_chosen(n: Int, both: fn(Int, Int) -> Int, chosen: fn(Int) -> Int) {
+  require every a in 0..n { 0 <= chosen(a) <= 1 }
+  require every a in 0..n, b in 0..a { both(a, b) == Int(chosen(a) == 1 and chosen(b) == 1) }
+  decreases n
+
+  claim 2 * over_pairs(n, both) == over_each(n, chosen) * (over_each(n, chosen) - 1)
+
+  if n > 0 {
+    pairs_of_chosen(n - 1, both, chosen)
+    each_scales(n - 1, b => both(n - 1, b), chosen(n - 1), chosen)
+  }
+}
+
+pub proof fn count_triples(n: Int, one: fn(Int, Int, Int) -> Int) {
+  require n >= 0, every a in 0..n, b in 0..a, c in 0..b { one(a, b, c) == 1 }
+  decreases n
+
+  claim 6 * over_triples(n, one) == n * (n - 1) * (n - 2)
+
+  if n > 0 {
+    count_triples(n - 1, one)
+    pairs_of_chosen(n - 1, (b, c) => one(n - 1, b, c), _ => 1)
+    prove over_each(n - 1, _ => 1) == n - 1
+  }
+}
+
+// Each pair is in n - 2 sets of three.
+pub proof fn triples_of_pairs(n: Int, sets: fn(Int, Int, Int) -> Int, f: fn(Int, Int) -> Int) {
+  require every a in 0..n, b in 0..a, c in 0..b { sets(a, b, c) == f(a, b) + f(a, c) + f(b, c) }
+  decreases n
+
+  claim over_triples(n, sets) == (n - 2) * over_pairs(n, f)
+
+  if n > 0 {
+    triples_of_pairs(n - 1, sets, f)
+    pairs_of_each(n - 1, (b, c) => f(n - 1, b) + f(n - 1, c), b => f(n - 1, b))
+    pairs_add(n - 1, (b, c) => sets(n - 1, b, c), f, 1, (b, c) => f(n - 1, b) + f(n - 1, c))
+  }
+}
+
+proof fn pairs_of_each(n: Int, sets: fn(Int, Int) -> Int, f: fn(Int) -> Int) {
+  require every a in 0..n, b in 0..a { sets(a, b) == f(a) + f(b) }
+  decreases n
+
+  claim over_pairs(n, sets) == (n - 1) * over_each(n, f)
+
+  if n > 0 {
+    pairs_of_each(n - 1, sets, f)
+    each_adds(n - 1, b => sets(n - 1, b), f, f(n - 1), _ => 1)
+    prove over_each(n - 1, _ => 1) == n - 1
+  }
+}

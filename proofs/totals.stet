@@ -4,10 +4,9 @@ import ../definition/network { Network, share }
 import ../definition/sums { over_each, over_pairs }
 import ../shapes { Role, Shape }
 import ./bounds { each_within, pairs_within }
-import ./orders { pairs_of_chosen }
 import ./summing {
-  pairs_add, pairs_scale, pairs_with, pairs_with_is, quadruples_by_member, quadruples_scale,
-  triples_by_member, triples_scale, triples_with, triples_with_is,
+  pairs_add, pairs_of_chosen, pairs_scale, pairs_with, pairs_with_is, quadruples_by_member,
+  quadruples_scale, triples_by_member, triples_scale, triples_with, triples_with_is,
 }
 
 // Each set that forms a shape has the same number of nodes in each role.

@@ -8,9 +8,9 @@ import ./link_sums {
   is_partial_sum, over_links, over_links_at_most, over_no_or_all_links, over_one_more_link,
 }
 import ./neighbors { links_before, number_of_link }
-import ./orders { pairs_of_chosen }
 import ./summing {
-  each_scales, pairs_with, pairs_with_is, triples_add, triples_by_member, triples_scale,
+  each_scales, pairs_of_chosen, pairs_with, pairs_with_is, triples_add, triples_by_member,
+  triples_scale,
 }
 import ./triangle_lists { Corners, is_triangle, triangles_by_set, triangles_from }
 

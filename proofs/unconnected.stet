@@ -6,9 +6,11 @@ import ../patterns { Tie, Triad }
 import ./bounds { few_triples, most_triples, small_triples }
 import ./link_sums { is_partial_sum }
 import ./neighbors { links_before, neighbors_in, number_of_link }
-import ./orders { pairs_of_chosen }
 import ./ranks { adds_isolated_nodes }
-import ./summing { each_adds, pairs_add, pairs_by_member, pairs_scale, triples_add, triples_scale }
+import ./summing {
+  count_triples, pairs_by_member, pairs_end_at, triples_add, triples_end_at, triples_of_pairs,
+  triples_scale,
+}
 import ./triples { are_ties }
 
 // What's added up over all the sets of three nodes.
@@ -164,27 +166,6 @@ pub proof fn isolated_nodes_connect_nothing(linked: Network, whole: Network, tri
   )
 }
 
-proof fn pairs_end_at(end: Int, n: Int, f: fn(Int, Int) -> Int) {
-  require 0 <= end <= n, every a in end..n, b in 0..a { f(a, b) == 0 }
-  decreases n
-
-  claim over_pairs(n, f) == over_pairs(end, f)
-
-  if n > end { pairs_end_at(end, n - 1, f) }
-}
-
-proof fn triples_end_at(end: Int, n: Int, f: fn(Int, Int, Int) -> Int) {
-  require 0 <= end <= n, every a in end..n, b in 0..a, c in 0..b { f(a, b, c) == 0 }
-  decreases n
-
-  claim over_triples(n, f) == over_triples(end, f)
-
-  if n > end {
-    triples_end_at(end, n - 1, f)
-    pairs_scale(n - 1, (b, c) => f(n - 1, b, c), 0, (_, _) => 0)
-  }
-}
-
 pub proof fn every_set_has_a_pattern(network: Network) {
   spec n = network.size()
 
@@ -246,46 +227,6 @@ pub proof fn patterns_add_up(network: Network) {
   }
 
   every_set_has_a_pattern(network)
-}
-
-proof fn count_triples(n: Int, one: fn(Int, Int, Int) -> Int) {
-  require n >= 0, every a in 0..n, b in 0..a, c in 0..b { one(a, b, c) == 1 }
-  decreases n
-
-  claim 6 * over_triples(n, one) == n * (n - 1) * (n - 2)
-
-  if n > 0 {
-    count_triples(n - 1, one)
-    pairs_of_chosen(n - 1, (b, c) => one(n - 1, b, c), _ => 1)
-    prove over_each(n - 1, _ => 1) == n - 1
-  }
-}
-
-// Each pair is in n - 2 sets of three.
-proof fn triples_of_pairs(n: Int, sets: fn(Int, Int, Int) -> Int, f: fn(Int, Int) -> Int) {
-  require every a in 0..n, b in 0..a, c in 0..b { sets(a, b, c) == f(a, b) + f(a, c) + f(b, c) }
-  decreases n
-
-  claim over_triples(n, sets) == (n - 2) * over_pairs(n, f)
-
-  if n > 0 {
-    triples_of_pairs(n - 1, sets, f)
-    pairs_of_each(n - 1, (b, c) => f(n - 1, b) + f(n - 1, c), b => f(n - 1, b))
-    pairs_add(n - 1, (b, c) => sets(n - 1, b, c), f, 1, (b, c) => f(n - 1, b) + f(n - 1, c))
-  }
-}
-
-proof fn pairs_of_each(n: Int, sets: fn(Int, Int) -> Int, f: fn(Int) -> Int) {
-  require every a in 0..n, b in 0..a { sets(a, b) == f(a) + f(b) }
-  decreases n
-
-  claim over_pairs(n, sets) == (n - 1) * over_each(n, f)
-
-  if n > 0 {
-    pairs_of_each(n - 1, sets, f)
-    each_adds(n - 1, b => sets(n - 1, b), f, f(n - 1), _ => 1)
-    prove over_each(n - 1, _ => 1) == n - 1
-  }
 }
 
 // A sum over the links' numbers is one over the pairs of nodes.

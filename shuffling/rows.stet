@@ -2,7 +2,7 @@
 
 import ../definition/sums { over_each }
 import ../patterns { Tie }
-import ../proofs/rewiring { each_differs_at }
+import ../proofs/summing { each_differs_at }
 
 pub type TieRows { pub readonly maps: List<Map<u32, Tie>> } where maps.size <= u32.max_value()
   claim every a in 0..@maps.size {
