@@ -14,7 +14,7 @@ import ../proofs/link_sums { has_few_links }
 import ../proofs/neighbors {
   link_at, link_is_at, links_before, neighbors_count, neighbors_in, neighbors_split, number_of_link,
 }
-import ../proofs/renaming { is_renumbering, renamed }
+import ../proofs/renumbering { is_renumbering, renamed }
 import ./links { Edge, Link, are_below, distinct_links, ends, link_between }
 
 // A list of nodes for each node, stored end to end.

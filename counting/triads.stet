@@ -10,7 +10,7 @@ import ../proofs/ranks {
   adds_isolated_nodes, are_edges_of, isolated_nodes_rank_last, renaming_keeps_pattern_count,
   with_isolated_ranks,
 }
-import ../proofs/renaming { is_renumbering }
+import ../proofs/renumbering { is_renumbering }
 import ../proofs/triangle_lists { Corners, triangles_from }
 import ../proofs/triples {
   are_ties, connected_patterns_are_counted, count_with_key, do_ties_grow, keyed_triangles_by_set,

@@ -5,7 +5,7 @@ import ../counting/ranked { ranked_network, reranked }
 import ../definition/network { Network }
 import ./neighbors { is_ascending, neighbors_in }
 import ./orders { lists }
-import ./renaming { is_renumbering }
+import ./renumbering { is_renumbering }
 
 pub spec fn are_links(links: [Link], node_count: Int) -> Bool {
   (every j in 0..links.size, i in 0..j { links[i] < links[j] })

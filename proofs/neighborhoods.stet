@@ -9,7 +9,7 @@ import ./formulas { neighbors_scale, sides_at }
 import ./neighbors { neighbors_above }
 import ./orders { cube_by_sets, list_as_each, lists }
 import ./placements { fits_four, loose_tally, placements_give_loose_tally }
-import ./renaming { renamed }
+import ./renumbering { renamed }
 import ./summing {
   each_at, each_without, pairs_by_member, pairs_scale, pairs_with, pairs_with_is, triples_add,
   triples_by_member, triples_scale,

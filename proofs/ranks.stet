@@ -4,10 +4,8 @@ import ../counting/links { Edge, are_below, has_edge }
 import ../counting/ranked { ranked_network }
 import ../definition/network { Network, network_of }
 import ../patterns { Triad }
-import ./renaming {
-  has_same_links, is_renumbering, positions_in, renamed, renumbering_has_each_number,
-  triples_renamed,
-}
+import ./renaming { has_same_links, positions_in }
+import ./renumbering { is_renumbering, renamed, renumbering_has_each_number, triples_renamed }
 import ./triples { patterns_ignore_order }
 
 pub spec fn has_same_arrows(before: Network, after: Network, numbers: [u32]) -> Bool {

@@ -4,12 +4,10 @@ import ../counting/links { Edge, has_edge }
 import ../definition/names { names_in }
 import ../definition/network { Network, network_with }
 import ../definition/shuffles { has_same_ties, linked_names }
-import ../definition/sums { over_each }
 import ../shapes { Shape }
 import ./bounds { each_grows, tally_fits }
-import ./orders { lists }
-import ./renaming { a_role_in, each_renamed, is_choice, renamed }
-import ./summing { each_adds, each_at }
+import ./renaming { a_role_in }
+import ./summing { each_at }
 import ./totals { tallies_add_up }
 
 pub spec fn numbered_network(node_count: Int, arrows: [Edge]) -> Network {
@@ -23,22 +21,6 @@ pub spec fn numbered_network(node_count: Int, arrows: [Edge]) -> Network {
   }
 
   network_with(node_count, (from, to) => has_edge(arrows, from, to))
-}
-
-pub proof fn each_differs_among(
-  n: Int,
-  f: fn(Int) -> Int,
-  g: fn(Int) -> Int,
-  group: [u32],
-  gain: fn(Int) -> Int,
-) {
-  require is_choice(group, group.size, n), every a in 0..n { lists(group, a) or f(a) == g(a) }
-  require every at in 0..group.size { gain(at) == f(renamed(group, at)) - g(renamed(group, at)) }
-
-  claim over_each(n, f) == over_each(n, g) + over_each(group.size, gain)
-
-  each_renamed(group.size, n, group, a => f(a) - g(a), gain)
-  each_adds(n, f, g, 1, a => f(a) - g(a))
 }
 
 pub spec fn has_arrows_of(network: Network, other: Network) -> Bool {

@@ -10,9 +10,10 @@ import ../summary { Summary }
 import ./bounds { few_triples, pairs_within }
 import ./orders { lists }
 import ./renaming {
-  each_renamed, has_same_links, linked_nodes_are_enough, positions_in, renamed,
-  renaming_keeps_count, renaming_keeps_degree, renaming_keeps_tally, renumbering_has_each_number,
+  has_same_links, linked_nodes_are_enough, positions_in, renaming_keeps_count,
+  renaming_keeps_degree, renaming_keeps_tally,
 }
+import ./renumbering { each_renamed, renamed, renumbering_has_each_number }
 import ./summing { each_is_positive, pairs_by_member, pairs_scale }
 
 pub spec fn degree_at(profiles: [Profile], at: Int) -> Int {

@@ -7,8 +7,8 @@ import ../definition/shuffles { has_same_ties }
 import ../definition/sums { over_each }
 import ../patterns { Tie, tie_with }
 import ../proofs/orders { lists }
-import ../proofs/renaming { is_choice, renamed }
-import ../proofs/rewiring { each_differs_among, numbered_network }
+import ../proofs/renumbering { each_differs_among, is_choice, renamed }
+import ../proofs/rewiring { numbered_network }
 import ./rows { TieRows }
 
 pub type Wiring { pub readonly rows: TieRows, pub readonly original: ProofOnly<Network> }
