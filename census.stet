@@ -19,8 +19,8 @@ import ./definition/shuffles { has_same_degrees, has_same_ties, is_simple, linke
 import ./definition/summaries { is_summary_of }
 import ./figures
 import ./patterns
+import ./proofs/naming { linked_nodes_are_no_more }
 import ./proofs/renaming { positions_in }
-import ./proofs/rewiring { linked_nodes_are_no_more }
 import ./proofs/summarizing {
   are_sums_of, can_be_summed, listed_or_linked_nodes_are_summed, profiles_give_the_sums,
 }

@@ -4,7 +4,7 @@ import ./census
 import ./counting/links { Edge, Link, distinct_links, makes_link }
 import ./definition/fetched { fetch_shapes, fetch_triads, lists_shapes, lists_triads }
 import ./definition/names {
-  are_edges_renamed, are_renamed, listed_or_linked_names, is_one_to_one, node_names,
+  are_edges_renamed, are_renamed, is_one_to_one, listed_or_linked_names, node_names,
 }
 import ./definition/network { Network, network_of }
 import ./definition/shuffles { linked_names }
@@ -15,13 +15,12 @@ import ./proofs/fetching {
   fetched_shapes_are_counted, fetched_triads_are_counted, real_shapes_are_counted,
   real_triads_are_counted,
 }
-import ./proofs/naming { idle_edge_names_no_node, renaming_keeps_order }
+import ./proofs/naming { idle_edge_names_no_node, linked_nodes_are_no_more, renaming_keeps_order }
 import ./proofs/ranks { order_of_nodes_is_ignored }
 import ./proofs/renaming {
   linked_nodes_are_enough, positions_in, renaming_keeps_count, renaming_keeps_degree,
   renaming_keeps_tally,
 }
-import ./proofs/rewiring { linked_nodes_are_no_more }
 import ./proofs/starts { same_arrows_are_listed_alike }
 import ./proofs/summarizing { listed_or_linked_nodes_are_summed, order_keeps_summary }
 import ./proofs/unconnected { patterns_add_up }

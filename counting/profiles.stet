@@ -3,8 +3,9 @@
 import ../definition/answers { are_profiles_of, is_profile_of }
 import ../definition/network { Network }
 import ../proofs/bounds { most_triples, tally_fits }
+import ../proofs/numbered { are_edges_of }
 import ../proofs/placements { loose_tally_fits }
-import ../proofs/ranks { are_edges_of, ranking_keeps_arrows }
+import ../proofs/ranks { ranking_keeps_arrows }
 import ../proofs/renaming { has_same_links, renaming_keeps_degree, renaming_keeps_tally }
 import ../proofs/totals { tallies_add_up, tallies_give_clustering }
 import ../shapes { Profile, Role, Shape, Tallies, new_profile, role_count }

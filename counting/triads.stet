@@ -6,9 +6,9 @@ import ../patterns { Tie, Triad, tie_with, triad_of }
 import ../proofs/bounds { most_triples }
 import ../proofs/link_sums { is_partial_sum }
 import ../proofs/neighbors { link_is_at, number_of_link }
+import ../proofs/numbered { are_edges_of }
 import ../proofs/ranks {
-  adds_isolated_nodes, are_edges_of, isolated_nodes_rank_last, renaming_keeps_pattern_count,
-  with_isolated_ranks,
+  adds_isolated_nodes, isolated_nodes_rank_last, renaming_keeps_pattern_count, with_isolated_ranks,
 }
 import ../proofs/renumbering { is_renumbering }
 import ../proofs/triangle_lists { Corners, triangles_from }

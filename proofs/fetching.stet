@@ -6,16 +6,18 @@ import ../counting/links { Edge, are_below }
 import ../definition/fetched { fetch_shapes, fetch_triads, lists_shapes, lists_triads }
 import ../definition/names { listed_or_linked_names, node_names }
 import ../definition/network { Network, network_of }
-import ../definition/shuffles { has_same_degrees, has_same_ties, is_simple, linked_names }
+import ../definition/shuffles { has_same_degrees, is_simple, linked_names }
 import ../patterns { Triad }
 import ../shapes { Shape }
 import ../shuffling/comparing { are_shapes_of_shuffle, are_triads_of_shuffle, shapes_in, triads_in }
 import ../shuffling/mixing { shuffled }
 import ../shuffling/start { Start, start_of }
+import ./degrees {
+  degree_shows_an_edge, has_arrows_of, pairs_links_of, same_ties_give_same_degrees,
+}
+import ./numbered { numbered_network }
 import ./ranks { order_of_nodes_is_ignored }
 import ./renaming { linked_nodes_are_enough, positions_in, renaming_keeps_count }
-import ./rewiring { has_arrows_of, numbered_network, pairs_links_of }
-import ./summing { each_adds }
 
 // Whether these are the nodes that have links, in any order.
 spec fn are_linked_nodes(names: [Int], edges: [(Int, Int)]) -> Bool {
@@ -194,59 +196,7 @@ proof fn shuffle_links_the_same_nodes(edges: [(Int, Int)], shuffle: [(Int, Int)]
   claim are_linked_nodes(names, shuffle)
 
   prove every node, name in names { linked_names(shuffle).has(name) } by {
-    degree_counts_links(names, edges, node)
-  }
-}
-
-proof fn degree_counts_links(names: [Int], edges: [(Int, Int)], node: Int) {
-  require names.size <= u32.max_value()
-    and names.all_distinct(name => name)
-    and 0 <= node < names.size
-  require every (a, b) in edges { a == b or names.has(a) and names.has(b) }
-
-  claim (network_of(names, edges).degree(node) > 0) == linked_names(edges).has(names[node])
-
-  network = network_of(names, edges)
-  if edges.find_where(((a, b)) => a != b and (a == names[node] or b == names[node])) is some(at) {
-    (a, b) = edges[at]
-    link_gives_degree(network, node, names.find(if a == names[node] { b } else { a }) else 0)
-  } else {
-    no_link_gives_no_degree(network, node)
-  }
-}
-
-proof fn link_gives_degree(network: Network, node: Int, far: Int) {
-  require network.links(node, far)
-
-  claim network.degree(node) > 0
-}
-
-proof fn no_link_gives_no_degree(network: Network, node: Int) {
-  require every far in 0..network.size() { not network.links(node, far) }
-
-  claim network.degree(node) == 0
-}
-
-proof fn same_ties_give_same_degrees(network: Network, other: Network) {
-  require has_same_ties(network, other)
-
-  claim has_same_degrees(network, other)
-
-  prove every node in 0..network.size() { network.degree(node) == other.degree(node) } by {
-    each_adds(
-      network.size(),
-      _ => 1,
-      far => Int(network.links(node, far)),
-      1,
-      far => Int(network.tie(node, far) == :apart),
-    )
-    each_adds(
-      network.size(),
-      _ => 1,
-      far => Int(other.links(node, far)),
-      1,
-      far => Int(other.tie(node, far) == :apart),
-    )
+    degree_shows_an_edge(names, edges, node)
   }
 }
 

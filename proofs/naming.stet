@@ -1,7 +1,30 @@
-// Renaming, later repeats and self-loops don't change the order in which nodes are first named.
+// Which nodes a graph's lists name, and in what order. Renaming, later repeats and self-loops don't
+// change that order.
 
 import ../definition/names {
   are_edges_renamed, are_renamed, including, is_one_to_one, names_in, without_repeats,
+}
+import ../definition/shuffles { linked_names }
+
+pub proof fn linked_nodes_are_no_more<Name: Key + Copy>(
+  edges: [(Name, Name)],
+  nodes: [Name],
+  loops_name_nodes: Bool,
+) {
+  claim linked_names(edges).size <= names_in(edges, nodes, loops_name_nodes).size
+
+  pigeonhole(linked_names(edges), name => name, names_in(edges, nodes, loops_name_nodes))
+}
+
+pub proof fn listed_names_come_first<Name: Key + Copy>(edges: [(Name, Name)], nodes: [Name]) {
+  spec names = names_in(edges, nodes, true)
+  spec listed = without_repeats(nodes)
+
+  decreases edges.size
+
+  claim listed.size <= names.size and every at, name in listed { names[at] == name }
+
+  if edges.size > 0 { listed_names_come_first(edges[..edges.size - 1], nodes) }
 }
 
 pub proof fn idle_edge_names_no_node(edges: [(Int, Int)], nodes: [Int], at: Int, edge: (Int, Int)) {

@@ -1,9 +1,10 @@
 // The network that's counted is the caller's, with its nodes numbered by rank.
 
-import ../counting/links { Edge, are_below, has_edge }
+import ../counting/links { Edge, are_below }
 import ../counting/ranked { ranked_network }
 import ../definition/network { Network, network_of }
 import ../patterns { Triad }
+import ./numbered { are_edges_of }
 import ./renaming { has_same_links, positions_in }
 import ./renumbering { is_renumbering, renamed, renumbering_has_each_number, triples_renamed }
 import ./triples { patterns_ignore_order }
@@ -12,13 +13,6 @@ pub spec fn has_same_arrows(before: Network, after: Network, numbers: [u32]) -> 
   n = before.size()
   after.size() == n and is_renumbering(numbers, n) and every a in 0..n, b in 0..n {
     after.has_arrow(renamed(numbers, a), renamed(numbers, b)) == before.has_arrow(a, b)
-  }
-}
-
-pub spec fn are_edges_of(edges: [Edge], network: Network) -> Bool {
-  n = network.size()
-  are_below(edges, n) and every a in 0..n, b in 0..n {
-    network.has_arrow(a, b) == (a != b and has_edge(edges, a, b))
   }
 }
 

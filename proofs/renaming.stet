@@ -5,7 +5,7 @@ import ../shapes { Role, Shape }
 import ./orders { lists }
 import ./renumbering { each_renamed, is_choice, pairs_renamed, renamed, triples_renamed }
 import ./summing { pairs_scale, triples_scale }
-import ./totals { tallies_add_up }
+import ./totals { a_role_in, tallies_add_up }
 
 // Whether `after` has the same links as `before`, once each node has its new number. It may also
 // have nodes that have no links.
@@ -115,21 +115,6 @@ proof fn lone_node_has_no_role(network: Network, node: Int, role: Role) {
     0,
     (_, _, _) => 0,
   )
-}
-
-pub spec fn a_role_in(shape: Shape) -> Role {
-  claim result.shape == shape
-
-  match shape {
-    :wedge => :wedge_center
-    :triangle => :triangle_corner
-    :path => :path_end
-    :star => :star_hub
-    :square => :square_corner
-    :paw => :paw_hub
-    :diamond => :diamond_tip
-    :clique => :clique_member
-  }
 }
 
 // Where each of the listed names is among all the names.

@@ -1,20 +1,22 @@
 // How the sums over a census's profiles give the numbers of a summary.
 
 import ../definition/answers { is_profile_of }
-import ../definition/names { listed_or_linked_names, names_in, node_names, without_repeats }
+import ../definition/names { listed_or_linked_names, node_names, without_repeats }
 import ../definition/network { Network, network_of }
 import ../definition/summaries { is_summary_of, isolated_count, link_count, score_of, score_total }
 import ../definition/sums { over_each }
 import ../shapes { Profile, Shape }
 import ../summary { Summary }
 import ./bounds { few_triples, pairs_within }
+import ./degrees { degree_shows_an_edge }
+import ./naming { listed_names_come_first }
 import ./orders { lists }
 import ./renaming {
   has_same_links, linked_nodes_are_enough, positions_in, renaming_keeps_count,
   renaming_keeps_degree, renaming_keeps_tally,
 }
 import ./renumbering { each_renamed, renamed, renumbering_has_each_number }
-import ./summing { each_is_positive, pairs_by_member, pairs_scale }
+import ./summing { pairs_by_member, pairs_scale }
 
 pub spec fn degree_at(profiles: [Profile], at: Int) -> Int {
   if profiles.get(at) is some(profile) { profile.degree } else { 0 }
@@ -186,28 +188,6 @@ pub proof fn listed_or_linked_nodes_are_summed<Name: Key + Copy>(
   } by {
     degree_shows_an_edge(names, edges, node)
   }
-}
-
-proof fn degree_shows_an_edge<Name: Key + Copy>(names: [Name], edges: [(Name, Name)], node: Int) {
-  require 0 <= node < names.size <= u32.max_value(), names.all_distinct(name => name)
-  require every (a, b) in edges { names.has(a) and names.has(b) }
-
-  claim (network_of(names, edges).degree(node) > 0)
-    == any (a, b) in edges { a != b and (a == names[node] or b == names[node]) }
-
-  network = network_of(names, edges)
-  each_is_positive(names.size, other => Int(network.links(node, other)))
-}
-
-proof fn listed_names_come_first<Name: Key + Copy>(edges: [(Name, Name)], nodes: [Name]) {
-  spec names = names_in(edges, nodes, true)
-  spec listed = without_repeats(nodes)
-
-  decreases edges.size
-
-  claim listed.size <= names.size and every at, name in listed { names[at] == name }
-
-  if edges.size > 0 { listed_names_come_first(edges[..edges.size - 1], nodes) }
 }
 
 // The order of a network's nodes doesn't change its summary.

@@ -3,7 +3,7 @@
 import ../definition/network { Network, share }
 import ../definition/sums { over_each, over_pairs }
 import ../shapes { Role, Shape }
-import ./bounds { each_within, pairs_within }
+import ./bounds { each_within, pairs_within, tally_fits }
 import ./summing {
   pairs_add, pairs_of_chosen, pairs_scale, pairs_with, pairs_with_is, quadruples_by_member,
   quadruples_scale, triples_by_member, triples_scale, triples_with, triples_with_is,
@@ -169,4 +169,30 @@ pub proof fn tallies_give_clustering(network: Network, node: Int) {
     1,
     (b, c) => Int(network.role_in_triple(node, b, c) == center),
   )
+}
+
+pub spec fn a_role_in(shape: Shape) -> Role {
+  claim result.shape == shape
+
+  match shape {
+    :wedge => :wedge_center
+    :triangle => :triangle_corner
+    :path => :path_end
+    :star => :star_hub
+    :square => :square_corner
+    :paw => :paw_hub
+    :diamond => :diamond_tip
+    :clique => :clique_member
+  }
+}
+
+pub proof fn shape_count_is_natural(network: Network, shape: Shape) {
+  claim network.count(shape) >= 0
+
+  role = a_role_in(shape)
+  prove every node in 0..network.size() { network.tally(node, role) >= 0 } by {
+    tally_fits(network, node, role)
+  }
+
+  tallies_add_up(network, role)
 }

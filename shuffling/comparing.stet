@@ -8,7 +8,8 @@ import ../counting/profiles { profile_nodes, shape_counts }
 import ../counting/triads { triad_counts }
 import ../figures { Figures, are_counts, compare_counts }
 import ../patterns { Triad }
-import ../proofs/rewiring { numbered_network, shape_count_is_natural }
+import ../proofs/numbered { numbered_network }
+import ../proofs/totals { shape_count_is_natural }
 import ../proofs/unconnected { patterns_add_up }
 import ../shapes { Shape }
 import ./mixing { shuffled }

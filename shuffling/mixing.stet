@@ -6,7 +6,7 @@
 import random
 import ../counting/links { Edge, are_below }
 import ../definition/shuffles { has_same_ties }
-import ../proofs/rewiring { numbered_network }
+import ../proofs/numbered { numbered_network }
 import ./detours { Detours }
 import ./partners { Partners }
 import ./recasts { Recasts }

@@ -5,10 +5,11 @@ import ../counting/links { Edge, are_below, has_edge }
 import ../counting/numbering { number_nodes }
 import ../definition/network { Network, network_of }
 import ../definition/shuffles { has_same_degrees, has_same_ties, is_simple, linked_names }
-import ../proofs/rewiring {
-  has_arrows_of, mutual_pairs_give_degrees, numbered_network, pairs_links_of, pairs_stay_mutual,
+import ../proofs/degrees {
+  has_arrows_of, mutual_pairs_give_degrees, pairs_links_of, pairs_stay_mutual,
   same_arrows_give_same_ties,
 }
+import ../proofs/numbered { numbered_network }
 import ./mixing { shuffled }
 
 // The nodes that have links, in the order that those first name them, and the arrows among them,

@@ -6,9 +6,9 @@ import ../definition/network { Network }
 import ../definition/shuffles { has_same_ties }
 import ../definition/sums { over_each }
 import ../patterns { Tie, tie_with }
+import ../proofs/numbered { numbered_network }
 import ../proofs/orders { lists }
 import ../proofs/renumbering { each_differs_among, is_choice, renamed }
-import ../proofs/rewiring { numbered_network }
 import ./rows { TieRows }
 
 pub type Wiring { pub readonly rows: TieRows, pub readonly original: ProofOnly<Network> }

@@ -1,27 +1,9 @@
-// How changing a few ties changes a node's counts of them.
+// How a node's degree, its counts of each tie and its edges follow from each other.
 
-import ../counting/links { Edge, has_edge }
-import ../definition/names { names_in }
-import ../definition/network { Network, network_with }
-import ../definition/shuffles { has_same_ties, linked_names }
-import ../shapes { Shape }
-import ./bounds { each_grows, tally_fits }
-import ./renaming { a_role_in }
-import ./summing { each_at }
-import ./totals { tallies_add_up }
-
-pub spec fn numbered_network(node_count: Int, arrows: [Edge]) -> Network {
-  opaque
-
-  require 0 <= node_count <= u32.max_value()
-
-  claim result.size() == node_count
-  claim every a in 0..node_count, b in 0..node_count {
-    result.has_arrow(a, b) == (a != b and has_edge(arrows, a, b))
-  }
-
-  network_with(node_count, (from, to) => has_edge(arrows, from, to))
-}
+import ../definition/network { Network, network_of }
+import ../definition/shuffles { has_same_degrees, has_same_ties, linked_names }
+import ./bounds { each_grows }
+import ./summing { each_adds, each_at, each_is_positive }
 
 pub spec fn has_arrows_of(network: Network, other: Network) -> Bool {
   n = network.size()
@@ -69,23 +51,40 @@ pub proof fn pairs_stay_mutual(shuffle: Network, original: Network) {
   }
 }
 
-pub proof fn linked_nodes_are_no_more<Name: Key + Copy>(
-  edges: [(Name, Name)],
-  nodes: [Name],
-  loops_name_nodes: Bool,
-) {
-  claim linked_names(edges).size <= names_in(edges, nodes, loops_name_nodes).size
+pub proof fn same_ties_give_same_degrees(network: Network, other: Network) {
+  require has_same_ties(network, other)
 
-  pigeonhole(linked_names(edges), name => name, names_in(edges, nodes, loops_name_nodes))
+  claim has_same_degrees(network, other)
+
+  prove every node in 0..network.size() { network.degree(node) == other.degree(node) } by {
+    each_adds(
+      network.size(),
+      _ => 1,
+      far => Int(network.links(node, far)),
+      1,
+      far => Int(network.tie(node, far) == :apart),
+    )
+    each_adds(
+      network.size(),
+      _ => 1,
+      far => Int(other.links(node, far)),
+      1,
+      far => Int(other.tie(node, far) == :apart),
+    )
+  }
 }
 
-pub proof fn shape_count_is_natural(network: Network, shape: Shape) {
-  claim network.count(shape) >= 0
+// A node has a neighbor exactly when an edge joins it to another.
+pub proof fn degree_shows_an_edge<Name: Key + Copy>(
+  names: [Name],
+  edges: [(Name, Name)],
+  node: Int,
+) {
+  require 0 <= node < names.size <= u32.max_value(), names.all_distinct(name => name)
+  require every (a, b) in edges { a == b or names.has(a) and names.has(b) }
 
-  role = a_role_in(shape)
-  prove every node in 0..network.size() { network.tally(node, role) >= 0 } by {
-    tally_fits(network, node, role)
-  }
+  claim (network_of(names, edges).degree(node) > 0) == linked_names(edges).has(names[node])
 
-  tallies_add_up(network, role)
+  network = network_of(names, edges)
+  each_is_positive(names.size, other => Int(network.links(node, other)))
 }
