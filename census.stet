@@ -9,7 +9,7 @@
 
 pub module
 
-import ./counting/numbering { number_nodes }
+import ./counting/numbering { check_node_limit, count_nodes, number_nodes }
 import ./counting/profiles { ShapeCounts, profile_nodes, shape_counts, total_tally }
 import ./counting/triads { TriadCounts, triad_counts }
 import ./definition/answers { are_profiles_of }
@@ -19,7 +19,6 @@ import ./definition/shuffles { has_same_degrees, has_same_ties, is_simple, linke
 import ./definition/summaries { is_summary_of }
 import ./figures
 import ./patterns
-import ./proofs/naming { linked_nodes_are_no_more }
 import ./proofs/renaming { positions_in }
 import ./proofs/summarizing {
   are_sums_of, can_be_summed, listed_or_linked_nodes_are_summed, profiles_give_the_sums,
@@ -185,8 +184,7 @@ pub fn shuffle_edges<Name: Key + Copy>(
     has_same_degrees(network_of(names, result), network_of(names, edges))
   }
 
-  proof linked_nodes_are_no_more(edges, nodes, true)
-  _ = number_nodes(edges, nodes, loops_name_nodes: true)
+  check_node_limit(edges, nodes, loops_name_nodes: true)
   start_of(edges, is_directed: false)
     .shuffled_edges(seed, number, proof_only(network_of(names, edges)))
 }
@@ -209,8 +207,7 @@ pub fn shuffle_arrows<Name: Key + Copy>(
     has_same_ties(network_of(names, result), network_of(names, arrows))
   }
 
-  proof linked_nodes_are_no_more(arrows, nodes, false)
-  _ = number_nodes(arrows, nodes, loops_name_nodes: false)
+  check_node_limit(arrows, nodes, loops_name_nodes: false)
   start_of(arrows, is_directed: true)
     .shuffled_arrows(seed, number, proof_only(network_of(names, arrows)))
 }
@@ -242,8 +239,7 @@ pub fn compare_shapes<Name: Key + Copy>(
   claim fails == (shuffles < 2 or node_names(edges, nodes).size > 4_294_967_295)
 
   if shuffles < 2 { fail TooFewShuffles {} }
-  proof linked_nodes_are_no_more(edges, nodes, true)
-  _ = number_nodes(edges, nodes, loops_name_nodes: true)
+  check_node_limit(edges, nodes, loops_name_nodes: true)
   start = start_of(edges, is_directed: false)
   ShapeComparison { all: shape_figures(start.node_count(), start.arrows, seed, shuffles) }
 }
@@ -268,8 +264,7 @@ pub fn compare_triads<Name: Key + Copy>(
   claim fails == (shuffles < 2 or listed_or_linked_names(arrows, nodes).size > 4_294_967_295)
 
   if shuffles < 2 { fail TooFewShuffles {} }
-  node_count = u32(number_nodes(arrows, nodes, loops_name_nodes: false).numbers.size)
-  proof linked_nodes_are_no_more(arrows, nodes, false)
+  node_count = count_nodes(arrows, nodes, loops_name_nodes: false)
   start = start_of(arrows, is_directed: true)
   TriadComparison {
     all: triad_figures(start.node_count(), node_count, start.arrows, seed, shuffles),

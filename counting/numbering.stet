@@ -2,6 +2,8 @@
 
 import ../census { TooManyNodes }
 import ../definition/names { including, names_in, without_repeats }
+import ../definition/shuffles { linked_names }
+import ../proofs/naming { linked_nodes_are_no_more }
 import ./links { Edge, are_below, has_edge }
 
 pub data Numbered<Name: Key + Copy> {
@@ -65,6 +67,35 @@ pub fn number_nodes<Name: Key + Copy>(
   }
 
   Numbered { numbers, edges: numbered, listed_count }
+}
+
+// A shuffle numbers only the linked nodes. This counts them all, as a census would.
+pub fn count_nodes<Name: Key + Copy>(
+  edges: [(Name, Name)],
+  nodes: [Name],
+  loops_name_nodes: Bool,
+) -> u32 fails TooManyNodes {
+  spec names = names_in(edges, nodes, loops_name_nodes)
+
+  claim never panics
+  claim fails == (names.size > u32.max_value())
+  claim if succeeds { result == names.size and linked_names(edges).size <= result }
+
+  proof linked_nodes_are_no_more(edges, nodes, loops_name_nodes)
+  u32(number_nodes(edges, nodes, loops_name_nodes).numbers.size)
+}
+
+// Fails when a census would, so that every call refuses the same graphs.
+pub fn check_node_limit<Name: Key + Copy>(
+  edges: [(Name, Name)],
+  nodes: [Name],
+  loops_name_nodes: Bool,
+) fails TooManyNodes {
+  claim never panics
+  claim fails == (names_in(edges, nodes, loops_name_nodes).size > u32.max_value())
+  claim if succeeds { linked_names(edges).size <= u32.max_value() }
+
+  _ = count_nodes(edges, nodes, loops_name_nodes)
 }
 
 // The Map has just these names, in order, and each one's number is its position.
