@@ -24,7 +24,7 @@ import ./proofs/summarizing {
   are_sums_of, can_be_summed, listed_or_linked_nodes_are_summed, profiles_give_the_sums,
 }
 import ./shapes
-import ./shuffling/comparing { shape_figures, triad_figures }
+import ./shuffling/comparing { Population, shape_figures, triad_figures }
 import ./shuffling/start { start_of }
 import ./summary
 
@@ -157,8 +157,7 @@ pub fn count_triads<Name: Key + Copy>(arrows: [(Name, Name)], nodes: [Name] = []
   // A self-loop mustn't even add its node, which would change those three counts.
   numbered = number_nodes(arrows, nodes, loops_name_nodes: false)
   node_count = u32(numbered.numbers.size)
-  counts =
-    triad_counts(node_count, node_count, numbered.edges, proof_only(network_of(names, arrows)))
+  counts = triad_counts(node_count, numbered.edges, proof_only(network_of(names, arrows)))
   TriadCensus { counts }
 }
 
@@ -241,7 +240,7 @@ pub fn compare_shapes<Name: Key + Copy>(
   if shuffles < 2 { fail TooFewShuffles {} }
   check_node_limit(edges, nodes, loops_name_nodes: true)
   start = start_of(edges, is_directed: false)
-  ShapeComparison { all: shape_figures(start.node_count(), start.arrows, seed, shuffles) }
+  ShapeComparison { all: shape_figures(start.linked_count(), start.arrows, seed, shuffles) }
 }
 
 // How a directed graph's patterns stand against those of its shuffles.
@@ -266,7 +265,6 @@ pub fn compare_triads<Name: Key + Copy>(
   if shuffles < 2 { fail TooFewShuffles {} }
   node_count = count_nodes(arrows, nodes, loops_name_nodes: false)
   start = start_of(arrows, is_directed: true)
-  TriadComparison {
-    all: triad_figures(start.node_count(), node_count, start.arrows, seed, shuffles),
-  }
+  population = Population { linked: start.linked_count(), total: node_count }
+  TriadComparison { all: triad_figures(population, start.arrows, seed, shuffles) }
 }

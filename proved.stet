@@ -25,7 +25,7 @@ import ./proofs/starts { same_arrows_are_listed_alike }
 import ./proofs/summarizing { listed_or_linked_nodes_are_summed, order_keeps_summary }
 import ./proofs/unconnected { patterns_add_up }
 import ./shapes { Profile, Role, Shape }
-import ./shuffling/comparing { shapes_by_shuffle, triads_by_shuffle }
+import ./shuffling/comparing { Population, shapes_by_shuffle, triads_by_shuffle }
 import ./shuffling/start { start_of }
 
 // Whether the list has different nodes of a graph, and among them all that have an edge to another.
@@ -405,7 +405,7 @@ pub proof fn shapes_are_compared_with_the_fetched_shuffles(
 
   if census.compare_shapes(edges, seed, counts.size, nodes) returns _
       and start_of(edges, false) returns start {
-    n = start.node_count()
+    n = start.linked_count()
     real_shapes_are_counted(edges, nodes, start, real)
     if shapes_by_shuffle(n, start.arrows, seed, counts.size) returns used {
       prove every number in 0..counts.size { counts[number] == used[number] } by {
@@ -440,10 +440,11 @@ pub proof fn triads_are_compared_with_the_fetched_shuffles(
 
   if census.compare_triads(arrows, seed, counts.size, nodes) returns _
       and start_of(arrows, true) returns start {
-    (n, all) = (start.node_count(), u32(listed_or_linked_names(arrows, nodes).size))
     linked_nodes_are_no_more(arrows, nodes, false)
-    real_triads_are_counted(arrows, nodes, start, all, real)
-    if triads_by_shuffle(n, all, start.arrows, seed, counts.size) returns used {
+    total = u32(listed_or_linked_names(arrows, nodes).size)
+    population = Population { linked: start.linked_count(), total }
+    real_triads_are_counted(arrows, nodes, start, population, real)
+    if triads_by_shuffle(population, start.arrows, seed, counts.size) returns used {
       prove every number in 0..counts.size { counts[number] == used[number] } by {
         fetched_triads_are_counted(
           arrows,
@@ -451,7 +452,7 @@ pub proof fn triads_are_compared_with_the_fetched_shuffles(
           seed,
           number,
           start,
-          all,
+          population,
           counts[number],
           used[number],
         )

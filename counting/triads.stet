@@ -29,19 +29,21 @@ import ./triangles { Triangle, TriangleTotals, add_each_triangle }
 // A count for each pattern, at the pattern's position in its table.
 pub type TriadCounts = [i128; Triad.all.size]
 
-// The nodes from `linked_count` up to `node_count` have no arrows, and take no time or memory.
+// Beyond the nodes that have numbers, there may be some that are only counted. Those have no
+// arrows, and take no time or memory.
 pub fn triad_counts(
-  linked_count: u32,
-  node_count: u32,
+  numbered_count: u32,
   arrows: [Edge],
   network: ProofOnly<Network>,
+  extra_nodes: u32 = 0,
 ) -> TriadCounts {
-  proved require network.size() == node_count and are_edges_of(arrows, network)
-  proved require are_below(arrows, linked_count) and linked_count <= node_count
+  proved require network.size() == numbered_count + extra_nodes and are_edges_of(arrows, network)
+  proved require are_below(arrows, numbered_count)
   claim never panics
   claim every triad: Triad { result[Int(triad)] == network.count_pattern(triad) }
 
-  graph = RankedGraph(linked_count, arrows)
+  node_count = numbered_count + extra_nodes
+  graph = RankedGraph(numbered_count, arrows)
   ties = ties_by_link(graph, arrows)
   spec ranks = with_isolated_ranks(graph.ranks, node_count)
   spec whole = ranked_network(arrows, ranks)

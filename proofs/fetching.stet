@@ -9,7 +9,9 @@ import ../definition/network { Network, network_of }
 import ../definition/shuffles { has_same_degrees, is_simple, linked_names }
 import ../patterns { Triad }
 import ../shapes { Shape }
-import ../shuffling/comparing { are_shapes_of_shuffle, are_triads_of_shuffle, shapes_in, triads_in }
+import ../shuffling/comparing {
+  Population, are_shapes_of_shuffle, are_triads_of_shuffle, shapes_in, triads_in,
+}
 import ../shuffling/mixing { shuffled }
 import ../shuffling/start { Start, start_of }
 import ./degrees {
@@ -35,7 +37,7 @@ pub proof fn real_shapes_are_counted(
   require start_of(edges, false) returns made and identical(made, start)
   require count_shapes(edges, nodes) returns found and lists_shapes(counts, found)
 
-  claim counts == shapes_in(start.node_count(), start.arrows)
+  claim counts == shapes_in(start.linked_count(), start.arrows)
 
   numbering_keeps_shapes(start.network(), start.names, edges, nodes)
 }
@@ -49,7 +51,7 @@ pub proof fn fetched_shapes_are_counted(
   counts: [i128],
   used: [i128],
 ) {
-  spec n = start.node_count()
+  spec n = start.linked_count()
 
   require start_of(edges, false) returns made and identical(made, start)
   require fetch_shapes(edges, nodes, seed, number) is some(fetched) and fetched == counts
@@ -65,21 +67,25 @@ pub proof fn fetched_shapes_are_counted(
   }
 }
 
+spec fn is_population_of(population: Population, arrows: [(Int, Int)], nodes: [Int]) -> Bool {
+  population.linked == linked_names(arrows).size
+    and population.total == listed_or_linked_names(arrows, nodes).size
+}
+
 pub proof fn real_triads_are_counted(
   arrows: [(Int, Int)],
   nodes: [Int],
   start: Start<Int>,
-  node_count: u32,
+  population: Population,
   counts: [i128],
 ) {
   require start_of(arrows, true) returns made and identical(made, start)
-  require node_count == listed_or_linked_names(arrows, nodes).size
-    and start.names.size <= node_count
+  require is_population_of(population, arrows, nodes)
   require count_triads(arrows, nodes) returns found and lists_triads(counts, found)
 
-  claim counts == triads_in(start.node_count(), node_count, start.arrows)
+  claim counts == triads_in(population, start.arrows)
 
-  numbering_keeps_patterns(start.arrows, start.names, arrows, nodes, node_count)
+  numbering_keeps_patterns(start.arrows, start.names, arrows, nodes, population.total)
 }
 
 pub proof fn fetched_triads_are_counted(
@@ -88,17 +94,16 @@ pub proof fn fetched_triads_are_counted(
   seed: Int,
   number: Int,
   start: Start<Int>,
-  node_count: u32,
+  population: Population,
   counts: [i128],
   used: [i128],
 ) {
-  spec n = start.node_count()
+  spec n = start.linked_count()
 
   require start_of(arrows, true) returns made and identical(made, start)
-  require node_count == listed_or_linked_names(arrows, nodes).size
-    and start.names.size <= node_count
+  require is_population_of(population, arrows, nodes)
   require fetch_triads(arrows, nodes, seed, number) is some(fetched) and fetched == counts
-  require are_triads_of_shuffle(used, n, node_count, start.arrows, seed, number)
+  require are_triads_of_shuffle(used, population, start.arrows, seed, number)
 
   claim counts == used
 
@@ -108,7 +113,7 @@ pub proof fn fetched_triads_are_counted(
     shuffle_links_the_same_nodes(arrows, shuffle)
     same_linked_nodes_give_as_many(arrows, shuffle, nodes)
     prove has_arrows_of(numbered_network(n, mixed), network_of(start.names, shuffle))
-    numbering_keeps_patterns(mixed, start.names, shuffle, nodes, node_count)
+    numbering_keeps_patterns(mixed, start.names, shuffle, nodes, population.total)
     same_triad_counts(counts, used)
   }
 }

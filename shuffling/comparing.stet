@@ -59,27 +59,28 @@ pub fn shapes_by_shuffle(
   })
 }
 
-// The nodes from `linked_count` up to `node_count` have no arrows.
+// How many nodes a directed network has. Only the linked ones are numbered and shuffled, but they
+// all count toward the patterns that aren't connected.
+pub data Population { linked: u32, total: u32 } where linked <= total
+
 pub fn triad_figures(
-  linked_count: u32,
-  node_count: u32,
+  population: Population,
   arrows: [Edge],
   seed: Int,
   shuffles: Int,
 ) -> List<Figures> {
-  proved require are_below(arrows, linked_count) and linked_count <= node_count and shuffles >= 2
+  proved require are_below(arrows, population.linked) and shuffles >= 2
   claim never panics
   claim result.size == Triad.all.size
 
-  counts = triads_by_shuffle(linked_count, node_count, arrows, seed, shuffles)
+  counts = triads_by_shuffle(population, arrows, seed, shuffles)
   is_connected = Triad.all.map(triad => triad.is_connected())
-  compare_counts(triads_in(linked_count, node_count, arrows), counts, is_connected)
+  compare_counts(triads_in(population, arrows), counts, is_connected)
 }
 
 pub spec fn are_triads_of_shuffle(
   counts: [i128],
-  linked_count: u32,
-  node_count: u32,
+  population: Population,
   arrows: [Edge],
   seed: Int,
   number: Int,
@@ -87,28 +88,26 @@ pub spec fn are_triads_of_shuffle(
   opaque
 
   arrows.size <= 1 << 48
-    and are_below(arrows, linked_count)
-    and linked_count <= node_count
-    and shuffled(linked_count, arrows, seed, number) returns _
-    and triads_in(linked_count, node_count, shuffled(linked_count, arrows, seed, number)) returns _
-    and counts == triads_in(linked_count, node_count, shuffled(linked_count, arrows, seed, number))
+    and are_below(arrows, population.linked)
+    and shuffled(population.linked, arrows, seed, number) returns _
+    and triads_in(population, shuffled(population.linked, arrows, seed, number)) returns _
+    and counts == triads_in(population, shuffled(population.linked, arrows, seed, number))
 }
 
 pub fn triads_by_shuffle(
-  linked_count: u32,
-  node_count: u32,
+  population: Population,
   arrows: [Edge],
   seed: Int,
   shuffles: Int,
 ) -> List<List<i128>> {
-  proved require are_below(arrows, linked_count) and linked_count <= node_count and shuffles >= 0
+  proved require are_below(arrows, population.linked) and shuffles >= 0
   claim never panics
   claim result.size == shuffles and every number, counts in result {
-    are_triads_of_shuffle(counts, linked_count, node_count, arrows, seed, number)
+    are_triads_of_shuffle(counts, population, arrows, seed, number)
   }
 
   in_batches(shuffles, number => {
-    triads_in(linked_count, node_count, shuffled(linked_count, arrows, seed, number))
+    triads_in(population, shuffled(population.linked, arrows, seed, number))
   })
 }
 
@@ -137,15 +136,16 @@ pub fn shapes_in(node_count: u32, arrows: [Edge]) -> List<i128> {
   Shape.all.map(shape => counts[Int(shape)])
 }
 
-pub fn triads_in(linked_count: u32, node_count: u32, arrows: [Edge]) -> List<i128> {
-  spec network = numbered_network(node_count, arrows)
+pub fn triads_in(population: Population, arrows: [Edge]) -> List<i128> {
+  spec network = numbered_network(population.total, arrows)
 
-  proved require are_below(arrows, linked_count) and linked_count <= node_count
+  proved require are_below(arrows, population.linked)
   claim never panics
   claim result.size == Triad.all.size and are_counts(result)
   claim every triad: Triad { result[Int(triad)] == network.count_pattern(triad) }
 
-  counts = triad_counts(linked_count, node_count, arrows, proof_only(network))
+  extra_nodes = population.total - population.linked
+  counts = triad_counts(population.linked, arrows, proof_only(network), extra_nodes)
   proof patterns_add_up(network)
   Triad.all.map(triad => counts[Int(triad)])
 }

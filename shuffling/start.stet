@@ -58,7 +58,7 @@ fn distinct_arrows(edges: [Edge], is_directed: Bool) -> List<Edge> {
   arrows
 }
 
-pub fn Start.node_count(self) -> u32 { u32(@names.size) }
+pub fn Start.linked_count(self) -> u32 { u32(@names.size) }
 
 pub spec fn Start.network(self) -> Network { numbered_network(@names.size, @arrows) }
 
@@ -72,11 +72,11 @@ pub fn Start.shuffled_arrows(
   claim never panics
   claim is_simple(result, @names) and has_same_ties(network_of(@names, result), original)
   claim has_arrows_of(
-    numbered_network(@names.size, shuffled(@node_count(), @arrows, seed, number)),
+    numbered_network(@names.size, shuffled(@linked_count(), @arrows, seed, number)),
     network_of(@names, result),
   )
 
-  arrows = shuffled(@node_count(), @arrows, seed, number)
+  arrows = shuffled(@linked_count(), @arrows, seed, number)
   named = @named(arrows)
   proof {
     same_arrows_give_same_ties(@network(), original)
@@ -97,11 +97,11 @@ pub fn Start.shuffled_edges(
   claim is_simple(result, @names) and every (a, b) in result { not result.has((b, a)) }
   claim has_same_degrees(network_of(@names, result), original)
   claim pairs_links_of(
-    numbered_network(@names.size, shuffled(@node_count(), @arrows, seed, number)),
+    numbered_network(@names.size, shuffled(@linked_count(), @arrows, seed, number)),
     network_of(@names, result),
   )
 
-  arrows = shuffled(@node_count(), @arrows, seed, number)
+  arrows = shuffled(@linked_count(), @arrows, seed, number)
   spec paired = numbered_network(@names.size, arrows)
   proof pairs_stay_mutual(paired, @network())
   named = @named(arrows.filter(((a, b)) => a < b))
