@@ -10,7 +10,7 @@ pub data Numbered<Name: Key + Copy> {
   numbers: Map<Name, u32>,
   edges: List<Edge>,
   // How many different nodes `nodes` lists. They have the lowest numbers.
-  listed_count: Size = 0,
+  listed_count: Size,
 }
 
 // Only a test passes a `limit`. The default is also the most that a Map can hold.

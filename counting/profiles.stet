@@ -2,6 +2,7 @@
 
 import ../definition/answers { are_profiles_of, is_profile_of }
 import ../definition/network { Network }
+import ../definition/sums { over_each }
 import ../proofs/bounds { most_triples, tally_fits }
 import ../proofs/numbered { are_edges_of }
 import ../proofs/placements { loose_tally_fits }
@@ -9,6 +10,7 @@ import ../proofs/ranks { ranking_keeps_arrows }
 import ../proofs/renaming { has_same_links, renaming_keeps_degree, renaming_keeps_tally }
 import ../proofs/totals { tallies_add_up, tallies_give_clustering }
 import ../shapes { Profile, Role, Shape, Tallies, new_profile, role_count }
+import ./links { Edge }
 import ./loose { loose_tallies }
 import ./numbering { Numbered, are_numbered }
 import ./overlaps { are_loose_tallies, exact_tallies, loose_tallies_give_exact_ones }
@@ -83,8 +85,6 @@ fn profile_of(
   new_profile(graph.degree(rank), exact_tallies(loose[rank]))
 }
 
-// Each set that forms a shape has the same number of nodes in each role, so any role gives its
-// count.
 pub fn shape_counts<Name: Key + Copy>(
   profiles: Map<Name, Profile>,
   network: ProofOnly<Network>,
@@ -108,6 +108,56 @@ pub fn shape_counts<Name: Key + Copy>(
   } by {
     profiles_add_up(profiles, network, role)
   }
+
+  counts_from_totals(totals, network)
+}
+
+// The same counts, for a graph whose nodes have no names. It keeps none of their profiles.
+pub fn unnamed_shape_counts(
+  node_count: u32,
+  edges: [Edge],
+  network: ProofOnly<Network>,
+) -> ShapeCounts {
+  proved require network.size() == node_count and are_edges_of(edges, network)
+  claim never panics
+  claim every shape: Shape { result[Int(shape)] == network.count(shape) }
+
+  graph = RankedGraph(node_count, edges)
+  proof ranking_keeps_arrows(network, edges, graph.ranks)
+  loose = loose_tallies(graph)
+
+  var totals = [i128(0); role_count]
+  for node in 0..node_count {
+    invariant every role: Role {
+      totals[Int(role)] == over_each(node, done => network.tally(done, role))
+        and 0 <= totals[Int(role)] <= node * most_triples
+    }
+
+    prove every role: Role { network.tally(node, role) <= most_triples } by {
+      tally_fits(network, node, role)
+    }
+
+    add_tallies(edit totals, profile_of(graph, loose, node, network))
+  }
+
+  prove every role: Role {
+    totals[Int(role)] == role.holders * network.count(role.shape)
+  } by {
+    tallies_add_up(network, role)
+  }
+
+  counts_from_totals(totals, network)
+}
+
+// Each set that forms a shape has the same number of nodes in each role, so any role gives its
+// count.
+fn counts_from_totals(totals: Tallies, network: ProofOnly<Network>) -> ShapeCounts {
+  proved require every role: Role {
+    totals[Int(role)] == role.holders * network.count(role.shape)
+  }
+
+  claim never panics
+  claim every shape: Shape { result[Int(shape)] == network.count(shape) }
 
   var counts = [i128(0); Shape.all.size]
   for role in Role.all { counts[Int(role.shape)] = totals[Int(role)] / role.holders }

@@ -3,8 +3,7 @@
 
 import parallel
 import ../counting/links { Edge, are_below }
-import ../counting/numbering { Numbered }
-import ../counting/profiles { profile_nodes, shape_counts }
+import ../counting/profiles { unnamed_shape_counts }
 import ../counting/triads { triad_counts }
 import ../figures { Figures, are_counts, compare_counts }
 import ../patterns { Triad }
@@ -119,16 +118,7 @@ pub fn shapes_in(node_count: u32, arrows: [Edge]) -> List<i128> {
   claim result.size == Shape.all.size and are_counts(result)
   claim every shape: Shape { result[Int(shape)] == network.count(shape) }
 
-  var numbers = Map<u32, u32>()
-  for node in 0..node_count {
-    invariant numbers.size == node
-      and every at in 0..node { numbers.key_at(at) == at and numbers.value_at(at) == at }
-
-    numbers[u32(node)] = u32(node)
-  }
-
-  profiles = profile_nodes(Numbered { numbers, edges: arrows }, proof_only(network))
-  counts = shape_counts(profiles, proof_only(network))
+  counts = unnamed_shape_counts(node_count, arrows, proof_only(network))
   prove every shape: Shape { network.count(shape) >= 0 } by {
     shape_count_is_natural(network, shape)
   }
