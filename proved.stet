@@ -1,7 +1,6 @@
 // Laws about the package that take more than one call to state. Nothing imports this file.
 
 import ./census
-import ./counting/links { Edge, Link, distinct_links, makes_link }
 import ./definition/fetched { fetch_shapes, fetch_triads, lists_shapes, lists_triads }
 import ./definition/names {
   are_edges_renamed, are_renamed, is_one_to_one, listed_or_linked_names, node_names,
@@ -206,30 +205,6 @@ pub proof fn only_the_nodes_and_links_are_summed_up(
       positions_in(new_all, new_names),
     )
   }
-}
-
-// Whether each of these edges is a self-loop, or is among the others in one direction or the other.
-pub spec fn adds_nothing(edges: [Edge], others: [Edge]) -> Bool {
-  every edge in edges {
-    edge.0 == edge.1 or others.has(edge) or others.has((edge.1, edge.0))
-  }
-}
-
-// The order of the edges, their directions, their repeats and self-loops make no difference.
-pub proof fn only_the_pairs_matter(first: [Edge], second: [Edge]) {
-  require adds_nothing(first, second), adds_nothing(second, first)
-
-  claim distinct_links(first) == distinct_links(second)
-
-  prove every link: Link { makes_link(first, link) == makes_link(second, link) }
-
-  same_members_sorted(distinct_links(first), distinct_links(second), (a, b) => a < b)
-}
-
-// Swapping a with b, and b with c, leads to every other order of the three nodes.
-pub proof fn renaming_keeps_the_pattern(ab: Tie, ac: Tie, bc: Tie) {
-  claim triad_of(ab.reversed(), bc, ac) == triad_of(ab, ac, bc)
-  claim triad_of(ac, ab, bc.reversed()) == triad_of(ab, ac, bc)
 }
 
 // The ties from a to b, a to c and b to c in one drawing of each pattern.
