@@ -14,6 +14,7 @@ import ./proofs/fetching {
   fetched_shapes_are_counted, fetched_triads_are_counted, real_shapes_are_counted,
   real_triads_are_counted,
 }
+import ./proofs/name_types  // This has its calls proved along with the laws.
 import ./proofs/naming { idle_edge_names_no_node, linked_nodes_are_no_more, renaming_keeps_order }
 import ./proofs/ranks { order_of_nodes_is_ignored }
 import ./proofs/renaming {
@@ -525,20 +526,4 @@ pub proof fn renaming_changes_no_figure(
   if start_of(edges, true) returns first and start_of(new_edges, true) returns second {
     same_arrows_are_listed_alike(first, second)
   }
-}
-
-// A generic function is proved for the types that it's called with. These calls have the claims in
-// census.stet proved for borrowed text, which is what names are when they're written in quotes.
-pub fn count_with_borrowed_names(edges: [(Str, Str)], nodes: [Str], seed: Int, number: Int) {
-  _ = census.count_shapes(edges, nodes).summary()
-  _ = census.count_triads(edges, nodes)
-  _ = census.shuffle_edges(edges, seed, number, nodes)
-  _ = census.shuffle_arrows(edges, seed, number, nodes)
-  _ = census.compare_shapes(edges, seed, number, nodes)
-  _ = census.compare_triads(edges, seed, number, nodes)
-}
-
-// No program here sums up a graph that's named by Texts, so this has `summary` proved for them.
-pub fn sum_up_with_owned_names(edges: [(Text, Text)], nodes: [Text]) {
-  _ = census.count_shapes(edges, nodes).summary()
 }
