@@ -1,4 +1,6 @@
-// Laws about the package that take more than one call to state. Nothing imports this file.
+// The package's laws, beyond what each call claims in census.stet. First come those that tie the
+// definition to the shapes, patterns and summaries in README.md, then what doesn't change a census,
+// and last those about comparisons. Nothing imports this file.
 
 import ./census
 import ./definition/fetched { fetch_shapes, fetch_triads, lists_shapes, lists_triads }
@@ -28,240 +30,7 @@ import ./shapes { Profile, Role, Shape }
 import ./shuffling/comparing { Population, shapes_by_shuffle, triads_by_shuffle }
 import ./shuffling/start { start_of }
 
-// Whether the list has different nodes of a graph, and among them all that have an edge to another.
-spec fn has_linked_nodes<Name: Key + Copy>(
-  listed: [Name],
-  edges: [(Name, Name)],
-  nodes: [Name],
-) -> Bool {
-  listed.all_distinct(name => name)
-    and (every name in listed { node_names(edges, nodes).has(name) })
-    and every (a, b) in edges { a == b or listed.has(a) and listed.has(b) }
-}
-
-spec fn joins<Name: Key + Copy>(edges: [(Name, Name)], a: Name, b: Name) -> Bool {
-  edges.has((a, b)) or edges.has((b, a))
-}
-
-// Two graphs have the same counts and profiles if they join the same pairs of different nodes,
-// where `names[i]` in the first is `new_names[i]` in the second. So their edges may differ in
-// order, direction, repeats and self-loops, even on nodes that only one of them has.
-pub proof fn only_the_links_matter(
-  edges: [(Int, Int)],
-  nodes: [Int],
-  names: [Int],
-  new_edges: [(Text, Text)],
-  new_nodes: [Text],
-  new_names: [Text],
-) {
-  require names.size == new_names.size and names.size <= u32.max_value()
-  require has_linked_nodes(names, edges, nodes), has_linked_nodes(new_names, new_edges, new_nodes)
-  require every a in 0..names.size, b in 0..a {
-    joins(edges, names[a], names[b]) == joins(new_edges, new_names[a], new_names[b])
-  }
-
-  claim if census.count_shapes(edges, nodes) returns before
-      and census.count_shapes(new_edges, new_nodes) returns after {
-    (every shape: Shape { before.count(shape) == after.count(shape) })
-      and every at in 0..names.size {
-        are_alike(before.profiles.get(names[at]), after.profiles.get(new_names[at]))
-      }
-  }
-
-  (all, new_all) = (node_names(edges, nodes), node_names(new_edges, new_nodes))
-  if all.size <= u32.max_value() and new_all.size <= u32.max_value() {
-    common = network_of(names, edges)
-    (network, numbers) = (network_of(all, edges), positions_in(all, names))
-    (new_network, new_numbers) = (network_of(new_all, new_edges), positions_in(new_all, new_names))
-    linked_nodes_are_enough(common, all, edges, names)
-    linked_nodes_are_enough(common, new_all, new_edges, new_names)
-    prove every shape: Shape { network.count(shape) == new_network.count(shape) } by {
-      renaming_keeps_count(common, network, numbers, shape)
-      renaming_keeps_count(common, new_network, new_numbers, shape)
-    }
-
-    prove every at in 0..names.size {
-      network.degree(numbers[at]) == new_network.degree(new_numbers[at])
-    } by {
-      renaming_keeps_degree(common, network, numbers, at)
-      renaming_keeps_degree(common, new_network, new_numbers, at)
-    }
-
-    prove every at in 0..names.size, role: Role {
-      network.tally(numbers[at], role) == new_network.tally(new_numbers[at], role)
-    } by {
-      renaming_keeps_tally(common, network, numbers, at, role)
-      renaming_keeps_tally(common, new_network, new_numbers, at, role)
-    }
-
-    prove if census.count_shapes(edges, nodes) returns before {
-      every at in 0..names.size {
-        before.profiles.get(names[at]) == before.profiles.value_at(numbers[at])
-      }
-    }
-
-    prove if census.count_shapes(new_edges, new_nodes) returns after {
-      every at in 0..names.size {
-        after.profiles.get(new_names[at]) == after.profiles.value_at(new_numbers[at])
-      }
-    }
-  }
-}
-
-spec fn are_alike(first: Profile?, second: Profile?) -> Bool {
-  first is some(a)
-    and second is some(b)
-    and a.degree == b.degree
-    and every role: Role { a.tally(role) == b.tally(role) }
-}
-
-// The same for two directed graphs. Here `names` and `new_names` have all of their nodes, which
-// leaves out any name that's only in self-loops.
-pub proof fn only_the_arrows_matter(
-  arrows: [(Int, Int)],
-  nodes: [Int],
-  names: [Int],
-  new_arrows: [(Text, Text)],
-  new_nodes: [Text],
-  new_names: [Text],
-) {
-  require names.size == new_names.size and names.size <= u32.max_value()
-  require is_permutation(names, listed_or_linked_names(arrows, nodes)),
-    is_permutation(new_names, listed_or_linked_names(new_arrows, new_nodes))
-  require every a in 0..names.size, b in 0..names.size {
-    a == b or arrows.has((names[a], names[b])) == new_arrows.has((new_names[a], new_names[b]))
-  }
-
-  claim if census.count_triads(arrows, nodes) returns before
-      and census.count_triads(new_arrows, new_nodes) returns after {
-    every triad: Triad { before.count(triad) == after.count(triad) }
-  }
-
-  common = network_of(names, arrows)
-  prove every triad: Triad {
-    network_of(listed_or_linked_names(arrows, nodes), arrows).count_pattern(triad)
-      == network_of(listed_or_linked_names(new_arrows, new_nodes), new_arrows).count_pattern(triad)
-  } by {
-    order_of_nodes_is_ignored(common, listed_or_linked_names(arrows, nodes), arrows, names, triad)
-    order_of_nodes_is_ignored(
-      common,
-      listed_or_linked_names(new_arrows, new_nodes),
-      new_arrows,
-      new_names,
-      triad,
-    )
-  }
-}
-
-// A summary is that of the nodes that are listed or linked, as in a directed census.
-pub proof fn a_summary_is_as_defined(edges: [(Int, Int)], nodes: [Int]) {
-  spec names = listed_or_linked_names(edges, nodes)
-
-  claim if census.count_shapes(edges, nodes) returns found {
-    is_summary_of(found.summary(), network_of(names, edges))
-  }
-
-  if node_names(edges, nodes).size <= u32.max_value() {
-    listed_or_linked_nodes_are_summed(edges, nodes)
-  }
-}
-
-// Two graphs have the same summary, to the last digit, if they have the same nodes and join the
-// same pairs of them. So their edges may differ in order, direction, repeats and self-loops, even
-// on names that only one of them has.
-pub proof fn only_the_nodes_and_links_are_summed_up(
-  edges: [(Int, Int)],
-  nodes: [Int],
-  names: [Int],
-  new_edges: [(Text, Text)],
-  new_nodes: [Text],
-  new_names: [Text],
-) {
-  spec all = listed_or_linked_names(edges, nodes)
-  spec new_all = listed_or_linked_names(new_edges, new_nodes)
-
-  require names.size == new_names.size and names.size <= u32.max_value()
-  require is_permutation(names, all), is_permutation(new_names, new_all)
-  require every a in 0..names.size, b in 0..a {
-    joins(edges, names[a], names[b]) == joins(new_edges, new_names[a], new_names[b])
-  }
-
-  claim if census.count_shapes(edges, nodes) returns before
-      and census.count_shapes(new_edges, new_nodes) returns after {
-    identical(before.summary(), after.summary())
-  }
-
-  common = network_of(names, edges)
-  permutation_distinct(names, all, name => name)
-  permutation_distinct(new_names, new_all, name => name)
-  linked_nodes_are_enough(common, all, edges, names)
-  linked_nodes_are_enough(common, new_all, new_edges, new_names)
-  if census.count_shapes(edges, nodes) returns before
-      and census.count_shapes(new_edges, new_nodes) returns after {
-    order_keeps_summary(before.summary(), common, network_of(all, edges), positions_in(all, names))
-    order_keeps_summary(
-      after.summary(),
-      common,
-      network_of(new_all, new_edges),
-      positions_in(new_all, new_names),
-    )
-  }
-}
-
-// The ties from a to b, a to c and b to c in one drawing of each pattern.
-table drawing(triad: Triad) -> (Tie, Tie, Tie) {
-  :empty           => (:apart, :apart, :apart)
-  :lone_arrow      => (:outgoing, :apart, :apart)
-  :lone_mutual     => (:mutual, :apart, :apart)
-  :fan_out         => (:incoming, :apart, :outgoing)
-  :fan_in          => (:outgoing, :apart, :incoming)
-  :chain           => (:outgoing, :apart, :outgoing)
-  :mutual_in       => (:mutual, :apart, :incoming)
-  :mutual_out      => (:mutual, :apart, :outgoing)
-  :feed_forward    => (:outgoing, :outgoing, :outgoing)
-  :cycle           => (:outgoing, :incoming, :outgoing)
-  :double_mutual   => (:mutual, :apart, :mutual)
-  :closed_fan_out  => (:incoming, :mutual, :outgoing)
-  :closed_fan_in   => (:outgoing, :mutual, :incoming)
-  :closed_chain    => (:outgoing, :mutual, :outgoing)
-  :almost_complete => (:mutual, :outgoing, :mutual)
-  :complete        => (:mutual, :mutual, :mutual)
-}
-
-// Three nodes get a pattern exactly when, in some order, they match its drawing.
-pub proof fn the_pattern_is_the_one_drawn(ab: Tie, ac: Tie, bc: Tie, triad: Triad) {
-  spec ba = ab.reversed()
-  spec ca = ac.reversed()
-  spec cb = bc.reversed()
-  spec drawn = drawing(triad)
-
-  claim (triad_of(ab, ac, bc) == triad)
-    == (drawn == (ab, ac, bc)
-      or drawn == (ac, ab, cb)
-      or drawn == (ba, bc, ac)
-      or drawn == (bc, ba, ca)
-      or drawn == (ca, cb, ab)
-      or drawn == (cb, ca, ba))
-}
-
-// Each tie is the one that has those arrows.
-claim every out: Bool, back: Bool {
-  tie_with(out, back).has_arrow_out == out and tie_with(out, back).has_arrow_in == back
-}
-
-// No set of three nodes is lost or counted twice in a directed graph.
-pub proof fn pattern_counts_add_up(arrows: [(Int, Int)], nodes: [Int]) {
-  spec n = listed_or_linked_names(arrows, nodes).size
-
-  claim if census.count_triads(arrows, nodes) returns found {
-    Triad.all.all(triad => found.count(triad) >= 0)
-      and 6 * Triad.all.sum(triad => found.count(triad)) == n * (n - 1) * (n - 2)
-  }
-
-  if n <= u32.max_value() {
-    patterns_add_up(network_of(listed_or_linked_names(arrows, nodes), arrows))
-  }
-}
+// ---- 1. Shapes and roles ----
 
 // The links in one drawing of each role's shape, in which the node 0 has that role.
 table role_drawing(role: Role) -> List<(Int, Int)> {
@@ -356,6 +125,249 @@ pub proof fn just_the_connected_sets_have_shapes(network: Network, a: Int, b: In
       and (ab or ac or bd or cd))
 }
 
+// ---- 2. Directed patterns ----
+
+// Each tie is the one that has those arrows.
+claim every out: Bool, back: Bool {
+  tie_with(out, back).has_arrow_out == out and tie_with(out, back).has_arrow_in == back
+}
+
+// The ties from a to b, a to c and b to c in one drawing of each pattern.
+table drawing(triad: Triad) -> (Tie, Tie, Tie) {
+  :empty           => (:apart, :apart, :apart)
+  :lone_arrow      => (:outgoing, :apart, :apart)
+  :lone_mutual     => (:mutual, :apart, :apart)
+  :fan_out         => (:incoming, :apart, :outgoing)
+  :fan_in          => (:outgoing, :apart, :incoming)
+  :chain           => (:outgoing, :apart, :outgoing)
+  :mutual_in       => (:mutual, :apart, :incoming)
+  :mutual_out      => (:mutual, :apart, :outgoing)
+  :feed_forward    => (:outgoing, :outgoing, :outgoing)
+  :cycle           => (:outgoing, :incoming, :outgoing)
+  :double_mutual   => (:mutual, :apart, :mutual)
+  :closed_fan_out  => (:incoming, :mutual, :outgoing)
+  :closed_fan_in   => (:outgoing, :mutual, :incoming)
+  :closed_chain    => (:outgoing, :mutual, :outgoing)
+  :almost_complete => (:mutual, :outgoing, :mutual)
+  :complete        => (:mutual, :mutual, :mutual)
+}
+
+// Three nodes get a pattern exactly when, in some order, they match its drawing.
+pub proof fn the_pattern_is_the_one_drawn(ab: Tie, ac: Tie, bc: Tie, triad: Triad) {
+  spec ba = ab.reversed()
+  spec ca = ac.reversed()
+  spec cb = bc.reversed()
+  spec drawn = drawing(triad)
+
+  claim (triad_of(ab, ac, bc) == triad)
+    == (drawn == (ab, ac, bc)
+      or drawn == (ac, ab, cb)
+      or drawn == (ba, bc, ac)
+      or drawn == (bc, ba, ca)
+      or drawn == (ca, cb, ab)
+      or drawn == (cb, ca, ba))
+}
+
+// No set of three nodes is lost or counted twice in a directed graph.
+pub proof fn pattern_counts_add_up(arrows: [(Int, Int)], nodes: [Int]) {
+  spec n = listed_or_linked_names(arrows, nodes).size
+
+  claim if census.count_triads(arrows, nodes) returns found {
+    Triad.all.all(triad => found.count(triad) >= 0)
+      and 6 * Triad.all.sum(triad => found.count(triad)) == n * (n - 1) * (n - 2)
+  }
+
+  if n <= u32.max_value() {
+    patterns_add_up(network_of(listed_or_linked_names(arrows, nodes), arrows))
+  }
+}
+
+// ---- 3. Summaries ----
+
+// A summary is that of the nodes that are listed or linked, as in a directed census.
+pub proof fn a_summary_is_as_defined(edges: [(Int, Int)], nodes: [Int]) {
+  spec names = listed_or_linked_names(edges, nodes)
+
+  claim if census.count_shapes(edges, nodes) returns found {
+    is_summary_of(found.summary(), network_of(names, edges))
+  }
+
+  if node_names(edges, nodes).size <= u32.max_value() {
+    listed_or_linked_nodes_are_summed(edges, nodes)
+  }
+}
+
+// ---- 4. What doesn't change a census or a summary ----
+
+// Whether the list has different nodes of a graph, and among them all that have an edge to another.
+spec fn has_linked_nodes<Name: Key + Copy>(
+  listed: [Name],
+  edges: [(Name, Name)],
+  nodes: [Name],
+) -> Bool {
+  listed.all_distinct(name => name)
+    and (every name in listed { node_names(edges, nodes).has(name) })
+    and every (a, b) in edges { a == b or listed.has(a) and listed.has(b) }
+}
+
+spec fn joins<Name: Key + Copy>(edges: [(Name, Name)], a: Name, b: Name) -> Bool {
+  edges.has((a, b)) or edges.has((b, a))
+}
+
+spec fn are_alike(first: Profile?, second: Profile?) -> Bool {
+  first is some(a)
+    and second is some(b)
+    and a.degree == b.degree
+    and every role: Role { a.tally(role) == b.tally(role) }
+}
+
+// Two graphs have the same counts and profiles if they join the same pairs of different nodes,
+// where `names[i]` in the first is `new_names[i]` in the second. So their edges may differ in
+// order, direction, repeats and self-loops, even on nodes that only one of them has.
+pub proof fn only_the_links_matter(
+  edges: [(Int, Int)],
+  nodes: [Int],
+  names: [Int],
+  new_edges: [(Text, Text)],
+  new_nodes: [Text],
+  new_names: [Text],
+) {
+  require names.size == new_names.size and names.size <= u32.max_value()
+  require has_linked_nodes(names, edges, nodes), has_linked_nodes(new_names, new_edges, new_nodes)
+  require every a in 0..names.size, b in 0..a {
+    joins(edges, names[a], names[b]) == joins(new_edges, new_names[a], new_names[b])
+  }
+
+  claim if census.count_shapes(edges, nodes) returns before
+      and census.count_shapes(new_edges, new_nodes) returns after {
+    (every shape: Shape { before.count(shape) == after.count(shape) })
+      and every at in 0..names.size {
+        are_alike(before.profiles.get(names[at]), after.profiles.get(new_names[at]))
+      }
+  }
+
+  (all, new_all) = (node_names(edges, nodes), node_names(new_edges, new_nodes))
+  if all.size <= u32.max_value() and new_all.size <= u32.max_value() {
+    common = network_of(names, edges)
+    (network, numbers) = (network_of(all, edges), positions_in(all, names))
+    (new_network, new_numbers) = (network_of(new_all, new_edges), positions_in(new_all, new_names))
+    linked_nodes_are_enough(common, all, edges, names)
+    linked_nodes_are_enough(common, new_all, new_edges, new_names)
+    prove every shape: Shape { network.count(shape) == new_network.count(shape) } by {
+      renaming_keeps_count(common, network, numbers, shape)
+      renaming_keeps_count(common, new_network, new_numbers, shape)
+    }
+
+    prove every at in 0..names.size {
+      network.degree(numbers[at]) == new_network.degree(new_numbers[at])
+    } by {
+      renaming_keeps_degree(common, network, numbers, at)
+      renaming_keeps_degree(common, new_network, new_numbers, at)
+    }
+
+    prove every at in 0..names.size, role: Role {
+      network.tally(numbers[at], role) == new_network.tally(new_numbers[at], role)
+    } by {
+      renaming_keeps_tally(common, network, numbers, at, role)
+      renaming_keeps_tally(common, new_network, new_numbers, at, role)
+    }
+
+    prove if census.count_shapes(edges, nodes) returns before {
+      every at in 0..names.size {
+        before.profiles.get(names[at]) == before.profiles.value_at(numbers[at])
+      }
+    }
+
+    prove if census.count_shapes(new_edges, new_nodes) returns after {
+      every at in 0..names.size {
+        after.profiles.get(new_names[at]) == after.profiles.value_at(new_numbers[at])
+      }
+    }
+  }
+}
+
+// The same for two directed graphs. Here `names` and `new_names` have all of their nodes, which
+// leaves out any name that's only in self-loops.
+pub proof fn only_the_arrows_matter(
+  arrows: [(Int, Int)],
+  nodes: [Int],
+  names: [Int],
+  new_arrows: [(Text, Text)],
+  new_nodes: [Text],
+  new_names: [Text],
+) {
+  require names.size == new_names.size and names.size <= u32.max_value()
+  require is_permutation(names, listed_or_linked_names(arrows, nodes)),
+    is_permutation(new_names, listed_or_linked_names(new_arrows, new_nodes))
+  require every a in 0..names.size, b in 0..names.size {
+    a == b or arrows.has((names[a], names[b])) == new_arrows.has((new_names[a], new_names[b]))
+  }
+
+  claim if census.count_triads(arrows, nodes) returns before
+      and census.count_triads(new_arrows, new_nodes) returns after {
+    every triad: Triad { before.count(triad) == after.count(triad) }
+  }
+
+  common = network_of(names, arrows)
+  prove every triad: Triad {
+    network_of(listed_or_linked_names(arrows, nodes), arrows).count_pattern(triad)
+      == network_of(listed_or_linked_names(new_arrows, new_nodes), new_arrows).count_pattern(triad)
+  } by {
+    order_of_nodes_is_ignored(common, listed_or_linked_names(arrows, nodes), arrows, names, triad)
+    order_of_nodes_is_ignored(
+      common,
+      listed_or_linked_names(new_arrows, new_nodes),
+      new_arrows,
+      new_names,
+      triad,
+    )
+  }
+}
+
+// Two graphs have the same summary, to the last digit, if they have the same nodes and join the
+// same pairs of them. So their edges may differ in order, direction, repeats and self-loops, even
+// on names that only one of them has.
+pub proof fn only_the_nodes_and_links_are_summed_up(
+  edges: [(Int, Int)],
+  nodes: [Int],
+  names: [Int],
+  new_edges: [(Text, Text)],
+  new_nodes: [Text],
+  new_names: [Text],
+) {
+  spec all = listed_or_linked_names(edges, nodes)
+  spec new_all = listed_or_linked_names(new_edges, new_nodes)
+
+  require names.size == new_names.size and names.size <= u32.max_value()
+  require is_permutation(names, all), is_permutation(new_names, new_all)
+  require every a in 0..names.size, b in 0..a {
+    joins(edges, names[a], names[b]) == joins(new_edges, new_names[a], new_names[b])
+  }
+
+  claim if census.count_shapes(edges, nodes) returns before
+      and census.count_shapes(new_edges, new_nodes) returns after {
+    identical(before.summary(), after.summary())
+  }
+
+  common = network_of(names, edges)
+  permutation_distinct(names, all, name => name)
+  permutation_distinct(new_names, new_all, name => name)
+  linked_nodes_are_enough(common, all, edges, names)
+  linked_nodes_are_enough(common, new_all, new_edges, new_names)
+  if census.count_shapes(edges, nodes) returns before
+      and census.count_shapes(new_edges, new_nodes) returns after {
+    order_keeps_summary(before.summary(), common, network_of(all, edges), positions_in(all, names))
+    order_keeps_summary(
+      after.summary(),
+      common,
+      network_of(new_all, new_edges),
+      positions_in(new_all, new_names),
+    )
+  }
+}
+
+// ---- 5. Comparisons ----
+
 // A comparison has the figures of the counts that a caller gets by fetching each of its shuffles.
 pub proof fn shapes_are_compared_with_the_fetched_shuffles(
   edges: [(Int, Int)],
@@ -439,6 +451,48 @@ pub proof fn triads_are_compared_with_the_fetched_shuffles(
   }
 }
 
+// ---- 6. What doesn't change a comparison ----
+
+// For one seed, giving the nodes other names changes no figure of either comparison.
+pub proof fn renaming_changes_no_figure(
+  edges: [(Int, Int)],
+  nodes: [Int],
+  new_edges: [(Text, Text)],
+  new_nodes: [Text],
+  new_names: Map<Int, Text>,
+  seed: Int,
+  shuffles: Int,
+) {
+  require is_one_to_one(new_names),
+    are_edges_renamed(edges, new_edges, new_names),
+    are_renamed(nodes, new_nodes, new_names)
+
+  claim if census.compare_shapes(edges, seed, shuffles, nodes) returns before
+      and census.compare_shapes(new_edges, seed, shuffles, new_nodes) returns after {
+    identical(before, after)
+  }
+
+  claim if census.compare_triads(edges, seed, shuffles, nodes) returns before
+      and census.compare_triads(new_edges, seed, shuffles, new_nodes) returns after {
+    identical(before, after)
+  }
+
+  renaming_keeps_order(edges, [], new_edges, [], new_names)
+  renaming_keeps_order(edges, nodes, new_edges, new_nodes, new_names)
+  (names, renamed) = (linked_names(edges), linked_names(new_edges))
+  prove every a in 0..names.size, b in 0..names.size {
+    edges.has((names[a], names[b])) == new_edges.has((renamed[a], renamed[b]))
+  }
+
+  if start_of(edges, false) returns first and start_of(new_edges, false) returns second {
+    same_arrows_are_listed_alike(first, second)
+  }
+
+  if start_of(edges, true) returns first and start_of(new_edges, true) returns second {
+    same_arrows_are_listed_alike(first, second)
+  }
+}
+
 // A self-loop anywhere changes no figure, and nor does a repeat of an earlier edge, either way
 // round.
 pub proof fn idle_edges_change_no_figure(
@@ -485,45 +539,6 @@ pub proof fn idle_arrows_change_no_figure(
   idle_edge_names_no_node(arrows, [], at, arrow)
   idle_edge_names_no_node(arrows, nodes, at, arrow)
   if start_of(arrows, true) returns first and start_of(longer, true) returns second {
-    same_arrows_are_listed_alike(first, second)
-  }
-}
-
-pub proof fn renaming_changes_no_figure(
-  edges: [(Int, Int)],
-  nodes: [Int],
-  new_edges: [(Text, Text)],
-  new_nodes: [Text],
-  new_names: Map<Int, Text>,
-  seed: Int,
-  shuffles: Int,
-) {
-  require is_one_to_one(new_names),
-    are_edges_renamed(edges, new_edges, new_names),
-    are_renamed(nodes, new_nodes, new_names)
-
-  claim if census.compare_shapes(edges, seed, shuffles, nodes) returns before
-      and census.compare_shapes(new_edges, seed, shuffles, new_nodes) returns after {
-    identical(before, after)
-  }
-
-  claim if census.compare_triads(edges, seed, shuffles, nodes) returns before
-      and census.compare_triads(new_edges, seed, shuffles, new_nodes) returns after {
-    identical(before, after)
-  }
-
-  renaming_keeps_order(edges, [], new_edges, [], new_names)
-  renaming_keeps_order(edges, nodes, new_edges, new_nodes, new_names)
-  (names, renamed) = (linked_names(edges), linked_names(new_edges))
-  prove every a in 0..names.size, b in 0..names.size {
-    edges.has((names[a], names[b])) == new_edges.has((renamed[a], renamed[b]))
-  }
-
-  if start_of(edges, false) returns first and start_of(new_edges, false) returns second {
-    same_arrows_are_listed_alike(first, second)
-  }
-
-  if start_of(edges, true) returns first and start_of(new_edges, true) returns second {
     same_arrows_are_listed_alike(first, second)
   }
 }
