@@ -1,9 +1,8 @@
 # census
-A Stet package that counts every connected three- and four-node shape in a network, exactly. It gives each node a tally of the positions that it holds and a clustering score, sums up the whole network in six numbers, and gives a directed graph a census of its three-node patterns. It can also say whether a count is unusual, by comparing it with shuffled networks of the same degrees.
+Two networks with the same number of links can have very different local textures. This Stet package measures that texture, by counting every connected three- and four-node shape exactly. It gives each node a tally of the positions that it holds and a clustering score, sums up the whole network in six numbers, and gives a directed graph a census of its three-node patterns. It can also say whether a count is unusual, by comparing it with shuffled networks of the same degrees.
 
-**A seed's shuffles changed on 2027-01-07,** and so did the figures of comparisons. Before then, networks with large hubs, a few one-way arrows among mutual pairs, pecking orders and nested networks got unfair shuffles, so work out any figures for those again. For other networks, expect other shuffles too, and keep the earlier version if you need to repeat a paper's figures exactly. Counts, profiles and summaries haven't changed.
-
-Add it to your program with `stet add PATH_TO_THIS_FOLDER local/census`, and pass it your edges:
+## Take a census
+Add the package to your program with `stet add PATH_TO_THIS_FOLDER local/census`, and pass it your edges:
 
 ```stet
 import local/census
@@ -25,8 +24,57 @@ fn main() {
 }
 ```
 
-demo/main.stet is a longer program, which compares two networks.
+demo/main.stet is a longer program, which takes the censuses of two networks.
 
+A node's name can be anything that a Map can have as a key. Repeated edges and self-loops change no count. If a node has no edge to another, list it in `nodes`, as in `count_shapes(edges, nodes: ["ed"])`. An unlisted name that's only in self-loops gets a profile of zeros from `count_shapes`, but isn't a node to `summary()` or `count_triads`.
+
+## Ask whether a count is unusual
+A comparison takes the census of shuffles, which are random networks in which every node keeps its degree. In a directed one, each node keeps its one-way arrows out, its one-way arrows in and its mutual pairs.
+
+```stet
+import local/census
+
+fn main() {
+  edges = [("ann", "bo"), ("bo", "cy"), ("cy", "ann"), ("di", "ed"), ("ed", "flo"), ("flo", "di")]
+
+  triangle = census.compare_shapes(edges, seed: 7, shuffles: 1_000).figures(:triangle)
+  Console.print("{triangle.count} against {triangle.mean}")  // 2 against 0.266
+  Console.print("{triangle.at_least} shuffles had as many")  // 133 shuffles had as many
+  if triangle.z_score is some(z) { Console.print("z = {z.to_fixed(2)}") }  // z = 2.55
+
+  // The first of those shuffles, which is a ring of six.
+  Console.print("{census.shuffle_edges(edges, seed: 7, number: 0)}")
+}
+```
+
+A large count needn't be unusual. Zachary's karate club has 45 triangles, but 2,000 shuffles with seed 7 have a mean of 39.4 and a deviation of 4.4, which is a z-score of only 1.26.
+
+Each shape or pattern gets these figures.
+
+| Figure | What it is |
+|-|-|
+| `count` | The real count |
+| `mean`, `deviation` | The mean of the shuffles' counts, and their standard deviation, dividing by one less than the number of shuffles |
+| `z_score` | The count minus the mean, divided by the deviation. It's `none` if the deviation is 0 |
+| `at_least`, `at_most` | How many shuffles had at least the real count, and how many had at most |
+| `scaled_score` | The z-score divided by the square root of the sum of the squared z-scores. Only connected shapes or patterns that have a z-score enter that sum and get one. It's `none` for the rest, and for all if the sum is 0 |
+
+`mean` is an F64, so it rounds above 2^53. Deviations and z-scores are worked out from exact differences, and stay accurate there.
+
+Shuffles are numbered from 0. The same edges, seed and number give the same shuffle on any number of cores, however many you ask for. Renaming nodes, repeating an edge later in the list and adding self-loops change no figure, but reordering or reversing edges may draw other shuffles. `nodes` belong to every shuffle, and don't change which is drawn.
+
+## Before you rely on a comparison
+**Two kinds of network are known to get unfair shuffles, and so can get wrong figures.** Both examples are from slow/kinds.stet, with seed 7.
+- **A directed network with a dense core of 200 nodes may not be fully mixed.** For each b below 2,000 and each a below b, take a→b if b < 200, or if a < 200 and b − a is a multiple of 20. Then add b→a for each of those whose a + b is a multiple of 5. With 100 shuffles, `chain` gets a mean of 1,021,400 and a deviation of 1,470. Starting from a network that was shuffled 200 times over, the mean is 1.4 deviations lower.
+- **A directed network with very few arrangements can favor the original and those near it,** even with nine nodes and no hub. Take a→b for all a < b from 0 to 11, but for 0→5, 1→4 and 3→6. Add 1→0, 6→0, 6→3, 6→5 and 8→6. It has six arrangements. Of 2,000 shuffles, 482 are the original, and two of the arrangements get only 5 between them. It's still uneven without the nodes 9 to 11. If the arrows that have to move at once span more than 12 nodes, some arrangements may never be reached.
+
+The other networks that were measured looked fair, though a modest bias could have gone unseen. [MEASUREMENTS.md](MEASUREMENTS.md) has the results, and says how shuffles are made. To check your own network, shuffle a shuffle a few hundred times over and see whether the means move. Once isn't enough, and no number will reveal arrangements that are never reached.
+
+**A shape that shuffles almost never have can swamp the scaled scores.** Its deviation is tiny, so its z-score can be huge, and every other scaled score shrinks to make room. For example, link each i from 0 to 9,999 to (i + 1) mod 10,000 and then to (i + 2) mod 10,000, and compare that with 100 shuffles. With seed 1, no shuffle has a diamond, so the diamond gets no scaled score and the triangle's is 0.562. With seed 7, one shuffle has one diamond, so the diamond's scaled score is 0.996 and the triangle's falls to 0.047. Look for means near 0 before you compare scaled scores.
+
+**A seed's shuffles changed on 2027-01-07,** and so did the figures of comparisons. Before then, networks with large hubs, a few one-way arrows among mutual pairs, pecking orders and nested networks got unfair shuffles, so work out any figures for those again. For other networks, expect other shuffles too, and keep the earlier version if you need to repeat a paper's figures exactly. Counts, profiles and summaries haven't changed.
+
+## The calls
 | Call | What it gives |
 |-|-|
 | `count_shapes(edges, nodes = [])` | The census of an undirected graph |
@@ -41,7 +89,7 @@ demo/main.stet is a longer program, which compares two networks.
 | `shuffle_edges(edges, seed, number, nodes = [])` | The edges of one shuffle of an undirected graph |
 | `shuffle_arrows(arrows, seed, number, nodes = [])` | The arrows of one shuffle of a directed graph |
 
-A name can be anything that a Map can have as a key. Repeated edges and self-loops change no count. List a node in `nodes` if it has no edge to another. A name that's only in self-loops gets a profile of zeros from `count_shapes`, but isn't a node to `summary()` or `count_triads`. Counts of shapes and patterns are `i128`s, since one hub of 4 million neighbors has too many stars for an Int. Every call fails with `TooManyNodes` above 4,294,967,295. The only other failure is `TooFewShuffles`, for a comparison of fewer than two.
+Counts of shapes and patterns are `i128`s, since one hub of 4 million neighbors has too many stars for an Int. Every call fails with `TooManyNodes` above 4,294,967,295 nodes. The only other failure is `TooFewShuffles`, for a comparison of fewer than two.
 
 ## Shapes and roles
 A set of nodes counts once, under the shape that all of its edges form. So a triangle isn't also three wedges. `Shape.all` and `Role.all` list these, and the numbers are the usual graphlet orbits.
@@ -87,105 +135,13 @@ Papers call both of the last two "the clustering coefficient", but mean clusteri
 | `mutual_in` | 111D | a↔b←c | `almost_complete` | 210 | a↔b↔c, a→c |
 | `mutual_out` | 111U | a↔b→c | `complete` | 300 | a↔b↔c↔a |
 
-## Is a count unusual?
-A comparison takes the census of shuffles, which are random networks in which every node keeps its degree. In a directed one, each node keeps its one-way arrows out, its one-way arrows in and its mutual pairs.
-
-```stet
-import local/census
-
-fn main() {
-  edges = [("ann", "bo"), ("bo", "cy"), ("cy", "ann"), ("di", "ed"), ("ed", "flo"), ("flo", "di")]
-
-  triangle = census.compare_shapes(edges, seed: 7, shuffles: 1_000).figures(:triangle)
-  Console.print("{triangle.count} against {triangle.mean}")  // 2 against 0.266
-  Console.print("{triangle.at_least} shuffles had as many")  // 133 shuffles had as many
-  if triangle.z_score is some(z) { Console.print("z = {z.to_fixed(2)}") }  // z = 2.55
-
-  // The first of those shuffles, which is a ring of six.
-  Console.print("{census.shuffle_edges(edges, seed: 7, number: 0)}")
-}
-```
-
-So the karate club's 45 triangles aren't many: 2,000 shuffles with seed 7 have a mean of 39.4 and a deviation of 4.4, which is a z-score of 1.26.
-
-| Figure | What it is |
-|-|-|
-| `count` | The real count |
-| `mean`, `deviation` | The mean of the shuffles' counts, and their standard deviation, dividing by one less than the number of shuffles |
-| `z_score` | The count minus the mean, divided by the deviation. It's `none` if the deviation is 0 |
-| `at_least`, `at_most` | How many shuffles had at least the real count, and how many had at most |
-| `scaled_score` | The z-score divided by the square root of the sum of the squared z-scores. Only connected shapes or patterns that have a z-score enter that sum and get one. It's `none` for the rest, and for all if the sum is 0 |
-
-`mean` is an F64, so it rounds above 2^53. Deviations and z-scores are worked out from exact differences, and stay accurate there.
-
-Shuffles are numbered from 0. The same edges, seed and number give the same shuffle on any number of cores, however many you ask for. Renaming nodes, repeating an edge later in the list and adding self-loops change no figure, but reordering or reversing edges may draw other shuffles. `nodes` belong to every shuffle, and don't change which is drawn.
-
-### How fair the shuffles are
-Each shuffle is mixed afresh from the original, in rounds of five kinds of move. Every move is as likely as the one that undoes it, so long mixing favors no network.
-- **Swaps.** Two random links exchange ends, with one try for every two links. In a dense network, the gaps are swapped instead. A rare kind of link gets more tries, and where hubs hold most of the links, so do the rest.
-- **Trades.** Nodes of like degrees pair off, and deal out afresh the neighbors that they don't share. This also reverses cycles of three arrows, and turns a→b→c→d into a→c→b→d, which swaps can't do.
-- **Sweeps.** Nodes pair off for small trades, first at random and then ever closer in degrees. These are for pecking orders and nested networks, and for the few nodes that have a rare kind of link.
-- **Recasts,** if there are hubs and one-way arrows. A hub's link changes its direction, or changes between one-way and mutual, and three other links make up for it.
-- **Detours,** if there are one-way arrows. Within groups of 12 nodes, links are swapped through self-loops and repeats until there are none again.
-
-A large, sparse network gets 12 rounds, and a small or dense one up to 112. One whose degrees plainly allow no other arrangement, such as a star or a clique, gets none.
-
-Three programs measure the result. Gaps are in standard errors, and chance alone seldom takes one past 4.
-- **slow/fairness.stet** lists every arrangement of a random network that has from 2 to 100, and tests whether at least 200 shuffles fall on them evenly. They did for all 1,684 undirected and 1,847 directed networks of 4 to 7 nodes, and for all 79 pecking orders of 20 nodes. With six nodes under a hub of 100 more leaves, they did for all 76 undirected and 91 directed ones.
-- **slow/texture.stet** takes 17 strongly textured networks of about 5,000 to 12,000 edges, such as circles, cliques, hubs and dense cores. It compares the mean counts and surviving edges of 200 shuffles with those of 200 that were mixed five times as long. The largest gap was 2.4.
-- **slow/kinds.stet** takes the kinds that are hardest to shuffle, as tests/hard_networks.stet builds them. It compares 1,000 shuffles with 1,000 from long chains, in which each is a shuffle of the one before. The table shows one count's mean and deviation, and the largest gap in the mean or variance of any count.
-
-| Network | Count | Shuffles | Long chains | Gap |
-|-|-|-|-|-|
-| 5 hubs, 2,000 nodes | `clique` | 107.0 ± 18.3 | 108.5 ± 18.7 | 2.0 |
-| 5 hubs, 40,000 nodes | `clique` | 138.6 ± 16.2 | 139.2 ± 15.9 | 1.2 |
-| 10 hubs, 20,000 nodes | `clique` | 11,120 ± 451 | 11,151 ± 460 | 1.9 |
-| 5 hubs, 4,000 nodes, arrows either way or both | 300 | 8.5 ± 4.4 | 8.7 ± 4.3 | 2.1 |
-| One hub, 1,000 neighbors | `square` | 1.4 ± 1.6 | 1.4 ± 1.6 | 2.0 |
-| One hub, 3,000 neighbors | `square` | 1.4 ± 1.7 | 1.5 ± 1.7 | 1.8 |
-| One hub, 40,000 neighbors | `square` | 1.4 ± 1.8 | 1.5 ± 1.8 | 1.2 |
-| A pecking order of 60, with 10 draws | 120C | 57.6 ± 10.9 | 57.7 ± 10.8 | 0.8 |
-| A pecking order of 200, with 10 draws | 120C | 54.0 ± 9.4 | 53.3 ± 8.9 | 1.9 |
-| A pecking order of 400, with 10 draws | 120C | 53.7 ± 8.9 | 53.9 ± 9.5 | 2.0 |
-| A pecking order of 150, with 60 draws | 120C | 676.3 ± 53.0 | 672.1 ± 53.0 | 1.7 |
-| Nested, 100 nodes | `path` | 328.3 ± 18.2 | 329.1 ± 18.5 | 1.9 |
-| Nested, 200 nodes | `path` | 681.0 ± 28.1 | 679.7 ± 28.0 | 1.8 |
-| Nested, 800 nodes, with 200 shuffles | `path` | 2,785 ± 54 | 2,783 ± 55 | 1.8 |
-
-It also adds 30 random sets of up to ten one-way arrows to a network of mutual pairs. Each arrangement of those arrows should be as common, in 500 shuffles, as the shuffles of the mutual pairs that leave it room. With 78, 283 and 2,745 mutual pairs, the largest gaps were 2.1, 2.2 and 2.4.
-
-**Two kinds of network are known to get unfair shuffles, and so can get wrong figures.** Both examples are from slow/kinds.stet, with seed 7.
-- **A directed network with a dense core of 200 nodes may not be fully mixed.** For each b below 2,000 and each a below b, take a→b if b < 200, or if a < 200 and b − a is a multiple of 20. Then add b→a for each of those whose a + b is a multiple of 5. With 100 shuffles, `chain` gets a mean of 1,021,400 and a deviation of 1,470. Starting from a network that was shuffled 200 times over, the mean is 1.4 deviations lower.
-- **A directed network with very few arrangements can favor the original and those near it,** even with nine nodes and no hub. Take a→b for all a < b from 0 to 11, but for 0→5, 1→4 and 3→6. Add 1→0, 6→0, 6→3, 6→5 and 8→6. It has six arrangements. Of 2,000 shuffles, 482 are the original, and two of the arrangements get only 5 between them. If the arrows that have to move at once span more than 12 nodes, some arrangements may never be reached.
-
-These measurements would miss a modest bias toward one arrangement, or about a fifth of a deviation in a mean, and twice that with 200 shuffles. To check your own network, shuffle a shuffle a few hundred times over and see whether the means move. Once isn't enough, and no number will reveal arrangements that are never reached.
-
 ## Speed
-No four-node shape is listed one by one. Cliques are counted with bit sets, and the rest follow from degrees and shared neighbors. With m edges, that takes O(m√m) time, and at worst O(m²/64) more for the cliques of a dense graph. `count_shapes` uses up to three cores. These times are from bench/main.stet on a four-core machine, where it peaked at 800 MB.
-
-| Random graph | `count_shapes` | `count_triads` |
-|-|-|-|
-| 1 million nodes, 10 million edges | 4 s | 3 s |
-| The same, with large hubs | 5 s | 3 s |
-| 2,000 nodes, half of all pairs linked | 4 s | 2 s |
-
-A summary of a million nodes takes about 15 ms more, and only if you ask for it.
-
-A comparison uses up to four cores, and keeps four shuffles in memory at once, with a few hundred bytes of counts for each of the others. Most of its time goes on mixing. It reads `nodes` once, however many shuffles there are.
-
-| Random graph | `compare_shapes` | `compare_triads` |
-|-|-|-|
-| 4,000 nodes, 10,000 edges, 1,000 shuffles | 6 s | 7 s |
-| The same, with large hubs | 8 s | 12 s |
-| 200 nodes, half of all pairs linked, 1,000 shuffles | 16 s | 23 s |
-| 100,000 nodes, 1 million edges, 4 shuffles | 14 s | 14 s |
-
-Networks that need sweeps take longer for their size. A thousand shuffles take 9 s for five hubs with 9,000 edges, 6 s for a pecking order of 100, and 40 s for a nested network of 40,000 edges.
+On four cores, a census of a million nodes and 10 million edges takes about 4 seconds. A comparison of 10,000 edges with 1,000 shuffles takes from 6 to 12 seconds. [MEASUREMENTS.md](MEASUREMENTS.md#speed) has more times, and says how they grow.
 
 ## What's proved and what's tested
 definition/ says what the census means, by looking at every set of nodes in turn. The claims in census.stet say that the fast code gives those same numbers, and proved.stet has the laws that follow. To judge what's proved, read those three, with the tables in shapes.stet and patterns.stet. proofs/ has only the reasons.
 
-**Proved,** for every graph:
+**These are proved** for every graph:
 - **Shapes.** Each count is the number of sets of nodes that form that shape. A set has a shape exactly when it's connected, and its shape and roles are the ones drawn above.
 - **Profiles.** There's one for each node, in the order that they're first named. Its degree is the node's number of neighbors, and each tally is the number of sets in which the node holds that role. A shape's tallies add up to its count times its size.
 - **Clustering.** A score is the node's linked pairs of neighbors divided by all its pairs of neighbors, both as F64s, or 0 if it has no pairs. It's between 0 and 1.
@@ -198,16 +154,16 @@ definition/ says what the census means, by looking at every set of nodes in turn
 - **For one seed,** renaming nodes, repeating an edge later in the list and adding a self-loop anywhere change no figure.
 - **Shuffles and comparisons fail** exactly when the census would, or a comparison has fewer than two shuffles. Otherwise they finish with an answer, and never panic.
 
-**Where the proofs stop:**
+**The proofs have limits.**
 - They say nothing about time or memory, so a graph within the limit can still be too large for your machine.
-- They don't say that shuffles are fair, and would hold of one that never moved an edge. If the shuffles are unfair, every figure but `count` can mislead. See "How fair the shuffles are".
-- They cover only some types of name. Rules about one call are proved for Ints and borrowed text, and those about censuses and summaries for Texts and pairs of Ints too. Rules that relate several calls, such as those about renaming and comparisons, are proved for Ints, renamed to Texts where that applies. Other types go through the same code, and records, cases, optionals and lists are tested.
+- They don't say that shuffles are fair, and would hold of one that never moved an edge. If the shuffles are unfair, every figure but `count` can mislead. See [Before you rely on a comparison](#before-you-rely-on-a-comparison).
+- They cover only some types of name. Rules about one call are proved for Ints, Texts and borrowed text, and those about censuses and summaries for pairs of Ints too. Rules that relate several calls, such as those about renaming and comparisons, are proved for Ints, renamed to Texts where that applies. Other types go through the same code, and records, cases, optionals and lists are tested.
 - They rely on the compiler and on Stet's standard library, including its sorts, its Map, and that searches on separate threads give what they would in turn.
 
 Your project's first `stet prove` takes up to about three minutes longer with this package, since it proves what the package's functions require of each other.
 
 To have your own project prove that these calls never panic, put `claim never panics` on the function that makes them, which takes about a minute more. slow/importer.sh has an example, and checks that it works. A release refuses these calls under the line `must not panic`, so write `must only panic explicitly` in its place.
 
-**Only tested:** the patterns' codes, such as 021D, what `is_connected()` says of them, and that nodes are ranked by degree, which is what keeps counting fast. Means, deviations, z-scores and scaled scores are tested against exact arithmetic, up to the largest i128, and so is that they're finite. Mean clustering is tested to be within 1e-15 of a plain mean. A script checks that fewer cores give the same figures, and a test pins one seed's. Fairness is only tested and measured: scripts in test/ and slow/ compare the hardest kinds of network with separate samplers' figures, and random ones of those kinds with long chains of shuffles or with odds that are worked out separately. A script checks that the cost of `nodes` doesn't grow with the shuffles, and the other times above are only measured.
+**The rest is only tested.** That includes the patterns' codes, such as 021D, what `is_connected()` says of them, and that nodes are ranked by degree, which is what keeps counting fast. Means, deviations, z-scores and scaled scores are tested against exact arithmetic, up to the largest i128, and so is that they're finite. Mean clustering is tested to be within 1e-15 of a plain mean. A script checks that fewer cores give the same figures, and tests pin one seed's shuffles or figures for several kinds of network. Fairness is only tested and measured: scripts in test/ and slow/ compare the hardest kinds of network with separate samplers' figures, and random ones of those kinds with long chains of shuffles or with odds that are worked out separately. A script checks that the cost of `nodes` doesn't grow with the shuffles, and all other times are only measured.
 
 The tests also check the proved answers on their own, in case the definition is wrong. They compare every count, every node's degree, score and tallies, and the summary with a slow census: on all graphs of five nodes, all directed graphs of four, random ones of up to 100 nodes, and graphs of up to 340,000 nodes whose tallies pass 2^32. The scripts in test/ run the larger ones, on several threads, and check counts against formulas on graphs of up to 4 million nodes. A real network's counts and some of its scores are compared with NetworkX's. `TooManyNodes` is tested with a limit of 3.
