@@ -34,7 +34,7 @@ pub fn shuffled(node_count: u32, arrows: [Edge], seed: Int, number: Int) -> List
 }
 
 // Each move is planned from the degrees alone, and does nothing in a network that doesn't need it.
-fn mix(edit wiring: Wiring, rounds: Size, edit rng: random.Rng) {
+inline fn mix(edit wiring: Wiring, rounds: Size, edit rng: random.Rng) {
   claim never panics
   claim terminates
 
