@@ -400,6 +400,7 @@ pub proof fn shapes_are_compared_with_the_fetched_shuffles(
         fetched_shapes_are_counted(edges, nodes, seed, number, start, counts[number], used[number])
       }
 
+      // So the comparison works from these very counts.
       prove identical(counts, used)
     }
   }
@@ -446,6 +447,7 @@ pub proof fn triads_are_compared_with_the_fetched_shuffles(
         )
       }
 
+      // So the comparison works from these very counts.
       prove identical(counts, used)
     }
   }

@@ -50,6 +50,8 @@ pub fn summarize<Name: Key + Copy>(
   var nodes = 0, isolated_nodes = 0, degrees = i128(0), scores = i128(0)
   for at in 0..profiles.size {
     invariant nodes == nodes_before(all, listed_count, at) and 0 <= nodes <= at
+
+    // Only a listed node can be isolated.
     invariant isolated_nodes == isolated_before(all, listed_count, at) and 0 <= isolated_nodes <= at
     invariant degrees == degrees_before(all, at) and 0 <= degrees <= at * u32.max_value()
     invariant scores == scores_before(all, at) and 0 <= scores <= nodes * full_score

@@ -80,7 +80,6 @@ inline fn find_pairs(
   claim never panics
   claim are_pairs_of(pairs, network_among(network, members))
 
-  proof network_is_among(network, members)
   pairs.clear()
   for i, node in members {
     invariant pairs.all_distinct(pair => pair)
@@ -94,7 +93,6 @@ inline fn find_pairs(
 
     row = graph.higher_neighbors(node)
     for j, other in row {
-      invariant pairs.all_distinct(pair => pair)
       invariant every (a, b) in pairs {
         a <= i
           and a < b < members.size

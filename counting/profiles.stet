@@ -123,6 +123,8 @@ pub fn unnamed_shape_counts(
   claim every shape: Shape { result[Int(shape)] == network.count(shape) }
 
   graph = RankedGraph(node_count, edges)
+
+  // The graph is the same network under other numbers, so it has the same tallies.
   proof ranking_keeps_arrows(network, edges, graph.ranks)
   loose = loose_tallies(graph)
 

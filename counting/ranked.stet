@@ -263,11 +263,13 @@ fn rank_by_degree(degree_of: [u32]) -> List<u32> {
 
   var ranks = List.filled(order.size, u32(0))
   for rank, node in order {
+    // Each node that's done has its position in `order` as its rank.
     invariant ranks.size == order.size and every done in 0..rank { ranks[order[done]] == done }
 
     ranks[node] = u32(rank)
   }
 
+  // A rank leads back to its node, so no two nodes share one.
   prove every node in 0..ranks.size { ranks[node] < order.size and order[ranks[node]] == node }
   ranks
 }

@@ -98,15 +98,6 @@ inline fn count_routes(
       if common[opposite] == 0 { opposites.push(opposite) }
       common[opposite] += 1
     }
-
-    prove every node, count in common {
-      count
-        == if node < top {
-          routes_among(network, sides[..i], node) + Int(network.links(side, node))
-        } else {
-          0
-        }
-    }
   }
 
   prove every node in 0..top { common[node] == routes(network, top, node) } by {
@@ -204,9 +195,5 @@ inline fn add_to_ends(
     pairs = count * (count - 1) / 2
     cycles[top] += pairs
     cycles[opposite] += pairs
-  }
-
-  prove every node, count in cycles {
-    count == (old cycles)[node] + cycles_as_end(network, top, node)
   }
 }

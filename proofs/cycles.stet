@@ -296,6 +296,7 @@ proof fn cycles_to_top(network: Network, node: Int, top: Int) {
         == if network.links(node, other) { routes(network, top, other) - 1 } else { 0 }
     } by {
       if network.links(node, other) {
+        // Every route but the one through this node closes a cycle.
         each_without(
           top,
           side => is_cycle(network, node, top, side, other),

@@ -96,6 +96,8 @@ pub proof fn node_counts_fit(network: Network, node: Int) {
     other => if network.links(node, other) { network.degree(other) - 1 } else { 0 },
     other => network.degree(other),
   )
+
+  // A neighbor can't share more neighbors than it has.
   each_at_most(
     n,
     other => if network.links(node, other) { in_common(network, node, other) } else { 0 },

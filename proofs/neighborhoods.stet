@@ -233,8 +233,6 @@ pub proof fn inner_triangles_are_cliques(network: Network, low: Int, inner: Netw
         k => Int(inner.links(at, k) and inner.links(other, k)),
         d => clique_over(network, low, node, c, d),
       )
-    } else {
-      no_last_members(network, low, node, members[other])
     }
   }
 
@@ -260,11 +258,6 @@ pub proof fn inner_triangles_are_cliques(network: Network, low: Int, inner: Netw
 
 spec fn last_members(network: Network, low: Int, node: Int, c: Int) -> Int {
   over_each(network.size(), d => clique_over(network, low, node, c, d))
-}
-
-proof fn no_last_members(network: Network, low: Int, node: Int, c: Int) {
-  claim low < c and network.links(low, c) and network.links(node, c)
-    or last_members(network, low, node, c) == 0
 }
 
 // A sum over the positions of a node's higher neighbors is one over the nodes themselves.

@@ -246,7 +246,6 @@ pub proof fn loose_tally_is(network: Network, node: Int, role: Role) {
 
   // Each role's sum has just 14 terms to write out.
   unfold overlaps(network, node, role, role_count) 15
-  cases role
 }
 
 pub proof fn loose_tally_fits(network: Network, node: Int, role: Role) {

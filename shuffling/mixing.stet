@@ -47,8 +47,6 @@ inline fn mix(edit wiring: Wiring, rounds: Size, edit rng: random.Rng) {
   partners = Partners(wiring, wiring.nodes())
   detours = Detours(wiring)
   for round in 0..rounds {
-    invariant identical(wiring.original, old wiring.original)
-
     // Swaps do most of the mixing. Those in tiers are for the links that hubs crowd out.
     for tie in ties {
       var pairs = pairs_with(wiring, tie)
