@@ -61,7 +61,7 @@ Each shape or pattern gets these figures.
 
 `mean` is an F64, so it rounds above 2^53. Deviations and z-scores are worked out from exact differences, and stay accurate there.
 
-Shuffles are numbered from 0. The same edges, seed and number give the same shuffle on any number of cores, however many you ask for. Renaming nodes, repeating an edge later in the list and adding self-loops change no figure, but reordering or reversing edges may draw other shuffles. `nodes` belong to every shuffle, and don't change which is drawn.
+Shuffles are numbered from 0, so a comparison of 5 uses the numbers 0 to 4. The same edges, seed and number give the same shuffle on any number of cores, however many you ask for. Renaming nodes, repeating an edge later in the list and adding self-loops change no figure, but reordering or reversing edges may draw other shuffles. `nodes` belong to every shuffle, and don't change which is drawn.
 
 ## Before you rely on a comparison
 **Two kinds of network are known to get unfair shuffles, and so can get wrong figures.** Both examples are from slow/kinds.stet, with seed 7.

@@ -1,5 +1,5 @@
 // Measures how evenly shuffles fall on all the arrangements of networks that have few enough to
-// list. README.md reports what it prints. It takes about seven minutes with `stet build`.
+// list. MEASUREMENTS.md reports what it prints. It takes about seven minutes with `stet build`.
 
 import census
 import parallel

@@ -1,5 +1,6 @@
 // Measures the kinds of network that are hardest to shuffle, at several sizes, and then the known
-// limits. README.md reports what it prints. It takes about fifteen minutes with `stet build`.
+// limits. MEASUREMENTS.md reports the former, and README.md the latter. It takes about fifteen
+// minutes with `stet build`.
 
 import census { Shape, Triad }
 import parallel

@@ -1,6 +1,6 @@
 // Measures whether shuffles keep any trace of a large network's texture. It compares them with
-// shuffles that were shuffled again and again. README.md reports what it prints. It takes about
-// six minutes with `stet build`.
+// shuffles that were shuffled again and again. MEASUREMENTS.md reports what it prints. It takes
+// about six minutes with `stet build`.
 
 import random
 import ../tests/graphs { Arrows, circle, complete_graph, pairs_where }
